@@ -1,0 +1,22 @@
+# Notes
+
+## Open questions
+SPEC.md is a brief, so these were decided here.
+
+- **Which machine?** The entries are those of x86-64 with four levels: 48-bit virtual addresses in
+  two halves, 52-bit physical addresses, and pages of 4 KiB, 2 MiB and 1 GiB.
+- **What if a new mapping overlaps an old one?** `map` refuses it, since that's usually a bug.
+  `remap` is the call that replaces what was there.
+- **What if a range has holes?** `unmap` passes over them, as munmap does. `protect` refuses the
+  whole range, and changes none of it.
+- **Can a page be mapped but unreadable?** No, since x86-64 has no such entry. Unmap a guard page.
+
+## Rules that must always hold
+1. An address leads where I last mapped it, with the permissions that I last gave it. Any other
+   access faults, and says why.
+2. Changing a range never alters the translation or the permissions of an address outside it.
+3. A large entry is used only where the memory is aligned, contiguous and uniformly protected.
+4. A change that's refused, for lack of table space or anything else, leaves everything as it was.
+5. The tables are as few as they can be. A stretch that could be one large entry is one, and a
+   table that empties is freed.
+6. I'm only told that table space has run out if the result of my change really wouldn't fit.
