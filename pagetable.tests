@@ -1,0 +1,81 @@
+const page = 4 * kib
+const read_only = Permissions {}
+const writable = Permissions { writable: true }
+const upper_half = Virtual(0xffff_8000_0000_0000)
+
+fn PageTable.page_size(self, at: u64) -> u64? { @lookup(Virtual(at))?.size }
+
+test "one page takes a table at each level" {
+  var table = PageTable.new(4)
+  table.map(0x5000, 0x9000, page, writable)
+  expect table.lookup(0x5abc)
+    == Mapping { virtual: 0x5000, physical: 0x9000, size: page, permissions: writable }
+  expect table.lookup(0x4fff) is none and table.lookup(0x6000) is none
+  expect table.used_tables() == 4 and table.free_tables() == 0
+}
+
+test "a range gets the largest pages that fit each part of it" {
+  var table = PageTable.new(16)
+  start = gib - 2 * mib - page
+  table.map(Virtual(start), Physical(start + 8 * gib), gib + 4 * mib + 2 * page, writable)
+  starts = [start, gib - 2 * mib, gib, 2 * gib, 2 * gib + 2 * mib]
+  expect starts.filter_map(at => table.page_size(at)) == [page, 2 * mib, gib, 2 * mib, page]
+}
+
+test "a large page needs its physical address to be aligned too" {
+  var table = PageTable.new(16)
+  table.map(0, Physical(page), 2 * mib, writable)
+  table.map(Virtual(gib), Physical(2 * mib), gib, writable)
+  expect table.page_size(0) == page and table.page_size(gib) == 2 * mib
+}
+
+test "pages that are mapped one by one are joined when the last arrives" {
+  var table = PageTable.new(16)
+  table.map(Virtual(2 * mib), Physical(gib + 2 * mib), gib - 2 * mib, writable)
+  for i in 0..512 {
+    expect table.page_size(2 * mib) == 2 * mib
+    table.map(Virtual(u64(i) * page), Physical(gib + u64(i) * page), page, writable)
+  }
+
+  expect table.page_size(0) == gib and table.used_tables() == 2
+}
+
+test "an overlap is refused, at its first address" {
+  var table = PageTable.new(16)
+  table.map(upper_half + 0x3000, 0, page, writable)
+  expect table.map(upper_half, 0, gib, read_only) fails :already_mapped(0xffff_8000_0000_3000)
+}
+
+test "the last page of each address space can be mapped" {
+  var table = PageTable.new(16)
+  last = Virtual(each(u64(0x7fff_ffff_f000), 0xffff_ffff_ffff_f000))
+  expect table.map(last, 0, 2 * page, writable) fails :outside_virtual_space
+  expect table.map(0, 0xf_ffff_ffff_f000, 2 * page, writable) fails :outside_physical_space
+  table.map(last, 0xf_ffff_ffff_f000, page, writable)
+  expect table.lookup(last + 0xfff)
+    == Mapping { virtual: last, physical: 0xf_ffff_ffff_f000, size: page, permissions: writable }
+}
+
+test "bad ranges are refused, and an empty one does nothing" {
+  var table = PageTable.new(16)
+  expect table.map(1, 0, page, writable) fails :misaligned
+  expect table.map(0, 1, page, writable) fails :misaligned
+  expect table.map(0, 0, page + 1, writable) fails :misaligned
+  expect table.map(0x8000_0000_0000, 0, page, writable) fails :outside_virtual_space
+  expect table.map(0, 0, 1 << 48, writable) fails :outside_virtual_space
+  expect table.map(0, Physical(1 << 52), page, writable) fails :outside_physical_space
+  table.map(0, 0, 0, writable)
+  expect table.used_tables() == 1
+}
+
+test "the tables' own memory has to be possible" {
+  expect PageTable.new(0) fails :out_of_tables(1)
+  expect PageTable.new(1, 0x800) fails :misaligned
+  expect PageTable.new(2, 0xf_ffff_ffff_f000) fails :outside_physical_space
+}
+
+test "a mapping that doesn't fit says how many tables it lacks" {
+  var table = PageTable.new(3)
+  expect table.map(0, Physical(page), 4 * mib, writable) fails :out_of_tables(2)
+  expect table.used_tables() == 1 and table.lookup(0) is none
+}

@@ -1,0 +1,41 @@
+// What a change does to one entry, and how many tables it can need.
+
+import ./address { Permissions }
+import ./entry { Entry, Level, can_start_leaf, span }
+import ./pages { PageNumber, Pages }
+
+// A mapping sends each page to the frame that's `offset` further on.
+pub type Change = | map(offset: Int, permissions: Permissions)
+
+// Returns what the entry that covers `page` would be if the change were made to all of it. It's
+// none if that would take a table.
+pub fn Change.of_whole(self, _current: Entry, level: Level, page: PageNumber) -> Entry? {
+  match self {
+    :map(offset, permissions) => {
+      frame = (page & ~(span(level) - 1)) + offset
+      if can_start_leaf(frame, level) { entry.leaf(frame, permissions, level) } else { none }
+    }
+  }
+}
+
+// Returns what `current` becomes when `part` of it is changed. It's none if the change has to be
+// made in a table below it.
+pub fn Change.in_place(self, current: Entry, level: Level, part: Pages) -> Entry? {
+  whole = try @of_whole(current, level, part.first)
+  if part.fills(level) { whole } else { none }
+}
+
+// The number of tables that the change adds if it has to split every entry that it can't replace,
+// from this level down.
+pub fn Change.split_count(self, level: Level, range: Pages) -> Int {
+  var count = 0
+  for lower in 1..=level {
+    is_aligned = match self {
+      :map(offset, _) => can_start_leaf(offset, lower)
+    }
+
+    count += if is_aligned { range.partial_count(lower) } else { range.touched_count(lower) }
+  }
+
+  count
+}

@@ -1,0 +1,66 @@
+// Ranges of 4 KiB virtual pages, and how they fall across the entries of a table.
+
+import ./address { Virtual, page_bits }
+import ./entry { Level, Slot, slot_bits, slot_count, span }
+
+// A virtual address has 48 bits, and its top 16 copy bit 47. That leaves a half at each end of the
+// 64-bit numbers. Pages are numbered through the lower half and then the upper, with no gap.
+pub const page_count = 1 << (48 - page_bits)
+pub const pages_per_half = page_count / 2
+const sign_bits: u64 = 0xffff << 48
+
+pub type PageNumber = Int where 0 <= it < page_count
+
+// Returns none for an address between the halves.
+pub fn page_of(address: Virtual) -> PageNumber? {
+  claim (result is none) == (0x0000_8000_0000_0000 <= address < 0xffff_8000_0000_0000)
+  claim if result is some(page) { u64(address_of(page)) == u64(address) & ~u64(0xfff) }
+
+  page = Int((u64(address) & ~sign_bits) >> page_bits)
+  if u64(address) & sign_bits == sign_of(page) { page } else { none }
+}
+
+pub fn address_of(page: PageNumber) -> Virtual { Virtual((u64(page) << page_bits) | sign_of(page)) }
+
+fn sign_of(page: PageNumber) -> u64 {
+  if page >= pages_per_half { sign_bits } else { 0 }
+}
+
+// Returns the entry, in a table at this level, that covers the page.
+pub fn slot_of(page: PageNumber, level: Level) -> Slot {
+  (page >> (slot_bits * level)) & (slot_count - 1)
+}
+
+// A range that isn't empty. It includes both ends.
+pub data Pages { first: PageNumber, last: PageNumber } where first <= last
+
+pub fn Pages.size(self) -> Int { @last - @first + 1 }
+
+// For a range that lies within one entry at this level, whether it's all of that entry.
+pub fn Pages.fills(self, level: Level) -> Bool { @size() == span(level) }
+
+// Cuts the range into one part for each entry that it touches at this level.
+pub fn Pages.parts(self, level: Level) -> Parts { Parts { start: @first, last: @last, level } }
+
+pub type Parts { start: Size, last: PageNumber, level: Level }
+
+pub Parts is Iterator {
+  fn next(edit self) -> Pages? {
+    if @start > @last { return none }
+    part = Pages { first: @start, last: min(@start | (span(@level) - 1), @last) }
+    @start = part.last + 1
+    part
+  }
+}
+
+// The number of entries at this level that the range touches.
+pub fn Pages.touched_count(self, level: Level) -> Int {
+  (@last >> (slot_bits * level)) - (@first >> (slot_bits * level)) + 1
+}
+
+// The number of entries at this level that the range covers only some of. It's at most two.
+pub fn Pages.partial_count(self, level: Level) -> Int {
+  starts_inside = @first & (span(level) - 1) != 0
+  ends_inside = (@last + 1) & (span(level) - 1) != 0
+  min(Int(starts_inside) + Int(ends_inside), @touched_count(level))
+}
