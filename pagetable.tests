@@ -79,3 +79,20 @@ test "a mapping that doesn't fit says how many tables it lacks" {
   expect table.map(0, Physical(page), 4 * mib, writable) fails :out_of_tables(2)
   expect table.used_tables() == 1 and table.lookup(0) is none
 }
+
+test "a full memory takes a page that needs no new table" {
+  var table = PageTable.new(4)
+  table.map(0, 0, page, writable)
+  table.map(Virtual(page), 0, page, writable)
+  expect table.map(Virtual(2 * mib), 0, page, writable) fails :out_of_tables(1)
+}
+
+test "a change can use a table that it only frees further on" {
+  var table = PageTable.new(4)
+  table.map(Virtual(3 * mib), Physical(3 * mib), mib, writable)
+  expect table.free_tables() == 0
+
+  // The first half of this needs a table, and the second completes a large page.
+  table.map(Virtual(mib), Physical(mib), 2 * mib, writable)
+  expect table.page_size(mib) == page and table.page_size(2 * mib) == 2 * mib
+}

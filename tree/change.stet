@@ -22,7 +22,9 @@ pub fn Change.of_whole(self, _current: Entry, level: Level, page: PageNumber) ->
 // made in a table below it.
 pub fn Change.in_place(self, current: Entry, level: Level, part: Pages) -> Entry? {
   whole = try @of_whole(current, level, part.first)
-  if part.fills(level) { whole } else { none }
+
+  // An entry that the change wouldn't alter is never split, however little of it the range covers.
+  if part.fills(level) or whole == current { whole } else { none }
 }
 
 // The number of tables that the change adds if it has to split every entry that it can't replace,

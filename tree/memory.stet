@@ -57,6 +57,8 @@ pub fn Memory.follow(self, link: Entry) -> TableId { link.frame() - @base }
 
 pub fn Memory.get(self, id: TableId, slot: Slot) -> Entry { @tables[id][slot] }
 
+pub fn Memory.copy_of(self, id: TableId) -> [Entry; slot_count] { @tables[id] }
+
 // Reads an entry by its frame, as the processor would. It's none for a frame outside this memory.
 pub fn Memory.read(self, frame: Int, slot: Slot) -> Entry? {
   (try @tables.get(frame - @base))[slot]
@@ -85,6 +87,19 @@ pub fn Memory.collapsed(self, id: TableId, level: Level) -> Entry? {
   require level < entry.root_level
 
   if @breaks[id] == 0 { @tables[id][0].joined(level + 1) } else { none }
+}
+
+// Like `collapsed`, for entries that aren't in the memory and so have no count.
+pub fn collapse(entries: [Entry; slot_count], level: Level) -> Entry? {
+  require level < entry.root_level
+
+  if count_breaks(entries, level) == 0 { entries[0].joined(level + 1) } else { none }
+}
+
+fn count_breaks(entries: [Entry], level: Level) -> Int {
+  var count = 0
+  for i in 1..entries.size { count += Int(is_break(entries[i - 1], entries[i], level)) }
+  count
 }
 
 // A link is never part of a run, even if two tables happen to lie one large page apart.

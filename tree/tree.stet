@@ -50,36 +50,83 @@ fn Tree.find_in(self, table: TableId, level: Level, range: Pages) -> PageNumber?
   none
 }
 
-// Returns how many more free tables the change might need than there are.
+// Returns how many tables too few the memory has for the result of a change, or 0 if it would fit.
 pub fn Tree.shortfall(self, range: Pages, change: Change) -> Int {
-  max(change.split_count(root_level, range) - @memory.free_count, 0)
+  // There's usually room even for the worst case, and then no walk is needed.
+  if change.split_count(root_level, range) <= @memory.free_count { return 0 }
+
+  (growth, _) = @forecast(root, root_level, range, change)
+  max(growth - @memory.free_count, 0)
+}
+
+// Works out what `apply_in` would do to a table, without doing it. Returns the number of tables
+// that would be added below it, less those freed, and the entry that could then replace it.
+fn Tree.forecast(
+  self,
+  table: TableId,
+  level: Level,
+  range: Pages,
+  change: Change,
+) -> (Int, Entry?) {
+  decreases level
+
+  var entries = @memory.copy_of(table), growth = 0
+  for part in range.parts(level) {
+    edit current = entries[slot_of(part.first, level)]
+    if change.in_place(current, level, part) is some(updated) {
+      current = updated
+    } else if current.is_link(level) {
+      (growth_below, joined) = @forecast(@memory.follow(current), level - 1, part, change)
+      growth += growth_below
+      if joined is some(updated) {
+        growth -= 1
+        current = updated
+      }
+    } else {
+      growth += change.split_count(level, part)
+      current = entry.link(0)  // It doesn't matter where the new table would be.
+    }
+  }
+
+  (growth, if level < root_level { memory.collapse(entries, level) } else { none })
 }
 
 // Makes a change that has no shortfall.
+//
+// The tables that it needs early in the range may be ones that it only frees later on. So a pass
+// skips what it has no table for, and a second pass finishes the job. Making a change twice does no
+// harm. Two passes are enough, since no table is freed above one that's added: the first pass frees
+// all that will be freed.
 pub fn Tree.apply(edit self, range: Pages, change: Change) {
-  @apply_in(root, root_level, range, change)
+  if @apply_in(root, root_level, range, change) { return }
+  if not @apply_in(root, root_level, range, change) { panic("the forecast said that it would fit") }
 }
 
-fn Tree.apply_in(edit self, table: TableId, level: Level, range: Pages, change: Change) {
+// Returns false if it skipped part of the range for lack of a free table.
+fn Tree.apply_in(edit self, table: TableId, level: Level, range: Pages, change: Change) -> Bool {
   decreases level
 
+  var is_complete = true
   for part in range.parts(level) {
     slot = slot_of(part.first, level)
     current = @memory.get(table, slot)
     if change.in_place(current, level, part) is some(updated) {
       @memory.set(table, level, slot, updated)
-      continue
-    }
+    } else if current.is_link(level) or @memory.free_count > 0 {
+      child = if current.is_link(level) {
+        @memory.follow(current)
+      } else {
+        @split(table, level, slot)
+      }
 
-    child = if current.is_link(level) {
-      @memory.follow(current)
+      if not @apply_in(child, level - 1, part, change) { is_complete = false }
+      @join(table, level, slot)
     } else {
-      @split(table, level, slot)
+      is_complete = false
     }
-
-    @apply_in(child, level - 1, part, change)
-    @join(table, level, slot)
   }
+
+  is_complete
 }
 
 // Replaces a large leaf or an empty entry with a new table that says the same thing.
