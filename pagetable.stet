@@ -2,6 +2,7 @@
 //
 //     var table = PageTable.new(64)
 //     table.map(Virtual(0x4000_0000), Physical(0x8000_0000), gib, Permissions { writable: true })
+//     physical = table.translate(Virtual(0x4000_1234), :write, :kernel)
 //
 // Each change takes a whole range, and either happens completely or is refused and changes nothing.
 // The table chooses the sizes of pages itself, and always uses the largest that fit.
@@ -38,6 +39,26 @@ Refusal is Shown {
       :outside_physical_space => "the range doesn't fit in 52 bits of physical address"
       :already_mapped(at) => "0x{u64(at).hex(1)} is already mapped"
       :out_of_tables(short_by) => "the change needs max_tables to be {short_by} larger"
+    }
+  }
+}
+
+pub type Access = read | write | execute
+
+// Who makes an access. The kernel may use a user's pages, but is held to their other permissions.
+pub type Mode = kernel | user
+
+// Why an access isn't allowed. If there are several reasons, it's the first of them here.
+pub type Fault = not_canonical | not_present | kernel_only | not_writable | not_executable
+
+Fault is Shown {
+  fn text(self) -> Text {
+    match self {
+      :not_canonical => "the address is between the two halves of the address space"
+      :not_present => "the address isn't mapped"
+      :kernel_only => "the page is only for the kernel"
+      :not_writable => "the page isn't writable"
+      :not_executable => "the page isn't executable"
     }
   }
 }
@@ -79,7 +100,32 @@ fn PageTable.commit(edit self, range: Pages, change: Change) fails Refusal {
   @tree.apply(range, change)
 }
 
-// Returns the page that an address is in.
+// Returns where an access goes, or fails with the reason for its fault.
+pub fn PageTable.translate(self, virtual: Virtual, access: Access, mode: Mode) -> Physical
+    fails Fault {
+  claim succeeds == (@lookup(virtual) is some(found) and allows(found.permissions, access, mode))
+
+  page = page_of(virtual) else fail :not_canonical
+  (leaf, level) = @tree.walk(page)
+  if not leaf.is_present() { fail :not_present }
+
+  permissions = leaf.permissions()
+  if mode is :user and not permissions.user { fail :kernel_only }
+  if access is :write and not permissions.writable { fail :not_writable }
+  if access is :execute and not permissions.executable { fail :not_executable }
+
+  frame_address(leaf.frame()) + Physical(u64(virtual) & (page_size(level) - 1))
+}
+
+spec fn allows(permissions: Permissions, access: Access, mode: Mode) -> Bool {
+  (mode is :kernel or permissions.user) and match access {
+    :read => true
+    :write => permissions.writable
+    :execute => permissions.executable
+  }
+}
+
+// Returns the page that an address is in, whatever its permissions are.
 pub fn PageTable.lookup(self, virtual: Virtual) -> Mapping? {
   page = try page_of(virtual)
   (leaf, level) = @tree.walk(page)
@@ -91,14 +137,27 @@ pub fn PageTable.used_tables(self) -> Int { @tree.memory.used_count() }
 
 pub fn PageTable.free_tables(self) -> Int { @tree.memory.free_count }
 
+// The physical address of the root table, which a kernel would load into CR3.
+pub fn PageTable.root(self) -> Physical { frame_address(@tree.memory.frame_of(tree.root)) }
+
+// Reads eight bytes of the simulated memory, as a processor does when it walks the tables. It's
+// none unless the address is a multiple of 8 inside that memory. A free table may hold stale
+// entries.
+pub fn PageTable.read_word(self, at: Physical) -> u64? {
+  if u64(at) % 8 != 0 { return none }
+  u64(try @tree.memory.read(Int(u64(at) >> page_bits), Int(u64(at) % page_bytes / 8)))
+}
+
 fn mapping_of(leaf: Entry, level: Level, page: PageNumber) -> Mapping {
   Mapping {
     virtual: address_of(page & ~(span(level) - 1)),
     physical: frame_address(leaf.frame()),
-    size: u64(span(level)) * page_bytes,
+    size: page_size(level),
     permissions: leaf.permissions(),
   }
 }
+
+fn page_size(level: Level) -> u64 { u64(span(level)) * page_bytes }
 
 fn whole_pages(bytes: u64) -> Size fails Refusal {
   if bytes % page_bytes != 0 { fail :misaligned }

@@ -96,3 +96,35 @@ test "a change can use a table that it only frees further on" {
   table.map(Virtual(mib), Physical(mib), 2 * mib, writable)
   expect table.page_size(mib) == page and table.page_size(2 * mib) == 2 * mib
 }
+
+test "an address keeps its offset in a page of any size" {
+  size = each(page, 2 * mib, gib)
+  var table = PageTable.new(4)
+  table.map(upper_half, Physical(3 * gib), size, read_only)
+  offset = each(0, 0x123, size - 1)
+  expect table.translate(upper_half + Virtual(offset), :read, :kernel) == Physical(3 * gib + offset)
+}
+
+test "a fault gives its first reason" {
+  var table = PageTable.new(4)
+  table.map(0x1000, 0x1000, page, read_only)
+  table.map(0x2000, 0x2000, page, Permissions { user: true, executable: true })
+  table.map(0x3000, 0x3000, page, Permissions { user: true, writable: true })
+
+  expect table.translate(0x1_0000_0000_1000, :read, :kernel) fails :not_canonical
+  expect table.translate(0, :write, :user) fails :not_present
+  expect table.translate(0x1000, each(Access.all), :user) fails :kernel_only
+  expect table.translate(0x2000, :write, each(Mode.all)) fails :not_writable
+  expect table.translate(0x3000, :execute, each(Mode.all)) fails :not_executable
+  expect table.translate(0x2000, :execute, :user) == 0x2000
+  expect table.translate(0x3000, :write, :kernel) == 0x3000
+}
+
+test "the tables can be read from the simulated memory" {
+  var table = PageTable.new(2, 0x10_0000)
+  table.map(Virtual(gib), Physical(2 * gib), gib, writable)
+  expect table.root() == 0x10_0000
+  expect table.read_word(0x10_0000) == 0x10_1007
+  expect table.read_word(0x10_1008) == 0x8000_0000_8000_0083
+  expect table.read_word(Physical(each(u64(0xf_fff8), 0x10_0004, 0x10_2000, 1 << 63))) is none
+}
