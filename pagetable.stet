@@ -92,6 +92,30 @@ pub fn PageTable.map(
   @commit(range, :map(frame - range.first, permissions))
 }
 
+// Like `map`, but replaces whatever the range held.
+pub fn PageTable.remap(
+  edit self,
+  virtual: Virtual,
+  physical: Physical,
+  size: u64,
+  permissions: Permissions,
+) fails Refusal {
+  claim if fails { identical(self, old self) }
+
+  frame = first_frame(physical, whole_pages(size))
+  range = pages_from(virtual, size) else return
+  @commit(range, :map(frame - range.first, permissions))
+}
+
+// Unmaps whatever is mapped in the range. Cutting into a large page takes new tables, so even this
+// can run out of them.
+pub fn PageTable.unmap(edit self, virtual: Virtual, size: u64) fails Refusal {
+  claim if fails { identical(self, old self) }
+
+  range = pages_from(virtual, size) else return
+  @commit(range, :unmap)
+}
+
 fn PageTable.commit(edit self, range: Pages, change: Change) fails Refusal {
   claim if fails { identical(self, old self) }
 

@@ -128,3 +128,48 @@ test "the tables can be read from the simulated memory" {
   expect table.read_word(0x10_1008) == 0x8000_0000_8000_0083
   expect table.read_word(Physical(each(u64(0xf_fff8), 0x10_0004, 0x10_2000, 1 << 63))) is none
 }
+
+test "a hole splits a large page, and filling it joins the page again" {
+  var table = PageTable.new(4)
+  table.map(0, Physical(gib), gib, writable)
+  table.unmap(Virtual(3 * mib), page)
+  expect table.lookup(Virtual(3 * mib)) is none and table.used_tables() == 4
+  expect table.page_size(0) == 2 * mib and table.page_size(3 * mib + page) == page
+  expect table.translate(Virtual(3 * mib - 1), :write, :kernel) == Physical(gib + 3 * mib - 1)
+
+  table.map(Virtual(3 * mib), Physical(gib + 3 * mib), page, writable)
+  expect table.page_size(0) == gib and table.used_tables() == 2
+}
+
+test "tables are freed as they empty" {
+  var table = PageTable.new(16)
+  table.map(0, Physical(page), 4 * mib, writable)
+  table.unmap(0, 3 * mib)
+  expect table.used_tables() == 4
+  table.unmap(Virtual(3 * mib), each(mib, 1 << 46))
+  expect table.used_tables() == 1
+}
+
+test "unmapping what isn't mapped needs no tables" {
+  var table = PageTable.new(1)
+  expect table.unmap(Virtual(page), page) succeeds
+  expect table.unmap(upper_half, 1 << 47) succeeds
+}
+
+test "an unmap that can't split a page leaves all of its range mapped" {
+  var table = PageTable.new(3)
+  table.map(0, 0, 2 * gib, writable)
+  expect table.unmap(0, gib + page) fails :out_of_tables(1)
+  expect table.page_size(0) == gib and table.page_size(gib) == gib
+}
+
+test "remap replaces small pages with a large one, and the other way round" {
+  var table = PageTable.new(4)
+  table.map(Virtual(page), 0, page, read_only)
+  table.remap(0, Physical(gib), gib, writable)
+  expect table.page_size(page) == gib and table.used_tables() == 2
+
+  table.remap(Virtual(page), 0, page, read_only)
+  expect table.translate(Virtual(page), :read, :kernel) == 0
+  expect table.translate(Virtual(2 * page), :write, :kernel) == Physical(gib + 2 * page)
+}

@@ -5,7 +5,7 @@ import ./entry { Entry, Level, can_start_leaf, span }
 import ./pages { PageNumber, Pages }
 
 // A mapping sends each page to the frame that's `offset` further on.
-pub type Change = | map(offset: Int, permissions: Permissions)
+pub type Change = map(offset: Int, permissions: Permissions) | unmap
 
 // Returns what the entry that covers `page` would be if the change were made to all of it. It's
 // none if that would take a table.
@@ -15,6 +15,7 @@ pub fn Change.of_whole(self, _current: Entry, level: Level, page: PageNumber) ->
       frame = (page & ~(span(level) - 1)) + offset
       if can_start_leaf(frame, level) { entry.leaf(frame, permissions, level) } else { none }
     }
+    :unmap => entry.empty
   }
 }
 
@@ -34,6 +35,7 @@ pub fn Change.split_count(self, level: Level, range: Pages) -> Int {
   for lower in 1..=level {
     is_aligned = match self {
       :map(offset, _) => can_start_leaf(offset, lower)
+      :unmap => true
     }
 
     count += if is_aligned { range.partial_count(lower) } else { range.touched_count(lower) }

@@ -5,7 +5,7 @@
 
 import ./address { Frame }
 import ./change { Change }
-import ./entry { Entry, Level, root_level }
+import ./entry { Entry, Level, Slot, root_level, slot_count }
 import ./memory { Memory, TableId }
 import ./pages { PageNumber, Pages, slot_of }
 
@@ -74,6 +74,7 @@ fn Tree.forecast(
   for part in range.parts(level) {
     edit current = entries[slot_of(part.first, level)]
     if change.in_place(current, level, part) is some(updated) {
+      if current.is_link(level) { growth -= @subtree_size(@memory.follow(current), level - 1) }
       current = updated
     } else if current.is_link(level) {
       (growth_below, joined) = @forecast(@memory.follow(current), level - 1, part, change)
@@ -112,6 +113,7 @@ fn Tree.apply_in(edit self, table: TableId, level: Level, range: Pages, change: 
     current = @memory.get(table, slot)
     if change.in_place(current, level, part) is some(updated) {
       @memory.set(table, level, slot, updated)
+      if current.is_link(level) { @release_subtree(@memory.follow(current), level - 1) }
     } else if current.is_link(level) or @memory.free_count > 0 {
       child = if current.is_link(level) {
         @memory.follow(current)
@@ -130,16 +132,45 @@ fn Tree.apply_in(edit self, table: TableId, level: Level, range: Pages, change: 
 }
 
 // Replaces a large leaf or an empty entry with a new table that says the same thing.
-fn Tree.split(edit self, table: TableId, level: Level, slot: entry.Slot) -> TableId {
+fn Tree.split(edit self, table: TableId, level: Level, slot: Slot) -> TableId {
   child = @memory.allocate(level - 1, @memory.get(table, slot).split(level - 1))
   @memory.set(table, level, slot, entry.link(@memory.frame_of(child)))
   child
 }
 
 // Replaces a link with one entry, and frees its table, if one entry can say the same thing.
-fn Tree.join(edit self, table: TableId, level: Level, slot: entry.Slot) {
+fn Tree.join(edit self, table: TableId, level: Level, slot: Slot) {
   child = @memory.follow(@memory.get(table, slot))
   joined = @memory.collapsed(child, level - 1) else return
   @memory.set(table, level, slot, joined)
   @memory.release(child)
+}
+
+// Frees a table and all those below it. Tables at level 0 have no links, so they aren't even read.
+fn Tree.release_subtree(edit self, table: TableId, level: Level) {
+  decreases level
+
+  if level > 0 {
+    for slot in 0..slot_count {
+      found = @memory.get(table, slot)
+      if found.is_link(level) { @release_subtree(@memory.follow(found), level - 1) }
+    }
+  }
+
+  @memory.release(table)
+}
+
+// The number of tables that `release_subtree` would free.
+fn Tree.subtree_size(self, table: TableId, level: Level) -> Int {
+  decreases level
+
+  var size = 1
+  if level > 0 {
+    for slot in 0..slot_count {
+      found = @memory.get(table, slot)
+      if found.is_link(level) { size += @subtree_size(@memory.follow(found), level - 1) }
+    }
+  }
+
+  size
 }
