@@ -29,6 +29,7 @@ pub type Refusal =
   | outside_virtual_space
   | outside_physical_space
   | already_mapped(Virtual)
+  | not_mapped(Virtual)
   | out_of_tables(short_by: Int)
 
 Refusal is Shown {
@@ -38,6 +39,7 @@ Refusal is Shown {
       :outside_virtual_space => "the range isn't within one half of the 48-bit address space"
       :outside_physical_space => "the range doesn't fit in 52 bits of physical address"
       :already_mapped(at) => "0x{u64(at).hex(1)} is already mapped"
+      :not_mapped(at) => "0x{u64(at).hex(1)} isn't mapped"
       :out_of_tables(short_by) => "the change needs max_tables to be {short_by} larger"
     }
   }
@@ -114,6 +116,16 @@ pub fn PageTable.unmap(edit self, virtual: Virtual, size: u64) fails Refusal {
 
   range = pages_from(virtual, size) else return
   @commit(range, :unmap)
+}
+
+// Sets the permissions of a range, all of which has to be mapped.
+pub fn PageTable.protect(edit self, virtual: Virtual, size: u64, permissions: Permissions)
+    fails Refusal {
+  claim if fails { identical(self, old self) }
+
+  range = pages_from(virtual, size) else return
+  if @tree.find_hole(range) is some(page) { fail :not_mapped(address_of(page)) }
+  @commit(range, :protect(permissions))
 }
 
 fn PageTable.commit(edit self, range: Pages, change: Change) fails Refusal {

@@ -173,3 +173,30 @@ test "remap replaces small pages with a large one, and the other way round" {
   expect table.translate(Virtual(page), :read, :kernel) == 0
   expect table.translate(Virtual(2 * page), :write, :kernel) == Physical(gib + 2 * page)
 }
+
+test "protecting one page splits a large one, and undoing that joins it again" {
+  var table = PageTable.new(4)
+  table.map(0, Physical(gib), gib, writable)
+  table.protect(Virtual(page), page, read_only)
+  expect table.translate(Virtual(page), :write, :kernel) fails :not_writable
+  expect table.translate(Virtual(page), :read, :kernel) == Physical(gib + page)
+  expect table.translate(Virtual(each(page - 1, 2 * page, gib - 1)), :write, :kernel) succeeds
+
+  table.protect(Virtual(page), page, writable)
+  expect table.page_size(page) == gib and table.used_tables() == 2
+}
+
+test "a change that alters nothing needs no table" {
+  var table = PageTable.new(2)
+  table.map(0, Physical(gib), gib, writable)
+  expect table.protect(Virtual(page), page, writable) succeeds
+  expect table.remap(Virtual(page), Physical(gib + page), page, writable) succeeds
+  expect table.protect(Virtual(page), page, read_only) fails :out_of_tables(2)
+}
+
+test "a range with a hole isn't protected at all" {
+  var table = PageTable.new(4)
+  table.map(0, 0, 2 * page, writable)
+  expect table.protect(0, 3 * page, read_only) fails :not_mapped(0x2000)
+  expect table.translate(0, :write, :kernel) succeeds
+}

@@ -4,18 +4,24 @@ import ./address { Permissions }
 import ./entry { Entry, Level, can_start_leaf, span }
 import ./pages { PageNumber, Pages }
 
-// A mapping sends each page to the frame that's `offset` further on.
-pub type Change = map(offset: Int, permissions: Permissions) | unmap
+// A mapping sends each page to the frame that's `offset` further on. Only a range that's all
+// mapped may be protected.
+pub type Change = map(offset: Int, permissions: Permissions) | unmap | protect(Permissions)
 
 // Returns what the entry that covers `page` would be if the change were made to all of it. It's
 // none if that would take a table.
-pub fn Change.of_whole(self, _current: Entry, level: Level, page: PageNumber) -> Entry? {
+pub fn Change.of_whole(self, current: Entry, level: Level, page: PageNumber) -> Entry? {
   match self {
     :map(offset, permissions) => {
       frame = (page & ~(span(level) - 1)) + offset
       if can_start_leaf(frame, level) { entry.leaf(frame, permissions, level) } else { none }
     }
     :unmap => entry.empty
+    :protect(permissions) => if current.is_link(level) {
+      none
+    } else {
+      current.with_permissions(permissions)
+    }
   }
 }
 
@@ -35,7 +41,7 @@ pub fn Change.split_count(self, level: Level, range: Pages) -> Int {
   for lower in 1..=level {
     is_aligned = match self {
       :map(offset, _) => can_start_leaf(offset, lower)
-      :unmap => true
+      :unmap | :protect(_) => true
     }
 
     count += if is_aligned { range.partial_count(lower) } else { range.touched_count(lower) }

@@ -81,6 +81,13 @@ pub fn Entry.permissions(self) -> Permissions {
   }
 }
 
+pub fn Entry.with_permissions(self, permissions: Permissions) -> Entry {
+  claim result.permissions() == permissions and result.frame() == @frame()
+  claim result.is_present() == @is_present() and result.is_link(1) == @is_link(1)
+
+  Entry((u64(self) & ~(writable_bit | user_bit | no_execute_bit)) | permission_bits(permissions))
+}
+
 // For a leaf or an empty entry, returns the entry `count` slots on in an unbroken run: a leaf for
 // the memory that comes next, or another empty entry. A run that passes the end of physical memory
 // carries into bit 52, and so equals no real entry.

@@ -33,16 +33,23 @@ pub fn Tree.walk(self, page: PageNumber) -> (Entry, Level) {
 }
 
 // Returns the first page of the range that's mapped.
-pub fn Tree.find_mapped(self, range: Pages) -> PageNumber? { @find_in(root, root_level, range) }
+pub fn Tree.find_mapped(self, range: Pages) -> PageNumber? {
+  @find_in(root, root_level, range, true)
+}
 
-fn Tree.find_in(self, table: TableId, level: Level, range: Pages) -> PageNumber? {
+// Returns the first page of the range that isn't mapped.
+pub fn Tree.find_hole(self, range: Pages) -> PageNumber? {
+  @find_in(root, root_level, range, false)
+}
+
+fn Tree.find_in(self, table: TableId, level: Level, range: Pages, is_mapped: Bool) -> PageNumber? {
   decreases level
 
   for part in range.parts(level) {
     found = @memory.get(table, slot_of(part.first, level))
     if found.is_link(level) {
-      if @find_in(@memory.follow(found), level - 1, part) is some(page) { return page }
-    } else if found.is_present() {
+      if @find_in(@memory.follow(found), level - 1, part, is_mapped) is some(page) { return page }
+    } else if found.is_present() == is_mapped {
       return part.first
     }
   }
