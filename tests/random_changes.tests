@@ -1,0 +1,143 @@
+// Makes random changes to a page table and to the model. After each one, the whole tree is read
+// back and compared, so every address is checked, inside the range and outside it.
+
+import pagetable { PageTable, Permissions, Physical, Refusal, Virtual }
+import random { Rng }
+import ./model { Model, Stretch, huge, large }
+import ./processor { read_tree }
+
+type Kind = map | remap | unmap | protect
+
+// `range` has the call's arguments. Each kind ignores those that it doesn't take.
+data Step { kind: Kind, range: Stretch }
+
+// Steps stay within 4 GiB of one of these pages: at each end of each half, and where two entries of
+// the root meet.
+const origins = [0, 510 * huge, (1 << 35) - 4 * huge, (1 << 52) - (1 << 35), (1 << 52) - 4 * huge]
+
+// Ranges end at or beside the edges of large pages, and there are few offsets and permissions, so
+// that steps often meet, split and rejoin.
+fn random_steps(seed: u32, count: Int) -> List<Step> {
+  var rng = random.new(seed), steps = List<Step>()
+  origin = pick(edit rng, origins)
+  physical_origin = pick(edit rng, [0, 7 * huge, (1 << 40) - 5 * huge])
+  choices = List.filled_by(2, _ => Permissions {
+    writable: rng.chance(0.5),
+    executable: rng.chance(0.5),
+    user: rng.chance(0.5),
+  })
+
+  for _ in 0..count {
+    var start = origin + random_edge(edit rng), end = origin + random_edge(edit rng)
+    if start > end { (start, end) = (end, start) }
+    start = min(start, origin + 4 * huge - 1)  // A range may end at 2^64, but can't start there.
+    if rng.chance(0.3) {
+      end = min(end, start + pick(edit rng, [1, 2, large, 2 * large]))
+    }
+
+    if rng.chance(0.2) and rng.choice(steps) is some(earlier) {
+      (start, end) = (earlier.range.start, earlier.range.end)
+    }
+
+    offset = physical_origin - origin + pick(edit rng, [0, 0, 0, 0, 1, large, huge])
+    range = Stretch { start, end, offset, permissions: pick(edit rng, choices) }
+    steps.push(Step { kind: pick(edit rng, Kind.all), range })
+  }
+
+  steps
+}
+
+fn random_edge(edit rng: Rng) -> Int {
+  nudge = pick(edit rng, [0, 0, 1, -1]) * large + pick(edit rng, [0, 0, 1, -1])
+  (rng.between(0, 4) * huge + nudge).clamp(0, 4 * huge)
+}
+
+fn pick<T: Copy>(edit rng: Rng, items: [T]) -> T { items[rng.below(items.size)] }
+
+fn virtual(page: Int) -> Virtual { Virtual(u64(page) * 4096) }
+
+fn Step.on_model(self, model: Model, max_tables: Int) -> Model fails Refusal {
+  Stretch { start, end, permissions, .. } = @range
+  before = model.within(start, end)
+  if @kind is :map and before.first() is some(first) { fail :already_mapped(virtual(first.start)) }
+  if @kind is :protect and model.first_hole(start, end) is some(hole) {
+    fail :not_mapped(virtual(hole))
+  }
+
+  after = model.replaced(start, end, match @kind {
+    :map | :remap => [@range]
+    :unmap => []
+    :protect => before.map(it => Stretch { ..it, permissions })
+  })
+
+  if after.tables_needed() > max_tables { fail :out_of_tables(after.tables_needed() - max_tables) }
+  after
+}
+
+fn Step.on_table(self, edit table: PageTable) fails Refusal {
+  Stretch { start, end, offset, permissions } = @range
+  physical = Physical(u64(start + offset) * 4096)
+  size = u64(end - start) * 4096
+  match @kind {
+    :map => table.map(virtual(start), physical, size, permissions)
+    :remap => table.remap(virtual(start), physical, size, permissions)
+    :unmap => table.unmap(virtual(start), size)
+    :protect => table.protect(virtual(start), size, permissions)
+  }
+}
+
+// Compares `lookup` and `translate` with the model, at the last byte of a page.
+fn check_page(table: PageTable, model: Model, page: Int) {
+  at = virtual(page) + 4095
+  [stretch] = model.within(page, page + 1) else {
+    expect table.lookup(at) is none
+    expect table.translate(at, :read, :kernel) fails :not_present
+    return
+  }
+
+  whole = model.stretches.first_where(it => it.end > page) else panic("the page is in a stretch")
+  size =
+    [huge, large, 1].first_where(it => whole.holds_page(page, it)) else panic("any page holds 1")
+  expect table.lookup(at) == pagetable.Mapping {
+    virtual: virtual(page / size * size),
+    physical: Physical(u64(page / size * size + stretch.offset) * 4096),
+    size: u64(size) * 4096,
+    permissions: stretch.permissions,
+  }
+
+  expect table.translate(at, :read, :kernel) == Physical(u64(page + stretch.offset) * 4096 + 4095)
+}
+
+fn check_steps(steps: [Step], max_tables: Size) {
+  var table = PageTable.new(max_tables, 0x20_0000), model = Model {}
+  for step in steps {
+    var expected: Refusal? = none, actual: Refusal? = none
+    { model = step.on_model(model, max_tables) } catch refusal { expected = refusal }
+    step.on_table(edit table) catch refusal { actual = refusal }
+    expect actual == expected
+
+    reading = read_tree(table)
+    expect reading.model == model
+    expect reading.tables.size == model.tables_needed()
+    expect table.used_tables() == reading.tables.size
+
+    if step.range.start < step.range.end {
+      for page in [step.range.start, step.range.end - 1] { check_page(table, model, page) }
+    }
+  }
+}
+
+test "with memory that's nearly always full, it agrees with the model" (seed: u32) {
+  set_time_limit(120s)
+  check_steps(random_steps(seed, 60), 2 + Int(seed) % 8)
+}
+
+test "with room for many splits, it agrees with the model" (seed: u32) {
+  set_time_limit(120s)
+  check_steps(random_steps(seed, 40), 24)
+}
+
+test "with room for gigabytes of small pages, it agrees with the model" {
+  set_time_limit(120s)
+  check_steps(random_steps(u32(each(1..=4)), 20), 1100)
+}
