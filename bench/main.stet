@@ -1,0 +1,84 @@
+// Times the package. Each case leaves its table as it found it, so a change is timed together with
+// the one that undoes it.
+
+import pagetable { PageTable, Permissions, Physical, Virtual, gib, kib }
+import random
+import extra/timing
+
+const page = 4 * kib
+const read_only = Permissions {}
+const writable = Permissions { writable: true }
+
+// A table whose first gigabyte is mapped. It's one page if `physical` is aligned.
+fn with_gigabyte(physical: Physical, max_tables: Size) -> PageTable {
+  var table = PageTable.new(max_tables)
+  table.map(0, physical, gib, writable)
+  table
+}
+
+fn protect_and_undo(edit table: PageTable, at: Virtual, size: u64) -> Int {
+  table.protect(at, size, read_only)
+  table.protect(at, size, writable)
+  table.used_tables()
+}
+
+fn map_and_undo(edit table: PageTable, at: Virtual, physical: Physical, size: u64) -> Int {
+  table.map(at, physical, size, writable)
+  table.unmap(at, size)
+  table.used_tables()
+}
+
+fn unmap_and_undo(edit table: PageTable, at: Virtual) -> Int {
+  table.unmap(at, page)
+  table.map(at, Physical(u64(at) + page), page, writable)
+  table.used_tables()
+}
+
+fn main() {
+  var rng = random.new(1)
+  pages = timing.inputs(List.filled_by(4096, _ => Virtual(u64(rng.below(1 << 18)) * page)))
+  gigabytes = timing.inputs([Virtual(gib), Virtual(2 * gib)])
+  half = timing.inputs([u64(1) << 47])
+  origin = timing.inputs([Virtual(0)])
+
+  var large = with_gigabyte(0, 1024)
+  var small = with_gigabyte(Physical(page), 2048)
+  var full = with_gigabyte(Physical(page), 515)
+  var unused = PageTable.new(257)
+
+  report = timing.run((edit bench) => {
+    bench.time("translate, in a 1 GiB page", pages, at => large.translate(at, :read, :kernel))
+    bench.time("translate, in 4 KiB pages", pages, at => small.translate(at, :read, :kernel))
+    bench.time("unmap and map 4 KiB", pages, at => unmap_and_undo(edit small, at))
+    bench.time("protect 4 KiB and undo", pages, at => protect_and_undo(edit small, at, page))
+    bench.time("the same, with no free table", pages, at => protect_and_undo(edit full, at, page))
+    bench.time(
+      "split 1 GiB to 4 KiB and rejoin",
+      pages,
+      at => protect_and_undo(edit large, at, page),
+    )
+    bench.time(
+      "map and unmap 1 GiB, aligned",
+      gigabytes,
+      at => map_and_undo(edit large, at, 0, gib),
+    )
+    bench.time(
+      "map and unmap 1 GiB of 4 KiB pages",
+      gigabytes,
+      at => map_and_undo(edit large, at, 0x1000, gib),
+    )
+    bench.time(
+      "protect 1 GiB of 4 KiB pages and undo",
+      origin,
+      at => protect_and_undo(edit small, at, gib),
+    )
+    bench.time("the same, with no free tables", origin, at => protect_and_undo(edit full, at, gib))
+    bench.time(
+      "map and unmap 128 TiB, aligned",
+      half,
+      size => map_and_undo(edit unused, 0, 0, size),
+    )
+  })
+
+  Console.print(report.text())
+}
