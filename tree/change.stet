@@ -34,6 +34,16 @@ pub fn Change.in_place(self, current: Entry, level: Level, part: Pages) -> Entry
   if part.fills(level) or whole == current { whole } else { none }
 }
 
+// Makes the change to a row of entries at level 0, the first of which is for `page`.
+pub simd fn Change.apply_to_row(self, edit row: [Entry], page: PageNumber) {
+  match self {
+    :map(offset, permissions) =>
+      entry.write_run(edit row, 0, entry.leaf(page + offset, permissions, 0))
+    :unmap => row.fill(entry.empty)
+    :protect(permissions) => for edit leaf in row { leaf = leaf.with_permissions(permissions) }
+  }
+}
+
 // The number of tables that the change adds if it has to split every entry that it can't replace,
 // from this level down.
 pub fn Change.split_count(self, level: Level, range: Pages) -> Int {

@@ -96,6 +96,15 @@ pub fn Entry.advanced(self, count: Slot, level: Level) -> Entry {
   Entry(u64(self) +% step *% u64(count))
 }
 
+pub inline fn write_run(edit row: [Entry], level: Level, first: Entry) {
+  step = first.advanced(1, level) -% first
+  var next = first
+  for edit each in row {
+    each = next
+    next = next +% step
+  }
+}
+
 // For a large leaf or an empty entry, returns the first entry of the run that says the same thing
 // in a table at `lower_level`.
 pub fn Entry.split(self, lower_level: Level) -> Entry {

@@ -35,12 +35,12 @@ pub fn Memory.new(base: Frame, capacity: Size) -> Memory {
 pub fn Memory.used_count(self) -> Int { @tables.size - @free_count }
 
 // Takes a free table, and fills it with the run that starts with `first`.
-pub fn Memory.allocate(edit self, level: Level, first: Entry) -> TableId {
+pub simd fn Memory.allocate(edit self, level: Level, first: Entry) -> TableId {
   require @free_count > 0
 
   @free_count -= 1
   id = @free[@free_count]
-  write_run(edit @tables[id], level, first)
+  entry.write_run(edit @tables[id], level, first)
   @breaks[id] = 0
   id
 }
@@ -82,11 +82,37 @@ pub fn Memory.set(edit self, id: TableId, level: Level, slot: Slot, value: Entry
   @breaks[id] = u16(breaks)
 }
 
+// Lets `update` change the entries from `first` to `last` of a table at level 0, all in one go.
+pub fn Memory.update_row(
+  edit self,
+  id: TableId,
+  first: Slot,
+  last: Slot,
+  update: fn(edit [Entry]),
+) {
+  edit entries = @tables[id]
+
+  // The breaks that can change are those in the row, and between it and its two neighbors.
+  from = max(first - 1, 0)
+  to = min(last + 2, slot_count)
+  elsewhere = if to - from == slot_count {
+    0
+  } else {
+    Int(@breaks[id]) - count_breaks(entries[from..to], 0)
+  }
+
+  update(edit entries[first..last + 1])
+  @breaks[id] = u16(elsewhere + count_breaks(entries[from..to], 0))
+}
+
+// Whether the table is all empty, or all one run of leaves.
+pub fn Memory.is_one_run(self, id: TableId) -> Bool { @breaks[id] == 0 }
+
 // Returns the one entry, a level up, that says all that this table does, if there is one.
 pub fn Memory.collapsed(self, id: TableId, level: Level) -> Entry? {
   require level < entry.root_level
 
-  if @breaks[id] == 0 { @tables[id][0].joined(level + 1) } else { none }
+  if @is_one_run(id) { @tables[id][0].joined(level + 1) } else { none }
 }
 
 // Like `collapsed`, for entries that aren't in the memory and so have no count.
@@ -96,7 +122,7 @@ pub fn collapse(entries: [Entry; slot_count], level: Level) -> Entry? {
   if count_breaks(entries, level) == 0 { entries[0].joined(level + 1) } else { none }
 }
 
-fn count_breaks(entries: [Entry], level: Level) -> Int {
+simd fn count_breaks(entries: [Entry], level: Level) -> Int {
   var count = 0
   for i in 1..entries.size { count += Int(is_break(entries[i - 1], entries[i], level)) }
   count
@@ -105,10 +131,4 @@ fn count_breaks(entries: [Entry], level: Level) -> Int {
 // A link is never part of a run, even if two tables happen to lie one large page apart.
 fn is_break(left: Entry, right: Entry, level: Level) -> Bool {
   left.is_link(level) | (right != left.advanced(1, level))
-}
-
-fn write_run(edit entries: [Entry], level: Level, first: Entry) {
-  require entries.size <= slot_count
-
-  for i in 0..entries.size { entries[i] = first.advanced(i, level) }
 }

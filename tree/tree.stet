@@ -45,6 +45,10 @@ pub fn Tree.find_hole(self, range: Pages) -> PageNumber? {
 fn Tree.find_in(self, table: TableId, level: Level, range: Pages, is_mapped: Bool) -> PageNumber? {
   decreases level
 
+  if @memory.is_one_run(table) {
+    return if @memory.get(table, 0).is_present() == is_mapped { range.first } else { none }
+  }
+
   for part in range.parts(level) {
     found = @memory.get(table, slot_of(part.first, level))
     if found.is_link(level) {
@@ -78,6 +82,14 @@ fn Tree.forecast(
   decreases level
 
   var entries = @memory.copy_of(table), growth = 0
+  if level == 0 {
+    change.apply_to_row(
+      edit entries[slot_of(range.first, 0)..slot_of(range.last, 0) + 1],
+      range.first,
+    )
+    return (0, memory.collapse(entries, 0))
+  }
+
   for part in range.parts(level) {
     edit current = entries[slot_of(part.first, level)]
     if change.in_place(current, level, part) is some(updated) {
@@ -113,6 +125,15 @@ pub fn Tree.apply(edit self, range: Pages, change: Change) {
 // Returns false if it skipped part of the range for lack of a free table.
 fn Tree.apply_in(edit self, table: TableId, level: Level, range: Pages, change: Change) -> Bool {
   decreases level
+
+  // Nothing is split or joined at level 0, so several entries there are changed by vector loops.
+  if level == 0 and range.size() > 1 {
+    @memory.update_row(table, slot_of(range.first, 0), slot_of(range.last, 0), (edit row) => {
+      change.apply_to_row(edit row, range.first)
+    })
+
+    return true
+  }
 
   var is_complete = true
   for part in range.parts(level) {
