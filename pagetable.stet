@@ -13,7 +13,7 @@ import ./tree/address { Frame, frame_address, frame_count, page_bits, page_bytes
 import ./tree/change { Change }
 import ./tree/entry { Entry, Level, span }
 import ./tree/pages { PageNumber, Pages, address_of, page_of, pages_per_half }
-import ./tree/tree { Tree }
+import ./tree/tree { Scope, Tree }
 
 pub type Virtual = address.Virtual
 pub type Physical = address.Physical
@@ -90,8 +90,9 @@ pub fn PageTable.map(
 
   frame = first_frame(physical, whole_pages(size))
   range = pages_from(virtual, size) else return
-  if @tree.find_mapped(range) is some(page) { fail :already_mapped(address_of(page)) }
-  @commit(range, :map(frame - range.first, permissions))
+  scope = @tree.scope_of(range)
+  if @tree.find_mapped(scope) is some(page) { fail :already_mapped(address_of(page)) }
+  @commit(scope, :map(frame - range.first, permissions))
 }
 
 // Like `map`, but replaces whatever the range held.
@@ -106,7 +107,7 @@ pub fn PageTable.remap(
 
   frame = first_frame(physical, whole_pages(size))
   range = pages_from(virtual, size) else return
-  @commit(range, :map(frame - range.first, permissions))
+  @commit(@tree.scope_of(range), :map(frame - range.first, permissions))
 }
 
 // Unmaps whatever is mapped in the range. Cutting into a large page takes new tables, so even this
@@ -115,7 +116,7 @@ pub fn PageTable.unmap(edit self, virtual: Virtual, size: u64) fails Refusal {
   claim if fails { identical(self, old self) }
 
   range = pages_from(virtual, size) else return
-  @commit(range, :unmap)
+  @commit(@tree.scope_of(range), :unmap)
 }
 
 // Sets the permissions of a range, all of which has to be mapped.
@@ -124,16 +125,17 @@ pub fn PageTable.protect(edit self, virtual: Virtual, size: u64, permissions: Pe
   claim if fails { identical(self, old self) }
 
   range = pages_from(virtual, size) else return
-  if @tree.find_hole(range) is some(page) { fail :not_mapped(address_of(page)) }
-  @commit(range, :protect(permissions))
+  scope = @tree.scope_of(range)
+  if @tree.find_hole(scope) is some(page) { fail :not_mapped(address_of(page)) }
+  @commit(scope, :protect(permissions))
 }
 
-fn PageTable.commit(edit self, range: Pages, change: Change) fails Refusal {
+fn PageTable.commit(edit self, scope: Scope, change: Change) fails Refusal {
   claim if fails { identical(self, old self) }
 
-  shortfall = @tree.shortfall(range, change)
+  shortfall = @tree.shortfall(scope, change)
   if shortfall > 0 { fail :out_of_tables(shortfall) }
-  @tree.apply(range, change)
+  @tree.apply(scope, change)
 }
 
 // Returns where an access goes, or fails with the reason for its fault.

@@ -32,14 +32,42 @@ pub fn Tree.walk(self, page: PageNumber) -> (Entry, Level) {
   (@memory.get(table, slot_of(page, 0)), 0)
 }
 
+// A range, and the lowest table that holds all of it. Work on the range starts there and not at the
+// root, which matters most for a small one. It's only valid until the tree changes.
+pub type Scope {
+  range: Pages,
+  level: Level,
+
+  // The tables on the way down, by their level. Those below `level` mean nothing.
+  path: [TableId; root_level + 1],
+}
+
+fn Scope.table(self) -> TableId { @path[@level] }
+
+pub fn Tree.scope_of(self, range: Pages) -> Scope {
+  var path = [root; root_level + 1]
+  for level in reverse 1..root_level + 1 {
+    found = @memory.get(path[level], slot_of(range.first, level))
+
+    // A range that fills an entry stops above it, where the entry can be replaced in one step.
+    if not found.is_link(level) or range.touched_count(level) > 1 or range.fills(level) {
+      return Scope { range, level, path }
+    }
+
+    path[level - 1] = @memory.follow(found)
+  }
+
+  Scope { range, level: 0, path }
+}
+
 // Returns the first page of the range that's mapped.
-pub fn Tree.find_mapped(self, range: Pages) -> PageNumber? {
-  @find_in(root, root_level, range, true)
+pub fn Tree.find_mapped(self, scope: Scope) -> PageNumber? {
+  @find_in(scope.table(), scope.level, scope.range, true)
 }
 
 // Returns the first page of the range that isn't mapped.
-pub fn Tree.find_hole(self, range: Pages) -> PageNumber? {
-  @find_in(root, root_level, range, false)
+pub fn Tree.find_hole(self, scope: Scope) -> PageNumber? {
+  @find_in(scope.table(), scope.level, scope.range, false)
 }
 
 fn Tree.find_in(self, table: TableId, level: Level, range: Pages, is_mapped: Bool) -> PageNumber? {
@@ -62,11 +90,12 @@ fn Tree.find_in(self, table: TableId, level: Level, range: Pages, is_mapped: Boo
 }
 
 // Returns how many tables too few the memory has for the result of a change, or 0 if it would fit.
-pub fn Tree.shortfall(self, range: Pages, change: Change) -> Int {
+pub fn Tree.shortfall(self, scope: Scope, change: Change) -> Int {
   // There's usually room even for the worst case, and then no walk is needed.
-  if change.split_count(root_level, range) <= @memory.free_count { return 0 }
+  if change.split_count(scope.level, scope.range) <= @memory.free_count { return 0 }
 
-  (growth, _) = @forecast(root, root_level, range, change)
+  // The scope's own table and those above it don't matter. They're only freed if none are added.
+  (growth, _) = @forecast(scope.table(), scope.level, scope.range, change)
   max(growth - @memory.free_count, 0)
 }
 
@@ -117,9 +146,14 @@ fn Tree.forecast(
 // skips what it has no table for, and a second pass finishes the job. Making a change twice does no
 // harm. Two passes are enough, since no table is freed above one that's added: the first pass frees
 // all that will be freed.
-pub fn Tree.apply(edit self, range: Pages, change: Change) {
-  if @apply_in(root, root_level, range, change) { return }
-  if not @apply_in(root, root_level, range, change) { panic("the forecast said that it would fit") }
+pub fn Tree.apply(edit self, scope: Scope, change: Change) {
+  is_complete = @apply_in(scope.table(), scope.level, scope.range, change)
+    or @apply_in(scope.table(), scope.level, scope.range, change)
+  if not is_complete { panic("the forecast said that the change would fit") }
+
+  for level in scope.level + 1..root_level + 1 {
+    if not @join(scope.path[level], level, slot_of(scope.range.first, level)) { break }
+  }
 }
 
 // Returns false if it skipped part of the range for lack of a free table.
@@ -150,7 +184,7 @@ fn Tree.apply_in(edit self, table: TableId, level: Level, range: Pages, change: 
       }
 
       if not @apply_in(child, level - 1, part, change) { is_complete = false }
-      @join(table, level, slot)
+      _ = @join(table, level, slot)
     } else {
       is_complete = false
     }
@@ -166,12 +200,14 @@ fn Tree.split(edit self, table: TableId, level: Level, slot: Slot) -> TableId {
   child
 }
 
-// Replaces a link with one entry, and frees its table, if one entry can say the same thing.
-fn Tree.join(edit self, table: TableId, level: Level, slot: Slot) {
+// Replaces a link with one entry, and frees its table, if one entry can say the same thing. Returns
+// whether it did.
+fn Tree.join(edit self, table: TableId, level: Level, slot: Slot) -> Bool {
   child = @memory.follow(@memory.get(table, slot))
-  joined = @memory.collapsed(child, level - 1) else return
+  joined = @memory.collapsed(child, level - 1) else return false
   @memory.set(table, level, slot, joined)
   @memory.release(child)
+  true
 }
 
 // Frees a table and all those below it. Tables at level 0 have no links, so they aren't even read.
