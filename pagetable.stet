@@ -87,6 +87,8 @@ pub fn PageTable.map(
   permissions: Permissions,
 ) fails Refusal {
   claim if fails { identical(self, old self) }
+  claim never allocates
+  claim terminates
 
   frame = first_frame(physical, whole_pages(size))
   range = pages_from(virtual, size) else return
@@ -104,6 +106,8 @@ pub fn PageTable.remap(
   permissions: Permissions,
 ) fails Refusal {
   claim if fails { identical(self, old self) }
+  claim never allocates
+  claim terminates
 
   frame = first_frame(physical, whole_pages(size))
   range = pages_from(virtual, size) else return
@@ -114,6 +118,8 @@ pub fn PageTable.remap(
 // can run out of them.
 pub fn PageTable.unmap(edit self, virtual: Virtual, size: u64) fails Refusal {
   claim if fails { identical(self, old self) }
+  claim never allocates
+  claim terminates
 
   range = pages_from(virtual, size) else return
   @commit(@tree.scope_of(range), :unmap)
@@ -123,6 +129,8 @@ pub fn PageTable.unmap(edit self, virtual: Virtual, size: u64) fails Refusal {
 pub fn PageTable.protect(edit self, virtual: Virtual, size: u64, permissions: Permissions)
     fails Refusal {
   claim if fails { identical(self, old self) }
+  claim never allocates
+  claim terminates
 
   range = pages_from(virtual, size) else return
   scope = @tree.scope_of(range)
@@ -142,6 +150,12 @@ fn PageTable.commit(edit self, scope: Scope, change: Change) fails Refusal {
 pub fn PageTable.translate(self, virtual: Virtual, access: Access, mode: Mode) -> Physical
     fails Fault {
   claim succeeds == (@lookup(virtual) is some(found) and allows(found.permissions, access, mode))
+  claim if succeeds and @lookup(virtual) is some(found) {
+    u64(result) - u64(found.physical) == u64(virtual) - u64(found.virtual)
+  }
+
+  claim never allocates
+  claim terminates
 
   page = page_of(virtual) else fail :not_canonical
   (leaf, level) = @tree.walk(page)
@@ -165,6 +179,9 @@ spec fn allows(permissions: Permissions, access: Access, mode: Mode) -> Bool {
 
 // Returns the page that an address is in, whatever its permissions are.
 pub fn PageTable.lookup(self, virtual: Virtual) -> Mapping? {
+  claim never allocates
+  claim terminates
+
   page = try page_of(virtual)
   (leaf, level) = @tree.walk(page)
   if leaf.is_present() { mapping_of(leaf, level, page) } else { none }

@@ -46,6 +46,8 @@ pub type Parts { start: Size, last: PageNumber, level: Level }
 
 pub Parts is Iterator {
   fn next(edit self) -> Pages? {
+    claim result is none or old @start < @start <= @last + 1
+
     if @start > @last { return none }
     part = Pages { first: @start, last: min(@start | (span(@level) - 1), @last) }
     @start = part.last + 1
