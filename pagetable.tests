@@ -200,3 +200,34 @@ test "a range with a hole isn't protected at all" {
   expect table.protect(0, 3 * page, read_only) fails :not_mapped(0x2000)
   expect table.translate(0, :write, :kernel) succeeds
 }
+
+test "every change checks its range" {
+  var table = PageTable.new(16)
+  expect table.remap(0, 1, page, writable) fails :misaligned
+  expect table.remap(0, 0xf_ffff_ffff_f000, 2 * page, writable) fails :outside_physical_space
+  expect table.unmap(0, page - 1) fails :misaligned
+  expect table.protect(0x800, page, writable) fails :misaligned
+
+  // This would reach from the lower half across the gap, and into the upper.
+  across = u64(upper_half) + page
+  expect table.unmap(0, across) fails :outside_virtual_space
+  expect table.protect(0, across, writable) fails :outside_virtual_space
+  expect table.unmap(upper_half, u64(0) -% page) fails :outside_virtual_space
+}
+
+test "any numbers are either refused or mapped" (virtual: u64, physical: u64, size: u64) {
+  mask = ~(each(1, page, gib) - 1)
+  (at, to, bytes) = (Virtual(virtual & mask), Physical(physical & mask), size & mask)
+  var table = PageTable.new(8)
+  table.map(at, to, bytes, writable) catch _ {
+    expect table.used_tables() == 1
+    return
+  }
+
+  if bytes > 0 {
+    expect table.translate(at + Virtual(bytes - 1), :write, :kernel) == to + Physical(bytes - 1)
+  }
+
+  table.unmap(at, bytes)
+  expect table.used_tables() == 1
+}

@@ -1,0 +1,62 @@
+// Runs the built package on the largest ranges there are, and on millions of small pages.
+
+import pagetable { PageTable, Permissions, Physical, Virtual, gib, kib }
+
+const page = 4 * kib
+const half: u64 = 1 << 47
+const upper_half = Virtual(0xffff_8000_0000_0000)
+const read_only = Permissions {}
+const writable = Permissions { writable: true }
+
+fn ensure(condition: Bool, what: Str) {
+  if not condition { panic("expected that {what}") }
+}
+
+fn whole_address_space() {
+  var table = PageTable.new(513)
+  table.map(0, 0, half, writable)
+  table.map(upper_half, Physical(half), half, writable)
+  ensure(table.used_tables() == 513, "256 TiB takes the root and 512 tables")
+
+  // It would take 2^26 tables of small pages, and 2^17 tables above those.
+  var lacking = 0
+  table.remap(0, Physical(page), half, writable) catch :out_of_tables(short_by) {
+    lacking = short_by
+  }
+
+  ensure(lacking == (1 << 26) + (1 << 17), "a misaligned half is refused with its exact need")
+
+  table.protect(0, half, read_only)
+  last = Virtual(u64.max_value())
+  ensure(table.translate(last, :write, :kernel) == Physical(2 * half - 1), "the upper half is kept")
+
+  table.unmap(0, half)
+  table.unmap(upper_half, half)
+  ensure(table.used_tables() == 1, "only the root is left")
+}
+
+// Its memory has exactly the tables that the small pages need.
+fn small_pages(size: u64) {
+  gigabytes = Int(size / gib)
+  var table = PageTable.new(1 + gigabytes.ceil_div(512) + gigabytes * 513)
+  table.map(0, Physical(page), size, writable)
+  ensure(table.free_tables() == 0, "every table is used")
+
+  table.protect(Virtual(page), size - 2 * page, read_only)
+  for at in u64(0)..size by Int(page) {
+    found = table.lookup(Virtual(at)) else panic("every page is mapped")
+    ensure(found.physical == Physical(at + page), "protecting moves nothing")
+    ensure(
+      found.permissions.writable == (at == 0 or at == size - page),
+      "only the ends are writable",
+    )
+  }
+
+  for at in u64(0)..size by Int(page) { table.remap(Virtual(at), Physical(at), page, writable) }
+  ensure(table.used_tables() == 1 + gigabytes.ceil_div(512), "the pages are joined into gigabytes")
+}
+
+fn main() {
+  whole_address_space()
+  small_pages(16 * gib)
+}
