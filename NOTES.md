@@ -20,3 +20,12 @@ SPEC.md is a brief, so these were decided here.
 5. The tables are as few as they can be. A stretch that could be one large entry is one, and a
    table that empties is freed.
 6. I'm only told that table space has run out if the result of my change really wouldn't fit.
+
+## Other rules
+- A change of size 0 does nothing, but its addresses still have to be valid.
+- The kernel may use a user's pages, and may not write to read-only ones. That's x86-64 with CR0.WP
+  set, and without SMEP or SMAP.
+- Any physical memory may be mapped, more than once too, and so may the memory that holds the tables.
+- Pages from separate calls are joined like any others, so `lookup` may return a page that's larger
+  than the range that was mapped.
+- A freed table isn't cleared until it's used again, so `read_word` can show its old entries.
