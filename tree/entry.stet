@@ -26,7 +26,7 @@ pub fn span(level: Level) -> Int { 1 << (slot_bits * level) }
 
 // Whether a leaf at this level can start at the frame. There are no pages of 512 GiB.
 pub fn can_start_leaf(frame: Int, level: Level) -> Bool {
-  claim result == (level < 3 and frame % span(level) == 0) by { cases level }
+  claim result == (level < 3 and frame % span(level) == 0)
 
   level < root_level and frame & (span(level) - 1) == 0
 }
