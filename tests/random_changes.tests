@@ -1,9 +1,11 @@
 // Makes random changes to a page table and to the model. After each one, the whole tree is read
-// back and compared, so every address is checked, inside the range and outside it.
+// back and compared, so every address is checked, inside the range and outside it. Each word of the
+// memory is compared with the plain version's too.
 
 import pagetable { PageTable, Permissions, Physical, Refusal, Virtual }
 import random { Rng }
 import ./model { Model, Stretch, huge, large }
+import ./plain { PlainTable }
 import ./processor { read_tree }
 
 type Kind = map | remap | unmap | protect
@@ -86,6 +88,15 @@ fn Step.on_table(self, edit table: PageTable) fails Refusal {
   }
 }
 
+fn Step.on_plain(self, edit plain: PlainTable) {
+  Stretch { start, end, offset, permissions } = @range
+  plain.change(start, end, match @kind {
+    :map | :remap => :map(offset, permissions)
+    :unmap => :unmap
+    :protect => :protect(permissions)
+  })
+}
+
 // Compares `lookup` and `translate` with the model, at the last byte of a page.
 fn check_page(table: PageTable, model: Model, page: Int) {
   at = virtual(page) + 4095
@@ -110,11 +121,15 @@ fn check_page(table: PageTable, model: Model, page: Int) {
 
 fn check_steps(steps: [Step], max_tables: Size) {
   var table = PageTable.new(max_tables, 0x20_0000), model = Model {}
+  var plain = PlainTable.new(max_tables, 0x20_0000)
   for step in steps {
     var expected: Refusal? = none, actual: Refusal? = none
     { model = step.on_model(model, max_tables) } catch refusal { expected = refusal }
     step.on_table(edit table) catch refusal { actual = refusal }
     expect actual == expected
+
+    if expected is none { step.on_plain(edit plain) }
+    plain.check_memory(table)
 
     reading = read_tree(table)
     expect reading.model == model
@@ -140,4 +155,32 @@ test "with room for many splits, it agrees with the model" (seed: u32) {
 test "with room for gigabytes of small pages, it agrees with the model" {
   set_time_limit(120s)
   check_steps(random_steps(u32(each(1..=4)), 20), 1100)
+}
+
+// Steps of a few pages, around the edges of three small tables. The frames are often in line with
+// their neighbors, so the tables fill, join and empty one page at a time.
+fn small_steps(seed: u32, count: Int) -> List<Step> {
+  var rng = random.new(seed), steps = List<Step>()
+  origin = pick(edit rng, origins) + huge - large
+  usual = pick(edit rng, [0, 1, large]) - origin + huge - large
+  for i in 0..count {
+    is_whole = i == 0 or rng.chance(0.1)
+    start = origin + rng.below(3) * large + (if is_whole { 0 } else { rng.between(-2, 2) })
+    range = Stretch {
+      start,
+      end: start
+        + (if is_whole { rng.between(1, 3) * large } else { pick(edit rng, [1, 1, 1, 3]) }),
+      offset: usual + pick(edit rng, [0, 0, 0, 0, 0, 7]),
+      permissions: Permissions { writable: rng.chance(0.8) },
+    }
+
+    steps.push(Step { kind: pick(edit rng, Kind.all), range })
+  }
+
+  steps
+}
+
+test "with changes of a few pages, it agrees with the model" (seed: u32) {
+  set_time_limit(120s)
+  check_steps(small_steps(seed, 80), 5 + Int(seed) % 6)
 }
