@@ -9,10 +9,10 @@
 
 pub module
 
-import ./tree/address { Frame, frame_address, frame_count, page_bits, page_bytes }
+import ./tree/address { Frame, frame_count, page_bits, page_bytes }
 import ./tree/change { Change }
-import ./tree/entry { Entry, Level, span }
-import ./tree/pages { PageNumber, Pages, address_of, page_of, pages_per_half }
+import ./tree/entry { Entry, Level, page_size }
+import ./tree/pages { Pages, address_of, is_canonical, page_of, pages_per_half }
 import ./tree/tree { Scope, Tree }
 
 pub type Virtual = address.Virtual
@@ -86,15 +86,15 @@ pub fn PageTable.map(
   size: u64,
   permissions: Permissions,
 ) fails Refusal {
-  claim if fails { identical(self, old self) }
+  tested claim if fails { identical(self, old self) }
   claim never allocates
   claim terminates
 
-  frame = first_frame(physical, whole_pages(size))
+  _ = first_frame(physical, whole_pages(size))
   range = pages_from(virtual, size) else return
   scope = @tree.scope_of(range)
   if @tree.find_mapped(scope) is some(page) { fail :already_mapped(address_of(page)) }
-  @commit(scope, :map(frame - range.first, permissions))
+  @commit(scope, :put(entry.leaf(virtual, physical, permissions)))
 }
 
 // Like `map`, but replaces whatever the range held.
@@ -105,30 +105,30 @@ pub fn PageTable.remap(
   size: u64,
   permissions: Permissions,
 ) fails Refusal {
-  claim if fails { identical(self, old self) }
+  tested claim if fails { identical(self, old self) }
   claim never allocates
   claim terminates
 
-  frame = first_frame(physical, whole_pages(size))
+  _ = first_frame(physical, whole_pages(size))
   range = pages_from(virtual, size) else return
-  @commit(@tree.scope_of(range), :map(frame - range.first, permissions))
+  @commit(@tree.scope_of(range), :put(entry.leaf(virtual, physical, permissions)))
 }
 
 // Unmaps whatever is mapped in the range. Cutting into a large page takes new tables, so even this
 // can run out of them.
 pub fn PageTable.unmap(edit self, virtual: Virtual, size: u64) fails Refusal {
-  claim if fails { identical(self, old self) }
+  tested claim if fails { identical(self, old self) }
   claim never allocates
   claim terminates
 
   range = pages_from(virtual, size) else return
-  @commit(@tree.scope_of(range), :unmap)
+  @commit(@tree.scope_of(range), :put(entry.empty))
 }
 
 // Sets the permissions of a range, all of which has to be mapped.
 pub fn PageTable.protect(edit self, virtual: Virtual, size: u64, permissions: Permissions)
     fails Refusal {
-  claim if fails { identical(self, old self) }
+  tested claim if fails { identical(self, old self) }
   claim never allocates
   claim terminates
 
@@ -139,7 +139,7 @@ pub fn PageTable.protect(edit self, virtual: Virtual, size: u64, permissions: Pe
 }
 
 fn PageTable.commit(edit self, scope: Scope, change: Change) fails Refusal {
-  claim if fails { identical(self, old self) }
+  tested claim if fails { identical(self, old self) }
 
   shortfall = @tree.shortfall(scope, change)
   if shortfall > 0 { fail :out_of_tables(shortfall) }
@@ -147,26 +147,34 @@ fn PageTable.commit(edit self, scope: Scope, change: Change) fails Refusal {
 }
 
 // Returns where an access goes, or fails with the reason for its fault.
-pub fn PageTable.translate(self, virtual: Virtual, access: Access, mode: Mode) -> Physical
+pub inline fn PageTable.translate(self, virtual: Virtual, access: Access, mode: Mode) -> Physical
     fails Fault {
-  claim succeeds == (@lookup(virtual) is some(found) and allows(found.permissions, access, mode))
-  claim if succeeds and @lookup(virtual) is some(found) {
+  tested claim succeeds
+    == (@lookup(virtual) is some(found) and allows(found.permissions, access, mode))
+  tested claim if succeeds and @lookup(virtual) is some(found) {
     u64(result) - u64(found.physical) == u64(virtual) - u64(found.virtual)
   }
 
   claim never allocates
   claim terminates
 
-  page = page_of(virtual) else fail :not_canonical
-  (leaf, level) = @tree.walk(page)
-  if not leaf.is_present() { fail :not_present }
+  if not is_canonical(virtual) { fail :not_canonical }
+  (leaf, _) = @tree.walk(virtual)
+  needed = Permissions {
+    writable: access is :write,
+    executable: access is :execute,
+    user: mode is :user,
+  }
 
-  permissions = leaf.permissions()
-  if mode is :user and not permissions.user { fail :kernel_only }
-  if access is :write and not permissions.writable { fail :not_writable }
-  if access is :execute and not permissions.executable { fail :not_executable }
+  if not leaf.grants(needed) { fail fault_of(leaf, access, mode) }
+  leaf.physical_of(virtual)
+}
 
-  frame_address(leaf.frame()) + Physical(u64(virtual) & (page_size(level) - 1))
+// Returns the first reason why an entry doesn't allow an access.
+fn fault_of(leaf: Entry, access: Access, mode: Mode) -> Fault {
+  if leaf.is_empty() { return :not_present }
+  if mode is :user and not leaf.permissions().user { return :kernel_only }
+  if access is :write { :not_writable } else { :not_executable }
 }
 
 spec fn allows(permissions: Permissions, access: Access, mode: Mode) -> Bool {
@@ -182,37 +190,36 @@ pub fn PageTable.lookup(self, virtual: Virtual) -> Mapping? {
   claim never allocates
   claim terminates
 
-  page = try page_of(virtual)
-  (leaf, level) = @tree.walk(page)
-  if leaf.is_present() { mapping_of(leaf, level, page) } else { none }
+  if not is_canonical(virtual) { return none }
+  (leaf, level) = @tree.walk(virtual)
+  if leaf.is_empty() { none } else { mapping_of(leaf, level, virtual) }
 }
 
 // The number of tables in use, counting the root.
-pub fn PageTable.used_tables(self) -> Int { @tree.memory.used_count() }
+pub fn PageTable.used_tables(self) -> Int { @tree.memory.used_count }
 
-pub fn PageTable.free_tables(self) -> Int { @tree.memory.free_count }
+pub fn PageTable.free_tables(self) -> Int { @tree.memory.free_count() }
 
 // The physical address of the root table, which a kernel would load into CR3.
-pub fn PageTable.root(self) -> Physical { frame_address(@tree.memory.frame_of(tree.root)) }
+pub fn PageTable.root(self) -> Physical { @tree.memory.address_of(tree.root) }
 
 // Reads eight bytes of the simulated memory, as a processor does when it walks the tables. It's
 // none unless the address is a multiple of 8 inside that memory. A free table may hold stale
 // entries.
 pub fn PageTable.read_word(self, at: Physical) -> u64? {
   if u64(at) % 8 != 0 { return none }
-  u64(try @tree.memory.read(Int(u64(at) >> page_bits), Int(u64(at) % page_bytes / 8)))
+  @tree.memory.read(Int(u64(at) >> page_bits), Int(u64(at) % page_bytes / 8))
 }
 
-fn mapping_of(leaf: Entry, level: Level, page: PageNumber) -> Mapping {
+fn mapping_of(leaf: Entry, level: Level, virtual: Virtual) -> Mapping {
+  within = u64(virtual) & (page_size(level) - 1)
   Mapping {
-    virtual: address_of(page & ~(span(level) - 1)),
-    physical: frame_address(leaf.frame()),
+    virtual: virtual - Virtual(within),
+    physical: leaf.physical_of(virtual) - Physical(within),
     size: page_size(level),
     permissions: leaf.permissions(),
   }
 }
-
-fn page_size(level: Level) -> u64 { u64(span(level)) * page_bytes }
 
 fn whole_pages(bytes: u64) -> Size fails Refusal {
   if bytes % page_bytes != 0 { fail :misaligned }

@@ -56,6 +56,15 @@ test "the last page of each address space can be mapped" {
     == Mapping { virtual: last, physical: 0xf_ffff_ffff_f000, size: page, permissions: writable }
 }
 
+test "a run doesn't wrap around the end of physical memory" {
+  var table = PageTable.new(4)
+  table.map(0, Physical((1 << 52) - mib), mib, writable)
+  table.map(Virtual(mib), 0, mib, writable)
+  expect table.page_size(0) == page and table.page_size(mib) == page
+  expect table.translate(Virtual(mib - 1), :read, :kernel) == Physical((1 << 52) - 1)
+  expect table.translate(Virtual(mib), :read, :kernel) == 0
+}
+
 test "bad ranges are refused, and an empty one does nothing" {
   var table = PageTable.new(16)
   expect table.map(1, 0, page, writable) fails :misaligned

@@ -1,24 +1,23 @@
 const kernel_data = Permissions { writable: true }
 
-test "entries have the bits that the processor expects" {
-  expect leaf(0x12345, kernel_data, 0) == 0x8000_0000_1234_5003
-  expect leaf(0x200, Permissions { executable: true, user: true }, 1) == 0x20_0085
-  expect leaf(frame_count - 1, Permissions {}, 0) == 0x800f_ffff_ffff_f001
-  expect link(0x42) == 0x4_2007
+test "a leaf leads up or down to its frame, from either half" {
+  virtual = Virtual(each(u64(0), 0x7fff_ffff_f000, 0xffff_8000_0000_0000, 0xffff_ffff_ffff_f000))
+  physical = Physical(each(u64(0), 0x1234_5000, 0xf_ffff_ffff_f000))
+  made = leaf(virtual, physical, kernel_data)
+  expect made.physical_of(virtual + 0xfff) == physical + 0xfff
+  expect made.with_permissions(Permissions {}).physical_of(virtual) == physical
 }
 
-test "an empty entry splits into empty entries" {
-  expect empty.split(each(0..3)).advanced(511, 0) == empty
+test "the pages of one stretch have the same entry" {
+  expect leaf(0x5000, 0x2000, kernel_data) == leaf(0x6000, 0x3000, kernel_data)
+  expect leaf(0x5000, 0x2000, kernel_data) != leaf(0x6000, 0x2000, kernel_data)
 }
 
 test "a run is joined only if it's aligned, and never into a page of 512 GiB" {
-  expect leaf(512, kernel_data, 0).joined(1) == leaf(512, kernel_data, 1)
-  expect leaf(513, kernel_data, 0).joined(1) is none
-  expect leaf(512, kernel_data, 1).joined(2) is none
-  expect leaf(0, kernel_data, 2).joined(3) is none
-  expect empty.joined(3) == empty
-}
-
-test "a run doesn't wrap around the end of physical memory" {
-  expect leaf(frame_count - 1, kernel_data, 0).advanced(1, 0) != leaf(0, kernel_data, 0)
+  expect leaf(0, 0x20_0000, kernel_data).fits(1)
+  expect not leaf(0, 0x20_1000, kernel_data).fits(1)
+  expect not leaf(0, 0x20_0000, kernel_data).fits(2)
+  expect not leaf(0, 0, kernel_data).fits(3)
+  expect empty.fits(each(0..=3))
+  expect not link(1 << 40).fits(each(0..=3))
 }

@@ -1,134 +1,151 @@
 // The simulated physical memory that holds the tables.
 //
-// Beside each table is a count of its breaks: the entries that don't carry on the run of the entry
-// before. A table with no breaks is all empty, or all one stretch of contiguous memory with the
-// same permissions. So one comparison says whether a table can be freed or rejoined, with no scan.
+// It's one list of entries, with 512 for each frame. A table goes by the position of its first one.
 
-import ./address { Frame, frame_count }
-import ./entry { Entry, Level, Slot, slot_count }
+import ./address { Frame, Physical, frame_address, frame_count }
+import ./entry { Entry, Level, Position, Slot, slot_count, span }
+import ./pages { PageNumber, Pages, address_of, slot_of }
+import ./x86
 
-// A table's position in the memory.
-pub type TableId = Frame
+// Which addresses a table is for. `read` needs it to turn a leaf's offset into a physical address.
+data Coverage { first_page: PageNumber, level: Level }
 
 pub type Memory {
   base: Frame,
-  tables: List<[Entry; slot_count]>,
-  breaks: List<u16>,
 
-  // A stack of the tables that aren't in use. It has room for all of them, so it never grows.
-  free: List<TableId>,
-  pub readonly free_count: Size,
-}
+  // This starts as zeros, so the host only has to supply the parts that get used.
+  entries: List<Entry>,
+
+  // These go by a frame's index in this memory.
+  coverage: List<Coverage>,
+  pub readonly used_count: Size,
+
+  // A stack of the frames that have been freed. It has room for all of them, so it never grows.
+  freed: List<Size>,
+  freed_count: Size,
+} where entries.size >= slot_count
+
+// No table links to the one at position 0, so this is only found in a frame that was never used.
+const unwritten = Entry(0)
 
 pub fn Memory.new(base: Frame, capacity: Size) -> Memory {
-  require base + capacity <= frame_count
+  require capacity > 0, base + capacity <= frame_count
 
   Memory {
     base,
-    tables: List.filled(capacity, [entry.empty; slot_count]),
-    breaks: List.filled(capacity, u16(0)),
-    free: List.filled_by(capacity, i => capacity - 1 - i),
-    free_count: capacity,
+    entries: List.filled(capacity * slot_count, unwritten),
+    coverage: List.filled(capacity, Coverage { first_page: 0, level: 0 }),
+    used_count: 0,
+    freed: List.filled(capacity, 0),
+    freed_count: 0,
   }
 }
 
-pub fn Memory.used_count(self) -> Int { @tables.size - @free_count }
+pub fn Memory.free_count(self) -> Int { @coverage.size - @used_count }
 
-// Takes a free table, and fills it with the run that starts with `first`.
-pub simd fn Memory.allocate(edit self, level: Level, first: Entry) -> TableId {
-  require @free_count > 0
+// Takes a free frame for the table at `level` that covers `page`, and fills it with one entry.
+pub simd fn Memory.allocate(edit self, level: Level, page: PageNumber, fill: Entry) -> Position {
+  require @free_count() > 0
 
-  @free_count -= 1
-  id = @free[@free_count]
-  entry.write_run(edit @tables[id], level, first)
-  @breaks[id] = 0
-  id
+  // With none freed, the frames in use are the first ones.
+  var index = @used_count
+  if @freed_count > 0 {
+    @freed_count -= 1
+    index = @freed[@freed_count]
+  }
+
+  @used_count += 1
+  @coverage[index] = Coverage { first_page: page & ~(span(level) * slot_count - 1), level }
+  table = index * slot_count
+  @entries[table..table + slot_count].fill(fill)
+  table
 }
 
-pub fn Memory.release(edit self, id: TableId) {
-  @free[@free_count] = id
-  @free_count += 1
+pub fn Memory.release(edit self, table: Position) {
+  @freed[@freed_count] = table / slot_count
+  @freed_count += 1
+  @used_count -= 1
 }
 
-pub fn Memory.frame_of(self, id: TableId) -> Frame { @base + id }
+pub fn Memory.address_of(self, table: Position) -> Physical {
+  frame_address(@base + table / slot_count)
+}
 
-// Returns the table that a link leads to.
-pub fn Memory.follow(self, link: Entry) -> TableId { link.frame() - @base }
+pub fn Memory.at(self, position: Position) -> Entry { @entries[position] }
 
-pub fn Memory.get(self, id: TableId, slot: Slot) -> Entry { @tables[id][slot] }
+// Returns the position of a slot in the table that an entry links to, or none if it isn't a link.
+// Those others are larger than any position, so one comparison also serves as the bounds check.
+pub inline fn Memory.follow(self, link: Entry, slot: Slot) -> Position? {
+  claim if result is some(found) { found < @entries.size }
 
-pub fn Memory.copy_of(self, id: TableId) -> [Entry; slot_count] { @tables[id] }
+  position = u64(link) | u64(slot)
+  if position < u64(@entries.size) { Int(position) } else { none }
+}
+
+// Moves from an entry to a slot of the table below it, or stays where it is if there's no such
+// table.
+pub inline fn Memory.descend(self, from: Position, slot: Slot) -> Position {
+  position = u64(@entries[from]) | u64(slot)
+  if position < u64(@entries.size) { Int(position) } else { from }
+}
+
+pub fn Memory.get(self, table: Position, slot: Slot) -> Entry { @entries[table + slot] }
+
+pub fn Memory.set(edit self, table: Position, slot: Slot, value: Entry) {
+  @entries[table + slot] = value
+}
+
+// The entries that a range has in a table at level 0.
+pub fn Memory.row(self, table: Position, range: Pages) -> edit [Entry] {
+  @entries[table + slot_of(range.first, 0)..table + slot_of(range.last, 0) + 1]
+}
+
+pub fn Memory.copy_of(self, table: Position) -> [Entry; slot_count] {
+  var entries = [entry.empty; slot_count]
+  entries.copy_from(@entries[table..table + slot_count])
+  entries
+}
 
 // Reads an entry by its frame, as the processor would. It's none for a frame outside this memory.
-pub fn Memory.read(self, frame: Int, slot: Slot) -> Entry? {
-  (try @tables.get(frame - @base))[slot]
+pub fn Memory.read(self, frame: Int, slot: Slot) -> u64? {
+  index = frame - @base
+  Coverage { first_page, level } = try @coverage.get(index)
+  found = @get(index * slot_count, slot)
+  if found == unwritten or found.is_empty() { return 0 }
+  if found.is_link() { return x86.link(@address_of(found.table())) }
+
+  page = address_of(first_page + slot * span(level))
+  x86.leaf(found.physical_of(page), found.permissions(), level)
 }
-
-pub fn Memory.set(edit self, id: TableId, level: Level, slot: Slot, value: Entry) {
-  edit entries = @tables[id]
-  previous = replace(edit entries[slot], value)
-
-  var breaks = Int(@breaks[id])
-  if slot > 0 {
-    left = entries[slot - 1]
-    breaks += Int(is_break(left, value, level)) - Int(is_break(left, previous, level))
-  }
-
-  if slot < slot_count - 1 {
-    right = entries[slot + 1]
-    breaks += Int(is_break(value, right, level)) - Int(is_break(previous, right, level))
-  }
-
-  @breaks[id] = u16(breaks)
-}
-
-// Lets `update` change the entries from `first` to `last` of a table at level 0, all in one go.
-pub fn Memory.update_row(
-  edit self,
-  id: TableId,
-  first: Slot,
-  last: Slot,
-  update: fn(edit [Entry]),
-) {
-  edit entries = @tables[id]
-
-  // The breaks that can change are those in the row, and between it and its two neighbors.
-  from = max(first - 1, 0)
-  to = min(last + 2, slot_count)
-  elsewhere = if to - from == slot_count {
-    0
-  } else {
-    Int(@breaks[id]) - count_breaks(entries[from..to], 0)
-  }
-
-  update(edit entries[first..last + 1])
-  @breaks[id] = u16(elsewhere + count_breaks(entries[from..to], 0))
-}
-
-// Whether the table is all empty, or all one run of leaves.
-pub fn Memory.is_one_run(self, id: TableId) -> Bool { @breaks[id] == 0 }
 
 // Returns the one entry, a level up, that says all that this table does, if there is one.
-pub fn Memory.collapsed(self, id: TableId, level: Level) -> Entry? {
-  require level < entry.root_level
-
-  if @is_one_run(id) { @tables[id][0].joined(level + 1) } else { none }
+pub fn Memory.collapsed(self, table: Position, level: Level, changed: Pages) -> Entry? {
+  collapse(@entries[table..table + slot_count], level, changed)
 }
 
-// Like `collapsed`, for entries that aren't in the memory and so have no count.
-pub fn collapse(entries: [Entry; slot_count], level: Level) -> Entry? {
-  require level < entry.root_level
+// If a table has an entry that differs from those that were just changed, it's most often next to
+// them. Looking there first saves a scan for each page when a table is filled or emptied in order.
+pub inline fn collapse(entries: [Entry], level: Level, changed: Pages) -> Entry? {
+  require entries.size == slot_count, level < entry.root_level
 
-  if count_breaks(entries, level) == 0 { entries[0].joined(level + 1) } else { none }
+  first = slot_of(changed.first, level)
+  last = slot_of(changed.last, level)
+  candidate = entries[first]
+  is_uniform = candidate.fits(level + 1)
+    and entries[(last + 1) % slot_count] == candidate
+    and entries[(first + slot_count - 1) % slot_count] == candidate
+    and all_equal(entries, candidate)
+  if is_uniform { candidate } else { none }
 }
 
-simd fn count_breaks(entries: [Entry], level: Level) -> Int {
-  var count = 0
-  for i in 1..entries.size { count += Int(is_break(entries[i - 1], entries[i], level)) }
-  count
-}
+simd fn all_equal(entries: [Entry], expected: Entry) -> Bool {
+  require entries.size == slot_count
 
-// A link is never part of a run, even if two tables happen to lie one large page apart.
-fn is_break(left: Entry, right: Entry, level: Level) -> Bool {
-  left.is_link(level) | (right != left.advanced(1, level))
+  for start in 0..slot_count by 64 {
+    var differences: u64 = 0
+    for i in 0..64 { differences |= u64(entries[start + i]) ^ u64(expected) }
+    if differences != 0 { return false }
+  }
+
+  true
 }

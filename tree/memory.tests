@@ -2,40 +2,49 @@ import ./address { Permissions }
 
 const read_only = Permissions {}
 
+fn only(page: PageNumber) -> Pages { Pages { first: page, last: page } }
+
 test "a released table is used again" {
   var memory = Memory.new(100, 2)
-  first = memory.allocate(0, entry.empty)
-  second = memory.allocate(0, entry.empty)
-  expect memory.frame_of(first) == 100 and memory.frame_of(second) == 101
-  expect memory.free_count == 0 and memory.used_count() == 2
+  first = memory.allocate(0, 0, entry.empty)
+  second = memory.allocate(0, 512, entry.empty)
+  expect memory.address_of(first) == 100 * 4096 and memory.address_of(second) == 101 * 4096
+  expect memory.free_count() == 0 and memory.used_count == 2
 
-  memory.set(first, 0, 7, entry.leaf(1, read_only, 0))
+  memory.set(first, 7, entry.leaf(0, 0x1000, read_only))
   memory.release(first)
-  expect memory.allocate(0, entry.empty) == first
-  expect memory.collapsed(first, 0) == entry.empty
+  expect memory.allocate(0, 0, entry.empty) == first
+  expect memory.collapsed(first, 0, only(0)) == entry.empty
 }
 
 test "only frames of the memory can be read" {
   var memory = Memory.new(100, 1)
-  _ = memory.allocate(0, entry.leaf(8, read_only, 0))
-  expect memory.read(100, 2) == entry.leaf(10, read_only, 0)
+  expect memory.read(100, 2) == 0
+  _ = memory.allocate(0, 513, entry.leaf(0x20_0000, 0x8000, read_only))
+  expect memory.read(100, 2) == x86.leaf(0xa000, read_only, 0)
   expect memory.read(each(99, 101), 0) is none
 }
 
 test "a table collapses again once its odd entry is put back" {
-  slot = each(0, 1, 510, 511)
+  slot = each(0, 1, 63, 64, 510, 511)
+  changed = only(each(slot, 300))
+  large = entry.leaf(0, 0x20_0000, read_only)
   var memory = Memory.new(0, 1)
-  id = memory.allocate(0, entry.leaf(512, read_only, 0))
-  memory.set(id, 0, slot, each(entry.empty, entry.leaf(512 + slot, Permissions { user: true }, 0)))
-  expect memory.collapsed(id, 0) is none
+  table = memory.allocate(0, 0, large)
+  memory.set(table, slot, each(entry.empty, large.with_permissions(Permissions { user: true })))
+  expect memory.collapsed(table, 0, changed) is none
 
-  memory.set(id, 0, slot, entry.leaf(512 + slot, read_only, 0))
-  expect memory.collapsed(id, 0) == entry.leaf(512, read_only, 1)
+  memory.set(table, slot, large)
+  expect memory.collapsed(table, 0, changed) == large
 }
 
-test "links to evenly spaced tables aren't mistaken for a run" {
+test "links aren't mistaken for a run" {
+  stride = each(0, 512 * 512)
   var memory = Memory.new(0, 1)
-  id = memory.allocate(1, entry.empty)
-  for slot in 0..slot_count { memory.set(id, 1, slot, entry.link(slot * 512)) }
-  expect memory.collapsed(id, 1) is none
+  table = memory.allocate(1, 0, entry.empty)
+  for slot in 0..slot_count {
+    memory.set(table, slot, entry.link((1 << 30) + slot * stride))
+  }
+
+  expect memory.collapsed(table, 1, only(0)) is none
 }

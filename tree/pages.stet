@@ -11,13 +11,15 @@ const sign_bits: u64 = 0xffff << 48
 
 pub type PageNumber = Int where 0 <= it < page_count
 
+// Whether an address is in one of the halves. Moving it up by a half puts both at the bottom.
+pub fn is_canonical(address: Virtual) -> Bool { (u64(address) +% (1 << 47)) >> 48 == 0 }
+
 // Returns none for an address between the halves.
 pub fn page_of(address: Virtual) -> PageNumber? {
-  claim (result is none) == (0x0000_8000_0000_0000 <= address < 0xffff_8000_0000_0000)
-  claim if result is some(page) { u64(address_of(page)) == u64(address) & ~u64(0xfff) }
+  tested claim (result is none) == (0x0000_8000_0000_0000 <= address < 0xffff_8000_0000_0000)
+  tested claim if result is some(page) { u64(address_of(page)) == u64(address) & ~u64(0xfff) }
 
-  page = Int((u64(address) & ~sign_bits) >> page_bits)
-  if u64(address) & sign_bits == sign_of(page) { page } else { none }
+  if is_canonical(address) { Int((u64(address) & ~sign_bits) >> page_bits) } else { none }
 }
 
 pub fn address_of(page: PageNumber) -> Virtual { Virtual((u64(page) << page_bits) | sign_of(page)) }
@@ -29,6 +31,11 @@ fn sign_of(page: PageNumber) -> u64 {
 // Returns the entry, in a table at this level, that covers the page.
 pub fn slot_of(page: PageNumber, level: Level) -> Slot {
   (page >> (slot_bits * level)) & (slot_count - 1)
+}
+
+// Like `slot_of`, for an address.
+pub fn slot_at(address: Virtual, level: Level) -> Slot {
+  Int((u64(address) >> (page_bits + slot_bits * level)) & (slot_count - 1))
 }
 
 // A range that isn't empty. It includes both ends.

@@ -3,33 +3,34 @@
 // Between calls, the tree is as small as it can be: no table but the root could be replaced by one
 // entry.
 
-import ./address { Frame }
+import ./address { Frame, Virtual }
 import ./change { Change }
-import ./entry { Entry, Level, Slot, root_level, slot_count }
-import ./memory { Memory, TableId }
-import ./pages { PageNumber, Pages, slot_of }
+import ./entry { Entry, Level, Position, root_level, slot_count }
+import ./memory { Memory }
+import ./pages { PageNumber, Pages, slot_at, slot_of }
 
 pub type Tree { pub readonly memory: Memory }
 
 // The root is the first table to be allocated, and is never released.
-pub const root: TableId = 0
+pub const root: Position = 0
 
 pub fn Tree.new(base: Frame, capacity: Size) -> Tree {
   var memory = Memory.new(base, capacity)
-  _ = memory.allocate(root_level, entry.empty)
+  _ = memory.allocate(root_level, 0, entry.empty)
   Tree { memory }
 }
 
-// Returns the leaf or the empty entry that covers a page, and its level.
-pub fn Tree.walk(self, page: PageNumber) -> (Entry, Level) {
-  var table = root
-  for level in reverse 1..root_level + 1 {
-    found = @memory.get(table, slot_of(page, level))
-    if not found.is_link(level) { return (found, level) }
-    table = @memory.follow(found)
-  }
-
-  (@memory.get(table, slot_of(page, 0)), 0)
+// Returns the leaf or the empty entry that covers a canonical address, and its level.
+//
+// A processor can't guess the size of a page, and a wrong guess costs more than a whole walk. So
+// this never branches on it: a walk that meets a large page just reads it again at each level
+// below.
+pub inline fn Tree.walk(self, address: Virtual) -> (Entry, Level) {
+  top = @memory.get(root, slot_at(address, root_level))
+  upper = @memory.follow(top, slot_at(address, 2)) else return (entry.empty, root_level)
+  middle = @memory.descend(upper, slot_at(address, 1))
+  lower = @memory.descend(middle, slot_at(address, 0))
+  (@memory.at(lower), Int(middle == upper) + Int(lower == middle))
 }
 
 // A range, and the lowest table that holds all of it. Work on the range starts there and not at the
@@ -39,10 +40,10 @@ pub type Scope {
   level: Level,
 
   // The tables on the way down, by their level. Those below `level` mean nothing.
-  path: [TableId; root_level + 1],
+  path: [Position; root_level + 1],
 }
 
-fn Scope.table(self) -> TableId { @path[@level] }
+fn Scope.table(self) -> Position { @path[@level] }
 
 pub fn Tree.scope_of(self, range: Pages) -> Scope {
   var path = [root; root_level + 1]
@@ -50,11 +51,11 @@ pub fn Tree.scope_of(self, range: Pages) -> Scope {
     found = @memory.get(path[level], slot_of(range.first, level))
 
     // A range that fills an entry stops above it, where the entry can be replaced in one step.
-    if not found.is_link(level) or range.touched_count(level) > 1 or range.fills(level) {
+    if not found.is_link() or range.touched_count(level) > 1 or range.fills(level) {
       return Scope { range, level, path }
     }
 
-    path[level - 1] = @memory.follow(found)
+    path[level - 1] = found.table()
   }
 
   Scope { range, level: 0, path }
@@ -70,18 +71,18 @@ pub fn Tree.find_hole(self, scope: Scope) -> PageNumber? {
   @find_in(scope.table(), scope.level, scope.range, false)
 }
 
-fn Tree.find_in(self, table: TableId, level: Level, range: Pages, is_mapped: Bool) -> PageNumber? {
+fn Tree.find_in(self, table: Position, level: Level, range: Pages, is_mapped: Bool) -> PageNumber? {
   decreases level
 
-  if @memory.is_one_run(table) {
-    return if @memory.get(table, 0).is_present() == is_mapped { range.first } else { none }
+  if level == 0 {
+    return range.first + try find_in_row(@memory.row(table, range), is_mapped)
   }
 
   for part in range.parts(level) {
     found = @memory.get(table, slot_of(part.first, level))
-    if found.is_link(level) {
-      if @find_in(@memory.follow(found), level - 1, part, is_mapped) is some(page) { return page }
-    } else if found.is_present() == is_mapped {
+    if found.is_link() {
+      if @find_in(found.table(), level - 1, part, is_mapped) is some(page) { return page }
+    } else if found.is_empty() != is_mapped {
       return part.first
     }
   }
@@ -89,21 +90,29 @@ fn Tree.find_in(self, table: TableId, level: Level, range: Pages, is_mapped: Boo
   none
 }
 
+// The search nearly always finds nothing, so a loop with no exit makes sure of that first.
+simd fn find_in_row(row: [Entry], is_mapped: Bool) -> Int? {
+  var empty_count = 0
+  for each in row { empty_count += Int(each.is_empty()) }
+  if empty_count == (if is_mapped { row.size } else { 0 }) { return none }
+  row.find_where(each => each.is_empty() != is_mapped)
+}
+
 // Returns how many tables too few the memory has for the result of a change, or 0 if it would fit.
 pub fn Tree.shortfall(self, scope: Scope, change: Change) -> Int {
   // There's usually room even for the worst case, and then no walk is needed.
-  if change.split_count(scope.level, scope.range) <= @memory.free_count { return 0 }
+  if change.split_count(scope.level, scope.range) <= @memory.free_count() { return 0 }
 
   // The scope's own table and those above it don't matter. They're only freed if none are added.
   (growth, _) = @forecast(scope.table(), scope.level, scope.range, change)
-  max(growth - @memory.free_count, 0)
+  max(growth - @memory.free_count(), 0)
 }
 
 // Works out what `apply_in` would do to a table, without doing it. Returns the number of tables
 // that would be added below it, less those freed, and the entry that could then replace it.
 fn Tree.forecast(
   self,
-  table: TableId,
+  table: Position,
   level: Level,
   range: Pages,
   change: Change,
@@ -112,20 +121,17 @@ fn Tree.forecast(
 
   var entries = @memory.copy_of(table), growth = 0
   if level == 0 {
-    change.apply_to_row(
-      edit entries[slot_of(range.first, 0)..slot_of(range.last, 0) + 1],
-      range.first,
-    )
-    return (0, memory.collapse(entries, 0))
+    change.apply_to_row(edit entries[slot_of(range.first, 0)..slot_of(range.last, 0) + 1])
+    return (0, memory.collapse(entries, 0, range))
   }
 
   for part in range.parts(level) {
     edit current = entries[slot_of(part.first, level)]
     if change.in_place(current, level, part) is some(updated) {
-      if current.is_link(level) { growth -= @subtree_size(@memory.follow(current), level - 1) }
+      if current.is_link() { growth -= @subtree_size(current.table(), level - 1) }
       current = updated
-    } else if current.is_link(level) {
-      (growth_below, joined) = @forecast(@memory.follow(current), level - 1, part, change)
+    } else if current.is_link() {
+      (growth_below, joined) = @forecast(current.table(), level - 1, part, change)
       growth += growth_below
       if joined is some(updated) {
         growth -= 1
@@ -137,7 +143,7 @@ fn Tree.forecast(
     }
   }
 
-  (growth, if level < root_level { memory.collapse(entries, level) } else { none })
+  (growth, if level < root_level { memory.collapse(entries, level, range) } else { none })
 }
 
 // Makes a change that has no shortfall.
@@ -152,20 +158,16 @@ pub fn Tree.apply(edit self, scope: Scope, change: Change) {
   if not is_complete { panic("the forecast said that the change would fit") }
 
   for level in scope.level + 1..root_level + 1 {
-    if not @join(scope.path[level], level, slot_of(scope.range.first, level)) { break }
+    if not @join(scope.path[level], level, scope.range) { break }
   }
 }
 
 // Returns false if it skipped part of the range for lack of a free table.
-fn Tree.apply_in(edit self, table: TableId, level: Level, range: Pages, change: Change) -> Bool {
+fn Tree.apply_in(edit self, table: Position, level: Level, range: Pages, change: Change) -> Bool {
   decreases level
 
-  // Nothing is split or joined at level 0, so several entries there are changed by vector loops.
-  if level == 0 and range.size() > 1 {
-    @memory.update_row(table, slot_of(range.first, 0), slot_of(range.last, 0), (edit row) => {
-      change.apply_to_row(edit row, range.first)
-    })
-
+  if level == 0 {
+    change.apply_to_row(edit @memory.row(table, range))
     return true
   }
 
@@ -174,17 +176,13 @@ fn Tree.apply_in(edit self, table: TableId, level: Level, range: Pages, change: 
     slot = slot_of(part.first, level)
     current = @memory.get(table, slot)
     if change.in_place(current, level, part) is some(updated) {
-      @memory.set(table, level, slot, updated)
-      if current.is_link(level) { @release_subtree(@memory.follow(current), level - 1) }
-    } else if current.is_link(level) or @memory.free_count > 0 {
-      child = if current.is_link(level) {
-        @memory.follow(current)
-      } else {
-        @split(table, level, slot)
-      }
+      @memory.set(table, slot, updated)
+      if current.is_link() { @release_subtree(current.table(), level - 1) }
+    } else if current.is_link() or @memory.free_count() > 0 {
+      child = if current.is_link() { current.table() } else { @split(table, level, part.first) }
 
       if not @apply_in(child, level - 1, part, change) { is_complete = false }
-      _ = @join(table, level, slot)
+      _ = @join(table, level, part)
     } else {
       is_complete = false
     }
@@ -194,30 +192,32 @@ fn Tree.apply_in(edit self, table: TableId, level: Level, range: Pages, change: 
 }
 
 // Replaces a large leaf or an empty entry with a new table that says the same thing.
-fn Tree.split(edit self, table: TableId, level: Level, slot: Slot) -> TableId {
-  child = @memory.allocate(level - 1, @memory.get(table, slot).split(level - 1))
-  @memory.set(table, level, slot, entry.link(@memory.frame_of(child)))
+fn Tree.split(edit self, table: Position, level: Level, page: PageNumber) -> Position {
+  slot = slot_of(page, level)
+  child = @memory.allocate(level - 1, page, @memory.get(table, slot))
+  @memory.set(table, slot, entry.link(child))
   child
 }
 
-// Replaces a link with one entry, and frees its table, if one entry can say the same thing. Returns
-// whether it did.
-fn Tree.join(edit self, table: TableId, level: Level, slot: Slot) -> Bool {
-  child = @memory.follow(@memory.get(table, slot))
-  joined = @memory.collapsed(child, level - 1) else return false
-  @memory.set(table, level, slot, joined)
+// Replaces the link to a range that was just changed with one entry, and frees its table, if one
+// entry can say the same thing. Returns whether it did.
+fn Tree.join(edit self, table: Position, level: Level, changed: Pages) -> Bool {
+  slot = slot_of(changed.first, level)
+  child = @memory.get(table, slot).table()
+  joined = @memory.collapsed(child, level - 1, changed) else return false
+  @memory.set(table, slot, joined)
   @memory.release(child)
   true
 }
 
 // Frees a table and all those below it. Tables at level 0 have no links, so they aren't even read.
-fn Tree.release_subtree(edit self, table: TableId, level: Level) {
+fn Tree.release_subtree(edit self, table: Position, level: Level) {
   decreases level
 
   if level > 0 {
     for slot in 0..slot_count {
       found = @memory.get(table, slot)
-      if found.is_link(level) { @release_subtree(@memory.follow(found), level - 1) }
+      if found.is_link() { @release_subtree(found.table(), level - 1) }
     }
   }
 
@@ -225,14 +225,14 @@ fn Tree.release_subtree(edit self, table: TableId, level: Level) {
 }
 
 // The number of tables that `release_subtree` would free.
-fn Tree.subtree_size(self, table: TableId, level: Level) -> Int {
+fn Tree.subtree_size(self, table: Position, level: Level) -> Int {
   decreases level
 
   var size = 1
   if level > 0 {
     for slot in 0..slot_count {
       found = @memory.get(table, slot)
-      if found.is_link(level) { size += @subtree_size(@memory.follow(found), level - 1) }
+      if found.is_link() { size += @subtree_size(found.table(), level - 1) }
     }
   }
 
