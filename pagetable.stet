@@ -12,6 +12,7 @@ pub module
 import ./tree/address { Frame, frame_count, page_bits, page_bytes }
 import ./tree/change { Change }
 import ./tree/entry { Entry, Level, page_size }
+import ./tree/memory
 import ./tree/pages { Pages, address_of, is_canonical, page_of, pages_per_half }
 import ./tree/tree { Scope, Tree }
 
@@ -159,7 +160,7 @@ pub inline fn PageTable.translate(self, virtual: Virtual, access: Access, mode: 
   claim terminates
 
   if not is_canonical(virtual) { fail :not_canonical }
-  (leaf, _) = @tree.walk(virtual)
+  (leaf, _) = @tree.memory.walk(virtual)
   needed = Permissions {
     writable: access is :write,
     executable: access is :execute,
@@ -191,7 +192,7 @@ pub fn PageTable.lookup(self, virtual: Virtual) -> Mapping? {
   claim terminates
 
   if not is_canonical(virtual) { return none }
-  (leaf, level) = @tree.walk(virtual)
+  (leaf, level) = @tree.memory.walk(virtual)
   if leaf.is_empty() { none } else { mapping_of(leaf, level, virtual) }
 }
 
@@ -201,7 +202,7 @@ pub fn PageTable.used_tables(self) -> Int { @tree.memory.used_count }
 pub fn PageTable.free_tables(self) -> Int { @tree.memory.free_count() }
 
 // The physical address of the root table, which a kernel would load into CR3.
-pub fn PageTable.root(self) -> Physical { @tree.memory.address_of(tree.root) }
+pub fn PageTable.root(self) -> Physical { @tree.memory.address_of(memory.root) }
 
 // Reads eight bytes of the simulated memory, as a processor does when it walks the tables. It's
 // none unless the address is a multiple of 8 inside that memory. A free table may hold stale

@@ -127,5 +127,5 @@ fn main() {
   }
 
   Console.print("{processes} processes, checksum {kernel.checksum.hex(16)}")
-  for i, part in Part.all { Log.line("{part}: {times[i].ms()} ms") }
+  for i, part in Part.all { Log.line("{part}: {times[i].micros()} us") }
 }

@@ -1,31 +1,41 @@
 // The simulated physical memory that holds the tables.
 //
 // It's one list of entries, with 512 for each frame. A table goes by the position of its first one.
+//
+// A table of small pages that's mapped all at once has 512 equal entries. Such a table takes a
+// frame like any other, but is kept short, as one entry, until part of it changes. After the
+// frames, the list has a place for each one's short form. A gigabyte of them is 4 KiB, and stays in
+// the cache.
 
-import ./address { Frame, Physical, frame_address, frame_count }
+import ./address { Frame, Physical, Virtual, frame_address, frame_count }
 import ./entry { Entry, Level, Position, Slot, slot_count, span }
-import ./pages { PageNumber, Pages, address_of, slot_of }
+import ./pages { PageNumber, Pages, address_of, slot_at, slot_of }
 import ./x86
 
-// Which addresses a table is for. `read` needs it to turn a leaf's offset into a physical address.
-data Coverage { first_page: PageNumber, level: Level }
+// What `read` needs to know about the table in a frame. It takes the addresses that the table is
+// for to turn a leaf's offset into a physical address.
+data Usage { first_page: PageNumber, level: Level, is_short: Bool }
 
 pub type Memory {
   base: Frame,
 
   // This starts as zeros, so the host only has to supply the parts that get used.
   entries: List<Entry>,
+  short_start: Position,
 
   // These go by a frame's index in this memory.
-  coverage: List<Coverage>,
+  usage: List<Usage>,
   pub readonly used_count: Size,
 
   // A stack of the frames that have been freed. It has room for all of them, so it never grows.
   freed: List<Size>,
   freed_count: Size,
-} where entries.size >= slot_count
+} where slot_count <= short_start <= entries.size
 
-// No table links to the one at position 0, so this is only found in a frame that was never used.
+// The root is the first table to be allocated, and is never released.
+pub const root: Position = 0
+
+// No table links to the root, so this is only found in a frame that was never used.
 const unwritten = Entry(0)
 
 pub fn Memory.new(base: Frame, capacity: Size) -> Memory {
@@ -33,18 +43,38 @@ pub fn Memory.new(base: Frame, capacity: Size) -> Memory {
 
   Memory {
     base,
-    entries: List.filled(capacity * slot_count, unwritten),
-    coverage: List.filled(capacity, Coverage { first_page: 0, level: 0 }),
+    entries: List.filled(capacity * (slot_count + 1), unwritten),
+    short_start: capacity * slot_count,
+    usage: List.filled(capacity, Usage { first_page: 0, level: 0, is_short: false }),
     used_count: 0,
     freed: List.filled(capacity, 0),
     freed_count: 0,
   }
 }
 
-pub fn Memory.free_count(self) -> Int { @coverage.size - @used_count }
+pub fn Memory.free_count(self) -> Int { @usage.size - @used_count }
 
 // Takes a free frame for the table at `level` that covers `page`, and fills it with one entry.
-pub simd fn Memory.allocate(edit self, level: Level, page: PageNumber, fill: Entry) -> Position {
+pub fn Memory.allocate(edit self, level: Level, page: PageNumber, fill: Entry) -> Position {
+  @fill_frame(@take_frame(level, page), fill)
+}
+
+// Like `allocate`, for a table at level 0 that's kept short.
+pub fn Memory.allocate_short(edit self, page: PageNumber, leaf: Entry) -> Position {
+  @fill_short(@take_frame(0, page), leaf)
+}
+
+// Replaces all the entries of a table at level 0, and returns the position of its short form.
+pub fn Memory.shorten(edit self, table: Position, leaf: Entry) -> Position {
+  @fill_short(@index_of(table), leaf)
+}
+
+// Writes a short table out in full, and returns its new position.
+pub fn Memory.lengthen(edit self, table: Position) -> Position {
+  @fill_frame(@index_of(table), @entries[table])
+}
+
+fn Memory.take_frame(edit self, level: Level, page: PageNumber) -> Size {
   require @free_count() > 0
 
   // With none freed, the frames in use are the first ones.
@@ -55,40 +85,70 @@ pub simd fn Memory.allocate(edit self, level: Level, page: PageNumber, fill: Ent
   }
 
   @used_count += 1
-  @coverage[index] = Coverage { first_page: page & ~(span(level) * slot_count - 1), level }
+  @usage[index] = Usage {
+    first_page: page & ~(span(level) * slot_count - 1),
+    level,
+    is_short: false,
+  }
+
+  index
+}
+
+simd fn Memory.fill_frame(edit self, index: Size, fill: Entry) -> Position {
   table = index * slot_count
   @entries[table..table + slot_count].fill(fill)
+  @usage[index].is_short = false
+  table
+}
+
+fn Memory.fill_short(edit self, index: Size, leaf: Entry) -> Position {
+  table = @short_start + index
+  @entries[table] = leaf
+  @usage[index].is_short = true
   table
 }
 
 pub fn Memory.release(edit self, table: Position) {
-  @freed[@freed_count] = table / slot_count
+  @freed[@freed_count] = @index_of(table)
   @freed_count += 1
   @used_count -= 1
 }
 
+pub fn Memory.is_short(self, table: Position) -> Bool { table >= @short_start }
+
+// Whether an entry links to a table that has all 512 of its entries.
+pub fn Memory.links_to_full(self, link: Entry) -> Bool { u64(link) < u64(@short_start) }
+
+fn Memory.index_of(self, table: Position) -> Size {
+  if @is_short(table) { table - @short_start } else { table / slot_count }
+}
+
 pub fn Memory.address_of(self, table: Position) -> Physical {
-  frame_address(@base + table / slot_count)
+  frame_address(@base + @index_of(table))
 }
 
-pub fn Memory.at(self, position: Position) -> Entry { @entries[position] }
+// Returns the leaf or the empty entry that covers a canonical address, and its level.
+//
+// A processor can't guess the size of a page, and a wrong guess costs more than a whole walk. So
+// this never branches on it: a walk that meets a large page just reads it again at each level
+// below. Only a link is small enough to be a position, so the test for one is also the bounds
+// check.
+pub inline fn Memory.walk(self, address: Virtual) -> (Entry, Level) {
+  full_end = u64(@short_start)
+  upper = u64(@entries[root + slot_at(address, 3)]) | u64(slot_at(address, 2))
+  if upper >= full_end { return (entry.empty, 3) }
 
-// Returns the position of a slot in the table that an entry links to, or none if it isn't a link.
-// Those others are larger than any position, so one comparison also serves as the bounds check.
-pub inline fn Memory.follow(self, link: Entry, slot: Slot) -> Position? {
-  claim if result is some(found) { found < @entries.size }
+  below_upper = u64(@entries[Int(upper)]) | u64(slot_at(address, 1))
+  middle = if below_upper < full_end { below_upper } else { upper }
 
-  position = u64(link) | u64(slot)
-  if position < u64(@entries.size) { Int(position) } else { none }
+  link = u64(@entries[Int(middle)])
+  below_middle = link | u64(slot_at(address, 0))
+  unless_full = if link < u64(@entries.size) { link } else { middle }
+  lower = if below_middle < full_end { below_middle } else { unless_full }
+  (@entries[Int(lower)], Int(middle == upper) + Int(lower == middle))
 }
 
-// Moves from an entry to a slot of the table below it, or stays where it is if there's no such
-// table.
-pub inline fn Memory.descend(self, from: Position, slot: Slot) -> Position {
-  position = u64(@entries[from]) | u64(slot)
-  if position < u64(@entries.size) { Int(position) } else { from }
-}
-
+// This and the next two are for a table that isn't short, or for slot 0 of one that is.
 pub fn Memory.get(self, table: Position, slot: Slot) -> Entry { @entries[table + slot] }
 
 pub fn Memory.set(edit self, table: Position, slot: Slot, value: Entry) {
@@ -102,15 +162,20 @@ pub fn Memory.row(self, table: Position, range: Pages) -> edit [Entry] {
 
 pub fn Memory.copy_of(self, table: Position) -> [Entry; slot_count] {
   var entries = [entry.empty; slot_count]
-  entries.copy_from(@entries[table..table + slot_count])
+  if @is_short(table) {
+    entries.fill(@entries[table])
+  } else {
+    entries.copy_from(@entries[table..table + slot_count])
+  }
+
   entries
 }
 
 // Reads an entry by its frame, as the processor would. It's none for a frame outside this memory.
 pub fn Memory.read(self, frame: Int, slot: Slot) -> u64? {
   index = frame - @base
-  Coverage { first_page, level } = try @coverage.get(index)
-  found = @get(index * slot_count, slot)
+  Usage { first_page, level, is_short } = try @usage.get(index)
+  found = @entries[if is_short { @short_start + index } else { index * slot_count + slot }]
   if found == unwritten or found.is_empty() { return 0 }
   if found.is_link() { return x86.link(@address_of(found.table())) }
 

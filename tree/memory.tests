@@ -48,3 +48,17 @@ test "links aren't mistaken for a run" {
 
   expect memory.collapsed(table, 1, only(0)) is none
 }
+
+test "a short table reads the same as a full one, until its frame is used again" {
+  slot = each(0, 511)
+  var memory = Memory.new(100, 2)
+  _ = memory.allocate(3, 0, entry.empty)
+  var table = memory.allocate_short(512, entry.leaf(0x20_0000, 0x8000, read_only))
+  if each(false, true) { table = memory.lengthen(table) }
+  expect memory.address_of(table) == 101 * 4096
+
+  memory.release(table)
+  expect memory.read(101, slot) == x86.leaf(Physical(u64(8 + slot) * 4096), read_only, 0)
+  _ = memory.allocate(0, 512, entry.empty)
+  expect memory.read(101, slot) == 0
+}

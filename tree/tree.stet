@@ -3,16 +3,13 @@
 // Between calls, the tree is as small as it can be: no table but the root could be replaced by one
 // entry.
 
-import ./address { Frame, Virtual }
+import ./address { Frame }
 import ./change { Change }
 import ./entry { Entry, Level, Position, root_level, slot_count }
-import ./memory { Memory }
-import ./pages { PageNumber, Pages, slot_at, slot_of }
+import ./memory { Memory, root }
+import ./pages { PageNumber, Pages, slot_of }
 
 pub type Tree { pub readonly memory: Memory }
-
-// The root is the first table to be allocated, and is never released.
-pub const root: Position = 0
 
 pub fn Tree.new(base: Frame, capacity: Size) -> Tree {
   var memory = Memory.new(base, capacity)
@@ -20,21 +17,9 @@ pub fn Tree.new(base: Frame, capacity: Size) -> Tree {
   Tree { memory }
 }
 
-// Returns the leaf or the empty entry that covers a canonical address, and its level.
-//
-// A processor can't guess the size of a page, and a wrong guess costs more than a whole walk. So
-// this never branches on it: a walk that meets a large page just reads it again at each level
-// below.
-pub inline fn Tree.walk(self, address: Virtual) -> (Entry, Level) {
-  top = @memory.get(root, slot_at(address, root_level))
-  upper = @memory.follow(top, slot_at(address, 2)) else return (entry.empty, root_level)
-  middle = @memory.descend(upper, slot_at(address, 1))
-  lower = @memory.descend(middle, slot_at(address, 0))
-  (@memory.at(lower), Int(middle == upper) + Int(lower == middle))
-}
-
-// A range, and the lowest table that holds all of it. Work on the range starts there and not at the
-// root, which matters most for a small one. It's only valid until the tree changes.
+// A range, and the lowest table that holds all of it and isn't short. Work on the range starts
+// there and not at the root, which matters most for a small one. It's only valid until the tree
+// changes.
 pub type Scope {
   range: Pages,
   level: Level,
@@ -51,7 +36,7 @@ pub fn Tree.scope_of(self, range: Pages) -> Scope {
     found = @memory.get(path[level], slot_of(range.first, level))
 
     // A range that fills an entry stops above it, where the entry can be replaced in one step.
-    if not found.is_link() or range.touched_count(level) > 1 or range.fills(level) {
+    if not @memory.links_to_full(found) or range.touched_count(level) > 1 or range.fills(level) {
       return Scope { range, level, path }
     }
 
@@ -78,9 +63,10 @@ fn Tree.find_in(self, table: Position, level: Level, range: Pages, is_mapped: Bo
     return range.first + try find_in_row(@memory.row(table, range), is_mapped)
   }
 
+  // All the pages of a short table are mapped, so a link to one counts as a leaf.
   for part in range.parts(level) {
     found = @memory.get(table, slot_of(part.first, level))
-    if found.is_link() {
+    if @memory.links_to_full(found) {
       if @find_in(found.table(), level - 1, part, is_mapped) is some(page) { return page }
     } else if found.is_empty() != is_mapped {
       return part.first
@@ -178,23 +164,48 @@ fn Tree.apply_in(edit self, table: Position, level: Level, range: Pages, change:
     if change.in_place(current, level, part) is some(updated) {
       @memory.set(table, slot, updated)
       if current.is_link() { @release_subtree(current.table(), level - 1) }
-    } else if current.is_link() or @memory.free_count() > 0 {
-      child = if current.is_link() { current.table() } else { @split(table, level, part.first) }
+    } else if not current.is_link() and @memory.free_count() == 0 {
+      is_complete = false
+    } else if level == 1 and @short_form(current, part, change) is some(leaf) {
+      child = if current.is_link() {
+        @memory.shorten(current.table(), leaf)
+      } else {
+        @memory.allocate_short(part.first, leaf)
+      }
 
+      @memory.set(table, slot, entry.link(child))
+    } else {
+      child = @open(table, level, part.first)
       if not @apply_in(child, level - 1, part, change) { is_complete = false }
       _ = @join(table, level, part)
-    } else {
-      is_complete = false
     }
   }
 
   is_complete
 }
 
-// Replaces a large leaf or an empty entry with a new table that says the same thing.
-fn Tree.split(edit self, table: Position, level: Level, page: PageNumber) -> Position {
+// For a change to the table below an entry at level 1, returns the leaf that would fill that table,
+// if that's known without reading it. The leaf isn't aligned, or the change could be made in place.
+fn Tree.short_form(self, current: Entry, part: Pages, change: Change) -> Entry? {
+  if not part.fills(1) { return none }
+  if change is :put(leaf) { return leaf }
+  if not current.is_link() or not @memory.is_short(current.table()) { return none }
+  change.applied_to(@memory.get(current.table(), 0))
+}
+
+// Returns a table with all of its entries, that says the same as the entry for `page` does. For a
+// large leaf or an empty entry, that takes a new one.
+fn Tree.open(edit self, table: Position, level: Level, page: PageNumber) -> Position {
   slot = slot_of(page, level)
-  child = @memory.allocate(level - 1, page, @memory.get(table, slot))
+  current = @memory.get(table, slot)
+  if @memory.links_to_full(current) { return current.table() }
+
+  child = if current.is_link() {
+    @memory.lengthen(current.table())
+  } else {
+    @memory.allocate(level - 1, page, current)
+  }
+
   @memory.set(table, slot, entry.link(child))
   child
 }
