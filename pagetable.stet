@@ -9,12 +9,13 @@
 
 pub module
 
+import hint
 import ./tree/address { Frame, frame_count, page_bits, page_bytes }
 import ./tree/change { Change }
-import ./tree/entry { Entry, Level, page_size }
+import ./tree/entry { Entry, Level, Position, page_size }
 import ./tree/memory
 import ./tree/pages { Pages, address_of, is_canonical, page_of, pages_per_half }
-import ./tree/tree { Scope, Tree }
+import ./tree/tree { Tree }
 
 pub type Virtual = address.Virtual
 pub type Physical = address.Physical
@@ -80,7 +81,7 @@ pub fn PageTable.new(max_tables: Size, base: Physical = 0) -> PageTable fails Re
 }
 
 // Maps `size` bytes, none of which may be mapped already.
-pub fn PageTable.map(
+pub inline fn PageTable.map(
   edit self,
   virtual: Virtual,
   physical: Physical,
@@ -91,15 +92,18 @@ pub fn PageTable.map(
   claim never allocates
   claim terminates
 
-  _ = first_frame(physical, whole_pages(size))
-  range = pages_from(virtual, size) else return
-  scope = @tree.scope_of(range)
-  if @tree.find_mapped(scope) is some(page) { fail :already_mapped(address_of(page)) }
-  @commit(scope, :put(entry.leaf(virtual, physical, permissions)))
+  leaf = entry.leaf(virtual, physical, permissions)
+  if is_frame(physical)
+      and @single_page(virtual, size) is some(at)
+      and @tree.memory.at(at).is_empty() {
+    @tree.set_small(at, virtual, leaf)
+  } else {
+    @change_range(virtual, physical, size, :put(leaf), :unmapped)
+  }
 }
 
 // Like `map`, but replaces whatever the range held.
-pub fn PageTable.remap(
+pub inline fn PageTable.remap(
   edit self,
   virtual: Virtual,
   physical: Physical,
@@ -110,37 +114,77 @@ pub fn PageTable.remap(
   claim never allocates
   claim terminates
 
-  _ = first_frame(physical, whole_pages(size))
-  range = pages_from(virtual, size) else return
-  @commit(@tree.scope_of(range), :put(entry.leaf(virtual, physical, permissions)))
+  leaf = entry.leaf(virtual, physical, permissions)
+  if is_frame(physical) and @single_page(virtual, size) is some(at) {
+    @tree.set_small(at, virtual, leaf)
+  } else {
+    @change_range(virtual, physical, size, :put(leaf), :anything)
+  }
 }
 
 // Unmaps whatever is mapped in the range. Cutting into a large page takes new tables, so even this
 // can run out of them.
-pub fn PageTable.unmap(edit self, virtual: Virtual, size: u64) fails Refusal {
+pub inline fn PageTable.unmap(edit self, virtual: Virtual, size: u64) fails Refusal {
   tested claim if fails { identical(self, old self) }
   claim never allocates
   claim terminates
 
-  range = pages_from(virtual, size) else return
-  @commit(@tree.scope_of(range), :put(entry.empty))
+  if @single_page(virtual, size) is some(at) {
+    @tree.set_small(at, virtual, entry.empty)
+  } else {
+    @change_range(virtual, none, size, :put(entry.empty), :anything)
+  }
 }
 
 // Sets the permissions of a range, all of which has to be mapped.
-pub fn PageTable.protect(edit self, virtual: Virtual, size: u64, permissions: Permissions)
+pub inline fn PageTable.protect(edit self, virtual: Virtual, size: u64, permissions: Permissions)
     fails Refusal {
   tested claim if fails { identical(self, old self) }
   claim never allocates
   claim terminates
 
-  range = pages_from(virtual, size) else return
-  scope = @tree.scope_of(range)
-  if @tree.find_hole(scope) is some(page) { fail :not_mapped(address_of(page)) }
-  @commit(scope, :protect(permissions))
+  if @single_page(virtual, size) is some(at) and not @tree.memory.at(at).is_empty() {
+    @tree.set_small(at, virtual, @tree.memory.at(at).with_permissions(permissions))
+  } else {
+    @change_range(virtual, none, size, :protect(permissions), :mapped)
+  }
 }
 
-fn PageTable.commit(edit self, scope: Scope, change: Change) fails Refusal {
+// Most changes are to one small page whose table is already there. For such a range, this returns
+// the position of its entry. All others, and every refusal, are left to `change_range`.
+inline fn PageTable.single_page(self, virtual: Virtual, size: u64) -> Position? {
+  if size != page_bytes or u64(virtual) % page_bytes != 0 or not is_canonical(virtual) {
+    return none
+  }
+
+  @tree.memory.small_entry(virtual)
+}
+
+// What a range has to hold before a change.
+type Precondition = anything | unmapped | mapped
+
+// Checks any change, and makes it or refuses it.
+fn PageTable.change_range(
+  edit self,
+  virtual: Virtual,
+  physical: Physical?,
+  size: u64,
+  change: Change,
+  precondition: Precondition,
+) fails Refusal {
   tested claim if fails { identical(self, old self) }
+
+  hint.no_inline()
+  if physical is some(start) { _ = first_frame(start, whole_pages(size)) }
+  range = pages_from(virtual, size) else return
+  scope = @tree.scope_of(range)
+  match precondition {
+    :anything => {}
+    :unmapped => if @tree.find_mapped(scope) is some(page) {
+      fail :already_mapped(address_of(page))
+    }
+    :mapped => if @tree.find_hole(scope) is some(page) { fail :not_mapped(address_of(page)) }
+  }
 
   shortfall = @tree.shortfall(scope, change)
   if shortfall > 0 { fail :out_of_tables(shortfall) }
@@ -226,6 +270,9 @@ fn whole_pages(bytes: u64) -> Size fails Refusal {
   if bytes % page_bytes != 0 { fail :misaligned }
   Int(bytes >> page_bits)
 }
+
+// Whether an address is aligned, and within physical memory.
+fn is_frame(physical: Physical) -> Bool { u64(physical) & ~((frame_count - 1) << page_bits) == 0 }
 
 // Checks a range of `count` frames, and returns the first.
 fn first_frame(physical: Physical, count: Size) -> Frame fails Refusal {

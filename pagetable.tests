@@ -224,6 +224,22 @@ test "every change checks its range" {
   expect table.unmap(upper_half, u64(0) -% page) fails :outside_virtual_space
 }
 
+test "a single page is checked like any range, even where its table is already there" {
+  var table = PageTable.new(4)
+  table.map(0x1000, 0, page, writable)
+  (free, alias) = (Virtual(0x2000), Virtual(each(1 << 48, 0xffff << 48) + page))
+  expect table.map(0x1000, 0, page, writable) fails :already_mapped(0x1000)
+  expect table.protect(free, page, writable) fails :not_mapped(0x2000)
+  expect table.map(free + 1, 0, page, writable) fails :misaligned
+  expect table.map(free, 1, page, writable) fails :misaligned
+  expect table.remap(free, 1, page, writable) fails :misaligned
+  expect table.map(free, Physical(1 << 52), page, writable) fails :outside_physical_space
+  expect table.remap(free, Physical(1 << 52), page, writable) fails :outside_physical_space
+  expect table.unmap(alias, page) fails :outside_virtual_space
+  expect table.lookup(alias) is none
+  expect table.lookup(free) is none and table.translate(0x1000, :write, :kernel) == 0
+}
+
 test "any numbers are either refused or mapped" (virtual: u64, physical: u64, size: u64) {
   mask = ~(each(1, page, gib) - 1)
   (at, to, bytes) = (Virtual(virtual & mask), Physical(physical & mask), size & mask)

@@ -148,6 +148,27 @@ pub inline fn Memory.walk(self, address: Virtual) -> (Entry, Level) {
   (@entries[Int(lower)], Int(middle == upper) + Int(lower == middle))
 }
 
+// Returns the position of a canonical address's entry, if that's in a full table at level 0.
+pub inline fn Memory.small_entry(self, address: Virtual) -> Position? {
+  var position = u64(root + slot_at(address, 3))
+  for level in reverse 0..3 {
+    position = u64(@entries[Int(position)]) | u64(slot_at(address, level))
+    if position >= u64(@short_start) { return none }
+  }
+
+  Int(position)
+}
+
+pub inline fn Memory.at(self, position: Position) -> edit Entry { @entries[position] }
+
+// Whether the entries on both sides of one are the same as it. The ends of a table count as
+// adjacent.
+pub inline fn Memory.matches_neighbors(self, position: Position) -> Bool {
+  table = position & ~(slot_count - 1)
+  @get(table, (position + 1) % slot_count) == @entries[position]
+    and @get(table, (position + slot_count - 1) % slot_count) == @entries[position]
+}
+
 // This and the next two are for a table that isn't short, or for slot 0 of one that is.
 pub fn Memory.get(self, table: Position, slot: Slot) -> Entry { @entries[table + slot] }
 

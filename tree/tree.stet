@@ -3,7 +3,8 @@
 // Between calls, the tree is as small as it can be: no table but the root could be replaced by one
 // entry.
 
-import ./address { Frame }
+import hint
+import ./address { Frame, Virtual }
 import ./change { Change }
 import ./entry { Entry, Level, Position, root_level, slot_count }
 import ./memory { Memory, root }
@@ -142,7 +143,24 @@ pub fn Tree.apply(edit self, scope: Scope, change: Change) {
   is_complete = @apply_in(scope.table(), scope.level, scope.range, change)
     or @apply_in(scope.table(), scope.level, scope.range, change)
   if not is_complete { panic("the forecast said that the change would fit") }
+  @join_above(scope)
+}
 
+// Replaces the entry that `Memory.small_entry` found for an address. That never takes a table.
+pub inline fn Tree.set_small(edit self, position: Position, address: Virtual, value: Entry) {
+  @memory.at(position) = value
+  if value.fits(1) and @memory.matches_neighbors(position) { @join_above_page(address) }
+}
+
+fn Tree.join_above_page(edit self, address: Virtual) {
+  hint.no_inline()
+
+  page = pages.page_of(address) else panic("an address that has an entry is canonical")
+  @join_above(@scope_of(Pages { first: page, last: page }))
+}
+
+// Joins the table of a scope that was just changed, and then each one above, for as long as it can.
+fn Tree.join_above(edit self, scope: Scope) {
   for level in scope.level + 1..root_level + 1 {
     if not @join(scope.path[level], level, scope.range) { break }
   }
