@@ -12,7 +12,7 @@ pub module
 import hint
 import ./tree/address { Frame, frame_count, page_bits, page_bytes }
 import ./tree/change { Change }
-import ./tree/entry { Entry, Level, Position, page_size }
+import ./tree/entry { Entry, Level, Position, obstacles_to, page_size }
 import ./tree/memory
 import ./tree/pages { Pages, address_of, is_canonical, page_of, pages_per_half }
 import ./tree/tree { Tree }
@@ -205,15 +205,22 @@ pub inline fn PageTable.translate(self, virtual: Virtual, access: Access, mode: 
 
   if not is_canonical(virtual) { fail :not_canonical }
   (leaf, _) = @tree.memory.walk(virtual)
-  needed = Permissions {
-    writable: access is :write,
-    executable: access is :execute,
-    user: mode is :user,
-  }
-
-  if not leaf.grants(needed) { fail fault_of(leaf, access, mode) }
+  if leaf.has_any(obstacles[Int(access)][Int(mode)]) { fail fault_of(leaf, access, mode) }
   leaf.physical_of(virtual)
 }
+
+// These go by access, and then by mode.
+const obstacles = [
+  [obstacles_to(Permissions {}), obstacles_to(Permissions { user: true })],
+  [
+    obstacles_to(Permissions { writable: true }),
+    obstacles_to(Permissions { writable: true, user: true }),
+  ],
+  [
+    obstacles_to(Permissions { executable: true }),
+    obstacles_to(Permissions { executable: true, user: true }),
+  ],
+]
 
 // Returns the first reason why an entry doesn't allow an access.
 fn fault_of(leaf: Entry, access: Access, mode: Mode) -> Fault {

@@ -89,14 +89,14 @@ pub fn Entry.permissions(self) -> Permissions {
   }
 }
 
-// Whether it's a leaf that has at least these permissions. It mustn't be a link.
-pub fn Entry.grants(self, needed: Permissions) -> Bool {
-  forbidden = empty_bit
-    + u64(needed.writable) * no_write_bit
-    + u64(needed.user) * no_user_bit
-    + u64(needed.executable) * no_execute_bit
-  u64(self) & forbidden == 0
+// The bits of an entry that stand in the way of an access.
+pub type Obstacles = distinct u64
+
+pub fn obstacles_to(needed: Permissions) -> Obstacles {
+  Obstacles(empty_bit | (permission_bits(needed) ^ permission_mask))
 }
+
+pub fn Entry.has_any(self, obstacles: Obstacles) -> Bool { u64(self) & u64(obstacles) != 0 }
 
 pub fn Entry.with_permissions(self, permissions: Permissions) -> Entry {
   tested claim result.permissions() == permissions and result.is_leaf() == @is_leaf()

@@ -43,7 +43,7 @@ pub fn Memory.new(base: Frame, capacity: Size) -> Memory {
 
   Memory {
     base,
-    entries: List.filled(capacity * (slot_count + 1), unwritten),
+    entries: List.filled(capacity * slot_count + capacity.ceil_div(32) * 64, unwritten),
     short_start: capacity * slot_count,
     usage: List.filled(capacity, Usage { first_page: 0, level: 0, is_short: false }),
     used_count: 0,
@@ -102,7 +102,7 @@ simd fn Memory.fill_frame(edit self, index: Size, fill: Entry) -> Position {
 }
 
 fn Memory.fill_short(edit self, index: Size, leaf: Entry) -> Position {
-  table = @short_start + index
+  table = @short_place(index)
   @entries[table] = leaf
   @usage[index].is_short = true
   table
@@ -114,13 +114,27 @@ pub fn Memory.release(edit self, table: Position) {
   @used_count -= 1
 }
 
+// Only the last 32 of every 64 places are used, for the sake of `place_of`.
+fn Memory.short_place(self, index: Size) -> Position {
+  @short_start + index / 32 * 64 + 32 + index % 32
+}
+
+// For a link, returns the position of a slot in its table. For other entries, the result is larger
+// than any position.
+//
+// A full table starts at a multiple of 512, so the shift leaves its slot alone. For a short one
+// it's at least 32, and turns every slot into 0. An `if` here would often be compiled as a branch.
+inline fn place_of(link: Entry, slot: Slot) -> u64 {
+  u64(link) | (u64(slot) >> Int(u64(link) % 64))
+}
+
 pub fn Memory.is_short(self, table: Position) -> Bool { table >= @short_start }
 
 // Whether an entry links to a table that has all 512 of its entries.
 pub fn Memory.links_to_full(self, link: Entry) -> Bool { u64(link) < u64(@short_start) }
 
 fn Memory.index_of(self, table: Position) -> Size {
-  if @is_short(table) { table - @short_start } else { table / slot_count }
+  if @is_short(table) { (table - @short_start) / 64 * 32 + table % 32 } else { table / slot_count }
 }
 
 pub fn Memory.address_of(self, table: Position) -> Physical {
@@ -134,17 +148,17 @@ pub fn Memory.address_of(self, table: Position) -> Physical {
 // below. Only a link is small enough to be a position, so the test for one is also the bounds
 // check.
 pub inline fn Memory.walk(self, address: Virtual) -> (Entry, Level) {
-  full_end = u64(@short_start)
+  end = u64(@entries.size)
   upper = u64(@entries[root + slot_at(address, 3)]) | u64(slot_at(address, 2))
-  if upper >= full_end { return (entry.empty, 3) }
+
+  // Keep this an entry. If it's none, the compiler makes the last choice below a branch, and
+  // bench/kernel.stet takes twice as long.
+  if upper >= end { return (entry.empty, 3) }
 
   below_upper = u64(@entries[Int(upper)]) | u64(slot_at(address, 1))
-  middle = if below_upper < full_end { below_upper } else { upper }
-
-  link = u64(@entries[Int(middle)])
-  below_middle = link | u64(slot_at(address, 0))
-  unless_full = if link < u64(@entries.size) { link } else { middle }
-  lower = if below_middle < full_end { below_middle } else { unless_full }
+  middle = if below_upper < end { below_upper } else { upper }
+  below_middle = place_of(@entries[Int(middle)], slot_at(address, 0))
+  lower = if below_middle < end { below_middle } else { middle }
   (@entries[Int(lower)], Int(middle == upper) + Int(lower == middle))
 }
 
@@ -196,7 +210,7 @@ pub fn Memory.copy_of(self, table: Position) -> [Entry; slot_count] {
 pub fn Memory.read(self, frame: Int, slot: Slot) -> u64? {
   index = frame - @base
   Usage { first_page, level, is_short } = try @usage.get(index)
-  found = @entries[if is_short { @short_start + index } else { index * slot_count + slot }]
+  found = @entries[if is_short { @short_place(index) } else { index * slot_count + slot }]
   if found == unwritten or found.is_empty() { return 0 }
   if found.is_link() { return x86.link(@address_of(found.table())) }
 
