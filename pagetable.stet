@@ -248,9 +248,9 @@ pub fn PageTable.lookup(self, virtual: Virtual) -> Mapping? {
 }
 
 // The number of tables in use, counting the root.
-pub fn PageTable.used_tables(self) -> Int { @tree.memory.used_count }
+pub fn PageTable.used_tables(self) -> Int { @tree.memory.frames.used_count }
 
-pub fn PageTable.free_tables(self) -> Int { @tree.memory.free_count() }
+pub fn PageTable.free_tables(self) -> Int { @tree.memory.frames.free_count() }
 
 // The physical address of the root table, which a kernel would load into CR3.
 pub fn PageTable.root(self) -> Physical { @tree.memory.address_of(memory.root) }

@@ -1,121 +1,118 @@
 // The simulated physical memory that holds the tables.
 //
-// It's one list of entries, with 512 for each frame. A table goes by the position of its first one.
+// Each table takes a frame, and the entries of all the frames are in one list. A table goes by the
+// position of its first entry there, and is kept in one of two ways:
 //
-// A table of small pages that's mapped all at once has 512 equal entries. Such a table takes a
-// frame like any other, but is kept short, as one entry, until part of it changes. After the
-// frames, the list has a place for each one's short form. A gigabyte of them is 4 KiB, and stays in
-// the cache.
+// - A full table is a block of 512 entries. Blocks are lent to the frames that need them, lowest
+//   first, so the host only has to supply the start of the list.
+// - A short table is one entry that stands for 512 equal ones. That's a table of small pages that
+//   was mapped all at once, until part of it changes. Each frame has a place for one after the
+//   blocks. A gigabyte of them is 4 KiB, and stays in the cache.
+//
+// Neither shows through `read`.
 
 import ./address { Frame, Physical, Virtual, frame_address, frame_count }
 import ./entry { Entry, Level, Position, Slot, slot_count, span }
 import ./pages { PageNumber, Pages, address_of, slot_at, slot_of }
+import ./pool { Pool }
 import ./x86
 
-// What `read` needs to know about the table in a frame. It takes the addresses that the table is
-// for to turn a leaf's offset into a physical address.
-data Usage { first_page: PageNumber, level: Level, is_short: Bool }
+// A frame's place in this memory, from 0.
+type Index = Size
+
+// The table that a frame has or last had. `read` needs to know which pages it's for, to turn a
+// leaf's offset into a physical address.
+data Contents { table: Position, first_page: PageNumber, level: Level }
 
 pub type Memory {
   base: Frame,
+  pub readonly frames: Pool,
+  contents: List<Contents?>,
 
-  // This starts as zeros, so the host only has to supply the parts that get used.
+  // This starts as zeros, which cost the host nothing until they're written.
   entries: List<Entry>,
   short_start: Position,
 
-  // These go by a frame's index in this memory.
-  usage: List<Usage>,
-  pub readonly used_count: Size,
-
-  // A stack of the frames that have been freed. It has room for all of them, so it never grows.
-  freed: List<Size>,
-  freed_count: Size,
+  // A frame keeps its block when it's freed, since its old entries can still be read.
+  blocks: Pool,
+  block_owners: List<Index>,
 } where slot_count <= short_start <= entries.size
 
 // The root is the first table to be allocated, and is never released.
 pub const root: Position = 0
-
-// No table links to the root, so this is only found in a frame that was never used.
-const unwritten = Entry(0)
 
 pub fn Memory.new(base: Frame, capacity: Size) -> Memory {
   require capacity > 0, base + capacity <= frame_count
 
   Memory {
     base,
-    entries: List.filled(capacity * slot_count + capacity.ceil_div(32) * 64, unwritten),
+    frames: Pool.new(capacity),
+    contents: List.filled(capacity, none),
+    entries: List.filled(capacity * slot_count + capacity.ceil_div(32) * 64, Entry(0)),
     short_start: capacity * slot_count,
-    usage: List.filled(capacity, Usage { first_page: 0, level: 0, is_short: false }),
-    used_count: 0,
-    freed: List.filled(capacity, 0),
-    freed_count: 0,
+    blocks: Pool.new(capacity),
+    block_owners: List.filled(capacity, 0),
   }
 }
 
-pub fn Memory.free_count(self) -> Int { @usage.size - @used_count }
-
 // Takes a free frame for the table at `level` that covers `page`, and fills it with one entry.
 pub fn Memory.allocate(edit self, level: Level, page: PageNumber, fill: Entry) -> Position {
-  @fill_frame(@take_frame(level, page), fill)
+  @write_full(@frames.acquire(), level, page, fill)
 }
 
 // Like `allocate`, for a table at level 0 that's kept short.
 pub fn Memory.allocate_short(edit self, page: PageNumber, leaf: Entry) -> Position {
-  @fill_short(@take_frame(0, page), leaf)
+  @write_short(@frames.acquire(), page, leaf)
 }
 
-// Replaces all the entries of a table at level 0, and returns the position of its short form.
-pub fn Memory.shorten(edit self, table: Position, leaf: Entry) -> Position {
-  @fill_short(@index_of(table), leaf)
+// Replaces all the entries of the table at level 0 for `page`, and returns its new position.
+pub fn Memory.shorten(edit self, table: Position, page: PageNumber, leaf: Entry) -> Position {
+  @write_short(@index_of(table), page, leaf)
 }
 
-// Writes a short table out in full, and returns its new position.
-pub fn Memory.lengthen(edit self, table: Position) -> Position {
-  @fill_frame(@index_of(table), @entries[table])
+// Writes the short table for `page` out in full, and returns its new position.
+pub fn Memory.lengthen(edit self, table: Position, page: PageNumber) -> Position {
+  @write_full(@index_of(table), 0, page, @entries[table])
 }
 
-fn Memory.take_frame(edit self, level: Level, page: PageNumber) -> Size {
-  require @free_count() > 0
-
-  // With none freed, the frames in use are the first ones.
-  var index = @used_count
-  if @freed_count > 0 {
-    @freed_count -= 1
-    index = @freed[@freed_count]
-  }
-
-  @used_count += 1
-  @usage[index] = Usage {
-    first_page: page & ~(span(level) * slot_count - 1),
-    level,
-    is_short: false,
-  }
-
-  index
-}
-
-simd fn Memory.fill_frame(edit self, index: Size, fill: Entry) -> Position {
-  table = index * slot_count
+simd fn Memory.write_full(
+  edit self,
+  index: Index,
+  level: Level,
+  page: PageNumber,
+  fill: Entry,
+) -> Position {
+  block = @block_of(index) else @blocks.acquire()
+  @block_owners[block] = index
+  table = block * slot_count
   @entries[table..table + slot_count].fill(fill)
-  @usage[index].is_short = false
+  @contents[index] = Contents { table, first_page: page & ~(span(level) * slot_count - 1), level }
   table
 }
 
-fn Memory.fill_short(edit self, index: Size, leaf: Entry) -> Position {
+fn Memory.write_short(edit self, index: Index, page: PageNumber, leaf: Entry) -> Position {
+  if @block_of(index) is some(block) { @blocks.release(block) }
   table = @short_place(index)
   @entries[table] = leaf
-  @usage[index].is_short = true
+  @contents[index] = Contents { table, first_page: page & ~(slot_count - 1), level: 0 }
   table
 }
 
-pub fn Memory.release(edit self, table: Position) {
-  @freed[@freed_count] = @index_of(table)
-  @freed_count += 1
-  @used_count -= 1
+fn Memory.block_of(self, index: Index) -> Size? {
+  table = (try @contents[index]).table
+  if @is_short(table) { none } else { table / slot_count }
+}
+
+// Frees a table's frame. Its block may later go to another frame, so this returns a link that will
+// always be read as leading to this one. That's for a freed table that still links to it.
+pub fn Memory.release(edit self, table: Position) -> ignorable Entry {
+  index = @index_of(table)
+  @frames.release(index)
+  entry.link(@short_place(index))
 }
 
 // Only the last 32 of every 64 places are used, for the sake of `place_of`.
-fn Memory.short_place(self, index: Size) -> Position {
+fn Memory.short_place(self, index: Index) -> Position {
   @short_start + index / 32 * 64 + 32 + index % 32
 }
 
@@ -133,8 +130,12 @@ pub fn Memory.is_short(self, table: Position) -> Bool { table >= @short_start }
 // Whether an entry links to a table that has all 512 of its entries.
 pub fn Memory.links_to_full(self, link: Entry) -> Bool { u64(link) < u64(@short_start) }
 
-fn Memory.index_of(self, table: Position) -> Size {
-  if @is_short(table) { (table - @short_start) / 64 * 32 + table % 32 } else { table / slot_count }
+fn Memory.index_of(self, table: Position) -> Index {
+  if @is_short(table) {
+    (table - @short_start) / 64 * 32 + table % 32
+  } else {
+    @block_owners[table / slot_count]
+  }
 }
 
 pub fn Memory.address_of(self, table: Position) -> Physical {
@@ -208,10 +209,9 @@ pub fn Memory.copy_of(self, table: Position) -> [Entry; slot_count] {
 
 // Reads an entry by its frame, as the processor would. It's none for a frame outside this memory.
 pub fn Memory.read(self, frame: Int, slot: Slot) -> u64? {
-  index = frame - @base
-  Usage { first_page, level, is_short } = try @usage.get(index)
-  found = @entries[if is_short { @short_place(index) } else { index * slot_count + slot }]
-  if found == unwritten or found.is_empty() { return 0 }
+  Contents { table, first_page, level } = (try @contents.get(frame - @base)) else return 0
+  found = @entries[Int(place_of(entry.link(table), slot))]
+  if found.is_empty() { return 0 }
   if found.is_link() { return x86.link(@address_of(found.table())) }
 
   page = address_of(first_page + slot * span(level))

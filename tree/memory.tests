@@ -9,7 +9,7 @@ test "a released table is used again" {
   first = memory.allocate(0, 0, entry.empty)
   second = memory.allocate(0, 512, entry.empty)
   expect memory.address_of(first) == 100 * 4096 and memory.address_of(second) == 101 * 4096
-  expect memory.free_count() == 0 and memory.used_count == 2
+  expect memory.frames.free_count() == 0 and memory.frames.used_count == 2
 
   memory.set(first, 7, entry.leaf(0, 0x1000, read_only))
   memory.release(first)
@@ -54,11 +54,21 @@ test "a short table reads the same as a full one, until its frame is used again"
   var memory = Memory.new(100, 2)
   _ = memory.allocate(3, 0, entry.empty)
   var table = memory.allocate_short(512, entry.leaf(0x20_0000, 0x8000, read_only))
-  if each(false, true) { table = memory.lengthen(table) }
+  if each(false, true) { table = memory.lengthen(table, 512) }
   expect memory.address_of(table) == 101 * 4096
 
   memory.release(table)
   expect memory.read(101, slot) == x86.leaf(Physical(u64(8 + slot) * 4096), read_only, 0)
   _ = memory.allocate(0, 512, entry.empty)
   expect memory.read(101, slot) == 0
+}
+
+test "a block that a short table gives up goes to the next frame that needs one" {
+  leaf = entry.leaf(0, 0x8000, read_only)
+  var memory = Memory.new(100, 2)
+  block = memory.allocate(0, 0, entry.empty)
+  short = memory.shorten(block, 0, leaf)
+  expect memory.allocate(0, 512, entry.empty) == block
+  expect memory.address_of(short) == 100 * 4096 and memory.address_of(block) == 101 * 4096
+  expect memory.read(100, 1) == x86.leaf(0x9000, read_only, 0) and memory.read(101, 1) == 0
 }

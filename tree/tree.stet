@@ -88,11 +88,11 @@ simd fn find_in_row(row: [Entry], is_mapped: Bool) -> Int? {
 // Returns how many tables too few the memory has for the result of a change, or 0 if it would fit.
 pub fn Tree.shortfall(self, scope: Scope, change: Change) -> Int {
   // There's usually room even for the worst case, and then no walk is needed.
-  if change.split_count(scope.level, scope.range) <= @memory.free_count() { return 0 }
+  if change.split_count(scope.level, scope.range) <= @memory.frames.free_count() { return 0 }
 
   // The scope's own table and those above it don't matter. They're only freed if none are added.
   (growth, _) = @forecast(scope.table(), scope.level, scope.range, change)
-  max(growth - @memory.free_count(), 0)
+  max(growth - @memory.frames.free_count(), 0)
 }
 
 // Works out what `apply_in` would do to a table, without doing it. Returns the number of tables
@@ -182,11 +182,11 @@ fn Tree.apply_in(edit self, table: Position, level: Level, range: Pages, change:
     if change.in_place(current, level, part) is some(updated) {
       @memory.set(table, slot, updated)
       if current.is_link() { @release_subtree(current.table(), level - 1) }
-    } else if not current.is_link() and @memory.free_count() == 0 {
+    } else if not current.is_link() and @memory.frames.free_count() == 0 {
       is_complete = false
     } else if level == 1 and @short_form(current, part, change) is some(leaf) {
       child = if current.is_link() {
-        @memory.shorten(current.table(), leaf)
+        @memory.shorten(current.table(), part.first, leaf)
       } else {
         @memory.allocate_short(part.first, leaf)
       }
@@ -219,7 +219,7 @@ fn Tree.open(edit self, table: Position, level: Level, page: PageNumber) -> Posi
   if @memory.links_to_full(current) { return current.table() }
 
   child = if current.is_link() {
-    @memory.lengthen(current.table())
+    @memory.lengthen(current.table(), page)
   } else {
     @memory.allocate(level - 1, page, current)
   }
@@ -239,14 +239,17 @@ fn Tree.join(edit self, table: Position, level: Level, changed: Pages) -> Bool {
   true
 }
 
-// Frees a table and all those below it. Tables at level 0 have no links, so they aren't even read.
-fn Tree.release_subtree(edit self, table: Position, level: Level) {
+// Frees a table and all those below it, and returns what `Memory.release` does. Tables at level 0
+// have no links, so they aren't even read.
+fn Tree.release_subtree(edit self, table: Position, level: Level) -> ignorable Entry {
   decreases level
 
   if level > 0 {
     for slot in 0..slot_count {
       found = @memory.get(table, slot)
-      if found.is_link() { @release_subtree(found.table(), level - 1) }
+      if found.is_link() {
+        @memory.set(table, slot, @release_subtree(found.table(), level - 1))
+      }
     }
   }
 
