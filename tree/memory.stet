@@ -12,7 +12,7 @@
 // Neither shows through `read`.
 
 import ./address { Frame, Physical, Virtual, frame_address, frame_count }
-import ./entry { Entry, Level, Position, Slot, slot_count, span }
+import ./entry { Entry, Level, Position, Slot, page_size, slot_count, span }
 import ./pages { PageNumber, Pages, address_of, slot_at, slot_of }
 import ./pool { Pool }
 import ./x86
@@ -20,16 +20,29 @@ import ./x86
 // A frame's place in this memory, from 0.
 type Index = Size
 
-// The table that a frame has or last had. `read` needs to know which pages it's for, to turn a
-// leaf's offset into a physical address.
-data Contents { table: Position, first_page: PageNumber, level: Level }
+// The first address that a table is for, with the table's level in its low bits.
+type Coverage = distinct u64
 
+fn coverage_of(page: PageNumber, level: Level) -> Coverage {
+  Coverage(u64(address_of(page & ~(span(level) * slot_count - 1))) | u64(level))
+}
+
+fn Coverage.level(self) -> Level { Int(u64(self) % 4) }
+
+fn Coverage.address_at(self, slot: Slot) -> Virtual {
+  Virtual((u64(self) & ~u64(3)) | (u64(slot) * page_size(@level())))
+}
+
+// Its lists all start as zeros, which cost the host nothing until they're written.
 pub type Memory {
   base: Frame,
   pub readonly frames: Pool,
-  contents: List<Contents?>,
 
-  // This starts as zeros, which cost the host nothing until they're written.
+  // The table that each frame has or last had. `read` needs to know which addresses it's for, to
+  // turn a leaf's offset into a physical address.
+  tables: List<Position>,
+  coverage: List<Coverage>,
+
   entries: List<Entry>,
   short_start: Position,
 
@@ -47,7 +60,8 @@ pub fn Memory.new(base: Frame, capacity: Size) -> Memory {
   Memory {
     base,
     frames: Pool.new(capacity),
-    contents: List.filled(capacity, none),
+    tables: List.filled(capacity, 0),
+    coverage: List.filled(capacity, Coverage(0)),
     entries: List.filled(capacity * slot_count + capacity.ceil_div(32) * 64, Entry(0)),
     short_start: capacity * slot_count,
     blocks: Pool.new(capacity),
@@ -86,7 +100,8 @@ simd fn Memory.write_full(
   @block_owners[block] = index
   table = block * slot_count
   @entries[table..table + slot_count].fill(fill)
-  @contents[index] = Contents { table, first_page: page & ~(span(level) * slot_count - 1), level }
+  @tables[index] = table
+  @coverage[index] = coverage_of(page, level)
   table
 }
 
@@ -94,13 +109,15 @@ fn Memory.write_short(edit self, index: Index, page: PageNumber, leaf: Entry) ->
   if @block_of(index) is some(block) { @blocks.release(block) }
   table = @short_place(index)
   @entries[table] = leaf
-  @contents[index] = Contents { table, first_page: page & ~(slot_count - 1), level: 0 }
+  @tables[index] = table
+  @coverage[index] = coverage_of(page, 0)
   table
 }
 
+// The root's frame is only written once, so a 0 here means that the frame has never had a table.
 fn Memory.block_of(self, index: Index) -> Size? {
-  table = (try @contents[index]).table
-  if @is_short(table) { none } else { table / slot_count }
+  table = @tables[index]
+  if table == 0 or @is_short(table) { none } else { table / slot_count }
 }
 
 // Frees a table's frame. Its block may later go to another frame, so this returns a link that will
@@ -208,14 +225,17 @@ pub fn Memory.copy_of(self, table: Position) -> [Entry; slot_count] {
 }
 
 // Reads an entry by its frame, as the processor would. It's none for a frame outside this memory.
-pub fn Memory.read(self, frame: Int, slot: Slot) -> u64? {
-  Contents { table, first_page, level } = (try @contents.get(frame - @base)) else return 0
-  found = @entries[Int(place_of(entry.link(table), slot))]
-  if found.is_empty() { return 0 }
-  if found.is_link() { return x86.link(@address_of(found.table())) }
+pub inline fn Memory.read(self, frame: Int, slot: Slot) -> u64? {
+  index = frame - @base
+  table = try @tables.get(index)
+  if table == 0 and index > 0 { return 0 }
 
-  page = address_of(first_page + slot * span(level))
-  x86.leaf(found.physical_of(page), found.permissions(), level)
+  found = @entries[Int(place_of(entry.link(table), slot))]
+  if found.is_link() { return x86.link(@address_of(found.table())) }
+  if found.is_empty() { return 0 }
+
+  coverage = @coverage[index]
+  x86.leaf(found.physical_of(coverage.address_at(slot)), found.permissions(), coverage.level())
 }
 
 // Returns the one entry, a level up, that says all that this table does, if there is one.

@@ -5,11 +5,12 @@ const read_only = Permissions {}
 fn only(page: PageNumber) -> Pages { Pages { first: page, last: page } }
 
 test "a released table is used again" {
-  var memory = Memory.new(100, 2)
+  var memory = Memory.new(99, 3)
+  _ = memory.allocate(3, 0, entry.empty)
   first = memory.allocate(0, 0, entry.empty)
   second = memory.allocate(0, 512, entry.empty)
   expect memory.address_of(first) == 100 * 4096 and memory.address_of(second) == 101 * 4096
-  expect memory.frames.free_count() == 0 and memory.frames.used_count == 2
+  expect memory.frames.free_count() == 0 and memory.frames.used_count == 3
 
   memory.set(first, 7, entry.leaf(0, 0x1000, read_only))
   memory.release(first)
@@ -18,11 +19,12 @@ test "a released table is used again" {
 }
 
 test "only frames of the memory can be read" {
-  var memory = Memory.new(100, 1)
+  var memory = Memory.new(99, 2)
+  _ = memory.allocate(3, 0, entry.empty)
   expect memory.read(100, 2) == 0
   _ = memory.allocate(0, 513, entry.leaf(0x20_0000, 0x8000, read_only))
   expect memory.read(100, 2) == x86.leaf(0xa000, read_only, 0)
-  expect memory.read(each(99, 101), 0) is none
+  expect memory.read(each(98, 101), 0) is none
 }
 
 test "a table collapses again once its odd entry is put back" {
@@ -65,7 +67,8 @@ test "a short table reads the same as a full one, until its frame is used again"
 
 test "a block that a short table gives up goes to the next frame that needs one" {
   leaf = entry.leaf(0, 0x8000, read_only)
-  var memory = Memory.new(100, 2)
+  var memory = Memory.new(99, 3)
+  _ = memory.allocate(3, 0, entry.empty)
   block = memory.allocate(0, 0, entry.empty)
   short = memory.shorten(block, 0, leaf)
   expect memory.allocate(0, 512, entry.empty) == block
