@@ -15,6 +15,7 @@ import ./address { Frame, Physical, Virtual, frame_address, frame_count }
 import ./entry { Entry, Level, Position, Slot, page_size, slot_count, span }
 import ./pages { PageNumber, Pages, address_of, slot_at, slot_of }
 import ./pool { Pool }
+import ./rows
 import ./x86
 
 // A frame's place in this memory, from 0.
@@ -89,7 +90,7 @@ pub fn Memory.lengthen(edit self, table: Position, page: PageNumber) -> Position
   @write_full(@index_of(table), 0, page, @entries[table])
 }
 
-simd fn Memory.write_full(
+fn Memory.write_full(
   edit self,
   index: Index,
   level: Level,
@@ -99,7 +100,7 @@ simd fn Memory.write_full(
   block = @block_of(index) else @blocks.acquire()
   @block_owners[block] = index
   table = block * slot_count
-  @entries[table..table + slot_count].fill(fill)
+  rows.fill(edit @entries[table..table + slot_count], fill)
   @tables[index] = table
   @coverage[index] = coverage_of(page, level)
   table
@@ -240,32 +241,5 @@ pub inline fn Memory.read(self, frame: Int, slot: Slot) -> u64? {
 
 // Returns the one entry, a level up, that says all that this table does, if there is one.
 pub fn Memory.collapsed(self, table: Position, level: Level, changed: Pages) -> Entry? {
-  collapse(@entries[table..table + slot_count], level, changed)
-}
-
-// If a table has an entry that differs from those that were just changed, it's most often next to
-// them. Looking there first saves a scan for each page when a table is filled or emptied in order.
-pub inline fn collapse(entries: [Entry], level: Level, changed: Pages) -> Entry? {
-  require entries.size == slot_count, level < entry.root_level
-
-  first = slot_of(changed.first, level)
-  last = slot_of(changed.last, level)
-  candidate = entries[first]
-  is_uniform = candidate.fits(level + 1)
-    and entries[(last + 1) % slot_count] == candidate
-    and entries[(first + slot_count - 1) % slot_count] == candidate
-    and all_equal(entries, candidate)
-  if is_uniform { candidate } else { none }
-}
-
-simd fn all_equal(entries: [Entry], expected: Entry) -> Bool {
-  require entries.size == slot_count
-
-  for start in 0..slot_count by 64 {
-    var differences: u64 = 0
-    for i in 0..64 { differences |= u64(entries[start + i]) ^ u64(expected) }
-    if differences != 0 { return false }
-  }
-
-  true
+  rows.collapse(@entries[table..table + slot_count], level, changed)
 }

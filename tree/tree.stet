@@ -9,6 +9,7 @@ import ./change { Change }
 import ./entry { Entry, Level, Position, root_level, slot_count }
 import ./memory { Memory, root }
 import ./pages { PageNumber, Pages, slot_of }
+import ./rows
 
 pub type Tree { pub readonly memory: Memory }
 
@@ -61,7 +62,7 @@ fn Tree.find_in(self, table: Position, level: Level, range: Pages, is_mapped: Bo
   decreases level
 
   if level == 0 {
-    return range.first + try find_in_row(@memory.row(table, range), is_mapped)
+    return range.first + try rows.find(@memory.row(table, range), is_mapped)
   }
 
   // All the pages of a short table are mapped, so a link to one counts as a leaf.
@@ -75,14 +76,6 @@ fn Tree.find_in(self, table: Position, level: Level, range: Pages, is_mapped: Bo
   }
 
   none
-}
-
-// The search nearly always finds nothing, so a loop with no exit makes sure of that first.
-simd fn find_in_row(row: [Entry], is_mapped: Bool) -> Int? {
-  var empty_count = 0
-  for each in row { empty_count += Int(each.is_empty()) }
-  if empty_count == (if is_mapped { row.size } else { 0 }) { return none }
-  row.find_where(each => each.is_empty() != is_mapped)
 }
 
 // Returns how many tables too few the memory has for the result of a change, or 0 if it would fit.
@@ -109,7 +102,7 @@ fn Tree.forecast(
   var entries = @memory.copy_of(table), growth = 0
   if level == 0 {
     change.apply_to_row(edit entries[slot_of(range.first, 0)..slot_of(range.last, 0) + 1])
-    return (0, memory.collapse(entries, 0, range))
+    return (0, rows.collapse(entries, 0, range))
   }
 
   for part in range.parts(level) {
@@ -130,7 +123,7 @@ fn Tree.forecast(
     }
   }
 
-  (growth, if level < root_level { memory.collapse(entries, level, range) } else { none })
+  (growth, if level < root_level { rows.collapse(entries, level, range) } else { none })
 }
 
 // Makes a change that has no shortfall.
@@ -140,9 +133,14 @@ fn Tree.forecast(
 // harm. Two passes are enough, since no table is freed above one that's added: the first pass frees
 // all that will be freed.
 pub fn Tree.apply(edit self, scope: Scope, change: Change) {
-  is_complete = @apply_in(scope.table(), scope.level, scope.range, change)
-    or @apply_in(scope.table(), scope.level, scope.range, change)
-  if not is_complete { panic("the forecast said that the change would fit") }
+  if scope.level == 0 {
+    change.apply_to_row(edit @memory.row(scope.table(), scope.range))
+  } else {
+    is_complete = @apply_in(scope.table(), scope.level, scope.range, change)
+      or @apply_in(scope.table(), scope.level, scope.range, change)
+    if not is_complete { panic("the forecast said that the change would fit") }
+  }
+
   @join_above(scope)
 }
 
@@ -160,7 +158,7 @@ fn Tree.join_above_page(edit self, address: Virtual) {
 }
 
 // Joins the table of a scope that was just changed, and then each one above, for as long as it can.
-fn Tree.join_above(edit self, scope: Scope) {
+inline fn Tree.join_above(edit self, scope: Scope) {
   for level in scope.level + 1..root_level + 1 {
     if not @join(scope.path[level], level, scope.range) { break }
   }
@@ -230,7 +228,7 @@ fn Tree.open(edit self, table: Position, level: Level, page: PageNumber) -> Posi
 
 // Replaces the link to a range that was just changed with one entry, and frees its table, if one
 // entry can say the same thing. Returns whether it did.
-fn Tree.join(edit self, table: Position, level: Level, changed: Pages) -> Bool {
+inline fn Tree.join(edit self, table: Position, level: Level, changed: Pages) -> Bool {
   slot = slot_of(changed.first, level)
   child = @memory.get(table, slot).table()
   joined = @memory.collapsed(child, level - 1, changed) else return false
