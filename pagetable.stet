@@ -88,7 +88,7 @@ pub inline fn PageTable.map(
   size: u64,
   permissions: Permissions,
 ) fails Refusal {
-  tested claim if fails { identical(self, old self) }
+  claim if fails { identical(self, old self) }
   claim never allocates
   claim terminates
 
@@ -110,7 +110,7 @@ pub inline fn PageTable.remap(
   size: u64,
   permissions: Permissions,
 ) fails Refusal {
-  tested claim if fails { identical(self, old self) }
+  claim if fails { identical(self, old self) }
   claim never allocates
   claim terminates
 
@@ -125,7 +125,7 @@ pub inline fn PageTable.remap(
 // Unmaps whatever is mapped in the range. Cutting into a large page takes new tables, so even this
 // can run out of them.
 pub inline fn PageTable.unmap(edit self, virtual: Virtual, size: u64) fails Refusal {
-  tested claim if fails { identical(self, old self) }
+  claim if fails { identical(self, old self) }
   claim never allocates
   claim terminates
 
@@ -139,7 +139,7 @@ pub inline fn PageTable.unmap(edit self, virtual: Virtual, size: u64) fails Refu
 // Sets the permissions of a range, all of which has to be mapped.
 pub inline fn PageTable.protect(edit self, virtual: Virtual, size: u64, permissions: Permissions)
     fails Refusal {
-  tested claim if fails { identical(self, old self) }
+  claim if fails { identical(self, old self) }
   claim never allocates
   claim terminates
 
@@ -172,7 +172,7 @@ fn PageTable.change_range(
   change: Change,
   precondition: Precondition,
 ) fails Refusal {
-  tested claim if fails { identical(self, old self) }
+  claim if fails { identical(self, old self) }
 
   hint.no_inline()
   if physical is some(start) { _ = first_frame(start, whole_pages(size)) }
@@ -194,8 +194,12 @@ fn PageTable.change_range(
 // Returns where an access goes, or fails with the reason for its fault.
 pub inline fn PageTable.translate(self, virtual: Virtual, access: Access, mode: Mode) -> Physical
     fails Fault {
-  tested claim succeeds
-    == (@lookup(virtual) is some(found) and allows(found.permissions, access, mode))
+  claim succeeds == (@lookup(virtual) is some(found) and allows(found.permissions, access, mode))
+  claim if succeeds and @lookup(virtual) is some(found) {
+    u64(result) == (u64(found.physical) + (u64(virtual) - u64(found.virtual))) % (1 << 52)
+  }
+
+  // That sum never wraps, since large pages are aligned. Proving it takes a claim about the tree.
   tested claim if succeeds and @lookup(virtual) is some(found) {
     u64(result) - u64(found.physical) == u64(virtual) - u64(found.virtual)
   }
@@ -205,8 +209,17 @@ pub inline fn PageTable.translate(self, virtual: Virtual, access: Access, mode: 
 
   if not is_canonical(virtual) { fail :not_canonical }
   (leaf, _) = @tree.memory.walk(virtual)
-  if leaf.has_any(obstacles[Int(access)][Int(mode)]) { fail fault_of(leaf, access, mode) }
+  if is_barred(leaf, access, mode) { fail fault_of(leaf, access, mode) }
   leaf.physical_of(virtual)
+}
+
+inline fn is_barred(leaf: Entry, access: Access, mode: Mode) -> Bool {
+  claim result == (leaf.is_empty() or not allows(leaf.permissions(), access, mode)) by {
+    cases access
+    cases mode
+  }
+
+  leaf.has_any(obstacles[Int(access)][Int(mode)])
 }
 
 // These go by access, and then by mode.
@@ -264,10 +277,10 @@ pub fn PageTable.read_word(self, at: Physical) -> u64? {
 }
 
 fn mapping_of(leaf: Entry, level: Level, virtual: Virtual) -> Mapping {
-  within = u64(virtual) & (page_size(level) - 1)
+  start = Virtual(u64(virtual) & ~(page_size(level) - 1))
   Mapping {
-    virtual: virtual - Virtual(within),
-    physical: leaf.physical_of(virtual) - Physical(within),
+    virtual: start,
+    physical: leaf.physical_of(start),
     size: page_size(level),
     permissions: leaf.permissions(),
   }

@@ -48,15 +48,15 @@ pub const empty = Entry(no_link_bit | empty_bit)
 
 // The leaf that sends `virtual` to `physical`, and the addresses around it in step.
 pub fn leaf(virtual: Virtual, physical: Physical, permissions: Permissions) -> Entry {
-  tested claim result.is_leaf() and result.permissions() == permissions
-  tested claim u64(physical) >= 1 << 52 or result.physical_of(virtual) == physical
+  claim result.is_leaf() and result.permissions() == permissions
+  claim u64(physical) >= 1 << 52 or result.physical_of(virtual) == physical
 
   offset = (u64(physical) -% u64(virtual)) & offset_mask
   Entry(no_link_bit | permission_bits(permissions) | offset)
 }
 
 pub fn link(table: Position) -> Entry {
-  tested claim result.is_link() and result.table() == table
+  claim result.is_link() and result.table() == table
 
   Entry(u64(table))
 }
@@ -99,8 +99,8 @@ pub fn obstacles_to(needed: Permissions) -> Obstacles {
 pub fn Entry.has_any(self, obstacles: Obstacles) -> Bool { u64(self) & u64(obstacles) != 0 }
 
 pub fn Entry.with_permissions(self, permissions: Permissions) -> Entry {
-  tested claim result.permissions() == permissions and result.is_leaf() == @is_leaf()
-  tested claim u64(result) & offset_mask == u64(self) & offset_mask
+  claim result.permissions() == permissions and result.is_leaf() == @is_leaf()
+  claim u64(result) & offset_mask == u64(self) & offset_mask
 
   Entry((u64(self) & ~permission_mask) | permission_bits(permissions))
 }
@@ -109,4 +109,15 @@ pub fn Entry.with_permissions(self, permissions: Permissions) -> Entry {
 // and a leaf can if its page would be aligned. There are no pages of 512 GiB.
 pub fn Entry.fits(self, level: Level) -> Bool {
   not @is_link() and u64(self) & (page_size(level) - 1) == 0 and (level < root_level or @is_empty())
+}
+
+// Wherever a leaf fits, its page starts at an aligned physical address and is contiguous.
+pub proof fn fitting_page_is_aligned(leaf: Entry, level: Level, start: Virtual, within: u64) {
+  require leaf.fits(level), u64(start) & (page_size(level) - 1) == 0, within < page_size(level)
+
+  claim u64(leaf.physical_of(start)) & (page_size(level) - 1) == 0 by { cases level }
+  claim u64(leaf.physical_of(Virtual(u64(start) | within)))
+      == u64(leaf.physical_of(start)) | within by {
+    cases level
+  }
 }

@@ -16,8 +16,8 @@ pub fn is_canonical(address: Virtual) -> Bool { (u64(address) +% (1 << 47)) >> 4
 
 // Returns none for an address between the halves.
 pub fn page_of(address: Virtual) -> PageNumber? {
-  tested claim (result is none) == (0x0000_8000_0000_0000 <= address < 0xffff_8000_0000_0000)
-  tested claim if result is some(page) { u64(address_of(page)) == u64(address) & ~u64(0xfff) }
+  claim (result is none) == (0x0000_8000_0000_0000 <= address < 0xffff_8000_0000_0000)
+  claim if result is some(page) { u64(address_of(page)) == u64(address) & ~u64(0xfff) }
 
   if is_canonical(address) { Int((u64(address) & ~sign_bits) >> page_bits) } else { none }
 }
