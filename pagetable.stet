@@ -9,7 +9,6 @@
 
 pub module
 
-import hint
 import ./tree/address { Frame, frame_count, page_bits, page_bytes }
 import ./tree/change { Change }
 import ./tree/entry { Entry, Level, Position, obstacles_to, page_size }
@@ -174,7 +173,6 @@ fn PageTable.change_range(
 ) fails Refusal {
   claim if fails { identical(self, old self) }
 
-  hint.no_inline()
   if physical is some(start) { _ = first_frame(start, whole_pages(size)) }
   range = pages_from(virtual, size) else return
   scope = @tree.scope_of(range)

@@ -3,7 +3,6 @@
 // Between calls, the tree is as small as it can be: no table but the root could be replaced by one
 // entry.
 
-import hint
 import ./address { Frame, Virtual }
 import ./change { Change }
 import ./entry { Entry, Level, Position, root_level, slot_count }
@@ -151,8 +150,6 @@ pub inline fn Tree.set_small(edit self, position: Position, address: Virtual, va
 }
 
 fn Tree.join_above_page(edit self, address: Virtual) {
-  hint.no_inline()
-
   page = pages.page_of(address) else panic("an address that has an entry is canonical")
   @join_above(@scope_of(Pages { first: page, last: page }))
 }
