@@ -212,10 +212,7 @@ pub inline fn PageTable.translate(self, virtual: Virtual, access: Access, mode: 
 }
 
 inline fn is_barred(leaf: Entry, access: Access, mode: Mode) -> Bool {
-  claim result == (leaf.is_empty() or not allows(leaf.permissions(), access, mode)) by {
-    cases access
-    cases mode
-  }
+  claim result == (leaf.is_empty() or not allows(leaf.permissions(), access, mode))
 
   leaf.has_any(obstacles[Int(access)][Int(mode)])
 }

@@ -115,9 +115,6 @@ pub fn Entry.fits(self, level: Level) -> Bool {
 pub proof fn fitting_page_is_aligned(leaf: Entry, level: Level, start: Virtual, within: u64) {
   require leaf.fits(level), u64(start) & (page_size(level) - 1) == 0, within < page_size(level)
 
-  claim u64(leaf.physical_of(start)) & (page_size(level) - 1) == 0 by { cases level }
-  claim u64(leaf.physical_of(Virtual(u64(start) | within)))
-      == u64(leaf.physical_of(start)) | within by {
-    cases level
-  }
+  claim u64(leaf.physical_of(start)) & (page_size(level) - 1) == 0
+  claim u64(leaf.physical_of(Virtual(u64(start) | within))) == u64(leaf.physical_of(start)) | within
 }
