@@ -121,13 +121,7 @@ fn Memory.block_of(self, index: Index) -> Size? {
   if table == 0 or @is_short(table) { none } else { table / slot_count }
 }
 
-// Frees a table's frame. Its block may later go to another frame, so this returns a link that will
-// always be read as leading to this one. That's for a freed table that still links to it.
-pub fn Memory.release(edit self, table: Position) -> ignorable Entry {
-  index = @index_of(table)
-  @frames.release(index)
-  entry.link(@short_place(index))
-}
+pub fn Memory.release(edit self, table: Position) { @frames.release(@index_of(table)) }
 
 // Only the last 32 of every 64 places are used, for the sake of `place_of`.
 fn Memory.short_place(self, index: Index) -> Position {

@@ -234,17 +234,17 @@ inline fn Tree.join(edit self, table: Position, level: Level, changed: Pages) ->
   true
 }
 
-// Frees a table and all those below it, and returns what `Memory.release` does. Tables at level 0
-// have no links, so they aren't even read.
-fn Tree.release_subtree(edit self, table: Position, level: Level) -> ignorable Entry {
+// Frees a table and all those below it. Tables at level 0 have no links, so they aren't even read.
+//
+// A table is freed after those that it links to, so its frame is used again before theirs are.
+// Until then its old links still read as they did, since those frames still have their blocks.
+fn Tree.release_subtree(edit self, table: Position, level: Level) {
   decreases level
 
   if level > 0 {
     for slot in 0..slot_count {
       found = @memory.get(table, slot)
-      if found.is_link() {
-        @memory.set(table, slot, @release_subtree(found.table(), level - 1))
-      }
+      if found.is_link() { @release_subtree(found.table(), level - 1) }
     }
   }
 
