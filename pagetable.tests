@@ -172,6 +172,16 @@ test "an unmap that can't split a page leaves all of its range mapped" {
   expect table.page_size(0) == gib and table.page_size(gib) == gib
 }
 
+test "unmapping part of a table that was mapped all at once doesn't count on freeing it" {
+  var table = PageTable.new(4)
+  table.map(0, Physical(page), 2 * mib, writable)
+  table.map(Virtual(2 * mib), 0, 2 * mib, writable)
+  expect table.unmap(Virtual(mib), 2 * mib) fails :out_of_tables(1)
+
+  table.unmap(0, 3 * mib)
+  expect table.page_size(0) is none and table.page_size(3 * mib) == page
+}
+
 test "remap replaces small pages with a large one, and the other way round" {
   var table = PageTable.new(4)
   table.map(Virtual(page), 0, page, read_only)
