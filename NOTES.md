@@ -3,8 +3,12 @@
 ## Open questions
 SPEC.md is a brief, so these were decided here.
 
-- **Which machine?** The entries are those of x86-64 with four levels: 48-bit virtual addresses in
+- **Which machine?** The entries read as those of x86-64 with four levels: 48-bit virtual addresses in
   two halves, 52-bit physical addresses, and pages of 4 KiB, 2 MiB and 1 GiB.
+- **Does the host have to store the very words that a processor reads?** No. The tree has four levels
+  of packed entries, and each table takes a frame of the simulated memory, but that memory is only
+  seen through `read_word`, which gives the x86-64 form. That makes `translate` faster, and
+  `read_word` slower.
 - **What if a new mapping overlaps an old one?** `map` refuses it, since that's usually a bug.
   `remap` is the call that replaces what was there.
 - **What if a range has holes?** `unmap` passes over them, as munmap does. `protect` refuses the

@@ -1,7 +1,8 @@
 # pagetable
-A four-level page table for kernel writers, kept as packed x86-64 entries in simulated memory. You
+A four-level page table for kernel writers, kept as packed entries in simulated memory. You
 map, unmap and protect whole ranges. It uses pages of 1 GiB and 2 MiB wherever they fit, splits them
 when part of one changes, rejoins them when they can be one again, and frees tables as they empty.
+An emulated processor reads the memory as x86-64 tables.
 
 Add it to a program with `stet add PATH/TO/THIS/FOLDER kernel/pagetable`, and then:
 
@@ -28,7 +29,7 @@ demo/main.stet goes further. Build and run it with `stet build demo/main.stet -o
 ## Calls
 | Call | What it does |
 |-|-|
-| `PageTable.new(max_tables, base = 0)` | Makes an empty table. Its memory is `max_tables` × 4 KiB at the physical address `base`, and is all allocated at once. |
+| `PageTable.new(max_tables, base = 0)` | Makes an empty table. Its memory is `max_tables` × 4 KiB at the physical address `base`, and is all reserved at once. The host only has to supply the part that gets used. |
 | `map(virtual, physical, size, permissions)` | Maps a range, or fails with `:already_mapped(address)`. |
 | `remap(virtual, physical, size, permissions)` | Maps a range in place of whatever it held. |
 | `unmap(virtual, size)` | Unmaps whatever is in a range. |
@@ -48,37 +49,50 @@ takes tables. That happens only if the finished tree wouldn't fit. **A call that
 There's no TLB, and there are no accessed, dirty, global or caching bits.
 
 ## Speed
-From bench/main.stet, on one core of a 2.7 GHz Xeon. A change's time is half that of doing and undoing it.
+These are the best times on one core of a 2.7 GHz Xeon. bench/kernel.stet does the work of 300
+processes, each with about 85,000 changes and 500,000 translations, in 1 s and 2 to 4 MB.
+
+The table is from bench/main.stet. A change's time is half that of doing and undoing it.
 
 | | About |
 |-|-|
-| Translate an address | 6 to 12 ns |
-| Map, unmap or protect one small page | 50 ns |
-| Map or unmap an aligned gigabyte | 35 ns |
-| Split a gigabyte down to one small page, or rejoin it | 160 ns |
-| Map, unmap or protect a gigabyte of small pages | 0.1 to 0.2 ms |
-| Map or unmap an aligned 128 TiB | 1 ms |
+| Translate an address | 3 to 4 ns |
+| Map, unmap or protect one small page | 4 ns, or 25 ns if its table is nearly empty or nearly one large page |
+| Map or unmap an aligned gigabyte | 20 ns |
+| Split a gigabyte down to one small page, or rejoin it | 65 ns |
+| Map or unmap a gigabyte of small pages | 2.5 us |
+| Protect a gigabyte of small pages that have been changed one by one | 0.1 ms |
+| Map or unmap an aligned 128 TiB | 0.2 ms |
+| Walk four levels by `read_word` | 25 ns |
+
+Entries are packed in a form that's quick to walk (tree/entry.stet), and a table of small pages
+that's mapped all at once is stored as one entry (tree/memory.stet). `read_word` converts each word
+as it's read, so `translate` is much the faster way to find where an address goes.
 
 ## What's proved
 - A change that's refused, for any reason, leaves the page table and its memory exactly as they were.
 - `translate` succeeds exactly when `lookup` finds a page whose permissions allow the access, and it
-  keeps the address's offset in that page. That the page is the right one is only tested.
+  keeps the address's offset in that page, modulo 2^52. That the page is the right one, and that the
+  sum never wraps, are only tested.
 - Changes, `translate` and `lookup` always end. The compiler also checks that they never allocate.
-- For single entries: a page's frame and permissions read back as they were packed, new permissions
-  leave its frame alone, the pieces of a split page have its memory and permissions, and a joined
-  page is aligned and has the frame and permissions of its first piece.
+- For single entries: a page's physical address and permissions read back as they were packed, new
+  permissions leave its address alone, and an entry that passes the test for a large page describes
+  aligned, contiguous memory.
 
 ## What's only tested
-The walks that change the tree aren't proved. So these are tested:
+The walks that change the tree aren't proved, and nor is the memory. So these are tested:
 - A change does what was asked inside its range, and alters no address outside it.
 - Large pages are used exactly where memory is aligned, contiguous and uniformly protected, and the
   tree has the fewest tables that it can.
 - A change is refused only when it should be, and a refusal or a fault gives the right reason.
+- `read_word` gives the x86-64 form of each entry.
 
 The main test makes random changes to both the table and a plain list of ranges, often with the
 memory nearly full. After each, it reads the whole tree back as a processor would, and compares the
-two. test/large.stet runs the whole address space, and four million small pages.
+two. It also compares every word of the memory with a plain version of the tree, as does a test of a
+kernel's work. test/large.stet runs the whole address space, and four million small pages.
 
 Indexes and sums that the compiler couldn't prove safe are checked at run time, and so is the
 forecast that a change will fit. Only a bug in this package could make one of those panic.
-`PageTable.new` ends the program if the host can't supply the memory that you ask for.
+`PageTable.new` ends the program if the host can't reserve the memory that you ask for. A host that
+overcommits may only run out later, as the tables are used.

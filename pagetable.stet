@@ -1,4 +1,4 @@
-// A four-level page table in simulated memory, with the entries of x86-64.
+// A four-level page table in simulated memory, whose entries read as those of x86-64.
 //
 //     var table = PageTable.new(64)
 //     table.map(Virtual(0x4000_0000), Physical(0x8000_0000), gib, Permissions { writable: true })
@@ -72,7 +72,7 @@ pub data Mapping { virtual: Virtual, physical: Physical, size: u64, permissions:
 pub type PageTable { tree: Tree }
 
 // Makes an empty page table whose memory has room for `max_tables` tables, counting the root. They
-// take 4 KiB each, from the physical address `base` on, and all of that memory is allocated now.
+// take 4 KiB each, from the physical address `base` on, and all of that memory is reserved now.
 pub fn PageTable.new(max_tables: Size, base: Physical = 0) -> PageTable fails Refusal {
   first = first_frame(base, max_tables)
   if max_tables == 0 { fail :out_of_tables(1) }
