@@ -2,7 +2,7 @@
 // back and compared, so every address is checked, inside the range and outside it. Each word of the
 // memory is compared with the plain version's too.
 
-import pagetable { PageTable, Permissions, Physical, Refusal, Virtual }
+import pagetable { Access, Fault, Mode, PageTable, Permissions, Physical, Refusal, Virtual }
 import random { Rng }
 import ./model { Model, Stretch, huge, large }
 import ./plain { PlainTable }
@@ -97,12 +97,36 @@ fn Step.on_plain(self, edit plain: PlainTable) {
   })
 }
 
-// Compares `lookup` and `translate` with the model, at the last byte of a page.
-fn check_page(table: PageTable, model: Model, page: Int) {
+// Returns the first reason why the model doesn't allow an access to a page, if there is one.
+fn expected_fault(model: Model, page: Int, access: Access, mode: Mode) -> Fault? {
+  if 1 << 35 <= page < (1 << 52) - (1 << 35) { return :not_canonical }
+  [stretch] = model.within(page, page + 1) else return :not_present
+  if mode is :user and not stretch.permissions.user { return :kernel_only }
+  if access is :write and not stretch.permissions.writable { return :not_writable }
+  if access is :execute and not stretch.permissions.executable { return :not_executable }
+  none
+}
+
+// Compares `translate` with the model, for every kind of access to one byte of a page.
+fn check_translations(table: PageTable, model: Model, page: Int, byte: u64) {
+  at = virtual(page) + Virtual(byte)
+  for access in Access.all {
+    for mode in Mode.all {
+      if expected_fault(model, page, access, mode) is some(fault) {
+        expect table.translate(at, access, mode) fails (fault)
+      } else {
+        frame = page + model.within(page, page + 1)[0].offset
+        expect table.translate(at, access, mode) == Physical(u64(frame) * 4096 + byte)
+      }
+    }
+  }
+}
+
+// Compares `lookup` with the model, at the last byte of a page.
+fn check_lookup(table: PageTable, model: Model, page: Int) {
   at = virtual(page) + 4095
   [stretch] = model.within(page, page + 1) else {
     expect table.lookup(at) is none
-    expect table.translate(at, :read, :kernel) fails :not_present
     return
   }
 
@@ -115,13 +139,26 @@ fn check_page(table: PageTable, model: Model, page: Int) {
     size: u64(size) * 4096,
     permissions: stretch.permissions,
   }
-
-  expect table.translate(at, :read, :kernel) == Physical(u64(page + stretch.offset) * 4096 + 4095)
 }
 
-fn check_steps(steps: [Step], max_tables: Size) {
-  var table = PageTable.new(max_tables, 0x20_0000), model = Model {}
-  var plain = PlainTable.new(max_tables, 0x20_0000)
+// Tries both sides of each end of a range, and a page anywhere in it.
+fn check_around(table: PageTable, model: Model, range: Stretch, edit rng: Rng) {
+  Stretch { start, end, .. } = range
+  for near in [start - 1, start, rng.between(start, end), end - 1, end] {
+    page = near.floor_mod(1 << 52)
+    check_lookup(table, model, page)
+    for byte in [0, u64(rng.below(4096)), 4095] { check_translations(table, model, page, byte) }
+  }
+}
+
+fn check_steps(seed: u32, steps: [Step], max_tables: Size) {
+  // The tables' memory is at either end of physical memory, or aligned or not in between.
+  var rng = random.new(u64(seed) + (1 << 32))
+  last_frame = (1 << 40) - max_tables
+  base = u64(pick(edit rng, [0, large, rng.below(last_frame), last_frame])) * 4096
+
+  var table = PageTable.new(max_tables, Physical(base)), model = Model {}
+  var plain = PlainTable.new(max_tables, base)
   for step in steps {
     var expected: Refusal? = none, actual: Refusal? = none
     { model = step.on_model(model, max_tables) } catch refusal { expected = refusal }
@@ -136,25 +173,25 @@ fn check_steps(steps: [Step], max_tables: Size) {
     expect reading.tables.size == model.tables_needed()
     expect table.used_tables() == reading.tables.size
 
-    if step.range.start < step.range.end {
-      for page in [step.range.start, step.range.end - 1] { check_page(table, model, page) }
-    }
+    check_around(table, model, step.range, edit rng)
+    if rng.choice(model.stretches) is some(other) { check_around(table, model, other, edit rng) }
   }
 }
 
 test "with memory that's nearly always full, it agrees with the model" (seed: u32) {
   set_time_limit(120s)
-  check_steps(random_steps(seed, 60), 2 + Int(seed) % 8)
+  check_steps(seed, random_steps(seed, 60), 2 + Int(seed) % 8)
 }
 
 test "with room for many splits, it agrees with the model" (seed: u32) {
   set_time_limit(120s)
-  check_steps(random_steps(seed, 40), 24)
+  check_steps(seed, random_steps(seed, 40), 24)
 }
 
 test "with room for gigabytes of small pages, it agrees with the model" {
   set_time_limit(120s)
-  check_steps(random_steps(u32(each(1..=4)), 20), 1100)
+  seed = u32(each(1..=4))
+  check_steps(seed, random_steps(seed, 20), 1100)
 }
 
 // Steps of a few pages, around the edges of three small tables. The frames are often in line with
@@ -182,5 +219,39 @@ fn small_steps(seed: u32, count: Int) -> List<Step> {
 
 test "with changes of a few pages, it agrees with the model" (seed: u32) {
   set_time_limit(120s)
-  check_steps(small_steps(seed, 80), 5 + Int(seed) % 6)
+  check_steps(seed, small_steps(seed, 80), 5 + Int(seed) % 6)
+}
+
+// Steps across four entries of the root, at either end of either half. They end at or beside the
+// edges of those entries, so they fill some, and empty them again.
+fn wide_steps(seed: u32, count: Int) -> List<Step> {
+  var rng = random.new(seed), steps = List<Step>()
+  width = 4 * root_entry
+  origin = pick(edit rng, [0, (1 << 35) - width, (1 << 52) - (1 << 35), (1 << 52) - width])
+  physical_origin = pick(edit rng, [0, 3 * huge, (1 << 40) - width - huge])
+  for _ in 0..count {
+    (one, other) = (wide_edge(edit rng), wide_edge(edit rng))
+    range = Stretch {
+      start: origin + min(min(one, other), width - 1),
+      end: origin + max(one, other),
+      offset: physical_origin - origin + pick(edit rng, [0, 0, 0, 0, huge, huge, large, 1]),
+      permissions: Permissions { writable: rng.chance(0.8), user: rng.chance(0.8) },
+    }
+
+    steps.push(Step { kind: pick(edit rng, Kind.all), range })
+  }
+
+  steps
+}
+
+const root_entry = 512 * huge
+
+fn wide_edge(edit rng: Rng) -> Int {
+  nudge = pick(edit rng, [0, 0, 0, 1, large, huge]) * pick(edit rng, [1, -1])
+  (rng.between(0, 4) * root_entry + nudge).clamp(0, 4 * root_entry)
+}
+
+test "with changes that fill entries of the root, it agrees with the model" (seed: u32) {
+  set_time_limit(120s)
+  check_steps(seed, wide_steps(seed, 40), 2 + Int(seed) % 14)
 }
