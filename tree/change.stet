@@ -27,6 +27,8 @@ pub fn Change.in_place(self, current: Entry, level: Level, part: Pages) -> Entry
 
 // Makes the change to a row of entries at level 0.
 pub simd fn Change.apply_to_row(self, edit row: [Entry]) {
+  claim every i in 0..row.size { row[i] == @applied_to((old row)[i]) }
+
   match self {
     :put(replacement) => row.fill(replacement)
     :protect(permissions) => for edit leaf in row { leaf = leaf.with_permissions(permissions) }

@@ -7,25 +7,63 @@ pub type Pool {
   // A stack that has room for all of the numbers, so it never grows.
   returned: List<Size>,
   returned_count: Size,
+
+  // Whether each number is out.
+  pub readonly lent: ProofOnly<List<Bool>>,
 }
+  claim @lent.size == @returned.size and @used_count == @lent.count(is_lent => is_lent)
+  claim @used_count + @returned_count <= @lent.size
+
+  // The numbers that have never been out are the highest.
+  claim every number in @used_count + @returned_count..@lent.size { not @lent[number] }
+
+  // The stack has numbers that were out and came back, and has none twice.
+  claim every i in 0..@returned_count {
+    @returned[i] < @used_count + @returned_count and not @lent[@returned[i]]
+  }
+  claim every j in 0..@returned_count {
+    every i in 0..j { @returned[i] != @returned[j] }
+  }
 
 pub fn Pool.new(capacity: Size) -> Pool {
-  Pool { used_count: 0, returned: List.filled(capacity, 0), returned_count: 0 }
+  claim result.used_count == 0 and result.lent.size == capacity
+
+  Pool {
+    used_count: 0,
+    returned: List.filled(capacity, 0),
+    returned_count: 0,
+    lent: proof_only(range_list(0, capacity).map(_ => false)),
+  }
 }
 
-pub fn Pool.free_count(self) -> Int { @returned.size - @used_count }
+pub fn Pool.free_count(self) -> Int {
+  claim result == @lent.size - @used_count
+
+  @returned.size - @used_count
+}
 
 pub fn Pool.acquire(edit self) -> Size {
   require @free_count() > 0
+  claim result < @lent.size and not (old @lent)[result]
+  claim @lent == (old @lent).with_item_at(result, true) and @used_count == old @used_count + 1
+
+  var number = @used_count
+  if @returned_count > 0 {
+    @returned_count -= 1
+    number = @returned[@returned_count]
+  }
 
   @used_count += 1
-  if @returned_count == 0 { return @used_count - 1 }
-  @returned_count -= 1
-  @returned[@returned_count]
+  @lent = proof_only(@lent.with_item_at(number, true))
+  number
 }
 
 pub fn Pool.release(edit self, number: Size) {
+  proved require number < @lent.size and @lent[number]
+  claim @lent == (old @lent).with_item_at(number, false) and @used_count == old @used_count - 1
+
   @returned[@returned_count] = number
   @returned_count += 1
   @used_count -= 1
+  @lent = proof_only(@lent.with_item_at(number, false))
 }

@@ -8,17 +8,35 @@ const stride = 64
 
 pub simd fn fill(edit table: [Entry], value: Entry) {
   require table.size == slot_count
+  claim every slot in 0..slot_count { table[slot] == value }
 
   for start in 0..slot_count by stride {
-    for i in 0..stride { table[start + i] = value }
+    invariant every slot in 0..start { table[slot] == value }
+
+    for i in 0..stride {
+      invariant every slot in 0..start + i { table[slot] == value }
+
+      table[start + i] = value
+    }
   }
 }
 
 // Returns the position of a row's first leaf, or with `is_mapped` false, of its first empty entry.
 pub simd fn find(row: [Entry], is_mapped: Bool) -> Int? {
+  claim if result is some(at) { 0 <= at < row.size and row[at].is_empty() != is_mapped }
+  claim every i in 0..(result else row.size) { row[i].is_empty() == is_mapped }
+
   // The search nearly always finds nothing, and merging the row's bits is the fastest way to tell.
   var in_all = entry.empty, in_any = Entry(0)
-  for each in row {
+  for at, each in row {
+    invariant if in_all.is_empty() {
+      every i in 0..at { row[i].is_empty() }
+    }
+
+    invariant if not in_any.is_empty() {
+      every i in 0..at { not row[i].is_empty() }
+    }
+
     in_all &= each
     in_any |= each
   }
@@ -33,6 +51,9 @@ pub simd fn find(row: [Entry], is_mapped: Bool) -> Int? {
 // them. Looking there first saves a scan for each page when a table is filled or emptied in order.
 pub inline fn collapse(table: [Entry], level: Level, changed: Pages) -> Entry? {
   require table.size == slot_count, level < entry.root_level
+  claim (result is not none)
+    == (table[0].fits(level + 1) and every slot in 0..slot_count { table[slot] == table[0] })
+  claim result is none or result == table[0]
 
   first = slot_of(changed.first, level)
   last = slot_of(changed.last, level)
@@ -46,10 +67,18 @@ pub inline fn collapse(table: [Entry], level: Level, changed: Pages) -> Entry? {
 
 simd fn all_equal(table: [Entry], expected: Entry) -> Bool {
   require table.size == slot_count
+  claim result == every slot in 0..slot_count { table[slot] == expected }
 
   for start in 0..slot_count by stride {
+    invariant every slot in 0..start { table[slot] == expected }
+
     var differences: u64 = 0
-    for i in 0..stride { differences |= u64(table[start + i]) ^ u64(expected) }
+    for i in 0..stride {
+      invariant (differences == 0) == every slot in start..start + i { table[slot] == expected }
+
+      differences |= u64(table[start + i]) ^ u64(expected)
+    }
+
     if differences != 0 { return false }
   }
 
