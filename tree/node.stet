@@ -1,0 +1,141 @@
+// The places in the tree, as proofs name them. None of this runs.
+//
+// A node is the aligned stretch of pages that one entry covers, whether or not that entry exists
+// just now. If it's a link, the node "has a table", whose entries are those of its 512 children.
+
+import ./address { Virtual }
+import ./entry { Level, Slot, span }
+import ./pages { PageNumber, Pages, page_count, slot_at, slot_of }
+
+// Level 4 has one node, which covers every page. Its table is the root.
+pub type Height = Int where 0 <= it <= 4
+
+// `index` counts the nodes of one level, from page 0 up.
+pub data Node { level: Height, index: Size } where index < 1 << (36 - 9 * level)
+
+pub const top = Node { level: 4, index: 0 }
+
+// The number of pages in a node.
+pub spec fn width(level: Int) -> Int {
+  match level {
+    0 => 1
+    1 => 512
+    2 => 512 * 512
+    3 => 512 * 512 * 512
+    else => page_count
+  }
+}
+
+pub spec fn index_at(page: Int, level: Int) -> Int {
+  match level {
+    0 => page
+    1 => page / 512
+    2 => page / (512 * 512)
+    3 => page / (512 * 512 * 512)
+    else => page / page_count
+  }
+}
+
+pub spec fn Node.first(self) -> Int {
+  opaque
+
+  claim 0 <= result and result + width(@level) <= page_count
+
+  match @level {
+    0 => @index
+    1 => @index * 512
+    2 => @index * (512 * 512)
+    3 => @index * (512 * 512 * 512)
+    else => 0
+  }
+}
+
+// The page after its last.
+pub spec fn Node.end(self) -> Int {
+  opaque
+
+  claim @first() < result <= page_count
+
+  @first() + width(@level)
+}
+
+pub spec fn Node.holds(self, page: Int) -> Bool { @first() <= page < @end() }
+
+pub spec fn Node.touches(self, range: Pages) -> Bool {
+  @first() <= range.last and range.first < @end()
+}
+
+pub spec fn Node.spans(self, range: Pages) -> Bool {
+  @first() <= range.first and range.last < @end()
+}
+
+// A node counts as being within itself.
+pub spec fn Node.is_within(self, other: Node) -> Bool {
+  @level <= other.level and other.holds(@first())
+}
+
+pub spec fn node_at(page: PageNumber, level: Height) -> Node {
+  opaque
+
+  claim result.level == level and result.holds(page)
+
+  Node { level, index: index_at(page, level) }
+}
+
+// The top is its own parent.
+pub spec fn Node.parent(self) -> Node {
+  opaque
+
+  claim result.level == min(@level + 1, 4)
+  claim result.first() <= @first() and @end() <= result.end()
+
+  Node { level: min(@level + 1, 4), index: @index / 512 }
+}
+
+pub spec fn Node.slot(self) -> Slot {
+  opaque
+
+  @index % 512
+}
+
+pub spec fn Node.child(self, slot: Slot) -> Node {
+  opaque
+
+  require @level > 0
+  claim result.level == @level - 1 and result.parent() == self and result.slot() == slot
+
+  Node { level: @level - 1, index: @index * 512 + slot }
+}
+
+// The number of the page that a canonical address is in.
+pub spec fn page_at(address: Virtual) -> PageNumber { Int(u64(address) / 4096 % (1 << 36)) }
+
+// Two nodes are either apart, or one is within the other.
+pub proof fn nodes_nest(inner: Node, outer: Node) {
+  require inner.level <= outer.level, inner.first() < outer.end(), outer.first() < inner.end()
+
+  claim outer.first() <= inner.first() and inner.end() <= outer.end()
+  claim if inner.level == outer.level { inner == outer }
+
+  cases inner.level, outer.level
+}
+
+pub proof fn is_its_parents_child(node: Node) {
+  require node.level < 4
+
+  claim node.parent().child(node.slot()) == node
+}
+
+pub proof fn slot_leads_to_node(page: PageNumber, level: Level) {
+  claim node_at(page, level).parent() == node_at(page, level + 1)
+  claim node_at(page, level).slot() == slot_of(page, level)
+  claim node_at(page, level + 1).child(slot_of(page, level)) == node_at(page, level)
+
+  cases level
+}
+
+pub proof fn address_has_its_pages_slots(address: Virtual, level: Level) {
+  claim slot_at(address, level) == slot_of(page_at(address), level)
+
+  cases level
+}
