@@ -10,9 +10,16 @@
 //   blocks. A gigabyte of them is 4 KiB, and stays in the cache.
 //
 // Neither shows through `read`.
+//
+// Claims see the memory by node (nodes.stet): `home` is where a node's table is, and `entry_of` is
+// the node's entry in its parent's table. proofs/memory.stet says what a valid memory is.
+
+part proofs/memory
 
 import ./address { Frame, Physical, Virtual, frame_address, frame_count }
-import ./entry { Entry, Level, Position, Slot, page_size, slot_count, span }
+import ./change { Change }
+import ./entry { Entry, Level, Position, Slot, page_size, root_level, slot_count, span }
+import ./nodes { Node, node_at, nodes_at, numbered, top }
 import ./pages { PageNumber, Pages, address_of, slot_at, slot_of }
 import ./pool { Pool }
 import ./rows
@@ -25,6 +32,8 @@ type Index = Size
 type Coverage = distinct u64
 
 fn coverage_of(page: PageNumber, level: Level) -> Coverage {
+  claim result == coverage_for(node_at(page, level + 1))
+
   Coverage(u64(address_of(page & ~(span(level) * slot_count - 1))) | u64(level))
 }
 
@@ -50,43 +59,168 @@ pub type Memory {
   // A frame keeps its block when it's freed, since its old entries can still be read.
   blocks: Pool,
   block_owners: List<Index>,
+
+  // The frame of each node that has a table, and the node that each frame in use is for.
+  frame_of: ProofOnly<SpecMap<Node, Index>>,
+  node_of: ProofOnly<List<Node>>,
 } where slot_count <= short_start <= entries.size
 
-// The root is the first table to be allocated, and is never released.
+// The position of a node's table, if it has one.
+pub spec fn Memory.home(self, node: Node) -> Position? {
+  opaque
+
+  @tables.get(try @frame_of.get(node))
+}
+
+pub spec fn Memory.has_table(self, node: Node) -> Bool { @home(node) is not none }
+
+pub spec fn Memory.has_full_table(self, node: Node) -> Bool {
+  @home(node) is some(table) and not @is_short(table)
+}
+
+// The node that a table in use is for.
+pub spec fn Memory.owner(self, table: Position) -> Node {
+  opaque
+
+  @node_of.get(@frame_at(table)) else top
+}
+
+pub spec fn Memory.is_in_use(self, table: Position) -> Bool { @home(@owner(table)) == table }
+
+// It only means something if the node's parent has a table.
+pub spec fn Memory.entry_of(self, node: Node) -> Entry {
+  opaque
+
+  if node.level < 4 and @frame_of.get(node.parent()) is some(index) {
+    @stored(index, node.slot())
+  } else {
+    entry.empty
+  }
+}
+
+// It's valid, and has the frames that it had before.
+pub spec fn Memory.follows(self, before: Memory) -> Bool {
+  @is_valid()
+    and @base == before.base
+    and @short_start == before.short_start
+    and @frames.lent.size == before.frames.lent.size
+}
+
+// Only this node's table may have come, gone or moved.
+pub spec fn Memory.differs_in_table(self, before: Memory, node: Node) -> Bool {
+  @follows(before)
+    and (every other: Node { other == node or @home(other) == before.home(other) })
+    and every other: Node {
+      other.parent() == node or @entry_of(other) == before.entry_of(other)
+    }
+}
+
+// The node has a new table, in which every entry is `fill`.
+pub spec fn Memory.has_filled(self, before: Memory, node: Node, fill: Entry) -> Bool {
+  @differs_in_table(before, node) and every child: Node {
+    if child.parent() == node { @entry_of(child) == fill }
+  }
+}
+
+// No table has come, gone or moved.
+pub spec fn Memory.has_same_tables(self, before: Memory) -> Bool {
+  @follows(before)
+    and @frames.used_count == before.frames.used_count
+    and every node: Node { @home(node) == before.home(node) }
+}
+
+pub spec fn Memory.differs_in_entry(self, before: Memory, node: Node) -> Bool {
+  @has_same_tables(before)
+    and every other: Node { other == node or @entry_of(other) == before.entry_of(other) }
+}
+
+// The root takes the first frame and the first block, and is never released.
 pub const root: Position = 0
 
+// Makes a memory whose only table is an empty root.
 pub fn Memory.new(base: Frame, capacity: Size) -> Memory {
   require capacity > 0, base + capacity <= frame_count
+  claim result.is_valid() and result.frames.lent.size == capacity
+  claim every node: Node { result.has_table(node) == (node == top) }
+  claim every node: Node { result.entry_of(node) == entry.empty }
 
-  Memory {
+  var memory = Memory {
     base,
     frames: Pool.new(capacity),
-    tables: List.filled(capacity, 0),
+    tables: List.filled(capacity, root),
     coverage: List.filled(capacity, Coverage(0)),
     entries: List.filled(capacity * slot_count + capacity.ceil_div(32) * 64, Entry(0)),
     short_start: capacity * slot_count,
     blocks: Pool.new(capacity),
     block_owners: List.filled(capacity, 0),
+    frame_of: proof_only(SpecMap<Node, Index>().with_entry(top, 0)),
+    node_of: proof_only(range_list(0, capacity).map(_ => top)),
   }
+
+  _ = memory.frames.acquire()
+  _ = memory.blocks.acquire()
+  memory.coverage[0] = coverage_of(0, root_level)
+  rows.fill(edit memory.entries[..slot_count], entry.empty)
+  memory
 }
 
 // Takes a free frame for the table at `level` that covers `page`, and fills it with one entry.
 pub fn Memory.allocate(edit self, level: Level, page: PageNumber, fill: Entry) -> Position {
-  @write_full(@frames.acquire(), level, page, fill)
+  spec node = node_at(page, level + 1)
+
+  proved require @is_valid() and not @has_table(node) and @frames.free_count() > 0
+  claim @has_filled(old self, node, fill) and @home(node) == result and not @is_short(result)
+  claim @frames.used_count == old @frames.used_count + 1
+
+  @write_full(@take_frame(proof_only(node)), level, page, fill)
 }
 
 // Like `allocate`, for a table at level 0 that's kept short.
 pub fn Memory.allocate_short(edit self, page: PageNumber, leaf: Entry) -> Position {
-  @write_short(@frames.acquire(), page, leaf)
+  spec node = node_at(page, 1)
+
+  proved require @is_valid() and not @has_table(node) and @frames.free_count() > 0
+  claim @has_filled(old self, node, leaf) and @home(node) == result and @is_short(result)
+  claim @frames.used_count == old @frames.used_count + 1
+
+  @write_short(@take_frame(proof_only(node)), page, leaf)
+}
+
+inline fn Memory.take_frame(edit self, node: ProofOnly<Node>) -> Index {
+  proved require @is_valid() and not @has_table(node) and @frames.free_count() > 0
+  proved require node.level > 0
+  claim @is_valid_apart_from(node) and @frame_of.get(node) == result and result > 0
+  claim @has_others_of(old self, node) and @frames.used_count == old @frames.used_count + 1
+
+  index = @frames.acquire()
+  proof count_with_table(@frame_of, node, index)
+  @frame_of = proof_only(@frame_of.with_entry(node, index))
+  @node_of = proof_only(@node_of.with_item_at(index, node))
+  index
 }
 
 // Replaces all the entries of the table at level 0 for `page`, and returns its new position.
 pub fn Memory.shorten(edit self, table: Position, page: PageNumber, leaf: Entry) -> Position {
+  spec node = node_at(page, 1)
+
+  proved require @is_valid() and @home(node) == table
+  claim @has_filled(old self, node, leaf) and @home(node) == result and @is_short(result)
+  claim @frames.used_count == old @frames.used_count
+
+  proof @home_is_known(node)
   @write_short(@index_of(table), page, leaf)
 }
 
 // Writes the short table for `page` out in full, and returns its new position.
 pub fn Memory.lengthen(edit self, table: Position, page: PageNumber) -> Position {
+  spec node = node_at(page, 1)
+
+  proved require @is_valid() and @home(node) == table and @is_short(table)
+  claim @has_filled(old self, node, (old self).entry_of(node.child(0)))
+  claim @home(node) == result and not @is_short(result)
+  claim @frames.used_count == old @frames.used_count
+
+  proof @home_is_known(node)
   @write_full(@index_of(table), 0, page, @entries[table])
 }
 
@@ -97,21 +231,55 @@ fn Memory.write_full(
   page: PageNumber,
   fill: Entry,
 ) -> Position {
+  spec node = node_at(page, level + 1)
+
+  proved require @is_valid_apart_from(node) and @frame_of.get(node) == index and index > 0
+  claim @has_filled(old self, node, fill) and @home(node) == result and not @is_short(result)
+  claim @frames.used_count == old @frames.used_count
+
   block = @block_of(index) else @blocks.acquire()
   @block_owners[block] = index
   table = block * slot_count
   rows.fill(edit @entries[table..table + slot_count], fill)
   @tables[index] = table
   @coverage[index] = coverage_of(page, level)
+  prove @has_sound_storage()
+  prove every other in 0..@tables.size {
+    every slot in 0..slot_count {
+      if other != index and @is_written(other) {
+        @stored(other, slot) == (old self).stored(other, slot)
+      }
+    }
+  }
+
+  prove every slot in 0..slot_count { @stored(index, slot) == fill }
+  proof @frame_was_filled(old self, node, index, fill)
   table
 }
 
 fn Memory.write_short(edit self, index: Index, page: PageNumber, leaf: Entry) -> Position {
+  spec node = node_at(page, 1)
+
+  proved require @is_valid_apart_from(node) and @frame_of.get(node) == index and index > 0
+  claim @has_filled(old self, node, leaf) and @home(node) == result and @is_short(result)
+  claim @frames.used_count == old @frames.used_count
+
   if @block_of(index) is some(block) { @blocks.release(block) }
   table = @short_place(index)
   @entries[table] = leaf
   @tables[index] = table
   @coverage[index] = coverage_of(page, 0)
+  prove @has_sound_storage()
+  prove every other in 0..@tables.size {
+    every slot in 0..slot_count {
+      if other != index and @is_written(other) {
+        @stored(other, slot) == (old self).stored(other, slot)
+      }
+    }
+  }
+
+  prove every slot in 0..slot_count { @stored(index, slot) == leaf }
+  proof @frame_was_filled(old self, node, index, leaf)
   table
 }
 
@@ -121,7 +289,18 @@ fn Memory.block_of(self, index: Index) -> Size? {
   if table == 0 or @is_short(table) { none } else { table / slot_count }
 }
 
-pub fn Memory.release(edit self, table: Position) { @frames.release(@index_of(table)) }
+pub fn Memory.release(edit self, table: Position) {
+  spec node = (old self).owner(table)
+
+  proved require @is_valid() and @is_in_use(table) and node != top
+  claim @differs_in_table(old self, node) and not @has_table(node)
+  claim @frames.used_count == old @frames.used_count - 1
+
+  proof @home_is_known(node)
+  @frames.release(@index_of(table))
+  proof count_without_table(@frame_of, node)
+  @frame_of = proof_only(@frame_of.without(node))
+}
 
 // Only the last 32 of every 64 places are used, for the sake of `place_of`.
 fn Memory.short_place(self, index: Index) -> Position {

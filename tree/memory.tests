@@ -6,7 +6,6 @@ fn only(page: PageNumber) -> Pages { Pages { first: page, last: page } }
 
 test "a released table is used again" {
   var memory = Memory.new(99, 3)
-  _ = memory.allocate(3, 0, entry.empty)
   first = memory.allocate(0, 0, entry.empty)
   second = memory.allocate(0, 512, entry.empty)
   expect memory.address_of(first) == 100 * 4096 and memory.address_of(second) == 101 * 4096
@@ -20,7 +19,6 @@ test "a released table is used again" {
 
 test "only frames of the memory can be read" {
   var memory = Memory.new(99, 2)
-  _ = memory.allocate(3, 0, entry.empty)
   expect memory.read(100, 2) == 0
   _ = memory.allocate(0, 513, entry.leaf(0x20_0000, 0x8000, read_only))
   expect memory.read(100, 2) == x86.leaf(0xa000, read_only, 0)
@@ -31,7 +29,7 @@ test "a table collapses again once its odd entry is put back" {
   slot = each(0, 1, 63, 64, 510, 511)
   changed = only(each(slot, 300))
   large = entry.leaf(0, 0x20_0000, read_only)
-  var memory = Memory.new(0, 1)
+  var memory = Memory.new(0, 2)
   table = memory.allocate(0, 0, large)
   memory.set(table, slot, each(entry.empty, large.with_permissions(Permissions { user: true })))
   expect memory.collapsed(table, 0, changed) is none
@@ -42,7 +40,7 @@ test "a table collapses again once its odd entry is put back" {
 
 test "links aren't mistaken for a run" {
   stride = each(0, 512 * 512)
-  var memory = Memory.new(0, 1)
+  var memory = Memory.new(0, 2)
   table = memory.allocate(1, 0, entry.empty)
   for slot in 0..slot_count {
     memory.set(table, slot, entry.link((1 << 30) + slot * stride))
@@ -54,7 +52,6 @@ test "links aren't mistaken for a run" {
 test "a short table reads the same as a full one, until its frame is used again" {
   slot = each(0, 511)
   var memory = Memory.new(100, 2)
-  _ = memory.allocate(3, 0, entry.empty)
   var table = memory.allocate_short(512, entry.leaf(0x20_0000, 0x8000, read_only))
   if each(false, true) { table = memory.lengthen(table, 512) }
   expect memory.address_of(table) == 101 * 4096
@@ -68,7 +65,6 @@ test "a short table reads the same as a full one, until its frame is used again"
 test "a block that a short table gives up goes to the next frame that needs one" {
   leaf = entry.leaf(0, 0x8000, read_only)
   var memory = Memory.new(99, 3)
-  _ = memory.allocate(3, 0, entry.empty)
   block = memory.allocate(0, 0, entry.empty)
   short = memory.shorten(block, 0, leaf)
   expect memory.allocate(0, 512, entry.empty) == block

@@ -12,11 +12,7 @@ import ./rows
 
 pub type Tree { pub readonly memory: Memory }
 
-pub fn Tree.new(base: Frame, capacity: Size) -> Tree {
-  var memory = Memory.new(base, capacity)
-  _ = memory.allocate(root_level, 0, entry.empty)
-  Tree { memory }
-}
+pub fn Tree.new(base: Frame, capacity: Size) -> Tree { Tree { memory: Memory.new(base, capacity) } }
 
 // A range, and the lowest table that holds all of it and isn't short. Work on the range starts
 // there and not at the root, which matters most for a small one. It's only valid until the tree

@@ -139,3 +139,11 @@ pub proof fn address_has_its_pages_slots(address: Virtual, level: Level) {
 
   cases level
 }
+
+// The number of nodes at a level.
+pub spec fn nodes_at(level: Int) -> Int { index_at(page_count, level) }
+
+// The node with this index, or the top if there's none.
+pub spec fn numbered(level: Height, index: Int) -> Node {
+  if 0 <= index < nodes_at(level) { Node { level, index } } else { top }
+}

@@ -1,0 +1,187 @@
+// What a valid memory is: no two tables in use overlap, and each can be found from its position.
+
+part of memory
+
+pub spec fn Memory.is_valid(self) -> Bool {
+  opaque
+
+  @has_sound_storage() and @has_sound_frames() and every node: Node { @has_written_table(node) }
+}
+
+// A frame has been taken for this node, but its table may not be written yet.
+spec fn Memory.is_valid_apart_from(self, pending: Node) -> Bool {
+  @has_sound_storage()
+    and @has_sound_frames()
+    and every node: Node { node == pending or @has_written_table(node) }
+}
+
+spec fn Memory.has_sound_sizes(self) -> Bool {
+  capacity = @tables.size
+  capacity > 0
+    and @base + capacity <= frame_count
+    and @coverage.size == capacity
+    and @block_owners.size == capacity
+    and @node_of.size == capacity
+    and @frames.lent.size == capacity
+    and @blocks.lent.size == capacity
+    and @short_start == capacity * slot_count
+    and @entries.size == @short_start + (capacity + 31) / 32 * 64
+}
+
+// Each frame that has ever had a table has either its own short place, or a block to itself.
+spec fn Memory.has_sound_storage(self) -> Bool {
+  @has_sound_sizes()
+    and @tables[0] == root
+    and @blocks.lent[0]
+    and @block_owners[0] == 0
+    and @blocks.used_count == 1 + @tables.count(table => 0 < table < @short_start)
+    and every index, table in @tables {
+      if table >= @short_start {
+        table == @short_start + index / 32 * 64 + 32 + index % 32
+      } else if table > 0 {
+        table % 512 == 0 and @blocks.lent[table / 512] and @block_owners[table / 512] == index
+      } else {
+        true
+      }
+    }
+}
+
+// Each node with a table has a frame to itself, and no other frame counts as used.
+spec fn Memory.has_sound_frames(self) -> Bool {
+  @frame_of.get(top) == 0 and @frames.used_count == table_count(@frame_of) and every node: Node {
+    if @frame_of.get(node) is some(index) {
+      node.level > 0 and @frames.lent.get(index) == true and @node_of.get(index) == node
+    }
+  }
+}
+
+spec fn Memory.has_written_table(self, node: Node) -> Bool {
+  if @frame_of.get(node) is some(index) {
+    @is_written(index)
+      and @coverage.get(index) == coverage_for(node)
+      and (node.level == 1 or @tables[index] < @short_start)
+  }
+}
+
+spec fn Memory.is_written(self, index: Int) -> Bool {
+  0 <= index < @tables.size and (index == 0 or @tables[index] > 0)
+}
+
+spec fn coverage_for(node: Node) -> Coverage {
+  opaque
+
+  Coverage(u64(address_of(node.first())) | u64(max(node.level - 1, 0)))
+}
+
+// The entry at a slot of a frame's table.
+spec fn Memory.stored(self, index: Int, slot: Int) -> Entry {
+  table = @tables.get(index) else return entry.empty
+  @entries.get(if table >= @short_start { table } else { table + slot }) else entry.empty
+}
+
+// `index_of`, for any position.
+spec fn Memory.frame_at(self, table: Position) -> Int {
+  if table >= @short_start {
+    (table - @short_start) / 64 * 32 + table % 32
+  } else {
+    @block_owners.get(table / 512) else 0
+  }
+}
+
+// The other nodes' tables are as they were, and it has the same frames.
+spec fn Memory.has_others_of(self, before: Memory, node: Node) -> Bool {
+  @base == before.base
+    and @short_start == before.short_start
+    and @frames.lent.size == before.frames.lent.size
+    and (every other: Node { other == node or @home(other) == before.home(other) })
+    and every other: Node {
+      other.parent() == node or @entry_of(other) == before.entry_of(other)
+    }
+}
+
+// The number of nodes with a frame.
+spec fn table_count(frame_of: SpecMap<Node, Index>) -> Int {
+  opaque
+
+  1 + count_at(frame_of, 1) + count_at(frame_of, 2) + count_at(frame_of, 3)
+}
+
+spec fn count_at(frame_of: SpecMap<Node, Index>, level: Level) -> Int {
+  range_list(0, nodes_at(level)).count(index => frame_of.has(numbered(level, index)))
+}
+
+proof fn count_with_table(frame_of: SpecMap<Node, Index>, added: Node, index: Index) {
+  require not frame_of.has(added), 0 < added.level < 4
+
+  claim table_count(frame_of.with_entry(added, index)) == table_count(frame_of) + 1
+
+  counts_differ_by_one(frame_of, frame_of.with_entry(added, index), added)
+}
+
+proof fn count_without_table(frame_of: SpecMap<Node, Index>, removed: Node) {
+  require frame_of.has(removed), 0 < removed.level < 4
+
+  claim table_count(frame_of.without(removed)) == table_count(frame_of) - 1
+
+  counts_differ_by_one(frame_of.without(removed), frame_of, removed)
+}
+
+proof fn counts_differ_by_one(fewer: SpecMap<Node, Index>, more: SpecMap<Node, Index>, odd: Node) {
+  require 0 < odd.level < 4, more.has(odd), not fewer.has(odd)
+  require every other: Node { other == odd or more.has(other) == fewer.has(other) }
+
+  claim table_count(more) == table_count(fewer) + 1
+
+  prove every level in 1..4 {
+    count_at(more, level) == count_at(fewer, level) + Int(level == odd.level)
+  } by {
+    indexes = range_list(0, nodes_at(level))
+    if level == odd.level {
+      count_differs_at(
+        indexes,
+        odd.index,
+        i => more.has(numbered(level, i)),
+        i => fewer.has(numbered(level, i)),
+      )
+    } else {
+      count_same(indexes, i => more.has(numbered(level, i)), i => fewer.has(numbered(level, i)))
+    }
+  }
+}
+
+// A table in use leads back to its frame and its node.
+proof fn Memory.home_is_known(self, node: Node) {
+  require @is_valid(), @has_table(node)
+
+  claim @home(node) is some(table)
+    and @owner(table) == node
+    and @frame_of.get(node) is some(index)
+    and @frame_at(table) == index
+    and @is_written(index)
+    and @tables[index] == table
+    and (index == 0) == (node == top)
+    and node.level > 0
+}
+
+proof fn Memory.frame_was_filled(self, before: Memory, node: Node, index: Index, fill: Entry) {
+  require before.is_valid_apart_from(node), before.frame_of.get(node) == index, index > 0
+  require @has_sound_storage(), @has_written_table(node), @tables.size == before.tables.size
+  require @base == before.base, identical(@frames, before.frames)
+  require identical(@frame_of, before.frame_of), @node_of == before.node_of
+  require every other in 0..@tables.size {
+    other == index
+      or (@tables[other] == before.tables[other] and @coverage[other] == before.coverage[other])
+  }
+
+  require every other in 0..@tables.size {
+    every slot in 0..slot_count {
+      if other != index and @is_written(other) {
+        @stored(other, slot) == before.stored(other, slot)
+      }
+    }
+  }
+
+  require every slot in 0..slot_count { @stored(index, slot) == fill }
+
+  claim @has_filled(before, node, fill) and @home(node) == @tables[index]
+}
