@@ -19,7 +19,7 @@ part proofs/memory
 import ./address { Frame, Physical, Virtual, frame_address, frame_count }
 import ./change { Change }
 import ./entry { Entry, Level, Position, Slot, page_size, root_level, slot_count, span }
-import ./nodes { Node, node_at, nodes_at, numbered, top }
+import ./nodes { Node, node_at, nodes_at, numbered, page_at, top }
 import ./pages { PageNumber, Pages, address_of, slot_at, slot_of }
 import ./pool { Pool }
 import ./rows
@@ -96,6 +96,33 @@ pub spec fn Memory.entry_of(self, node: Node) -> Entry {
   } else {
     entry.empty
   }
+}
+
+// All the entries of the node's table are the same.
+pub spec fn Memory.is_uniform(self, node: Node) -> Bool {
+  node.level > 0
+    and every slot in 0..slot_count { @entry_of(node.child(slot)) == @entry_of(node.child(0)) }
+}
+
+// It's a full table whose entries are at `level`, and they cover all of the range.
+pub spec fn Memory.holds_range(self, table: Position, level: Level, range: Pages) -> Bool {
+  @is_in_use(table)
+    and not @is_short(table)
+    and @owner(table).level == level + 1
+    and @owner(table).spans(range)
+}
+
+// The node whose entry is at a position in a full table.
+pub spec fn Memory.node_stored_at(self, position: Position) -> Node {
+  opaque
+
+  owner = @owner(position / 512 * 512)
+  if owner.level > 0 { owner.child(position % 512) } else { owner }
+}
+
+pub spec fn Memory.is_in_full_table(self, position: Position) -> Bool {
+  node = @node_stored_at(position)
+  node.level < 4 and @has_full_table(node.parent()) and @position_of(node) == position
 }
 
 // It's valid, and has the frames that it had before.
@@ -365,29 +392,119 @@ pub inline fn Memory.small_entry(self, address: Virtual) -> Position? {
   Int(position)
 }
 
-pub inline fn Memory.at(self, position: Position) -> edit Entry { @entries[position] }
+// This and the next two are for a position that `small_entry` found.
+pub inline fn Memory.at(self, position: Position) -> Entry {
+  proved require @is_valid() and @is_in_full_table(position)
+  claim result == @entry_of(@node_stored_at(position))
+
+  proof @position_is_known(@node_stored_at(position))
+  @entries[position]
+}
+
+pub inline fn Memory.set_at(edit self, position: Position, value: Entry) {
+  spec node = (old self).node_stored_at(position)
+
+  proved require @is_valid() and @is_in_full_table(position)
+  claim @differs_in_entry(old self, node) and @entry_of(node) == value
+  claim @is_in_full_table(position) and @node_stored_at(position) == node
+
+  proof @position_is_known(node)
+  @entries[position] = value
+  proof @entries_were_written(old self, node.parent())
+  prove every other: Node {
+    other == node or @entry_of(other) == (old self).entry_of(other)
+  } by {
+    if other.parent() == node.parent() and other.level < 4 {
+      @position_is_known(other)
+      (old self).position_is_known(other)
+    }
+  }
+
+  proof @position_is_known(node)
+}
 
 // Whether the entries on both sides of one are the same as it. The ends of a table count as
 // adjacent.
 pub inline fn Memory.matches_neighbors(self, position: Position) -> Bool {
+  spec node = @node_stored_at(position)
+
+  proved require @is_valid() and @is_in_full_table(position)
+  claim if @is_uniform(node.parent()) { result }
+
+  proof @position_is_known(node)
   table = position & ~(slot_count - 1)
+  prove @home(node.parent()) == table
   @get(table, (position + 1) % slot_count) == @entries[position]
     and @get(table, (position + slot_count - 1) % slot_count) == @entries[position]
 }
 
-// This and the next two are for a table that isn't short, or for slot 0 of one that is.
-pub fn Memory.get(self, table: Position, slot: Slot) -> Entry { @entries[table + slot] }
+pub fn Memory.get(self, table: Position, slot: Slot) -> Entry {
+  proved require @is_valid() and @is_in_use(table) and (slot == 0 or not @is_short(table))
+  claim result == @entry_of(@owner(table).child(slot))
+
+  proof @position_is_known(@owner(table).child(slot))
+  @entries[table + slot]
+}
 
 pub fn Memory.set(edit self, table: Position, slot: Slot, value: Entry) {
-  @entries[table + slot] = value
+  spec node = (old self).owner(table).child(slot)
+
+  proved require @is_valid() and @is_in_use(table) and not @is_short(table)
+  claim @differs_in_entry(old self, node) and @entry_of(node) == value
+
+  proof @position_is_known(node)
+  @set_at(table + slot, value)
 }
 
 // The entries that a range has in a table at level 0.
-pub fn Memory.row(self, table: Position, range: Pages) -> edit [Entry] {
+pub fn Memory.row(self, table: Position, range: Pages) -> [Entry] {
+  proved require @is_valid() and @holds_range(table, 0, range)
+  claim result.size == range.size()
+  claim every i in 0..result.size { result[i] == @entry_of(node_at(range.first + i, 0)) }
+
+  proof @row_is_known(table, range)
   @entries[table + slot_of(range.first, 0)..table + slot_of(range.last, 0) + 1]
 }
 
+pub fn Memory.change_row(edit self, table: Position, range: Pages, change: Change) {
+  proved require @is_valid() and @holds_range(table, 0, range)
+  claim @has_same_tables(old self)
+  claim every node: Node {
+    before = (old self).entry_of(node)
+    @entry_of(node)
+      == if node.level == 0 and node.touches(range) { change.applied_to(before) } else { before }
+  }
+
+  spec owner = @owner(table)
+  proof @row_is_known(table, range)
+  (first, last) = (table + slot_of(range.first, 0), table + slot_of(range.last, 0))
+  change.apply_to_row(edit @entries[first..last + 1])
+  prove every at in 0..@entries.size {
+    before = (old @entries)[at]
+    @entries[at] == if first <= at <= last { change.applied_to(before) } else { before }
+  }
+
+  proof @entries_were_written(old self, owner)
+  prove every node: Node {
+    before = (old self).entry_of(node)
+    @entry_of(node)
+      == if node.level == 0 and node.touches(range) { change.applied_to(before) } else { before }
+  } by {
+    if node.parent() == owner {
+      @position_is_known(node)
+      (old self).position_is_known(node)
+      nodes.small_node_is_a_page(node)
+    } else if node.level == 0 and node.touches(range) {
+      nodes.nodes_nest(node.parent(), owner)
+    }
+  }
+}
+
 pub fn Memory.copy_of(self, table: Position) -> [Entry; slot_count] {
+  proved require @is_valid() and @is_in_use(table)
+  claim every slot in 0..slot_count { result[slot] == @entry_of(@owner(table).child(slot)) }
+
+  proof @table_is_known(table)
   var entries = [entry.empty; slot_count]
   if @is_short(table) {
     entries.fill(@entries[table])
@@ -414,5 +531,13 @@ pub inline fn Memory.read(self, frame: Int, slot: Slot) -> u64? {
 
 // Returns the one entry, a level up, that says all that this table does, if there is one.
 pub fn Memory.collapsed(self, table: Position, level: Level, changed: Pages) -> Entry? {
+  spec node = @owner(table)
+
+  proved require @is_valid() and @is_in_use(table) and not @is_short(table)
+  proved require node.level == level + 1 and level < root_level
+  claim (result is not none) == (@is_uniform(node) and @entry_of(node.child(0)).fits(level + 1))
+  claim result is none or result == @entry_of(node.child(0))
+
+  proof @table_is_known(table)
   rows.collapse(@entries[table..table + slot_count], level, changed)
 }

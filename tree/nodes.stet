@@ -147,3 +147,11 @@ pub spec fn nodes_at(level: Int) -> Int { index_at(page_count, level) }
 pub spec fn numbered(level: Height, index: Int) -> Node {
   if 0 <= index < nodes_at(level) { Node { level, index } } else { top }
 }
+
+pub proof fn small_node_is_a_page(node: Node) {
+  require node.level == 0
+
+  claim node.end() == node.first() + 1 and node.parent().end() == node.parent().first() + 512
+  claim node.first() == node.parent().first() + node.slot()
+  claim node == node_at(node.first(), 0)
+}

@@ -129,7 +129,7 @@ fn Tree.forecast(
 // all that will be freed.
 pub fn Tree.apply(edit self, scope: Scope, change: Change) {
   if scope.level == 0 {
-    change.apply_to_row(edit @memory.row(scope.table(), scope.range))
+    @memory.change_row(scope.table(), scope.range, change)
   } else {
     is_complete = @apply_in(scope.table(), scope.level, scope.range, change)
       or @apply_in(scope.table(), scope.level, scope.range, change)
@@ -141,7 +141,7 @@ pub fn Tree.apply(edit self, scope: Scope, change: Change) {
 
 // Replaces the entry that `Memory.small_entry` found for an address. That never takes a table.
 pub inline fn Tree.set_small(edit self, position: Position, address: Virtual, value: Entry) {
-  @memory.at(position) = value
+  @memory.set_at(position, value)
   if value.fits(1) and @memory.matches_neighbors(position) { @join_above_page(address) }
 }
 
@@ -162,7 +162,7 @@ fn Tree.apply_in(edit self, table: Position, level: Level, range: Pages, change:
   decreases level
 
   if level == 0 {
-    change.apply_to_row(edit @memory.row(table, range))
+    @memory.change_row(table, range, change)
     return true
   }
 

@@ -185,3 +185,117 @@ proof fn Memory.frame_was_filled(self, before: Memory, node: Node, index: Index,
 
   claim @has_filled(before, node, fill) and @home(node) == @tables[index]
 }
+
+// What other modules need to know of a valid memory.
+pub proof fn Memory.home_is_in_use(self, node: Node) {
+  require @is_valid()
+
+  about @is_valid(), @home(node)
+
+  claim if @home(node) is some(table) {
+    @owner(table) == node and node.level > 0 and (node.level == 1 or not @is_short(table))
+  }
+
+  claim if node == top { @home(node) == root }
+
+  if @has_table(node) { @home_is_known(node) }
+}
+
+// Where a node's entry is, if its parent has a table.
+pub spec fn Memory.position_of(self, node: Node) -> Int {
+  table = @home(node.parent()) else 0
+  if table >= @short_start { table } else { table + node.slot() }
+}
+
+proof fn Memory.position_is_known(self, node: Node) {
+  require @is_valid(), node.level < 4, @has_table(node.parent())
+
+  spec position = @position_of(node)
+  claim 0 <= position < @entries.size and @entries[position] == @entry_of(node)
+  claim if @home(node.parent()) is some(table) {
+    if @is_short(table) {
+      table % 64 >= 32
+    } else {
+      table % 512 == 0 and table + 512 <= @short_start
+    }
+  }
+
+  claim if @has_full_table(node.parent()) { @node_stored_at(position) == node }
+
+  @home_is_known(node.parent())
+  nodes.is_its_parents_child(node)
+}
+
+proof fn Memory.table_is_known(self, table: Position) {
+  require @is_valid(), @is_in_use(table)
+
+  claim @owner(table).level > 0
+  claim table + (if @is_short(table) { 1 } else { slot_count }) <= @entries.size
+  claim every slot in 0..slot_count {
+    @entry_of(@owner(table).child(slot))
+      == @entries[if @is_short(table) { table } else { table + slot }]
+  }
+
+  @home_is_known(@owner(table))
+}
+
+pub proof fn Memory.short_table_is_uniform(self, node: Node) {
+  require @is_valid(), node.level < 4, @home(node.parent()) is some(table) and @is_short(table)
+
+  claim @entry_of(node) == @entry_of(node.parent().child(0))
+
+  @position_is_known(node)
+  @position_is_known(node.parent().child(0))
+}
+
+proof fn Memory.row_is_known(self, table: Position, range: Pages) {
+  require @is_valid(), @holds_range(table, 0, range)
+
+  spec start = @owner(table).first()
+  claim table + slot_count <= @entries.size and range.last < start + slot_count
+  claim slot_of(range.first, 0) == range.first - start
+    and slot_of(range.last, 0) == range.last - start
+  claim every page in range.first..=range.last {
+    @entries[table + page - start] == @entry_of(node_at(page, 0))
+  }
+
+  @table_is_known(table)
+  prove every page in range.first..=range.last {
+    slot_of(page, 0) == page - start
+      and 0 <= page - start < slot_count
+      and @owner(table).child(page - start) == node_at(page, 0)
+  } by {
+    nodes.small_node_is_a_page(node_at(page, 0))
+    nodes.slot_leads_to_node(page, 0)
+    nodes.nodes_nest(node_at(page, 1), @owner(table))
+  }
+}
+
+// Writing inside one full table leaves all the others alone.
+proof fn Memory.entries_were_written(self, before: Memory, node: Node) {
+  require before.is_valid(), before.has_full_table(node), @entries.size == before.entries.size
+  require identical(self, Memory { ..before, entries: @entries })
+
+  spec table = before.home(node) else 0
+
+  require every at in 0..@entries.size {
+    table <= at < table + slot_count or @entries[at] == before.entries[at]
+  }
+
+  claim @has_same_tables(before)
+  claim every other: Node {
+    other.parent() == node or @entry_of(other) == before.entry_of(other)
+  }
+
+  prove @is_valid()
+  prove every other: Node { @home(other) == before.home(other) }
+  before.position_is_known(node.child(0))
+  prove every other: Node {
+    other.parent() == node or @entry_of(other) == before.entry_of(other)
+  } by {
+    if other.level < 4 and before.has_table(other.parent()) {
+      @position_is_known(other)
+      before.position_is_known(other)
+    }
+  }
+}
