@@ -73,6 +73,12 @@ pub fn Entry.is_link(self) -> Bool { u64(self) & no_link_bit == 0 }
 
 pub fn Entry.is_leaf(self) -> Bool { not @is_link() and not @is_empty() }
 
+// It's the empty entry, or a leaf with no stray bits whose offset is a whole number of pages. Two
+// such entries that say the same thing are equal.
+pub spec fn Entry.is_normal(self) -> Bool {
+  self == empty or u64(self) & ~(permission_mask | (offset_mask - 4095)) == no_link_bit
+}
+
 // For a link, returns the table that it leads to.
 pub fn Entry.table(self) -> Position { Int(self) }
 

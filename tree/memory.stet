@@ -19,7 +19,7 @@ part proofs/memory
 import ./address { Frame, Physical, Virtual, frame_address, frame_count }
 import ./change { Change }
 import ./entry { Entry, Level, Position, Slot, page_size, root_level, slot_count, span }
-import ./nodes { Node, node_at, nodes_at, numbered, page_at, top }
+import ./nodes { Node, node_at, nodes_at, numbered, page_at, top, width }
 import ./pages { PageNumber, Pages, address_of, slot_at, slot_of }
 import ./pool { Pool }
 import ./rows
@@ -123,6 +123,48 @@ pub spec fn Memory.node_stored_at(self, position: Position) -> Node {
 pub spec fn Memory.is_in_full_table(self, position: Position) -> Bool {
   node = @node_stored_at(position)
   node.level < 4 and @has_full_table(node.parent()) and @position_of(node) == position
+}
+
+// The tables form a tree: a node has one exactly when its entry exists and links to it.
+pub spec fn Memory.is_tree(self) -> Bool {
+  @is_valid() and every node: Node { @is_linked(node) }
+}
+
+pub spec fn Memory.is_linked(self, node: Node) -> Bool {
+  if node.level == 4 { return true }
+  if not @has_table(node.parent()) { return not @has_table(node) }
+
+  found = @entry_of(node)
+  if @home(node) is some(table) { return found == entry.link(table) }
+
+  // A short table is never empty, or one that could be a large page.
+  found.is_normal()
+    and found.fits(node.level)
+    and (@has_full_table(node.parent()) or not found.fits(1))
+}
+
+// A walk down the tree ends at this node, whose entry is a leaf or is empty.
+pub spec fn Memory.ends_at(self, node: Node) -> Bool {
+  @has_table(node.parent()) and not @has_table(node)
+}
+
+// What a processor should read for a node's entry.
+pub spec fn Memory.word_of(self, node: Node) -> u64 {
+  require node.level < 4
+
+  if @home(node) is some(table) { return x86.link(@frame_address_of(table)) }
+  found = @entry_of(node)
+  if found.is_empty() { return 0 }
+  x86.leaf(found.physical_of(address_of(node.first())), found.permissions(), node.level)
+}
+
+// The physical address of a table in use.
+pub spec fn Memory.frame_address_of(self, table: Position) -> Physical {
+  opaque
+
+  claim x86.is_frame_address(result)
+
+  Physical(u64((@base + @frame_at(table)).clamp(0, frame_count - 1) * 4096))
 }
 
 // It's valid, and has the frames that it had before.
@@ -340,6 +382,10 @@ fn Memory.short_place(self, index: Index) -> Position {
 // A full table starts at a multiple of 512, so the shift leaves its slot alone. For a short one
 // it's at least 32, and turns every slot into 0. An `if` here would often be compiled as a branch.
 inline fn place_of(link: Entry, slot: Slot) -> u64 {
+  claim if u64(link) % 512 == 0 { result == u64(link) + slot }
+  claim if u64(link) % 64 >= 32 { result == u64(link) }
+  claim link.is_link() or result >= 1 << 63
+
   u64(link) | (u64(slot) >> Int(u64(link) % 64))
 }
 
@@ -357,6 +403,9 @@ fn Memory.index_of(self, table: Position) -> Index {
 }
 
 pub fn Memory.address_of(self, table: Position) -> Physical {
+  claim if @is_valid() and @is_in_use(table) { result == @frame_address_of(table) }
+
+  proof if @is_valid() and @is_in_use(table) { @home_is_known(@owner(table)) }
   frame_address(@base + @index_of(table))
 }
 
@@ -367,6 +416,17 @@ pub fn Memory.address_of(self, table: Position) -> Physical {
 // below. Only a link is small enough to be a position, so the test for one is also the bounds
 // check.
 pub inline fn Memory.walk(self, address: Virtual) -> (Entry, Level) {
+  proved require @is_tree()
+  claim @ends_at(node_at(page_at(address), result.1))
+  claim result.0 == @entry_of(node_at(page_at(address), result.1))
+
+  proof {
+    @step_down(address, 3)
+    @step_down(address, 2)
+    @step_down(address, 1)
+    @step_down(address, 0)
+  }
+
   end = u64(@entries.size)
   upper = u64(@entries[root + slot_at(address, 3)]) | u64(slot_at(address, 2))
 
@@ -383,8 +443,24 @@ pub inline fn Memory.walk(self, address: Virtual) -> (Entry, Level) {
 
 // Returns the position of a canonical address's entry, if that's in a full table at level 0.
 pub inline fn Memory.small_entry(self, address: Virtual) -> Position? {
+  proved require @is_tree()
+  claim (result is not none) == @has_full_table(node_at(page_at(address), 1))
+  claim if result is some(at) {
+    @is_in_full_table(at) and @node_stored_at(at) == node_at(page_at(address), 0)
+  }
+
+  proof {
+    @step_down(address, 3)
+    @step_down(address, 2)
+    @step_down(address, 1)
+    @step_down(address, 0)
+  }
+
   var position = u64(root + slot_at(address, 3))
   for level in reverse 0..3 {
+    invariant @has_full_table(node_at(page_at(address), level + 1))
+    invariant position == @position_of(node_at(page_at(address), level))
+
     position = u64(@entries[Int(position)]) | u64(slot_at(address, level))
     if position >= u64(@short_start) { return none }
   }
@@ -517,7 +593,26 @@ pub fn Memory.copy_of(self, table: Position) -> [Entry; slot_count] {
 
 // Reads an entry by its frame, as the processor would. It's none for a frame outside this memory.
 pub inline fn Memory.read(self, frame: Int, slot: Slot) -> u64? {
+  proved require @is_tree()
+  claim every node: Node {
+    if @home(node) is some(table) and u64(@frame_address_of(table)) == frame * 4096 {
+      result == @word_of(node.child(slot))
+    }
+  }
+
   index = frame - @base
+  prove every node: Node {
+    if @home(node) is some(table) and u64(@frame_address_of(table)) == frame * 4096 {
+      @frame_of.get(node) == index and @node_of.get(index) == node
+    }
+  } by {
+    @home_is_known(node)
+  }
+
+  proof if @node_of.get(index) is some(node) and @frame_of.get(node) == index {
+    @frame_is_known(node, slot)
+  }
+
   table = try @tables.get(index)
   if table == 0 and index > 0 { return 0 }
 

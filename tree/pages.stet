@@ -22,7 +22,11 @@ pub fn page_of(address: Virtual) -> PageNumber? {
   if is_canonical(address) { Int((u64(address) & ~sign_bits) >> page_bits) } else { none }
 }
 
-pub fn address_of(page: PageNumber) -> Virtual { Virtual((u64(page) << page_bits) | sign_of(page)) }
+pub fn address_of(page: PageNumber) -> Virtual {
+  claim u64(result) == page * 4096 + if page < 1 << 35 { 0 } else { 0xffff << 48 }
+
+  Virtual((u64(page) << page_bits) | sign_of(page))
+}
 
 fn sign_of(page: PageNumber) -> u64 {
   if page >= pages_per_half { sign_bits } else { 0 }

@@ -299,3 +299,109 @@ proof fn Memory.entries_were_written(self, before: Memory, node: Node) {
     }
   }
 }
+
+// One step of a walk to an address: where its entry at this level is, and where that leads.
+proof fn Memory.step_down(self, address: Virtual, level: Level) {
+  require @is_tree()
+
+  spec node = node_at(page_at(address), level)
+  spec position = @position_of(node)
+  spec found = @entry_of(node)
+  claim node.parent() == node_at(page_at(address), level + 1)
+  claim @is_linked(node)
+  claim if level == 3 {
+    @home(node.parent()) == root and position == slot_at(address, 3)
+  }
+
+  claim if level == 0 { not @has_table(node) }
+  claim if @has_table(node.parent()) {
+    0 <= position < @entries.size
+      and @entries[position] == found
+      and (position < @short_start) == @has_full_table(node.parent())
+  }
+
+  claim if @has_full_table(node.parent()) { @node_stored_at(position) == node }
+  claim if level == 3 and not @has_table(node) { found == entry.empty }
+  claim if level > 0 and @has_table(node.parent()) {
+    slot = slot_at(address, level - 1)
+    below = @position_of(node_at(page_at(address), level - 1))
+    if not @has_table(node) {
+      u64(found) | u64(slot) >= 1 << 63 and place_of(found, slot) >= 1 << 63
+    } else if @has_full_table(node) {
+      u64(found) | u64(slot) == below and place_of(found, slot) == below
+    } else {
+      level == 1 and u64(found) | u64(slot) >= @short_start and place_of(found, slot) == below
+    }
+  }
+
+  nodes.slot_leads_to_node(page_at(address), level)
+  nodes.address_has_its_pages_slots(address, level)
+  prove @is_linked(node)
+  if level == 3 { prove node.parent() == top }
+  if @has_table(node.parent()) { @position_is_known(node) }
+  if level > 0 {
+    nodes.slot_leads_to_node(page_at(address), level - 1)
+    nodes.address_has_its_pages_slots(address, level - 1)
+    if @has_table(node) { @position_is_known(node_at(page_at(address), level - 1)) }
+    slot_is_merged(found, slot_at(address, level - 1))
+  }
+}
+
+// What merging a slot into an entry gives, for each kind of entry.
+proof fn slot_is_merged(found: Entry, slot: Slot) {
+  spec merged = u64(found) | u64(slot)
+  claim merged >= u64(found)
+  claim if u64(found) % 512 == 0 {
+    merged == u64(found) + slot and place_of(found, slot) == merged
+  }
+
+  claim if u64(found) % 64 >= 32 { place_of(found, slot) == u64(found) }
+  claim if not found.is_link() { merged >= 1 << 63 and place_of(found, slot) >= 1 << 63 }
+}
+
+// What `read` finds at a slot of a node's frame.
+proof fn Memory.frame_is_known(self, node: Node, slot: Slot) {
+  require @is_tree(), @frame_of.has(node)
+
+  spec index = @frame_of[node]
+  claim node.level > 0 and @is_written(index) and @home(node) == @tables[index]
+  claim @entries.get(Int(place_of(entry.link(@tables[index]), slot))) == @entry_of(node.child(slot))
+  claim @coverage[index].level() == node.level - 1
+  claim node.level == 4 or @coverage[index].address_at(slot) == address_of(node.child(slot).first())
+  claim @is_linked(node.child(slot))
+
+  prove @has_table(node)
+  @home_is_known(node)
+  @position_is_known(node.child(slot))
+  coverage_gives_addresses(node, slot)
+}
+
+proof fn coverage_gives_addresses(node: Node, slot: Slot) {
+  require node.level > 0
+
+  claim coverage_for(node).level() == node.level - 1
+
+  // The root's upper half would need its sign, but the root has no leaves.
+  claim node.level == 4
+    or coverage_for(node).address_at(slot) == address_of(node.child(slot).first())
+
+  if node.level < 4 {
+    spec (level, first) = (node.level - 1, node.first())
+    prove first % width(node.level) == 0
+        and node.child(slot).first() == first + slot * width(level) by {
+      cases node.level
+    }
+
+    coverage_is_unpacked(first, level, slot)
+  }
+}
+
+proof fn coverage_is_unpacked(first: PageNumber, level: Level, slot: Slot) {
+  require level < 3, first % width(level + 1) == 0
+
+  spec coverage = Coverage(u64(address_of(first)) | u64(level))
+  claim coverage.level() == level
+  claim u64(coverage.address_at(slot)) == u64(address_of(first)) + slot * width(level) * 4096
+
+  cases level
+}
