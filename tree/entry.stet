@@ -134,3 +134,11 @@ pub proof fn fits_exactly_when_aligned(leaf: Entry, level: Level, start: Virtual
 
   cases level
 }
+
+pub proof fn fits_lower_levels(value: Entry, lower: Level, upper: Level) {
+  require lower <= upper
+
+  claim if value.fits(upper) { value.fits(lower) }
+
+  cases lower, upper
+}

@@ -74,6 +74,8 @@ pub spec fn Node.is_within(self, other: Node) -> Bool {
   @level <= other.level and other.holds(@first())
 }
 
+pub spec fn Node.pages(self) -> Pages { Pages { first: @first(), last: @end() - 1 } }
+
 pub spec fn node_at(page: PageNumber, level: Height) -> Node {
   opaque
 
@@ -107,6 +109,17 @@ pub spec fn Node.child(self, slot: Slot) -> Node {
   Node { level: @level - 1, index: @index * 512 + slot }
 }
 
+// Where one of its children starts, or with a slot of 512, where the last one ends.
+pub spec fn Node.edge(self, slot: Int) -> Int {
+  opaque
+
+  require @level > 0, 0 <= slot <= 512
+  claim if slot == 0 { result == @first() }
+  claim if slot == 512 { result == @end() }
+
+  if slot < 512 { @child(slot).first() } else { @end() }
+}
+
 // The number of the page that a canonical address is in.
 pub spec fn page_at(address: Virtual) -> PageNumber { Int(u64(address) / 4096 % (1 << 36)) }
 
@@ -118,6 +131,50 @@ pub proof fn nodes_nest(inner: Node, outer: Node) {
   claim if inner.level == outer.level { inner == outer }
 
   cases inner.level, outer.level
+}
+
+// `nodes_nest`, for all the nodes that could be inside this one.
+pub proof fn all_nest_in(outer: Node) {
+  claim every inner: Node {
+    if inner.level <= outer.level and inner.first() < outer.end() and outer.first() < inner.end() {
+      outer.first() <= inner.first()
+        and inner.end() <= outer.end()
+        and (inner.level < outer.level or inner == outer)
+    }
+  } by {
+    nodes_nest(inner, outer)
+  }
+}
+
+// A node is below this one exactly when its parent is within it.
+pub proof fn parents_nest_in(outer: Node) {
+  require outer.level < 4
+
+  claim every inner: Node {
+    inner.parent().is_within(outer) == (inner != outer and inner.is_within(outer))
+  } by {
+    all_nest_in(outer)
+    prove inner.first() < inner.end() and inner.parent().first() < inner.parent().end()
+  }
+}
+
+pub proof fn child_is_between_edges(node: Node, slot: Slot) {
+  require node.level > 0
+
+  claim node.child(slot).first() == node.edge(slot)
+    and node.child(slot).end() == node.edge(slot + 1)
+
+  cases node.level
+}
+
+pub proof fn page_is_in_child(page: PageNumber, node: Node) {
+  require node.level > 0, node.holds(page)
+
+  claim node_at(page, node.level) == node
+  claim node.child(slot_of(page, node.level - 1)) == node_at(page, node.level - 1)
+
+  nodes_nest(node_at(page, node.level), node)
+  slot_leads_to_node(page, node.level - 1)
 }
 
 pub proof fn is_its_parents_child(node: Node) {

@@ -47,6 +47,8 @@ pub data Pages { first: PageNumber, last: PageNumber } where first <= last
 
 pub fn Pages.size(self) -> Int { @last - @first + 1 }
 
+pub spec fn Pages.has(self, page: Int) -> Bool { @first <= page <= @last }
+
 // For a range that lies within one entry at this level, whether it's all of that entry.
 pub fn Pages.fills(self, level: Level) -> Bool { @size() == span(level) }
 

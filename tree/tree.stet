@@ -2,17 +2,61 @@
 //
 // Between calls, the tree is as small as it can be: no table but the root could be replaced by one
 // entry.
+//
+// Each walk is proved against the tree's layout (layout.stet). proofs/tree.stet has the lemmas.
+
+part proofs/tree
 
 import ./address { Frame, Virtual }
 import ./change { Change }
 import ./entry { Entry, Level, Position, root_level, slot_count }
+import ./layout { Layout }
 import ./memory { Memory, root }
-import ./pages { PageNumber, Pages, slot_of }
+import ./nodes { Node, node_at, top }
+import ./pages { PageNumber, Pages, page_count, slot_of }
 import ./rows
 
-pub type Tree { pub readonly memory: Memory }
+pub type Tree { pub readonly memory: Memory, pub readonly layout: ProofOnly<Layout> }
 
-pub fn Tree.new(base: Frame, capacity: Size) -> Tree { Tree { memory: Memory.new(base, capacity) } }
+// Wherever a walk ends, it finds what the layout has for every page there.
+pub spec fn Tree.is_valid(self) -> Bool {
+  opaque
+
+  @memory.is_tree() and every node: Node {
+    if @memory.ends_at(node) { @layout.is_all(node, @memory.entry_of(node)) }
+  }
+}
+
+// It has no table that a layout doesn't need.
+pub spec fn Tree.has_only_tables_for(self, goal: Layout) -> Bool {
+  every node: Node {
+    if @memory.has_table(node) { goal.needs_table(node) }
+  }
+}
+
+// This is what holds between calls.
+pub spec fn Tree.is_sound(self) -> Bool { @is_valid() and @has_only_tables_for(@layout) }
+
+pub spec fn Tree.capacity(self) -> Int { @memory.frames.lent.size }
+
+// It's valid, and has the frames that it had before.
+pub spec fn Tree.follows(self, before: Tree) -> Bool {
+  @is_valid() and @memory.follows(before.memory)
+}
+
+// Only this node's table may have come, gone or moved.
+spec fn Tree.differs_in_table(self, before: Tree, node: Node) -> Bool {
+  @follows(before) and every other: Node {
+    other == node or @memory.home(other) == before.memory.home(other)
+  }
+}
+
+pub fn Tree.new(base: Frame, capacity: Size) -> Tree {
+  proved require capacity > 0 and base + capacity <= address.frame_count
+  claim result.is_sound() and result.layout == layout.unmapped() and result.capacity() == capacity
+
+  Tree { memory: Memory.new(base, capacity), layout: proof_only(layout.unmapped()) }
+}
 
 // A range, and the lowest table that holds all of it and isn't short. Work on the range starts
 // there and not at the root, which matters most for a small one. It's only valid until the tree
@@ -168,21 +212,13 @@ fn Tree.apply_in(edit self, table: Position, level: Level, range: Pages, change:
 
   var is_complete = true
   for part in range.parts(level) {
-    slot = slot_of(part.first, level)
-    current = @memory.get(table, slot)
+    current = @memory.get(table, slot_of(part.first, level))
     if change.in_place(current, level, part) is some(updated) {
-      @memory.set(table, slot, updated)
-      if current.is_link() { @release_subtree(current.table(), level - 1) }
+      @replace(table, level, part.first, updated)
     } else if not current.is_link() and @memory.frames.free_count() == 0 {
       is_complete = false
     } else if level == 1 and @short_form(current, part, change) is some(leaf) {
-      child = if current.is_link() {
-        @memory.shorten(current.table(), part.first, leaf)
-      } else {
-        @memory.allocate_short(part.first, leaf)
-      }
-
-      @memory.set(table, slot, entry.link(child))
+      @make_short(table, part.first, leaf)
     } else {
       child = @open(table, level, part.first)
       if not @apply_in(child, level - 1, part, change) { is_complete = false }
@@ -202,13 +238,68 @@ fn Tree.short_form(self, current: Entry, part: Pages, change: Change) -> Entry? 
   change.applied_to(@memory.get(current.table(), 0))
 }
 
+// Puts a leaf or the empty entry in place of the entry for `page`, and frees any tables below it.
+inline fn Tree.replace(edit self, table: Position, level: Level, page: PageNumber, value: Entry) {
+  spec node = node_at(page, level)
+
+  proved require @has_entry_in(table, node) and value.is_normal() and value.fits(level)
+  claim @follows(old self) and @layout == (old @layout).changed(node.pages(), :put(value))
+  claim every other: Node {
+    @memory.home(other) == if other.is_within(node) { none } else { (old @memory).home(other) }
+  }
+
+  proof @entry_is_known(table, page, level)
+  slot = slot_of(page, level)
+  current = @memory.get(table, slot)
+  @memory.set(table, slot, value)
+  proof { (old self).subtree_is_linked(@memory, node) }
+  if current.is_link() { @release_subtree(current.table(), level - 1) }
+  @layout = proof_only(@layout.changed(node.pages(), :put(value)))
+  proof @entry_was_replaced(old self, node, value)
+}
+
+// Gives the entry for `page` at level 1 a short table, in place of whatever it had.
+inline fn Tree.make_short(edit self, table: Position, page: PageNumber, leaf: Entry) {
+  spec node = node_at(page, 1)
+
+  proved require @has_entry_in(table, node) and leaf.is_normal() and not leaf.fits(1)
+  proved require @memory.has_table(node) or @memory.frames.free_count() > 0
+  claim @differs_in_table(old self, node) and @memory.has_table(node)
+  claim @layout == (old @layout).changed(node.pages(), :put(leaf))
+
+  proof @entry_is_known(table, page, 1)
+  slot = slot_of(page, 1)
+  current = @memory.get(table, slot)
+  child = if current.is_link() {
+    @memory.shorten(current.table(), page, leaf)
+  } else {
+    @memory.allocate_short(page, leaf)
+  }
+
+  @memory.set(table, slot, entry.link(child))
+  @layout = proof_only(@layout.changed(node.pages(), :put(leaf)))
+  proof @table_was_filled(old self, node, leaf)
+}
+
 // Returns a table with all of its entries, that says the same as the entry for `page` does. For a
 // large leaf or an empty entry, that takes a new one.
 fn Tree.open(edit self, table: Position, level: Level, page: PageNumber) -> Position {
+  spec node = node_at(page, level)
+
+  proved require @has_entry_in(table, node) and level > 0
+  proved require @memory.has_table(node) or @memory.frames.free_count() > 0
+
+  // A split keeps every address's translation and permissions.
+  claim @differs_in_table(old self, node) and @layout == old @layout
+  claim @memory.home(node) == result and not @memory.is_short(result)
+
+  proof @entry_is_known(table, page, level)
   slot = slot_of(page, level)
   current = @memory.get(table, slot)
   if @memory.links_to_full(current) { return current.table() }
 
+  spec fill = if current.is_link() { @memory.entry_of(node.child(0)) } else { current }
+  proof if current.is_link() { @short_table_is_known(node) }
   child = if current.is_link() {
     @memory.lengthen(current.table(), page)
   } else {
@@ -216,17 +307,34 @@ fn Tree.open(edit self, table: Position, level: Level, page: PageNumber) -> Posi
   }
 
   @memory.set(table, slot, entry.link(child))
+  proof entry.fits_lower_levels(fill, level - 1, level)
+  proof @table_was_filled(old self, node, fill)
   child
 }
 
 // Replaces the link to a range that was just changed with one entry, and frees its table, if one
 // entry can say the same thing. Returns whether it did.
 inline fn Tree.join(edit self, table: Position, level: Level, changed: Pages) -> Bool {
+  spec node = node_at(changed.first, level)
+
+  proved require @has_entry_in(table, node) and @memory.has_full_table(node)
+
+  // A join keeps every address's translation and permissions.
+  claim @differs_in_table(old self, node) and @layout == old @layout
+  claim @memory.has_table(node) == not result
+  claim result
+    or @layout.needs_table(node)
+    or any slot in 0..slot_count { @memory.has_table(node.child(slot)) }
+
+  proof @entry_is_known(table, changed.first, level)
   slot = slot_of(changed.first, level)
   child = @memory.get(table, slot).table()
+  proof @table_is_uniform_if_pages_are(node)
   joined = @memory.collapsed(child, level - 1, changed) else return false
   @memory.set(table, slot, joined)
   @memory.release(child)
+  proof { (old self).uniform_table_is_known(node) }
+  proof @entry_was_replaced(old self, node, joined)
   true
 }
 
@@ -235,15 +343,35 @@ inline fn Tree.join(edit self, table: Position, level: Level, changed: Pages) ->
 // A table is freed after those that it links to, so its frame is used again before theirs are.
 // Until then its old links still read as they did, since those frames still have their blocks.
 fn Tree.release_subtree(edit self, table: Position, level: Level) {
-  decreases level
+  spec node = (old @memory).owner(table)
 
+  decreases level
+  proved require @memory.is_valid() and @memory.is_in_use(table) and node.level == level + 1
+  proved require level < root_level and is_linked_below(@memory, node)
+  claim @memory.follows(old @memory) and @layout == old @layout
+  claim every other: Node {
+    @memory.home(other) == if other.is_within(node) { none } else { (old @memory).home(other) }
+  }
+
+  claim every other: Node {
+    other.parent().is_within(node) or @memory.entry_of(other) == (old @memory).entry_of(other)
+  }
+
+  proof nodes.all_nest_in(node)
   if level > 0 {
     for slot in 0..slot_count {
+      invariant @layout == old @layout
+      invariant is_cleared_up_to(@memory, old @memory, node, node.edge(slot))
+
+      spec before = @memory
+      proof next_child_is_linked(@memory, old @memory, node, slot)
       found = @memory.get(table, slot)
       if found.is_link() { @release_subtree(found.table(), level - 1) }
+      proof child_was_cleared(@memory, before, old @memory, node, slot)
     }
   }
 
+  prove is_cleared_up_to(@memory, old @memory, node, node.end())
   @memory.release(table)
 }
 

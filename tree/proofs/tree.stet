@@ -1,0 +1,314 @@
+// Why each step that changes the tree leaves it valid.
+
+part of tree
+
+// The tree is valid, and this full table has the node's entry.
+spec fn Tree.has_entry_in(self, table: Position, node: Node) -> Bool {
+  @is_valid()
+    and node.level < 4
+    and @memory.home(node.parent()) == table
+    and not @memory.is_short(table)
+}
+
+// What a walk learns when it reads the entry for a page.
+proof fn Tree.entry_is_known(self, table: Position, page: PageNumber, level: Level) {
+  spec node = node_at(page, level)
+  spec found = @memory.entry_of(node)
+
+  require @has_entry_in(table, node)
+
+  claim @memory.is_valid() and @memory.is_in_use(table) and @memory.owner(table) == node.parent()
+  claim node.parent().child(slot_of(page, level)) == node
+  claim found.is_link() == @memory.has_table(node)
+  claim @memory.links_to_full(found) == @memory.has_full_table(node)
+  claim if found.is_link() {
+    not found.is_empty()
+      and @memory.home(node) == found.table()
+      and @memory.owner(found.table()) == node
+      and level > 0
+      and (level == 1 or @memory.has_full_table(node))
+  } else {
+    found.is_normal() and found.fits(level) and @layout.is_all(node, found)
+  }
+
+  nodes.slot_leads_to_node(page, level)
+  prove @memory.is_linked(node)
+}
+
+spec fn is_linked_below(memory: Memory, node: Node) -> Bool {
+  every other: Node {
+    if other != node and other.is_within(node) { memory.is_linked(other) }
+  }
+}
+
+// A table can only be reached through the ones above it.
+proof fn has_tables_above(memory: Memory, inner: Node, outer: Node) {
+  require is_linked_below(memory, outer), inner.is_within(outer), memory.has_table(inner)
+  decreases outer.level - inner.level
+
+  claim memory.has_table(outer)
+
+  nodes.nodes_nest(inner, outer)
+  if inner != outer {
+    prove memory.is_linked(inner)
+    nodes.nodes_nest(inner.parent(), outer)
+    has_tables_above(memory, inner.parent(), outer)
+  }
+}
+
+proof fn has_none_below(memory: Memory, node: Node) {
+  require is_linked_below(memory, node), not memory.has_table(node)
+
+  claim every other: Node {
+    if other.is_within(node) { not memory.has_table(other) }
+  } by {
+    if memory.has_table(other) { has_tables_above(memory, other, node) }
+  }
+}
+
+// Writing a node's entry doesn't touch the tables below it.
+proof fn Tree.subtree_is_linked(self, after: Memory, node: Node) {
+  require @is_valid(), after.differs_in_entry(@memory, node)
+
+  claim is_linked_below(after, node)
+  claim if not after.has_table(node) {
+    every other: Node {
+      if other.is_within(node) { not after.has_table(other) }
+    }
+  }
+
+  prove every other: Node { other == node or after.is_linked(other) } by {
+    prove @memory.is_linked(other)
+  }
+
+  if not after.has_table(node) { has_none_below(after, node) }
+}
+
+// The tables below a node have been freed as far as the page `done`, and nothing else has changed.
+spec fn is_cleared_up_to(memory: Memory, start: Memory, node: Node, done: Int) -> Bool {
+  memory.follows(start)
+    and (every other: Node {
+      is_freed = other.level < node.level and node.first() <= other.first() < done
+      memory.home(other) == if is_freed { none } else { start.home(other) }
+    })
+    and every other: Node {
+      is_freed = other.parent().level < node.level and node.first() <= other.parent().first() < done
+      is_freed or memory.entry_of(other) == start.entry_of(other)
+    }
+}
+
+proof fn next_child_is_linked(memory: Memory, start: Memory, node: Node, slot: entry.Slot) {
+  require 1 < node.level < 4, start.is_valid(), start.has_table(node), is_linked_below(start, node)
+  require is_cleared_up_to(memory, start, node, node.edge(slot))
+
+  spec child = node.child(slot)
+  spec found = memory.entry_of(child)
+  claim memory.home(node) == start.home(node) and is_linked_below(memory, child)
+  claim found.is_link() == memory.has_table(child)
+  claim if found.is_link() { memory.home(child) == found.table() }
+  claim found.is_link() or every other: Node {
+    if other.is_within(child) { not memory.has_table(other) }
+  }
+
+  nodes.child_is_between_edges(node, slot)
+  nodes.parents_nest_in(child)
+  prove start.is_linked(child)
+  prove every other: Node {
+    if other != child and other.is_within(child) { memory.is_linked(other) }
+  } by {
+    prove start.is_linked(other)
+    prove other.parent().is_within(child)
+  }
+
+  if not memory.has_table(child) { has_none_below(memory, child) }
+}
+
+proof fn child_was_cleared(
+  memory: Memory,
+  before: Memory,
+  start: Memory,
+  node: Node,
+  slot: entry.Slot,
+) {
+  require node.level > 1, is_cleared_up_to(before, start, node, node.edge(slot))
+
+  spec child = node.child(slot)
+
+  require memory.follows(before)
+  require every other: Node {
+    memory.home(other) == if other.is_within(child) { none } else { before.home(other) }
+  }
+
+  require every other: Node {
+    other.parent().is_within(child) or memory.entry_of(other) == before.entry_of(other)
+  }
+
+  claim is_cleared_up_to(memory, start, node, node.edge(slot + 1))
+
+  nodes.child_is_between_edges(node, slot)
+}
+
+// The layout has `value` all through the node, and is as it was elsewhere.
+spec fn Tree.has_painted(self, before: Tree, node: Node, value: Entry) -> Bool {
+  @layout.is_all(node, value) and every page in 0..page_count {
+    node.holds(page) or @layout.at(page) == before.layout.at(page)
+  }
+}
+
+// A walk that ends outside a node doesn't share a page with it.
+proof fn Tree.ends_apart(self, end: Node, node: Node) {
+  require @is_valid(),
+    @memory.has_table(node.parent()),
+    @memory.ends_at(end),
+    not end.is_within(node)
+
+  claim end.end() <= node.first() or node.end() <= end.first()
+
+  if end.first() < node.end() and node.first() < end.end() {
+    if end.level <= node.level {
+      nodes.nodes_nest(end, node)
+    } else {
+      nodes.nodes_nest(node.parent(), end)
+      has_tables_above(@memory, node.parent(), end)
+    }
+  }
+}
+
+proof fn Tree.entry_was_replaced(self, before: Tree, node: Node, value: Entry) {
+  require before.is_valid(), node.level < 4, before.memory.has_full_table(node.parent())
+  require @memory.follows(before.memory), value.is_normal(), value.fits(node.level)
+  require @memory.entry_of(node) == value, @has_painted(before, node, value)
+  require every other: Node {
+    @memory.home(other) == if other.is_within(node) { none } else { before.memory.home(other) }
+  }
+
+  require every other: Node {
+    other == node
+      or other.parent().is_within(node)
+      or @memory.entry_of(other) == before.memory.entry_of(other)
+  }
+
+  claim @is_valid()
+
+  nodes.parents_nest_in(node)
+  prove every other: Node { @memory.is_linked(other) } by {
+    prove before.memory.is_linked(other)
+    cases other == node, other.is_within(node)
+  }
+
+  prove every other: Node {
+    if @memory.ends_at(other) { @layout.is_all(other, @memory.entry_of(other)) }
+  } by {
+    if not other.is_within(node) { before.ends_apart(other, node) }
+  }
+}
+
+proof fn Tree.table_was_filled(self, before: Tree, node: Node, fill: Entry) {
+  require before.is_valid(), 0 < node.level < 4, before.memory.has_full_table(node.parent())
+  require node.level == 1 or not before.memory.has_table(node)
+  require @memory.follows(before.memory), @has_painted(before, node, fill)
+  require fill.is_normal(),
+    fill.fits(node.level - 1),
+    @memory.has_full_table(node) or not fill.fits(1)
+  require @memory.home(node) is some(table) and @memory.entry_of(node) == entry.link(table)
+  require every other: Node {
+    other == node or @memory.home(other) == before.memory.home(other)
+  }
+
+  require every other: Node {
+    other == node
+      or @memory.entry_of(other)
+        == if other.parent() == node { fill } else { before.memory.entry_of(other) }
+  }
+
+  claim @is_valid()
+
+  nodes.parents_nest_in(node)
+  prove every other: Node {
+    if other != node and other.is_within(node) { not before.memory.has_table(other) }
+  } by {
+    nodes.nodes_nest(other, node)
+    if before.memory.has_table(other) { has_tables_above(before.memory, other, node) }
+  }
+
+  prove every other: Node { @memory.is_linked(other) } by {
+    prove before.memory.is_linked(other)
+    cases other == node, other.parent() == node
+  }
+
+  prove every other: Node {
+    if @memory.ends_at(other) { @layout.is_all(other, @memory.entry_of(other)) }
+  } by {
+    if not other.is_within(node) {
+      before.ends_apart(other, node)
+    } else {
+      prove other.parent() == node
+    }
+  }
+}
+
+// A table whose entries are all one leaf, or all empty, says the same as that entry.
+proof fn Tree.uniform_table_is_known(self, node: Node) {
+  require @is_valid(), node.level < 4, @memory.has_table(node), @memory.is_uniform(node)
+
+  spec value = @memory.entry_of(node.child(0))
+
+  require not value.is_link()
+
+  claim value.is_normal() and @layout.is_all(node, value)
+  claim every other: Node {
+    if other != node and other.is_within(node) { not @memory.has_table(other) }
+  } by {
+    nodes.nodes_nest(other, node)
+    nodes.page_is_in_child(other.first(), node)
+    spec child = node_at(other.first(), node.level - 1)
+    prove @memory.is_linked(child)
+    if @memory.has_table(other) { has_tables_above(@memory, other, child) }
+  }
+
+  prove @memory.is_linked(node.child(0))
+  prove every slot in 0..slot_count { @layout.is_all(node.child(slot), value) } by {
+    prove @memory.is_linked(node.child(slot))
+  }
+
+  @layout.joins_children(node, value)
+}
+
+proof fn Tree.short_table_is_known(self, node: Node) {
+  require @is_valid(), @memory.has_table(node), not @memory.has_full_table(node)
+
+  spec value = @memory.entry_of(node.child(0))
+  claim node.level == 1
+    and value.is_normal()
+    and value.fits(0)
+    and not value.fits(1)
+    and not value.is_empty()
+  claim @layout.is_all(node, value)
+
+  prove @memory.is_valid() and node.level == 1
+  prove every slot in 0..slot_count { @memory.entry_of(node.child(slot)) == value } by {
+    @memory.short_table_is_uniform(node.child(slot))
+  }
+
+  prove @memory.is_linked(node.child(0)) and not @memory.has_table(node.child(0))
+  @uniform_table_is_known(node)
+}
+
+// If a table with no links isn't needed, its entries are all equal, and can be joined.
+proof fn Tree.table_is_uniform_if_pages_are(self, node: Node) {
+  require @is_valid(), 0 < node.level < 4, @memory.has_table(node)
+
+  spec has_links = any slot in 0..slot_count { @memory.has_table(node.child(slot)) }
+  claim has_links
+    or @layout.needs_table(node)
+    or (@memory.is_uniform(node) and @memory.entry_of(node.child(0)).fits(node.level))
+
+  if not has_links and not @layout.needs_table(node) {
+    prove every slot in 0..slot_count {
+      @memory.entry_of(node.child(slot)) == @layout.at(node.first())
+    } by {
+      prove @memory.ends_at(node.child(slot))
+      prove @layout.at(node.child(slot).first()) == @layout.at(node.first())
+    }
+  }
+}
