@@ -4,7 +4,7 @@
 import ./change { Change }
 import ./entry { Entry, slot_count }
 import ./nodes { Node, nodes_nest }
-import ./pages { Pages, page_count }
+import ./pages { PageNumber, Pages, page_count }
 
 pub spec type Layout { leaves: List<Entry> } where leaves.size == page_count
 
@@ -39,6 +39,14 @@ pub spec fn Layout.changed(self, range: Pages, change: Change) -> Layout {
 
 pub spec fn Layout.is_all(self, node: Node, value: Entry) -> Bool {
   every page in node.first()..node.end() { @at(page) == value }
+}
+
+// `found` is the range's first page that's mapped, or with `is_mapped` false, its first hole.
+pub spec fn Layout.has_first(self, range: Pages, is_mapped: Bool, found: PageNumber?) -> Bool {
+  (if found is some(page) { range.has(page) and @at(page).is_empty() != is_mapped })
+    and every page in range.first..(if found is some(at) { Int(at) } else { range.last + 1 }) {
+      @at(page).is_empty() == is_mapped
+    }
 }
 
 // No one entry can cover the node, since its pages differ, or wouldn't make an aligned page.

@@ -212,3 +212,11 @@ pub proof fn small_node_is_a_page(node: Node) {
   claim node.first() == node.parent().first() + node.slot()
   claim node == node_at(node.first(), 0)
 }
+
+pub proof fn last_page_is_masked(page: PageNumber, level: Level) {
+  spec end = node_at(page, level).end()
+  claim page | (span(level) - 1) == end - 1
+  claim end == page_count or node_at(end, level).first() == end
+
+  cases level
+}

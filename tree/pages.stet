@@ -2,6 +2,7 @@
 
 import ./address { Virtual, page_bits }
 import ./entry { Level, Slot, slot_bits, slot_count, span }
+import ./nodes { node_at }
 
 // A virtual address has 48 bits, and its top 16 copy bit 47. That leaves a half at each end of the
 // 64-bit numbers. Pages are numbered through the lower half and then the upper, with no gap.
@@ -55,13 +56,29 @@ pub fn Pages.fills(self, level: Level) -> Bool { @size() == span(level) }
 // Cuts the range into one part for each entry that it touches at this level.
 pub fn Pages.parts(self, level: Level) -> Parts { Parts { start: @first, last: @last, level } }
 
-pub type Parts { start: Size, last: PageNumber, level: Level }
+pub type Parts { pub readonly start: Size, last: PageNumber, level: Level }
+
+// These are the parts that are left of a range, from the start of one of them.
+pub spec fn Parts.are_left_of(self, range: Pages, level: Level) -> Bool {
+  @level == level
+    and @last == range.last
+    and range.first <= @start <= range.last + 1
+    and (@start == range.first or @start > @last or node_at(@start, level).first() == @start)
+}
 
 pub Parts is Iterator {
   fn next(edit self) -> Pages? {
     claim result is none or old @start < @start <= @last + 1
+    claim (result is none) == (old @start > @last)
+    claim if result is some(part) {
+      part.first == old @start
+        and part.last + 1 == @start
+        and @start == min(node_at(part.first, @level).end(), @last + 1)
+        and (@start > @last or node_at(@start, @level).first() == @start)
+    }
 
     if @start > @last { return none }
+    proof nodes.last_page_is_masked(@start, @level)
     part = Pages { first: @start, last: min(@start | (span(@level) - 1), @last) }
     @start = part.last + 1
     part
@@ -70,6 +87,10 @@ pub Parts is Iterator {
 
 // The number of entries at this level that the range touches.
 pub fn Pages.touched_count(self, level: Level) -> Int {
+  claim result == node_at(@last, level).index - node_at(@first, level).index + 1
+  claim (result <= 1) == node_at(@first, level).spans(self)
+
+  proof { cases level }
   (@last >> (slot_bits * level)) - (@first >> (slot_bits * level)) + 1
 }
 

@@ -62,7 +62,7 @@ pub fn Tree.new(base: Frame, capacity: Size) -> Tree {
 // there and not at the root, which matters most for a small one. It's only valid until the tree
 // changes.
 pub type Scope {
-  range: Pages,
+  pub readonly range: Pages,
   level: Level,
 
   // The tables on the way down, by their level. Those below `level` mean nothing.
@@ -71,13 +71,37 @@ pub type Scope {
 
 fn Scope.table(self) -> Position { @path[@level] }
 
+// The node that its table is for.
+spec fn Scope.node(self) -> Node { node_at(@range.first, @level + 1) }
+
+pub spec fn Tree.has_scope(self, scope: Scope) -> Bool {
+  scope.node().spans(scope.range) and every level in scope.level..root_level + 1 {
+    @memory.home(node_at(scope.range.first, level + 1)) == scope.path[level]
+      and not @memory.is_short(scope.path[level])
+  }
+}
+
 pub fn Tree.scope_of(self, range: Pages) -> Scope {
+  proved require @is_valid()
+  claim @has_scope(result) and result.range == range
+  claim if range.size() == 1 and @memory.has_full_table(node_at(range.first, 1)) {
+    result.level == 0
+  }
+
   var path = [root; root_level + 1]
+  proof @root_is_known(range.first)
   for level in reverse 1..root_level + 1 {
+    invariant @has_scope(Scope { range, level: level - 1, path })
+
+    proof @entry_is_known(path[level], range.first, level)
     found = @memory.get(path[level], slot_of(range.first, level))
 
     // A range that fills an entry stops above it, where the entry can be replaced in one step.
     if not @memory.links_to_full(found) or range.touched_count(level) > 1 or range.fills(level) {
+      proof if @memory.has_table(node_at(range.first, 1)) {
+        has_tables_above(@memory, node_at(range.first, 1), node_at(range.first, level))
+      }
+
       return Scope { range, level, path }
     }
 
@@ -89,23 +113,44 @@ pub fn Tree.scope_of(self, range: Pages) -> Scope {
 
 // Returns the first page of the range that's mapped.
 pub fn Tree.find_mapped(self, scope: Scope) -> PageNumber? {
+  proved require @is_valid() and @has_scope(scope)
+  claim @layout.has_first(scope.range, true, result)
+
   @find_in(scope.table(), scope.level, scope.range, true)
 }
 
 // Returns the first page of the range that isn't mapped.
 pub fn Tree.find_hole(self, scope: Scope) -> PageNumber? {
+  proved require @is_valid() and @has_scope(scope)
+  claim @layout.has_first(scope.range, false, result)
+
   @find_in(scope.table(), scope.level, scope.range, false)
 }
 
 fn Tree.find_in(self, table: Position, level: Level, range: Pages, is_mapped: Bool) -> PageNumber? {
   decreases level
+  proved require @is_valid() and @memory.holds_range(table, level, range)
+  claim @layout.has_first(range, is_mapped, result)
 
   if level == 0 {
+    proof @row_is_known(table, range)
+    spec row = @memory.row(table, range)
+    prove every page in range.first..=range.last { @layout.at(page) == row[page - range.first] }
     return range.first + try rows.find(@memory.row(table, range), is_mapped)
   }
 
   // All the pages of a short table are mapped, so a link to one counts as a leaf.
   for part in range.parts(level) {
+    invariant _rest.are_left_of(range, level)
+    invariant every page in range.first.._rest.start { @layout.at(page).is_empty() == is_mapped }
+
+    spec child = node_at(part.first, level)
+    proof nodes.page_is_in_child(part.first, @memory.owner(table))
+    proof @entry_is_known(table, part.first, level)
+    proof if @memory.has_table(child) and not @memory.has_full_table(child) {
+      @short_table_is_known(child)
+    }
+
     found = @memory.get(table, slot_of(part.first, level))
     if @memory.links_to_full(found) {
       if @find_in(found.table(), level - 1, part, is_mapped) is some(page) { return page }

@@ -35,6 +35,28 @@ proof fn Tree.entry_is_known(self, table: Position, page: PageNumber, level: Lev
   prove @memory.is_linked(node)
 }
 
+proof fn Tree.root_is_known(self, page: PageNumber) {
+  require @is_valid()
+
+  claim @memory.is_tree()
+    and node_at(page, 4) == top
+    and top.first() == 0
+    and top.end() == page_count
+  claim @memory.home(top) == root and not @memory.is_short(root)
+}
+
+proof fn Tree.row_is_known(self, table: Position, range: Pages) {
+  require @is_valid(), @memory.holds_range(table, 0, range)
+
+  claim @memory.is_valid()
+  claim every page in range.first..=range.last {
+    @memory.entry_of(node_at(page, 0)) == @layout.at(page) and @layout.at(page).is_normal()
+  } by {
+    nodes.page_is_in_child(page, @memory.owner(table))
+    @entry_is_known(table, page, 0)
+  }
+}
+
 spec fn is_linked_below(memory: Memory, node: Node) -> Bool {
   every other: Node {
     if other != node and other.is_within(node) { memory.is_linked(other) }
