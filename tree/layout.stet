@@ -1,9 +1,11 @@
 // What a page table means, with no tree: one entry for each of the 2^36 small pages. Claims
 // compare the real tree with this, and none of it runs.
 
+part proofs/layout
+
 import ./change { Change }
-import ./entry { Entry, slot_count }
-import ./nodes { Node, nodes_nest }
+import ./entry { Entry, Level, slot_count }
+import ./nodes { Node, nodes_at, nodes_nest, numbered }
 import ./pages { PageNumber, Pages, page_count }
 
 pub spec type Layout { leaves: List<Entry> } where leaves.size == page_count
@@ -57,40 +59,16 @@ pub spec fn Layout.needs_table(self, node: Node) -> Bool {
   node.level == 4 or not (@is_all(node, first) and first.fits(node.level))
 }
 
-pub proof fn Layout.is_decided_by_pages(self, other: Layout) {
-  require every page in 0..page_count { @at(page) == other.at(page) }
+// The fewest tables that can hold it: the root, and one for each other node that needs one.
+pub spec fn Layout.table_count(self) -> Int {
+  opaque
 
-  claim self == other
-
-  prove every page in 0..page_count { @leaves[page] == other.leaves[page] } by {
-    prove @at(page) == other.at(page)
-  }
+  1 + @needed_at(1, nodes_at(1)) + @needed_at(2, nodes_at(2)) + @needed_at(3, nodes_at(3))
 }
 
-pub proof fn Layout.needs_same(self, other: Layout, node: Node) {
-  require every page in node.first()..node.end() { @at(page) == other.at(page) }
+// How many of the first `end` nodes at a level need a table.
+pub spec fn Layout.needed_at(self, level: Level, end: Int) -> Int {
+  opaque
 
-  claim @needs_table(node) == other.needs_table(node)
-}
-
-// A table can only be reached through the ones above it.
-pub proof fn Layout.needs_tables_above(self, inner: Node, outer: Node) {
-  require inner.is_within(outer), @needs_table(inner)
-
-  claim @needs_table(outer)
-
-  nodes_nest(inner, outer)
-  if outer.level < 4 {
-    entry.fits_lower_levels(@at(outer.first()), inner.level, outer.level)
-  }
-}
-
-pub proof fn Layout.joins_children(self, node: Node, value: Entry) {
-  require node.level > 0, every slot in 0..slot_count { @is_all(node.child(slot), value) }
-
-  claim @is_all(node, value)
-
-  prove every page in node.first()..node.end() { @at(page) == value } by {
-    nodes.page_is_in_child(page, node)
-  }
+  range_list(0, end).count(index => @needs_table(numbered(level, index)))
 }

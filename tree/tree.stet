@@ -5,14 +5,14 @@
 //
 // Each walk is proved against the tree's layout (layout.stet). proofs/tree.stet has the lemmas.
 
-part proofs/tree
+part proofs/counts, proofs/tree
 
 import ./address { Frame, Virtual }
 import ./change { Change }
 import ./entry { Entry, Level, Position, root_level, slot_count }
 import ./layout { Layout }
 import ./memory { Memory, root }
-import ./nodes { Node, node_at, top }
+import ./nodes { Node, node_at, nodes_at, numbered, top }
 import ./pages { PageNumber, Pages, page_count, slot_of }
 import ./rows
 

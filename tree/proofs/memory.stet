@@ -110,6 +110,32 @@ spec fn count_at(frame_of: SpecMap<Node, Index>, level: Level) -> Int {
   range_list(0, nodes_at(level)).count(index => frame_of.has(numbered(level, index)))
 }
 
+// How many of the first `end` nodes at a level have a table.
+pub spec fn Memory.tables_at(self, level: Level, end: Int) -> Int {
+  opaque
+
+  range_list(0, end).count(index => @has_table(numbered(level, index)))
+}
+
+pub proof fn Memory.used_count_is_known(self) {
+  require @is_valid()
+
+  claim @frames.used_count <= @frames.lent.size
+  claim @frames.used_count
+    == 1 + @tables_at(1, nodes_at(1)) + @tables_at(2, nodes_at(2)) + @tables_at(3, nodes_at(3))
+
+  prove every node: Node { @has_table(node) == @frame_of.has(node) }
+  prove every level in 1..4 {
+    @tables_at(level, nodes_at(level)) == count_at(@frame_of, level)
+  } by {
+    count_same(
+      range_list(0, nodes_at(level)),
+      i => @has_table(numbered(level, i)),
+      i => @frame_of.has(numbered(level, i)),
+    )
+  }
+}
+
 proof fn count_with_table(frame_of: SpecMap<Node, Index>, added: Node, index: Index) {
   require not frame_of.has(added), 0 < added.level < 4
 
