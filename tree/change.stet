@@ -16,6 +16,27 @@ pub fn Change.applied_to(self, current: Entry) -> Entry {
   }
 }
 
+pub proof fn Change.result_is_known(self, current: Entry, level: Level) {
+  require current.is_normal(), @suits(current)
+
+  spec after = @applied_to(current)
+  claim after.is_normal() and after.fits(0)
+  claim if self is :protect(_) { after.fits(level) == current.fits(level) }
+
+  // Making it twice does no harm.
+  claim @suits(after) and @applied_to(after) == after
+
+  cases level
+}
+
+// Whether the change may be made to a page that has this entry.
+pub spec fn Change.suits(self, current: Entry) -> Bool {
+  match self {
+    :put(replacement) => replacement.is_normal()
+    :protect(_) => not current.is_empty()
+  }
+}
+
 // Returns what `current` becomes when `part` of it is changed. It's none if the change has to be
 // made in a table below it.
 pub fn Change.in_place(self, current: Entry, level: Level, part: Pages) -> Entry? {

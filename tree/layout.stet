@@ -39,6 +39,21 @@ pub spec fn Layout.changed(self, range: Pages, change: Change) -> Layout {
   }
 }
 
+pub spec fn Layout.allows(self, range: Pages, change: Change) -> Bool {
+  every page in range.first..=range.last { change.suits(@at(page)) }
+}
+
+// The change is allowed, and makes this node's pages what they are in `goal`.
+pub spec fn Layout.leads_to(self, goal: Layout, node: Node, range: Pages, change: Change) -> Bool {
+  node.spans(range) and every page in node.first()..node.end() {
+    if range.has(page) {
+      change.suits(@at(page)) and goal.at(page) == change.applied_to(@at(page))
+    } else {
+      goal.at(page) == @at(page)
+    }
+  }
+}
+
 pub spec fn Layout.is_all(self, node: Node, value: Entry) -> Bool {
   every page in node.first()..node.end() { @at(page) == value }
 }

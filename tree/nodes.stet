@@ -220,3 +220,11 @@ pub proof fn last_page_is_masked(page: PageNumber, level: Level) {
 
   cases level
 }
+
+pub proof fn filled_node_is_the_range(node: Node, range: Pages) {
+  require node.level < 4, node.spans(range)
+
+  claim range.fills(node.level) == (range == node.pages())
+
+  cases node.level
+}

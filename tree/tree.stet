@@ -5,7 +5,7 @@
 //
 // Each walk is proved against the tree's layout (layout.stet). proofs/tree.stet has the lemmas.
 
-part proofs/counts, proofs/tree
+part proofs/apply, proofs/counts, proofs/tree
 
 import ./address { Frame, Virtual }
 import ./change { Change }
@@ -42,6 +42,15 @@ pub spec fn Tree.capacity(self) -> Int { @memory.frames.lent.size }
 // It's valid, and has the frames that it had before.
 pub spec fn Tree.follows(self, before: Tree) -> Bool {
   @is_valid() and @memory.follows(before.memory)
+}
+
+// If this node has a table, it can't be joined: its pages need it, or it links to others.
+spec fn Tree.is_settled(self, node: Node) -> Bool {
+  require node.level > 0
+
+  not @memory.has_table(node)
+    or @layout.needs_table(node)
+    or any slot in 0..slot_count { @memory.has_table(node.child(slot)) }
 }
 
 // Only this node's table may have come, gone or moved.
@@ -218,10 +227,11 @@ fn Tree.forecast(
 // all that will be freed.
 pub fn Tree.apply(edit self, scope: Scope, change: Change) {
   if scope.level == 0 {
-    @memory.change_row(scope.table(), scope.range, change)
+    @change_row(scope.table(), scope.range, change)
   } else {
-    is_complete = @apply_in(scope.table(), scope.level, scope.range, change)
-      or @apply_in(scope.table(), scope.level, scope.range, change)
+    goal: ProofOnly<Layout> = proof_only(@layout.changed(scope.range, change))
+    is_complete = @apply_in(scope.table(), scope.level, scope.range, change, goal)
+      or @apply_in(scope.table(), scope.level, scope.range, change, goal)
     if not is_complete { panic("the forecast said that the change would fit") }
   }
 
@@ -246,29 +256,65 @@ inline fn Tree.join_above(edit self, scope: Scope) {
   }
 }
 
-// Returns false if it skipped part of the range for lack of a free table.
-fn Tree.apply_in(edit self, table: Position, level: Level, range: Pages, change: Change) -> Bool {
+// Returns false if it skipped part of the range for lack of a free table. Either way, it leaves no
+// table below this one that the goal doesn't need.
+fn Tree.apply_in(
+  edit self,
+  table: Position,
+  level: Level,
+  range: Pages,
+  change: Change,
+  goal: ProofOnly<Layout>,
+) -> Bool {
+  spec node = node_at(range.first, level + 1)
+
   decreases level
+  proved require @is_valid() and @memory.home(node) == table and not @memory.is_short(table)
+  proved require @layout.leads_to(goal, node, range, change)
+  proved require @is_tidy_below(goal, node, range.first, range.last + 1)
+  claim @has_advanced(old self, goal, node, range.first, range.last + 1, result)
+  claim @is_tidy_below(goal, node, 0, 0)
+  claim if (old self).has_room_for(goal) { result }
 
   if level == 0 {
-    @memory.change_row(table, range, change)
+    @change_row(table, range, change)
     return true
   }
 
   var is_complete = true
   for part in range.parts(level) {
+    invariant _rest.are_left_of(range, level)
+    invariant @has_advanced(old self, goal, node, range.first, _rest.start, is_complete)
+    invariant @is_tidy_below(goal, node, _rest.start, range.last + 1)
+    invariant if (old self).has_room_for(goal) { is_complete and @has_room_for(goal) }
+
+    var is_part_complete = true
+    spec before = self
+    spec child = node_at(part.first, level)
+    proof @part_is_ready(old self, goal, node, range, part, change, is_complete)
+    proof @entry_is_known(table, part.first, level)
     current = @memory.get(table, slot_of(part.first, level))
+    proof @layout.in_place_is_right(goal, child, part, change, current)
     if change.in_place(current, level, part) is some(updated) {
       @replace(table, level, part.first, updated)
+      prove @has_changed_part(before, goal, child, part, true)
     } else if not current.is_link() and @memory.frames.free_count() == 0 {
-      is_complete = false
-    } else if level == 1 and @short_form(current, part, change) is some(leaf) {
+      is_part_complete = false
+      proof @part_was_skipped(goal, child, part)
+    } else if level == 1 and @short_form(current, part, change, goal) is some(leaf) {
       @make_short(table, part.first, leaf)
+      proof @part_was_shortened(before, goal, child, part, leaf)
     } else {
-      child = @open(table, level, part.first)
-      if not @apply_in(child, level - 1, part, change) { is_complete = false }
+      below = @open(table, level, part.first)
+      spec opened = self
+      is_part_complete = @apply_in(below, level - 1, part, change, goal)
+      spec changed = self
       _ = @join(table, level, part)
+      proof @part_was_joined(before, opened, changed, goal, child, part, change, is_part_complete)
     }
+
+    proof @part_was_done(old self, before, goal, node, range, part, is_complete, is_part_complete)
+    if not is_part_complete { is_complete = false }
   }
 
   is_complete
@@ -276,11 +322,45 @@ fn Tree.apply_in(edit self, table: Position, level: Level, range: Pages, change:
 
 // For a change to the table below an entry at level 1, returns the leaf that would fill that table,
 // if that's known without reading it. The leaf isn't aligned, or the change could be made in place.
-fn Tree.short_form(self, current: Entry, part: Pages, change: Change) -> Entry? {
+fn Tree.short_form(
+  self,
+  current: Entry,
+  part: Pages,
+  change: Change,
+  goal: ProofOnly<Layout>,
+) -> Entry? {
+  spec node = node_at(part.first, 1)
+
+  proved require @is_valid()
+    and @memory.has_table(node.parent())
+    and @memory.entry_of(node) == current
+  proved require @layout.leads_to(goal, node, part, change)
+    and change.in_place(current, 1, part) is none
+  claim if result is some(leaf) {
+    part == node.pages() and leaf.is_normal() and not leaf.fits(1) and goal.is_all(node, leaf)
+  }
+
+  proof nodes.filled_node_is_the_range(node, part)
+  prove change.suits(@layout.at(part.first)) and @memory.is_valid() and @memory.is_linked(node)
   if not part.fills(1) { return none }
   if change is :put(leaf) { return leaf }
   if not current.is_link() or not @memory.is_short(current.table()) { return none }
+  proof @short_table_is_known(node)
+  proof change.result_is_known(@memory.entry_of(node.child(0)), 1)
   change.applied_to(@memory.get(current.table(), 0))
+}
+
+// Makes a change to a range within one full table at level 0.
+inline fn Tree.change_row(edit self, table: Position, range: Pages, change: Change) {
+  proved require @is_valid()
+    and @memory.holds_range(table, 0, range)
+    and @layout.allows(range, change)
+  claim @is_valid() and @memory.has_same_tables(old @memory)
+  claim @layout == (old @layout).changed(range, change)
+
+  @memory.change_row(table, range, change)
+  @layout = proof_only(@layout.changed(range, change))
+  proof @row_was_changed(old self, table, range, change)
 }
 
 // Puts a leaf or the empty entry in place of the entry for `page`, and frees any tables below it.
@@ -367,9 +447,7 @@ inline fn Tree.join(edit self, table: Position, level: Level, changed: Pages) ->
   // A join keeps every address's translation and permissions.
   claim @differs_in_table(old self, node) and @layout == old @layout
   claim @memory.has_table(node) == not result
-  claim result
-    or @layout.needs_table(node)
-    or any slot in 0..slot_count { @memory.has_table(node.child(slot)) }
+  claim @is_settled(node)
 
   proof @entry_is_known(table, changed.first, level)
   slot = slot_of(changed.first, level)

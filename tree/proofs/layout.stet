@@ -46,3 +46,48 @@ pub proof fn Layout.counts_next(self, level: Level, index: Int) {
   claim @needed_at(level, index + 1)
     == @needed_at(level, index) + Int(@needs_table(numbered(level, index)))
 }
+
+// `Change.in_place` gives the goal's one entry for a node. If it gives none for a leaf or an empty
+// entry, the goal can't do without a table there.
+pub proof fn Layout.in_place_is_right(
+  self,
+  goal: Layout,
+  node: Node,
+  part: Pages,
+  change: Change,
+  current: Entry,
+) {
+  require node.level < 4, @leads_to(goal, node, part, change)
+  require current.is_link()
+    or (current.is_normal() and current.fits(node.level) and @is_all(node, current))
+
+  claim if change.in_place(current, node.level, part) is some(updated) {
+    updated.is_normal()
+      and updated.fits(node.level)
+      and goal.is_all(node, updated)
+      and not goal.needs_table(node)
+  } else {
+    current.is_link() or goal.needs_table(node)
+  }
+
+  spec whole = change.applied_to(current)
+  nodes.filled_node_is_the_range(node, part)
+  prove change.suits(@at(part.first))
+  if current.is_link() {
+    prove if change is :protect(_) {
+      whole.is_link()
+    } else {
+      whole.is_normal() and not whole.is_link()
+    }
+  } else {
+    change.result_is_known(current, node.level)
+    prove goal.at(part.first) == whole
+    prove part.has(node.first()) or goal.at(node.first()) == current
+    prove part.has(node.end() - 1) or goal.at(node.end() - 1) == current
+  }
+
+  if change.in_place(current, node.level, part) is not none {
+    prove goal.is_all(node, whole)
+    prove goal.at(node.first()) == whole
+  }
+}

@@ -334,3 +334,41 @@ proof fn Tree.table_is_uniform_if_pages_are(self, node: Node) {
     }
   }
 }
+
+proof fn Tree.row_was_changed(self, before: Tree, table: Position, range: Pages, change: Change) {
+  require before.is_valid(),
+    before.memory.holds_range(table, 0, range),
+    before.layout.allows(range, change)
+  require @memory.has_same_tables(before.memory), @layout == before.layout.changed(range, change)
+  require every node: Node {
+    found = before.memory.entry_of(node)
+    @memory.entry_of(node)
+      == if node.level == 0 and node.touches(range) { change.applied_to(found) } else { found }
+  }
+
+  claim @is_valid()
+
+  spec owner = before.memory.owner(table)
+  before.row_is_known(table, range)
+  prove every node: Node { @memory.is_linked(node) } by {
+    prove before.memory.is_linked(node)
+    if node.level == 0 and node.touches(range) {
+      nodes.small_node_is_a_page(node)
+      nodes.nodes_nest(node.parent(), owner)
+      change.result_is_known(before.layout.at(node.first()), 0)
+    }
+  }
+
+  prove every node: Node {
+    if @memory.ends_at(node) { @layout.is_all(node, @memory.entry_of(node)) }
+  } by {
+    prove before.memory.ends_at(node) and before.layout.is_all(node, before.memory.entry_of(node))
+    if node.level == 0 {
+      nodes.small_node_is_a_page(node)
+    } else {
+      if node.is_within(owner) { nodes.nodes_nest(node, owner) }
+      prove before.memory.is_linked(owner)
+      before.ends_apart(node, owner)
+    }
+  }
+}
