@@ -23,10 +23,15 @@ pub proof fn Change.result_is_known(self, current: Entry, level: Level) {
   claim after.is_normal() and after.fits(0)
   claim if self is :protect(_) { after.fits(level) == current.fits(level) }
 
-  // Making it twice does no harm.
-  claim @suits(after) and @applied_to(after) == after
-
   cases level
+}
+
+// Making a change twice does no harm.
+pub proof fn Change.is_idempotent(self, current: Entry) {
+  require @suits(current)
+
+  spec after = @applied_to(current)
+  claim @suits(after) and @applied_to(after) == after
 }
 
 // Whether the change may be made to a page that has this entry.

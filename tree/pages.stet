@@ -2,7 +2,7 @@
 
 import ./address { Virtual, page_bits }
 import ./entry { Level, Slot, slot_bits, slot_count, span }
-import ./nodes { node_at }
+import ./nodes { node_at, page_at }
 
 // A virtual address has 48 bits, and its top 16 copy bit 47. That leaves a half at each end of the
 // 64-bit numbers. Pages are numbered through the lower half and then the upper, with no gap.
@@ -18,6 +18,7 @@ pub fn is_canonical(address: Virtual) -> Bool { (u64(address) +% (1 << 47)) >> 4
 // Returns none for an address between the halves.
 pub fn page_of(address: Virtual) -> PageNumber? {
   claim (result is none) == (0x0000_8000_0000_0000 <= address < 0xffff_8000_0000_0000)
+  claim result is none or result == page_at(address)
   claim if result is some(page) { u64(address_of(page)) == u64(address) & ~u64(0xfff) }
 
   if is_canonical(address) { Int((u64(address) & ~sign_bits) >> page_bits) } else { none }

@@ -12,7 +12,7 @@ import ./change { Change }
 import ./entry { Entry, Level, Position, root_level, slot_count }
 import ./layout { Layout }
 import ./memory { Memory, root }
-import ./nodes { Node, node_at, nodes_at, numbered, top }
+import ./nodes { Node, node_at, nodes_at, numbered, page_at, top }
 import ./pages { PageNumber, Pages, page_count, slot_of }
 import ./rows
 
@@ -84,7 +84,12 @@ fn Scope.table(self) -> Position { @path[@level] }
 spec fn Scope.node(self) -> Node { node_at(@range.first, @level + 1) }
 
 pub spec fn Tree.has_scope(self, scope: Scope) -> Bool {
-  scope.node().spans(scope.range) and every level in scope.level..root_level + 1 {
+  scope.node().spans(scope.range) and @has_path(scope, scope.level)
+}
+
+// The scope's path is right from the root down to this level.
+spec fn Tree.has_path(self, scope: Scope, lowest: Level) -> Bool {
+  every level in lowest..root_level + 1 {
     @memory.home(node_at(scope.range.first, level + 1)) == scope.path[level]
       and not @memory.is_short(scope.path[level])
   }
@@ -226,33 +231,80 @@ fn Tree.forecast(
 // harm. Two passes are enough, since no table is freed above one that's added: the first pass frees
 // all that will be freed.
 pub fn Tree.apply(edit self, scope: Scope, change: Change) {
+  spec after = (old @layout).changed(scope.range, change)
+
+  proved require @is_sound() and @has_scope(scope) and @layout.allows(scope.range, change)
+  proved require after.table_count() <= @capacity()
+  claim @is_sound() and @follows(old self) and @layout == after
+
+  proof @change_is_ready(scope, change)
   if scope.level == 0 {
     @change_row(scope.table(), scope.range, change)
   } else {
-    goal: ProofOnly<Layout> = proof_only(@layout.changed(scope.range, change))
-    is_complete = @apply_in(scope.table(), scope.level, scope.range, change, goal)
-      or @apply_in(scope.table(), scope.level, scope.range, change, goal)
+    goal: ProofOnly<Layout> = proof_only(after)
+    var is_complete = @apply_in(scope.table(), scope.level, scope.range, change, goal)
+    if not is_complete {
+      proof @second_pass_is_ready(old self, scope, change)
+      is_complete = @apply_in(scope.table(), scope.level, scope.range, change, goal)
+    }
+
+    // The second pass never runs out of tables.
+    prove is_complete
     if not is_complete { panic("the forecast said that the change would fit") }
+    proof @layout.is_decided_by_pages(after)
   }
 
+  proof @scope_was_changed(old self, scope, change)
   @join_above(scope)
 }
 
 // Replaces the entry that `Memory.small_entry` found for an address. That never takes a table.
 pub inline fn Tree.set_small(edit self, position: Position, address: Virtual, value: Entry) {
+  spec node = node_at(page_at(address), 0)
+
+  proved require @is_sound() and pages.is_canonical(address) and value.is_normal()
+  proved require @memory.is_in_full_table(position) and @memory.node_stored_at(position) == node
+  claim @is_sound()
+    and @follows(old self)
+    and @layout == (old @layout).changed(node.pages(), :put(value))
+  claim @memory.frames.used_count <= old @memory.frames.used_count
+
   @memory.set_at(position, value)
+  @layout = proof_only(@layout.changed(node.pages(), :put(value)))
+  proof @small_entry_was_set(old self, page_at(address), value)
   if value.fits(1) and @memory.matches_neighbors(position) { @join_above_page(address) }
 }
 
 fn Tree.join_above_page(edit self, address: Virtual) {
+  proved require @is_valid() and pages.is_canonical(address)
+  proved require @memory.has_full_table(node_at(page_at(address), 1))
+    and @is_tidy_off_path(page_at(address), 1)
+  claim @is_sound() and @follows(old self) and @layout == old @layout
+  claim @memory.frames.used_count <= old @memory.frames.used_count
+
   page = pages.page_of(address) else panic("an address that has an entry is canonical")
   @join_above(@scope_of(Pages { first: page, last: page }))
 }
 
 // Joins the table of a scope that was just changed, and then each one above, for as long as it can.
 inline fn Tree.join_above(edit self, scope: Scope) {
+  proved require @is_valid()
+    and @has_scope(scope)
+    and @is_tidy_off_path(scope.range.first, scope.level + 1)
+  claim @is_sound() and @follows(old self) and @layout == old @layout
+  claim @memory.frames.used_count <= old @memory.frames.used_count
+
   for level in scope.level + 1..root_level + 1 {
-    if not @join(scope.path[level], level, scope.range) { break }
+    invariant @follows(old self) and @layout == old @layout
+    invariant @memory.frames.used_count <= old @memory.frames.used_count
+    invariant @is_tidy_off_path(scope.range.first, level)
+    invariant @has_path(scope, level - 1)
+
+    spec before = self
+    proof nodes.slot_leads_to_node(scope.range.first, level)
+    is_joined = @join(scope.path[level], level, scope.range)
+    proof @path_was_joined(before, scope.range.first, level)
+    if not is_joined { break }
   }
 }
 
@@ -447,7 +499,7 @@ inline fn Tree.join(edit self, table: Position, level: Level, changed: Pages) ->
   // A join keeps every address's translation and permissions.
   claim @differs_in_table(old self, node) and @layout == old @layout
   claim @memory.has_table(node) == not result
-  claim @is_settled(node)
+  claim @is_settled(node) and @memory.frames.used_count <= old @memory.frames.used_count
 
   proof @entry_is_known(table, changed.first, level)
   slot = slot_of(changed.first, level)

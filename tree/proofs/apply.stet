@@ -198,3 +198,154 @@ proof fn Tree.part_was_done(
   nodes.all_nest_in(child)
   if goal.needs_table(child) { goal.needs_tables_above(child, node) }
 }
+
+// The layout needs each table, apart from those that hold this page at `level` or above.
+spec fn Tree.is_tidy_off_path(self, page: PageNumber, level: Int) -> Bool {
+  every node: Node {
+    if @memory.has_table(node) {
+      @layout.needs_table(node) or (level <= node.level < 4 and node.holds(page))
+    }
+  }
+}
+
+// A change doesn't alter whether a node that it doesn't touch needs a table.
+proof fn Tree.untouched_tables_are_needed(self, range: Pages, change: Change) {
+  require @is_sound()
+
+  spec goal = @layout.changed(range, change)
+  claim every node: Node {
+    if @memory.has_table(node) and not node.touches(range) { goal.needs_table(node) }
+  } by {
+    @layout.needs_same(goal, node)
+  }
+}
+
+proof fn Tree.change_is_ready(self, scope: Scope, change: Change) {
+  require @is_sound(), @has_scope(scope), @layout.allows(scope.range, change)
+
+  spec goal = @layout.changed(scope.range, change)
+  claim @memory.home(scope.node()) == scope.table()
+    and @memory.holds_range(scope.table(), scope.level, scope.range)
+  claim @layout.leads_to(goal, scope.node(), scope.range, change)
+  claim @is_tidy_below(goal, scope.node(), scope.range.first, scope.range.last + 1)
+
+  prove @memory.is_valid()
+  @untouched_tables_are_needed(scope.range, change)
+}
+
+// A first pass that ran out of tables has freed all those that the goal doesn't need.
+proof fn Tree.second_pass_is_ready(self, start: Tree, scope: Scope, change: Change) {
+  spec (node, range) = (scope.node(), scope.range)
+  spec goal = start.layout.changed(range, change)
+
+  require start.is_sound(), node.spans(range), start.layout.allows(range, change)
+  require @has_advanced(start, goal, node, range.first, range.last + 1, false),
+    @is_tidy_below(goal, node, 0, 0)
+
+  claim @layout.leads_to(goal, node, range, change) and @has_only_tables_for(goal)
+
+  prove every page in range.first..=range.last {
+    change.suits(goal.at(page)) and change.applied_to(goal.at(page)) == goal.at(page)
+  } by {
+    change.is_idempotent(start.layout.at(page))
+  }
+
+  start.untouched_tables_are_needed(range, change)
+  prove every other: Node {
+    if @memory.has_table(other) { goal.needs_table(other) }
+  } by {
+    if other.touches(range) {
+      if other.level < node.level {
+        nodes.nodes_nest(other, node)
+      } else {
+        nodes.nodes_nest(node, other)
+        goal.needs_tables_above(node, other)
+      }
+    }
+  }
+}
+
+// Once a change is made below its scope, only the scope's own path can have needless tables.
+proof fn Tree.scope_was_changed(self, start: Tree, scope: Scope, change: Change) {
+  spec (node, range) = (scope.node(), scope.range)
+
+  require start.is_sound(),
+    start.has_scope(scope),
+    @follows(start),
+    @layout == start.layout.changed(range, change)
+  require scope.level == 0 or @is_tidy_below(@layout, node, 0, 0)
+  require every other: Node {
+    (other.level < node.level and node.holds(other.first()))
+      or @memory.home(other) == start.memory.home(other)
+  }
+
+  claim @has_scope(scope) and @is_tidy_off_path(range.first, scope.level + 1)
+
+  start.untouched_tables_are_needed(range, change)
+  prove every other: Node {
+    if @memory.has_table(other) {
+      @layout.needs_table(other) or (node.level <= other.level < 4 and other.holds(range.first))
+    }
+  } by {
+    prove @memory.is_valid() and other.level > 0
+    if other.touches(range) {
+      if other.level < node.level {
+        nodes.nodes_nest(other, node)
+      } else {
+        nodes.nodes_nest(node, other)
+      }
+    }
+  }
+}
+
+// If a table on the path stays, then it's needed, and so are all those above it.
+proof fn Tree.path_was_joined(self, before: Tree, page: PageNumber, level: Level) {
+  spec node = node_at(page, level)
+
+  require level > 0, before.is_tidy_off_path(page, level), @differs_in_table(before, node)
+  require @layout == before.layout, @is_settled(node)
+
+  claim @is_tidy_off_path(page, level + 1)
+  claim if @memory.has_table(node) { @has_only_tables_for(@layout) }
+
+  prove every slot in 0..slot_count {
+    if @memory.has_table(node.child(slot)) { @layout.needs_table(node) }
+  } by {
+    @layout.needs_tables_above(node.child(slot), node)
+  }
+
+  prove every other: Node {
+    if other.level >= level and other.holds(page) {
+      (other.level > level or other == node)
+        and (@layout.needs_table(other) or not @memory.has_table(node))
+    }
+  } by {
+    nodes.nodes_nest(node, other)
+    if @memory.has_table(node) { @layout.needs_tables_above(node, other) }
+  }
+}
+
+// A change to one small entry can only make tables needless if its own table could be joined.
+proof fn Tree.small_entry_was_set(self, before: Tree, page: PageNumber, value: Entry) {
+  spec (node, parent) = (node_at(page, 0), node_at(page, 1))
+
+  require before.is_sound(), before.memory.has_full_table(node.parent()), value.is_normal()
+  require @memory.differs_in_entry(before.memory, node), @memory.entry_of(node) == value
+  require @layout == before.layout.changed(node.pages(), :put(value))
+
+  claim @is_valid() and node.parent() == parent and @is_tidy_off_path(page, 1)
+  claim (value.fits(1) and @memory.is_uniform(parent)) or @has_only_tables_for(@layout)
+
+  nodes.slot_leads_to_node(page, 0)
+  nodes.small_node_is_a_page(node)
+  prove before.memory.is_valid()
+  prove every other: Node {
+    if other.level == 0 { not before.memory.has_table(other) }
+  }
+
+  @entry_was_replaced(before, node, value)
+  before.untouched_tables_are_needed(node.pages(), :put(value))
+  prove @is_tidy_off_path(page, 1)
+  @table_is_uniform_if_pages_are(parent)
+  if @layout.needs_table(parent) { @path_was_joined(self, page, 1) }
+}
