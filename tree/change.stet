@@ -2,7 +2,8 @@
 
 import ./address { Permissions }
 import ./entry { Entry, Level }
-import ./pages { Pages }
+import ./nodes { node_at }
+import ./pages { Pages, page_count }
 
 // Mapping puts one leaf all through a range, and unmapping puts the empty entry there. Only a range
 // that's all mapped may be protected.
@@ -22,6 +23,14 @@ pub proof fn Change.result_is_known(self, current: Entry, level: Level) {
   spec after = @applied_to(current)
   claim after.is_normal() and after.fits(0)
   claim if self is :protect(_) { after.fits(level) == current.fits(level) }
+
+  cases level
+}
+
+pub proof fn Change.keeps_alignment(self, current: Entry, level: Level) {
+  require @is_aligned_at(level), self is :put(_) or current.fits(level)
+
+  claim @applied_to(current).fits(level)
 
   cases level
 }
@@ -64,8 +73,12 @@ pub simd fn Change.apply_to_row(self, edit row: [Entry]) {
 // The number of tables that the change adds if it has to split every entry that it can't replace,
 // from this level down.
 pub fn Change.split_count(self, level: Level, range: Pages) -> Int {
+  claim result == @splits_up_to(level, range)
+
   var count = 0
   for lower in 1..=level {
+    invariant count == @splits_up_to(lower - 1, range)
+
     is_aligned = match self {
       :put(replacement) => replacement.fits(lower)
       :protect(_) => true
@@ -75,4 +88,26 @@ pub fn Change.split_count(self, level: Level, range: Pages) -> Int {
   }
 
   count
+}
+
+pub spec fn Change.splits_up_to(self, level: Level, range: Pages) -> Int {
+  claim 0 <= result <= level * page_count
+
+  if level == 0 { 0 } else { @splits_up_to(level - 1, range) + @splits_at(level, range) }
+}
+
+// At one level, that's every node that the range touches, or just those that it covers in part.
+pub spec fn Change.splits_at(self, level: Level, range: Pages) -> Int {
+  opaque
+
+  claim 0 <= result <= page_count
+
+  (first, last) = (node_at(range.first, level), node_at(range.last, level))
+  if not @is_aligned_at(level) { return last.index - first.index + 1 }
+  Int(not first.is_covered_by(range)) + Int(first != last and not last.is_covered_by(range))
+}
+
+// Whether a page of this level's size can still be one after it's changed whole.
+pub spec fn Change.is_aligned_at(self, level: Level) -> Bool {
+  if self is :put(replacement) { replacement.fits(level) }
 }

@@ -1,11 +1,11 @@
 // What a page table means, with no tree: one entry for each of the 2^36 small pages. Claims
 // compare the real tree with this, and none of it runs.
 
-part proofs/layout
+part proofs/gains, proofs/layout
 
 import ./change { Change }
 import ./entry { Entry, Level, slot_count }
-import ./nodes { Node, nodes_at, nodes_nest, numbered }
+import ./nodes { Node, index_at, node_at, nodes_at, nodes_nest, numbered }
 import ./pages { PageNumber, Pages, page_count }
 
 pub spec type Layout { leaves: List<Entry> } where leaves.size == page_count
@@ -85,5 +85,30 @@ pub spec fn Layout.table_count(self) -> Int {
 pub spec fn Layout.needed_at(self, level: Level, end: Int) -> Int {
   opaque
 
+  claim 0 <= result <= max(end, 0)
+
   range_list(0, end).count(index => @needs_table(numbered(level, index)))
+}
+
+// The number of tables for nodes that end by this page, from `level` down.
+pub spec fn Layout.tables_before(self, level: Level, page: Int) -> Int {
+  opaque
+
+  claim 0 <= result <= level * max(page, 0)
+
+  if level == 0 {
+    0
+  } else {
+    @tables_before(level - 1, page) + @needed_at(level, index_at(page, level))
+  }
+}
+
+// The number of tables for nodes within this one, from `level` down.
+pub spec fn Layout.tables_in(self, node: Node, level: Level) -> Int {
+  @tables_before(level, node.end()) - @tables_before(level, node.first())
+}
+
+// How many more of those `goal` needs.
+pub spec fn Layout.gain_in(self, goal: Layout, node: Node, level: Level) -> Int {
+  goal.tables_in(node, level) - @tables_in(node, level)
 }

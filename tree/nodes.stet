@@ -69,6 +69,10 @@ pub spec fn Node.spans(self, range: Pages) -> Bool {
   @first() <= range.first and range.last < @end()
 }
 
+pub spec fn Node.is_covered_by(self, range: Pages) -> Bool {
+  range.first <= @first() and @end() <= range.last + 1
+}
+
 // A node counts as being within itself.
 pub spec fn Node.is_within(self, other: Node) -> Bool {
   @level <= other.level and other.holds(@first())
@@ -227,4 +231,33 @@ pub proof fn filled_node_is_the_range(node: Node, range: Pages) {
   claim range.fills(node.level) == (range == node.pages())
 
   cases node.level
+}
+
+// The nodes of one level are in the order of their indexes.
+pub proof fn index_gives_order(page: PageNumber, level: Level) {
+  spec middle = node_at(page, level)
+  claim every node: Node {
+    if node.level == level {
+      (node.index < middle.index) == (node.end() <= page)
+        and (node.index > middle.index) == (node.first() > page)
+    }
+  } by {
+    cases level
+  }
+}
+
+// The nodes of one level that are within a node have a run of indexes.
+pub proof fn indexes_are_within(outer: Node, level: Level) {
+  require level <= outer.level
+
+  spec (from, to) = (index_at(outer.first(), level), index_at(outer.end(), level))
+  claim 0 <= from < to <= nodes_at(level)
+  claim if level == outer.level { from == outer.index and to == from + 1 }
+  claim every node: Node {
+    if node.level == level { node.is_within(outer) == (from <= node.index < to) }
+  } by {
+    cases level, outer.level
+  }
+
+  cases level, outer.level
 }

@@ -97,6 +97,12 @@ pub fn Pages.touched_count(self, level: Level) -> Int {
 
 // The number of entries at this level that the range covers only some of. It's at most two.
 pub fn Pages.partial_count(self, level: Level) -> Int {
+  spec first = node_at(@first, level)
+  spec last = node_at(@last, level)
+  claim result
+    == Int(not first.is_covered_by(self)) + Int(first != last and not last.is_covered_by(self))
+
+  proof { cases level }
   starts_inside = @first & (span(level) - 1) != 0
   ends_inside = (@last + 1) & (span(level) - 1) != 0
   min(Int(starts_inside) + Int(ends_inside), @touched_count(level))
