@@ -5,7 +5,7 @@ part proofs/gains, proofs/layout
 
 import ./change { Change }
 import ./entry { Entry, Level, slot_count }
-import ./nodes { Node, index_at, node_at, nodes_at, nodes_nest, numbered }
+import ./nodes { Node, index_at, node_at, nodes_at, nodes_nest, numbered, top }
 import ./pages { PageNumber, Pages, page_count }
 
 pub spec type Layout { leaves: List<Entry> } where leaves.size == page_count
@@ -72,6 +72,11 @@ pub spec fn Layout.needs_table(self, node: Node) -> Bool {
 
   first = @at(node.first())
   node.level == 4 or not (@is_all(node, first) and first.fits(node.level))
+}
+
+// The one entry that can cover the node, if there is one.
+pub spec fn Layout.one_entry_for(self, node: Node) -> Entry? {
+  if @needs_table(node) { none } else { @at(node.first()) }
 }
 
 // The fewest tables that can hold it: the root, and one for each other node that needs one.

@@ -261,3 +261,22 @@ pub proof fn indexes_are_within(outer: Node, level: Level) {
 
   cases level, outer.level
 }
+
+// A page's node at one level is in the run of each node above that holds the page.
+pub proof fn indexes_nest(page: PageNumber, level: Level, inner: Node, outer: Node) {
+  require level <= inner.level <= outer.level, inner.holds(page), outer.holds(page)
+
+  claim 0
+    <= index_at(outer.first(), level)
+    <= index_at(inner.first(), level)
+    <= node_at(page, level).index
+  claim node_at(page, level).index
+    < index_at(inner.end(), level)
+    <= index_at(outer.end(), level)
+    <= nodes_at(level)
+
+  nodes_nest(inner, outer)
+  indexes_are_within(inner, level)
+  nodes_nest(node_at(page, level), inner)
+  cases level
+}

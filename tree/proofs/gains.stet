@@ -277,3 +277,113 @@ pub proof fn Layout.split_count_is_right(
     @level_gain_is_known(goal, node, range, change, level)
   }
 }
+
+// The gain from `level` down, between the start of one node and the end of another.
+pub spec fn Layout.gain_across(self, goal: Layout, first: Node, last: Node, level: Level) -> Int {
+  (goal.tables_before(level, last.end()) - goal.tables_before(level, first.first()))
+    - (@tables_before(level, last.end()) - @tables_before(level, first.first()))
+}
+
+// All of a change's gain is between two nodes that hold the ends of its range.
+pub proof fn Layout.gain_is_in_range(
+  self,
+  goal: Layout,
+  outer: Node,
+  range: Pages,
+  change: Change,
+  height: nodes.Height,
+  level: Level,
+) {
+  require @leads_to(goal, outer, range, change), level <= height <= outer.level
+  decreases level
+
+  spec first = node_at(range.first, height)
+  spec last = node_at(range.last, height)
+  claim @gain_in(goal, outer, level) == @gain_across(goal, first, last, level)
+
+  if level > 0 {
+    @gain_is_in_range(goal, outer, range, change, height, level - 1)
+    nodes.indexes_nest(range.first, level, first, outer)
+    nodes.indexes_nest(range.last, level, last, outer)
+    @level_gain_is_in_range(
+      goal,
+      outer,
+      range,
+      change,
+      level,
+      index_at(first.first(), level),
+      index_at(last.end(), level),
+    )
+  }
+}
+
+// If a range is within a node that has a table, that table and those above it can only be lost.
+pub proof fn Layout.gain_is_below(
+  self,
+  goal: Layout,
+  node: Node,
+  range: Pages,
+  change: Change,
+  level: Level,
+) {
+  require @leads_to(goal, top, range, change), node.spans(range), @needs_table(node)
+  require 0 <= node.level - 1 <= level
+  decreases level
+
+  spec gain = @gain_in(goal, node, node.level - 1)
+  claim @gain_in(goal, top, level) <= gain
+  claim if goal.needs_table(node) { @gain_in(goal, top, level) == gain }
+
+  if level == node.level - 1 {
+    nodes.page_is_in_child(range.first, node)
+    nodes.page_is_in_child(range.last, node)
+    @gain_is_in_range(goal, top, range, change, node.level, level)
+  } else {
+    above = node_at(range.first, level)
+    nodes_nest(node, above)
+    nodes.page_is_in_child(range.last, above)
+    nodes.indexes_nest(range.first, level, above, top)
+    nodes.indexes_are_within(above, level)
+    @gain_is_below(goal, node, range, change, level - 1)
+    @level_gain_is_in_range(goal, top, range, change, level, above.index, above.index + 1)
+    @needs_tables_above(node, above)
+    if goal.needs_table(node) { goal.needs_tables_above(node, above) }
+    prove numbered(level, above.index) == above
+    @counts_next(level, above.index)
+    goal.counts_next(level, above.index)
+  }
+}
+
+pub proof fn Layout.counts_all(self) {
+  claim @table_count() == 1 + @tables_in(top, 3)
+
+  prove top.first() == 0 and top.end() == page_count
+
+  unfold @tables_before(3, page_count) 4
+  unfold @tables_before(3, 0) 4
+}
+
+pub proof fn Layout.count_is_natural(self, node: Node, level: Level) {
+  require level <= node.level
+  decreases level
+
+  claim @tables_in(node, level) >= 0
+
+  if level > 0 {
+    @count_is_natural(node, level - 1)
+    nodes.indexes_are_within(node, level)
+    @count_grows(level, index_at(node.first(), level), index_at(node.end(), level))
+  }
+}
+
+proof fn Layout.count_grows(self, level: Level, from: Int, to: Int) {
+  require 0 <= from <= to
+  decreases to
+
+  claim @needed_at(level, from) <= @needed_at(level, to)
+
+  if from < to {
+    @count_grows(level, from, to - 1)
+    @counts_next(level, to - 1)
+  }
+}
