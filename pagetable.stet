@@ -9,11 +9,17 @@
 
 pub module
 
+part proofs/pagetable, terms
+
 import ./tree/address { Frame, frame_count, page_bits, page_bytes }
 import ./tree/change { Change }
 import ./tree/entry { Entry, Level, Position, obstacles_to, page_size }
+import ./tree/layout { Layout }
 import ./tree/memory
-import ./tree/pages { Pages, address_of, is_canonical, page_of, pages_per_half }
+import ./tree/nodes { node_at, page_at }
+import ./tree/pages {
+  PageNumber, Pages, address_of, is_canonical, page_count, page_of, pages_per_half,
+}
 import ./tree/tree { Tree }
 
 pub type Virtual = address.Virtual
@@ -70,10 +76,18 @@ Fault is Shown {
 pub data Mapping { virtual: Virtual, physical: Physical, size: u64, permissions: Permissions }
 
 pub type PageTable { tree: Tree }
+  // Its tables say just what's mapped, and it has none that it could do without.
+  claim @tree.is_sound()
 
 // Makes an empty page table whose memory has room for `max_tables` tables, counting the root. They
 // take 4 KiB each, from the physical address `base` on, and all of that memory is reserved now.
 pub fn PageTable.new(max_tables: Size, base: Physical = 0) -> PageTable fails Refusal {
+  claim succeeds
+    == (max_tables > 0 and u64(base) % 4096 == 0 and u64(base) + max_tables * 4096 <= 1 << 52)
+  claim if succeeds {
+    result.max_tables() == max_tables and every at: Virtual { result.target_of(at) is none }
+  }
+
   first = first_frame(base, max_tables)
   if max_tables == 0 { fail :out_of_tables(1) }
   PageTable { tree: Tree.new(first, max_tables) }
@@ -87,6 +101,10 @@ pub inline fn PageTable.map(
   size: u64,
   permissions: Permissions,
 ) fails Refusal {
+  spec request = Request { virtual, size, action: :map(physical, permissions) }
+  claim if succeeds { @has_done(request, old self) }
+  claim @is_same_outside(request, old self)
+  claim if fails refusal { (old self).may_refuse(request, refusal) }
   claim if fails { identical(self, old self) }
   claim never allocates
   claim terminates
@@ -96,8 +114,9 @@ pub inline fn PageTable.map(
       and @single_page(virtual, size) is some(at)
       and @tree.memory.at(at).is_empty() {
     @tree.set_small(at, virtual, leaf)
+    proof @small_request_was_done(request, old self)
   } else {
-    @change_range(virtual, physical, size, :put(leaf), :unmapped)
+    @change_range(virtual, physical, size, :put(leaf), :unmapped, proof_only(request))
   }
 }
 
@@ -109,6 +128,10 @@ pub inline fn PageTable.remap(
   size: u64,
   permissions: Permissions,
 ) fails Refusal {
+  spec request = Request { virtual, size, action: :remap(physical, permissions) }
+  claim if succeeds { @has_done(request, old self) }
+  claim @is_same_outside(request, old self)
+  claim if fails refusal { (old self).may_refuse(request, refusal) }
   claim if fails { identical(self, old self) }
   claim never allocates
   claim terminates
@@ -116,42 +139,67 @@ pub inline fn PageTable.remap(
   leaf = entry.leaf(virtual, physical, permissions)
   if is_frame(physical) and @single_page(virtual, size) is some(at) {
     @tree.set_small(at, virtual, leaf)
+    proof @small_request_was_done(request, old self)
   } else {
-    @change_range(virtual, physical, size, :put(leaf), :anything)
+    @change_range(virtual, physical, size, :put(leaf), :anything, proof_only(request))
   }
 }
 
 // Unmaps whatever is mapped in the range. Cutting into a large page takes new tables, so even this
 // can run out of them.
 pub inline fn PageTable.unmap(edit self, virtual: Virtual, size: u64) fails Refusal {
+  spec request = Request { virtual, size, action: :unmap }
+  claim if succeeds { @has_done(request, old self) }
+  claim @is_same_outside(request, old self)
+  claim if fails refusal { (old self).may_refuse(request, refusal) }
   claim if fails { identical(self, old self) }
   claim never allocates
   claim terminates
 
   if @single_page(virtual, size) is some(at) {
     @tree.set_small(at, virtual, entry.empty)
+    proof @small_request_was_done(request, old self)
   } else {
-    @change_range(virtual, none, size, :put(entry.empty), :anything)
+    @change_range(virtual, none, size, :put(entry.empty), :anything, proof_only(request))
   }
 }
 
 // Sets the permissions of a range, all of which has to be mapped.
 pub inline fn PageTable.protect(edit self, virtual: Virtual, size: u64, permissions: Permissions)
     fails Refusal {
+  spec request = Request { virtual, size, action: :protect(permissions) }
+  claim if succeeds { @has_done(request, old self) }
+  claim @is_same_outside(request, old self)
+  claim if fails refusal { (old self).may_refuse(request, refusal) }
   claim if fails { identical(self, old self) }
   claim never allocates
   claim terminates
 
   if @single_page(virtual, size) is some(at) and not @tree.memory.at(at).is_empty() {
     @tree.set_small(at, virtual, @tree.memory.at(at).with_permissions(permissions))
+    proof @small_request_was_done(request, old self)
   } else {
-    @change_range(virtual, none, size, :protect(permissions), :mapped)
+    @change_range(virtual, none, size, :protect(permissions), :mapped, proof_only(request))
   }
 }
 
 // Most changes are to one small page whose table is already there. For such a range, this returns
 // the position of its entry. All others, and every refusal, are left to `change_range`.
 inline fn PageTable.single_page(self, virtual: Virtual, size: u64) -> Position? {
+  spec page = page_at(virtual)
+  claim if result is some(at) {
+    size == 4096
+      and u64(virtual) % 4096 == 0
+      and is_in_a_half(virtual, size)
+      and is_canonical(virtual)
+      and @tree.memory.is_valid()
+      and @tree.memory.is_in_full_table(at)
+      and @tree.memory.node_stored_at(at) == node_at(page, 0)
+      and @tree.memory.entry_of(node_at(page, 0)) == @tree.layout.at(page)
+      and @tree.layout.at(page).is_normal()
+  }
+
+  proof @tree.end_is_known(page, 0)
   if size != page_bytes or u64(virtual) % page_bytes != 0 or not is_canonical(virtual) {
     return none
   }
@@ -170,23 +218,40 @@ fn PageTable.change_range(
   size: u64,
   change: Change,
   precondition: Precondition,
+  request: ProofOnly<Request>,
 ) fails Refusal {
+  proved require virtual == request.virtual
+    and physical == request.physical()
+    and size == request.size
+  proved require change == request.change() and precondition == request.precondition()
+  claim if succeeds { @has_done(request, old self) }
+  claim @is_same_outside(request, old self)
+  claim if fails refusal { (old self).may_refuse(request, refusal) }
   claim if fails { identical(self, old self) }
 
   if physical is some(start) { _ = first_frame(start, whole_pages(size)) }
   range = pages_from(virtual, size) else return
+  prove request.is_valid() and request.pages() == range
   scope = @tree.scope_of(range)
   match precondition {
     :anything => {}
-    :unmapped => if @tree.find_mapped(scope) is some(page) {
-      fail :already_mapped(address_of(page))
+    :unmapped => {
+      found = @tree.find_mapped(scope)
+      proof @search_is_known(request, found)
+      if found is some(page) { fail :already_mapped(address_of(page)) }
     }
-    :mapped => if @tree.find_hole(scope) is some(page) { fail :not_mapped(address_of(page)) }
+    :mapped => {
+      found = @tree.find_hole(scope)
+      proof @search_is_known(request, found)
+      if found is some(page) { fail :not_mapped(address_of(page)) }
+    }
   }
 
+  prove @accepts(request) and @tree.layout.allows(range, change)
   shortfall = @tree.shortfall(scope, change)
   if shortfall > 0 { fail :out_of_tables(shortfall) }
   @tree.apply(scope, change)
+  proof @request_was_done(request, old self)
 }
 
 // Returns where an access goes, or fails with the reason for its fault.

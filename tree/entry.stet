@@ -49,6 +49,7 @@ pub const empty = Entry(no_link_bit | empty_bit)
 // The leaf that sends `virtual` to `physical`, and the addresses around it in step.
 pub fn leaf(virtual: Virtual, physical: Physical, permissions: Permissions) -> Entry {
   claim result.is_leaf() and result.permissions() == permissions
+  claim if u64(virtual) % 4096 == 0 and u64(physical) % 4096 == 0 { result.is_normal() }
   claim u64(physical) >= 1 << 52 or result.physical_of(virtual) == physical
 
   offset = (u64(physical) -% u64(virtual)) & offset_mask
@@ -141,4 +142,19 @@ pub proof fn fits_lower_levels(value: Entry, lower: Level, upper: Level) {
   claim if value.fits(upper) { value.fits(lower) }
 
   cases lower, upper
+}
+
+// A leaf sends the addresses after the one that it was made for to the same distance after its
+// physical address.
+pub proof fn leaf_keeps_step(
+  virtual: Virtual,
+  physical: Physical,
+  permissions: Permissions,
+  at: Virtual,
+) {
+  spec expected = u64(physical) + (u64(at) - u64(virtual))
+
+  require virtual <= at, expected < 1 << 52
+
+  claim u64(leaf(virtual, physical, permissions).physical_of(at)) == expected
 }

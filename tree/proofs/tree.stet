@@ -45,6 +45,23 @@ proof fn Tree.root_is_known(self, page: PageNumber) {
   claim @memory.home(top) == root and not @memory.is_short(root)
 }
 
+// The entry that `Memory.walk` or `Memory.small_entry` finds for a page is the layout's.
+pub proof fn Tree.end_is_known(self, page: PageNumber, level: Level) {
+  require @is_valid()
+
+  spec node = node_at(page, level)
+  spec found = @memory.entry_of(node)
+  claim @memory.is_tree() and (level > 0 or not @memory.has_table(node))
+  claim if @memory.ends_at(node) {
+    found == @layout.at(page)
+      and found.is_normal()
+      and found.fits(level)
+      and @layout.is_all(node, found)
+  }
+
+  prove @memory.is_linked(node)
+}
+
 proof fn Tree.row_is_known(self, table: Position, range: Pages) {
   require @is_valid(), @memory.holds_range(table, 0, range)
 

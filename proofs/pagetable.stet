@@ -1,0 +1,141 @@
+// From the tree's pages and entries to the addresses that callers see.
+
+part of pagetable
+
+// The pages of a valid request, unless it has none.
+spec fn Request.pages(self) -> Pages? {
+  first = page_at(@virtual)
+  if @size < 4096 or first + @size / 4096 > page_count { return none }
+  Pages { first, last: first + @size / 4096 - 1 }
+}
+
+spec fn Request.change(self) -> Change {
+  match @action {
+    :map(physical, permissions) | :remap(physical, permissions) =>
+      :put(entry.leaf(@virtual, physical, permissions))
+    :unmap => :put(entry.empty)
+    :protect(permissions) => :protect(permissions)
+  }
+}
+
+spec fn Request.precondition(self) -> Precondition {
+  match @action {
+    :map(_, _) => :unmapped
+    :remap(_, _) | :unmap => :anything
+    :protect(_) => :mapped
+  }
+}
+
+spec fn PageTable.layout_after(self, request: Request) -> Layout {
+  if request.pages() is some(range) {
+    @tree.layout.changed(range, request.change())
+  } else {
+    @tree.layout
+  }
+}
+
+// An address is in a request's range exactly when its page is, and pages are in the same order.
+proof fn Request.address_is_known(self, at: Virtual) {
+  require @is_valid(), @size > 0
+
+  claim @pages() is some(range) and @holds(at) == (is_in_a_half(at, 0) and range.has(page_at(at)))
+  claim if @holds(at) {
+    page_at(at) - page_at(@virtual) == (u64(at) - u64(@virtual)) / 4096
+  }
+}
+
+proof fn Request.page_is_known(self, page: PageNumber) {
+  require @is_valid(), @pages() is some(range) and range.has(page)
+
+  claim @holds(address_of(page))
+    and page_at(address_of(page)) == page
+    and u64(address_of(page)) % 4096 == 0
+}
+
+// What a search of a request's pages says of its addresses.
+proof fn PageTable.search_is_known(self, request: Request, found: PageNumber?) {
+  require request.is_valid(), request.precondition() is not :anything
+  require request.pages() is some(range)
+    and @tree.layout.has_first(range, request.action is :map(_, _), found)
+
+  claim if found is some(page) {
+    @first_objects_to(request, address_of(page))
+  } else {
+    @accepts(request)
+  }
+
+  if found is some(page) {
+    request.page_is_known(page)
+    request.address_is_known(address_of(page))
+    prove every at: Virtual { at >= address_of(page) or not @objects_to(request, at) } by {
+      request.address_is_known(at)
+    }
+  } else {
+    prove every at: Virtual { not @objects_to(request, at) } by { request.address_is_known(at) }
+  }
+}
+
+proof fn PageTable.request_was_done(self, request: Request, before: PageTable) {
+  require before.accepts(request),
+    @tree.layout == before.layout_after(request),
+    @tree.follows(before.tree)
+
+  claim @has_done(request, before) and @is_same_outside(request, before)
+
+  prove every at: Virtual {
+    @target_of(at)
+      == if request.holds(at) {
+        request.target_after(at, before.target_of(at))
+      } else {
+        before.target_of(at)
+      }
+  } by {
+    unfold @target_of(at)
+    unfold before.target_of(at)
+    if request.size > 0 { request.address_is_known(at) }
+    if request.holds(at) {
+      prove not before.objects_to(request, at)
+      request.leaf_is_known(at, before.tree.layout.at(page_at(at)))
+    }
+  }
+}
+
+// What the entry for an address in a request's range becomes.
+proof fn Request.leaf_is_known(self, at: Virtual, before: Entry) {
+  require @is_valid(), @holds(at)
+
+  spec leaf = @change().applied_to(before)
+  claim match @action {
+    :map(physical, permissions) | :remap(physical, permissions) => not leaf.is_empty()
+      and leaf.permissions() == permissions
+      and u64(leaf.physical_of(at)) == u64(physical) + (u64(at) - u64(@virtual))
+    :unmap => leaf.is_empty()
+    :protect(permissions) => leaf.is_empty() == before.is_empty()
+      and leaf.permissions() == permissions
+      and leaf.physical_of(at) == before.physical_of(at)
+  }
+
+  if @action is :map(physical, permissions) | :remap(physical, permissions) {
+    entry.leaf_keeps_step(@virtual, physical, permissions, at)
+  }
+}
+
+// A change to the one entry that `single_page` found is the whole of its request.
+proof fn PageTable.small_request_was_done(self, request: Request, before: PageTable) {
+  spec node = node_at(page_at(request.virtual), 0)
+  spec current = before.tree.layout.at(node.first())
+
+  require request.is_valid(), request.size == 4096, @tree.follows(before.tree)
+  require request.precondition() is :anything
+    or current.is_empty() == (request.precondition() is :unmapped)
+  require @tree.layout
+    == before.tree.layout.changed(node.pages(), :put(request.change().applied_to(current)))
+
+  claim @has_done(request, before) and @is_same_outside(request, before)
+
+  nodes.small_node_is_a_page(node)
+  prove request.pages() == node.pages()
+  if request.precondition() is not :anything { before.search_is_known(request, none) }
+  @tree.layout.is_decided_by_pages(before.layout_after(request))
+  @request_was_done(request, before)
+}

@@ -1,0 +1,125 @@
+// The terms in which pagetable.stet makes its claims. None of this runs. It has its own numbers and
+// exact arithmetic, so that a slip in the code's masks can't satisfy it.
+
+part of pagetable
+
+// Where one byte's address leads, and what it allows.
+pub spec data Target { physical: Int, permissions: Permissions }
+
+// What the page table means. Each change claims what it does to this, and `translate` and `lookup`
+// claim to agree with it.
+pub spec fn PageTable.target_of(self, virtual: Virtual) -> Target? {
+  opaque
+
+  leaf = @tree.layout.at(page_at(virtual))
+  if not is_in_a_half(virtual, 0) or leaf.is_empty() { return none }
+  Target { physical: u64(leaf.physical_of(virtual)), permissions: leaf.permissions() }
+}
+
+pub spec fn PageTable.max_tables(self) -> Int { @tree.capacity() }
+
+// The fewest tables that can hold what's mapped (`Layout.table_count`).
+pub spec fn PageTable.tables_needed(self) -> Int { @tree.layout.table_count() }
+
+pub spec fn is_in_a_half(virtual: Virtual, size: u64) -> Bool {
+  end = if u64(virtual) < 1 << 47 { 1 << 47 } else { 1 << 64 }
+  u64(virtual) >= end - (1 << 47) and u64(virtual) + size <= end
+}
+
+// One call that changes the page table.
+pub spec data Request { virtual: Virtual, size: u64, action: Action }
+
+pub spec type Action =
+  | map(Physical, Permissions)
+  | remap(Physical, Permissions)
+  | unmap
+  | protect(Permissions)
+
+pub spec fn Request.holds(self, at: Virtual) -> Bool {
+  u64(@virtual) <= u64(at) < u64(@virtual) + @size
+}
+
+// Where an address in its range should lead afterward.
+pub spec fn Request.target_after(self, at: Virtual, before: Target?) -> Target? {
+  match @action {
+    :map(physical, permissions) | :remap(physical, permissions) => Target {
+      physical: u64(physical) + (u64(at) - u64(@virtual)),
+      permissions,
+    }
+    :unmap => none
+    :protect(permissions) => Target { physical: (try before).physical, permissions }
+  }
+}
+
+pub spec fn Request.physical(self) -> Physical? {
+  match @action {
+    :map(physical, _) | :remap(physical, _) => physical
+    :unmap | :protect(_) => none
+  }
+}
+
+pub spec fn Request.is_aligned(self) -> Bool {
+  u64(@virtual) % 4096 == 0 and @size % 4096 == 0 and u64(@physical() else 0) % 4096 == 0
+}
+
+pub spec fn Request.is_in_physical_space(self) -> Bool {
+  if @physical() is some(start) { u64(start) < 1 << 52 and u64(start) + @size <= 1 << 52 }
+}
+
+pub spec fn Request.is_valid(self) -> Bool {
+  @is_aligned() and is_in_a_half(@virtual, @size) and @is_in_physical_space()
+}
+
+// `map` can't be given an address that's mapped, nor `protect` one that isn't.
+pub spec fn PageTable.objects_to(self, request: Request, at: Virtual) -> Bool {
+  request.holds(at) and match request.action {
+    :map(_, _) => @target_of(at) is not none
+    :protect(_) => @target_of(at) is none
+    :remap(_, _) | :unmap => false
+  }
+}
+
+pub spec fn PageTable.first_objects_to(self, request: Request, at: Virtual) -> Bool {
+  @objects_to(request, at)
+    and every other: Virtual { other >= at or not @objects_to(request, other) }
+}
+
+// Nothing but a lack of tables could stop the request.
+pub spec fn PageTable.accepts(self, request: Request) -> Bool {
+  request.is_valid() and every at: Virtual { not @objects_to(request, at) }
+}
+
+// The fewest tables that could hold the request's result.
+pub spec fn PageTable.tables_needed_after(self, request: Request) -> Int {
+  @layout_after(request).table_count()
+}
+
+// The request was a fair one, and was carried out in the same memory.
+pub spec fn PageTable.has_done(self, request: Request, before: PageTable) -> Bool {
+  before.accepts(request)
+    and @tables_needed() == before.tables_needed_after(request)
+    and @max_tables() == before.max_tables()
+    and every at: Virtual {
+      if request.holds(at) {
+        @target_of(at) == request.target_after(at, before.target_of(at))
+      }
+    }
+}
+
+pub spec fn PageTable.is_same_outside(self, request: Request, before: PageTable) -> Bool {
+  every at: Virtual { request.holds(at) or @target_of(at) == before.target_of(at) }
+}
+
+// The reason that's given for a refusal is true.
+pub spec fn PageTable.may_refuse(self, request: Request, refusal: Refusal) -> Bool {
+  match refusal {
+    :misaligned => not request.is_aligned()
+    :outside_virtual_space => not is_in_a_half(request.virtual, request.size)
+    :outside_physical_space => not request.is_in_physical_space()
+    :already_mapped(at) => request.action is :map(_, _) and @first_objects_to(request, at)
+    :not_mapped(at) => request.action is :protect(_) and @first_objects_to(request, at)
+    :out_of_tables(short_by) => @accepts(request)
+      and short_by > 0
+      and short_by == @tables_needed_after(request) - @max_tables()
+  }
+}
