@@ -257,13 +257,16 @@ fn PageTable.change_range(
 // Returns where an access goes, or fails with the reason for its fault.
 pub inline fn PageTable.translate(self, virtual: Virtual, access: Access, mode: Mode) -> Physical
     fails Fault {
-  claim succeeds == (@lookup(virtual) is some(found) and allows(found.permissions, access, mode))
-  claim if succeeds and @lookup(virtual) is some(found) {
-    u64(result) == (u64(found.physical) + (u64(virtual) - u64(found.virtual))) % (1 << 52)
+  claim succeeds == (@fault_at(virtual, access, mode) is none)
+  claim if succeeds {
+    @target_of(virtual) is some(target) and u64(result) == target.physical
   }
 
-  // That sum never wraps, since large pages are aligned. Proving it takes a claim about the tree.
-  tested claim if succeeds and @lookup(virtual) is some(found) {
+  claim if fails fault { @fault_at(virtual, access, mode) == fault }
+
+  // It agrees with `lookup`, and keeps the address's offset in its page.
+  claim succeeds == (@lookup(virtual) is some(found) and allows(found.permissions, access, mode))
+  claim if succeeds and @lookup(virtual) is some(found) {
     u64(result) - u64(found.physical) == u64(virtual) - u64(found.virtual)
   }
 
@@ -271,7 +274,9 @@ pub inline fn PageTable.translate(self, virtual: Virtual, access: Access, mode: 
   claim terminates
 
   if not is_canonical(virtual) { fail :not_canonical }
-  (leaf, _) = @tree.memory.walk(virtual)
+  proof @tree.end_is_known(page_at(virtual), 0)
+  (leaf, level) = @tree.memory.walk(virtual)
+  proof @tree.end_is_known(page_at(virtual), level)
   if is_barred(leaf, access, mode) { fail fault_of(leaf, access, mode) }
   leaf.physical_of(virtual)
 }
@@ -302,28 +307,45 @@ fn fault_of(leaf: Entry, access: Access, mode: Mode) -> Fault {
   if access is :write { :not_writable } else { :not_executable }
 }
 
-spec fn allows(permissions: Permissions, access: Access, mode: Mode) -> Bool {
-  (mode is :kernel or permissions.user) and match access {
-    :read => true
-    :write => permissions.writable
-    :execute => permissions.executable
-  }
-}
-
 // Returns the page that an address is in, whatever its permissions are.
 pub fn PageTable.lookup(self, virtual: Virtual) -> Mapping? {
+  claim (result is none) == (@target_of(virtual) is none)
+  claim if result is some(page) { page.holds(virtual) and @could_be_page(page) }
+
+  // A stretch that could be one large page is one.
+  claim if result is some(page) {
+    every other: Mapping {
+      if other.holds(virtual) and @could_be_page(other) { other.size <= page.size }
+    }
+  }
+
   claim never allocates
   claim terminates
 
   if not is_canonical(virtual) { return none }
+  proof @tree.end_is_known(page_at(virtual), 0)
   (leaf, level) = @tree.memory.walk(virtual)
-  if leaf.is_empty() { none } else { mapping_of(leaf, level, virtual) }
+  proof @tree.end_is_known(page_at(virtual), level)
+  if leaf.is_empty() { return none }
+
+  proof @page_is_known(virtual, leaf, level)
+  mapping_of(leaf, level, virtual)
 }
 
 // The number of tables in use, counting the root.
-pub fn PageTable.used_tables(self) -> Int { @tree.memory.frames.used_count }
+pub fn PageTable.used_tables(self) -> Int {
+  claim result == @tables_needed() <= @max_tables()
 
-pub fn PageTable.free_tables(self) -> Int { @tree.memory.frames.free_count() }
+  proof @tree.has_fewest_tables()
+  @tree.memory.frames.used_count
+}
+
+pub fn PageTable.free_tables(self) -> Int {
+  claim result == @max_tables() - @tables_needed()
+
+  proof @tree.has_fewest_tables()
+  @tree.memory.frames.free_count()
+}
 
 // The physical address of the root table, which a kernel would load into CR3.
 pub fn PageTable.root(self) -> Physical { @tree.memory.address_of(memory.root) }

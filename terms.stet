@@ -26,6 +26,45 @@ pub spec fn is_in_a_half(virtual: Virtual, size: u64) -> Bool {
   u64(virtual) >= end - (1 << 47) and u64(virtual) + size <= end
 }
 
+pub spec fn allows(permissions: Permissions, access: Access, mode: Mode) -> Bool {
+  (mode is :kernel or permissions.user) and match access {
+    :read => true
+    :write => permissions.writable
+    :execute => permissions.executable
+  }
+}
+
+// The first reason why an access isn't allowed, if there is one.
+pub spec fn PageTable.fault_at(self, virtual: Virtual, access: Access, mode: Mode) -> Fault? {
+  if not is_in_a_half(virtual, 0) { return :not_canonical }
+  target = @target_of(virtual) else return :not_present
+  if mode is :user and not target.permissions.user { return :kernel_only }
+  if access is :write and not target.permissions.writable { return :not_writable }
+  if access is :execute and not target.permissions.executable { return :not_executable }
+  none
+}
+
+pub spec fn Mapping.holds(self, at: Virtual) -> Bool {
+  u64(@virtual) <= u64(at) < u64(@virtual) + @size
+}
+
+// It has one of the three sizes, and its memory is aligned, contiguous and uniformly protected.
+pub spec fn PageTable.could_be_page(self, page: Mapping) -> Bool {
+  opaque
+
+  (page.size == 4096 or page.size == 1 << 21 or page.size == 1 << 30)
+    and u64(page.virtual) % page.size == 0
+    and u64(page.physical) % page.size == 0
+    and every at: Virtual {
+      if page.holds(at) {
+        @target_of(at) == Target {
+          physical: u64(page.physical) + (u64(at) - u64(page.virtual)),
+          permissions: page.permissions,
+        }
+      }
+    }
+}
+
 // One call that changes the page table.
 pub spec data Request { virtual: Virtual, size: u64, action: Action }
 

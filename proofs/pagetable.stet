@@ -139,3 +139,108 @@ proof fn PageTable.small_request_was_done(self, request: Request, before: PageTa
   @tree.layout.is_decided_by_pages(before.layout_after(request))
   @request_was_done(request, before)
 }
+
+// The leaf that a walk ends at is a page, and no larger one could hold its address.
+proof fn PageTable.page_is_known(self, virtual: Virtual, leaf: Entry, level: Level) {
+  spec node = node_at(page_at(virtual), level)
+
+  require is_in_a_half(virtual, 0), @tree.memory.ends_at(node), @tree.layout.is_all(node, leaf)
+  require leaf.is_normal(), leaf.fits(level), not leaf.is_empty()
+
+  spec page = mapping_of(leaf, level, virtual)
+  claim page.holds(virtual) and @could_be_page(page)
+  claim every other: Mapping {
+    if other.holds(virtual) and @could_be_page(other) { other.size <= page.size }
+  } by {
+    larger = if other.size == 1 << 30 { 2 } else { 1 }
+    if other.size > page.size {
+      prove level < larger and other.size == page_size(larger) by { cases level }
+      @page_needs_no_table(other, larger, virtual)
+      nodes.nodes_nest(node.parent(), node_at(page_at(virtual), larger))
+      @tree.layout.needs_tables_above(node.parent(), node_at(page_at(virtual), larger))
+    }
+  }
+
+  mapping_is_aligned(leaf, level, virtual, virtual)
+  prove every at: Virtual {
+    if page.holds(at) {
+      @target_of(at) == Target {
+        physical: u64(page.physical) + (u64(at) - u64(page.virtual)),
+        permissions: page.permissions,
+      }
+    }
+  } by {
+    mapping_is_aligned(leaf, level, virtual, at)
+    prove @tree.layout.at(page_at(at)) == leaf
+    unfold @target_of(at)
+  }
+}
+
+proof fn mapping_is_aligned(leaf: Entry, level: Level, virtual: Virtual, at: Virtual) {
+  require is_in_a_half(virtual, 0), leaf.fits(level), not leaf.is_empty()
+
+  spec page = mapping_of(leaf, level, virtual)
+  claim level < 3 and page.size == [4096, 1 << 21, 1 << 30][level] and page.holds(virtual)
+  claim u64(page.virtual) % page.size == 0 and u64(page.physical) % page.size == 0
+  claim if page.holds(at) {
+    is_in_a_half(at, 0) and node_at(page_at(virtual), level).holds(page_at(at))
+  }
+
+  claim if page.holds(at) {
+    u64(leaf.physical_of(at)) == u64(page.physical) + (u64(at) - u64(page.virtual))
+  }
+
+  cases level
+}
+
+proof fn PageTable.page_has_one_leaf(self, page: Mapping, at: Virtual) {
+  require @could_be_page(page), page.holds(at)
+
+  spec leaf = entry.leaf(page.virtual, page.physical, page.permissions)
+  spec found = @tree.layout.at(page_at(at))
+  claim found == leaf
+
+  prove @target_of(at) == Target {
+    physical: u64(page.physical) + (u64(at) - u64(page.virtual)),
+    permissions: page.permissions,
+  }
+
+  unfold @target_of(at)
+  prove u64(page.virtual) % 4096 == 0 and u64(page.physical) % 4096 == 0
+  @tree.page_is_normal(page_at(at), 3)
+  entry.leaf_keeps_step(page.virtual, page.physical, page.permissions, at)
+  entry.same_target_is_same_leaf(found, leaf, at)
+}
+
+// All of a stretch that could be one page has the same entry in the layout, and that entry fits.
+proof fn PageTable.page_needs_no_table(self, page: Mapping, level: Level, virtual: Virtual) {
+  require @could_be_page(page), page.holds(virtual), page.size == page_size(level), 0 < level < 3
+
+  spec node = node_at(page_at(virtual), level)
+  claim not @tree.layout.needs_table(node)
+
+  leaf = entry.leaf(page.virtual, page.physical, page.permissions)
+  prove @target_of(virtual) is not none
+    and @target_of(page.virtual) is some(start)
+    and start.physical == u64(page.physical)
+  prove is_in_a_half(virtual, 0) and u64(page.physical) < 1 << 52
+  prove u64(page.virtual) % 4096 == 0 and u64(page.physical) % 4096 == 0 and leaf.fits(level) by {
+    cases level
+  }
+
+  prove every number in node.first()..node.end() { @tree.layout.at(number) == leaf } by {
+    page.holds_its_pages(level, virtual, number)
+    @page_has_one_leaf(page, address_of(number))
+  }
+
+  prove @tree.layout.at(node.first()) == leaf
+}
+
+proof fn Mapping.holds_its_pages(self, level: Level, virtual: Virtual, number: PageNumber) {
+  require @size == page_size(level), level < 3, u64(@virtual) % @size == 0, @holds(virtual)
+  require is_in_a_half(virtual, 0), node_at(page_at(virtual), level).holds(number)
+
+  claim @holds(address_of(number)) and page_at(address_of(number)) == number
+
+  cases level
+}

@@ -158,3 +158,10 @@ pub proof fn leaf_keeps_step(
 
   claim u64(leaf(virtual, physical, permissions).physical_of(at)) == expected
 }
+
+pub proof fn same_target_is_same_leaf(one: Entry, other: Entry, at: Virtual) {
+  require one.is_normal(), other.is_normal(), not one.is_empty(), not other.is_empty()
+  require one.physical_of(at) == other.physical_of(at), one.permissions() == other.permissions()
+
+  claim one == other
+}

@@ -62,6 +62,19 @@ pub proof fn Tree.end_is_known(self, page: PageNumber, level: Level) {
   prove @memory.is_linked(node)
 }
 
+// Each page's entry is where some walk ends.
+pub proof fn Tree.page_is_normal(self, page: PageNumber, level: Level) {
+  require @is_valid(), level == root_level or @memory.has_table(node_at(page, level + 1))
+  decreases level
+
+  claim @layout.at(page).is_normal()
+
+  @root_is_known(page)
+  nodes.slot_leads_to_node(page, level)
+  @end_is_known(page, level)
+  if @memory.has_table(node_at(page, level)) { @page_is_normal(page, level - 1) }
+}
+
 proof fn Tree.row_is_known(self, table: Position, range: Pages) {
   require @is_valid(), @memory.holds_range(table, 0, range)
 
