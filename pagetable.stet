@@ -106,6 +106,7 @@ pub inline fn PageTable.map(
   claim @is_same_outside(request, old self)
   claim if fails refusal { (old self).may_refuse(request, refusal) }
   claim if fails { identical(self, old self) }
+  claim never panics except ["deep recursion"]
   claim never allocates
   claim terminates
 
@@ -133,6 +134,7 @@ pub inline fn PageTable.remap(
   claim @is_same_outside(request, old self)
   claim if fails refusal { (old self).may_refuse(request, refusal) }
   claim if fails { identical(self, old self) }
+  claim never panics except ["deep recursion"]
   claim never allocates
   claim terminates
 
@@ -153,6 +155,7 @@ pub inline fn PageTable.unmap(edit self, virtual: Virtual, size: u64) fails Refu
   claim @is_same_outside(request, old self)
   claim if fails refusal { (old self).may_refuse(request, refusal) }
   claim if fails { identical(self, old self) }
+  claim never panics except ["deep recursion"]
   claim never allocates
   claim terminates
 
@@ -172,6 +175,7 @@ pub inline fn PageTable.protect(edit self, virtual: Virtual, size: u64, permissi
   claim @is_same_outside(request, old self)
   claim if fails refusal { (old self).may_refuse(request, refusal) }
   claim if fails { identical(self, old self) }
+  claim never panics except ["deep recursion"]
   claim never allocates
   claim terminates
 
@@ -270,6 +274,7 @@ pub inline fn PageTable.translate(self, virtual: Virtual, access: Access, mode: 
     u64(result) - u64(found.physical) == u64(virtual) - u64(found.virtual)
   }
 
+  claim never panics
   claim never allocates
   claim terminates
 
@@ -319,6 +324,7 @@ pub fn PageTable.lookup(self, virtual: Virtual) -> Mapping? {
     }
   }
 
+  claim never panics
   claim never allocates
   claim terminates
 
