@@ -9,18 +9,19 @@
 
 pub module
 
-part proofs/pagetable, terms
+part proofs/pagetable, proofs/processor, terms
 
 import ./tree/address { Frame, frame_count, page_bits, page_bytes }
 import ./tree/change { Change }
 import ./tree/entry { Entry, Level, Position, obstacles_to, page_size }
 import ./tree/layout { Layout }
 import ./tree/memory
-import ./tree/nodes { node_at, page_at }
+import ./tree/nodes { Node, node_at, page_at }
 import ./tree/pages {
   PageNumber, Pages, address_of, is_canonical, page_count, page_of, pages_per_half,
 }
 import ./tree/tree { Tree }
+import ./tree/x86
 
 pub type Virtual = address.Virtual
 pub type Physical = address.Physical
@@ -354,12 +355,25 @@ pub fn PageTable.free_tables(self) -> Int {
 }
 
 // The physical address of the root table, which a kernel would load into CR3.
-pub fn PageTable.root(self) -> Physical { @tree.memory.address_of(memory.root) }
+pub fn PageTable.root(self) -> Physical {
+  claim @table_of(nodes.top) == result
+
+  proof @tree.root_is_known(0)
+  @tree.memory.address_of(memory.root)
+}
 
 // Reads eight bytes of the simulated memory, as a processor does when it walks the tables. It's
 // none unless the address is a multiple of 8 inside that memory. A free table may hold stale
 // entries.
 pub fn PageTable.read_word(self, at: Physical) -> u64? {
+  // proofs/processor.stet shows from this that a processor finds the page that `lookup` does.
+  claim every node: Node {
+    if u64(at) % 8 == 0 and @table_of(node) == Physical(u64(at) / 4096 * 4096) {
+      result == @tree.memory.word_of(node.child(u64(at) % 4096 / 8))
+    }
+  }
+
+  proof @tree.root_is_known(0)
   if u64(at) % 8 != 0 { return none }
   @tree.memory.read(Int(u64(at) >> page_bits), Int(u64(at) % page_bytes / 8))
 }

@@ -266,3 +266,11 @@ test "any numbers are either refused or mapped" (virtual: u64, physical: u64, si
   table.unmap(at, bytes)
   expect table.used_tables() == 1
 }
+
+test "a processor finds the page that lookup does" {
+  var table = PageTable.new(8, 0x7000)
+  table.map(upper_half, Physical(gib), gib + 2 * mib + page, writable)
+  table.map(upper_half + Virtual(2 * gib), Physical(page), 2 * mib, read_only)
+  at = upper_half + Virtual(each(0, gib, gib + 2 * mib, gib + 3 * mib, 2 * gib, 512 * gib) + 0x123)
+  expect table.walk_as_processor(at) == table.lookup(at)
+}

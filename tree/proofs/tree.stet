@@ -35,7 +35,7 @@ proof fn Tree.entry_is_known(self, table: Position, page: PageNumber, level: Lev
   prove @memory.is_linked(node)
 }
 
-proof fn Tree.root_is_known(self, page: PageNumber) {
+pub proof fn Tree.root_is_known(self, page: PageNumber) {
   require @is_valid()
 
   claim @memory.is_tree()
@@ -60,6 +60,18 @@ pub proof fn Tree.end_is_known(self, page: PageNumber, level: Level) {
   }
 
   prove @memory.is_linked(node)
+}
+
+pub proof fn Tree.has_one_end(self, page: PageNumber, lower: Level, upper: Level) {
+  require @is_valid(), lower <= upper
+  require @memory.ends_at(node_at(page, lower)), @memory.ends_at(node_at(page, upper))
+
+  claim lower == upper
+
+  if lower < upper {
+    nodes.nodes_nest(node_at(page, lower).parent(), node_at(page, upper))
+    has_tables_above(@memory, node_at(page, lower).parent(), node_at(page, upper))
+  }
 }
 
 // Each page's entry is where some walk ends.
