@@ -86,7 +86,11 @@ pub fn PageTable.new(max_tables: Size, base: Physical = 0) -> PageTable fails Re
   claim succeeds
     == (max_tables > 0 and u64(base) % 4096 == 0 and u64(base) + max_tables * 4096 <= 1 << 52)
   claim if succeeds {
-    result.max_tables() == max_tables and every at: Virtual { result.target_of(at) is none }
+    result.max_tables() == max_tables and result.base() == u64(base)
+  }
+
+  claim if succeeds {
+    every at: Virtual { result.target_of(at) is none }
   }
 
   first = first_frame(base, max_tables)
@@ -356,7 +360,7 @@ pub fn PageTable.free_tables(self) -> Int {
 
 // The physical address of the root table, which a kernel would load into CR3.
 pub fn PageTable.root(self) -> Physical {
-  claim @table_of(nodes.top) == result
+  claim u64(result) == @base() and @table_of(nodes.top) == result
 
   proof @tree.root_is_known(0)
   @tree.memory.address_of(memory.root)

@@ -18,6 +18,9 @@ pub spec fn PageTable.target_of(self, virtual: Virtual) -> Target? {
 
 pub spec fn PageTable.max_tables(self) -> Int { @tree.capacity() }
 
+// The physical address at which the tables' memory starts.
+pub spec fn PageTable.base(self) -> Int { @tree.memory.base * 4096 }
+
 // The fewest tables that can hold what's mapped (`Layout.table_count`).
 pub spec fn PageTable.tables_needed(self) -> Int { @tree.layout.table_count() }
 
@@ -138,6 +141,7 @@ pub spec fn PageTable.has_done(self, request: Request, before: PageTable) -> Boo
   before.accepts(request)
     and @tables_needed() == before.tables_needed_after(request)
     and @max_tables() == before.max_tables()
+    and @base() == before.base()
     and every at: Virtual {
       if request.holds(at) {
         @target_of(at) == request.target_after(at, before.target_of(at))

@@ -45,7 +45,7 @@ fn Coverage.address_at(self, slot: Slot) -> Virtual {
 
 // Its lists all start as zeros, which cost the host nothing until they're written.
 pub type Memory {
-  base: Frame,
+  pub readonly base: Frame,
   pub readonly frames: Pool,
 
   // The table that each frame has or last had. `read` needs to know which addresses it's for, to
@@ -209,7 +209,7 @@ pub const root: Position = 0
 // Makes a memory whose only table is an empty root.
 pub fn Memory.new(base: Frame, capacity: Size) -> Memory {
   require capacity > 0, base + capacity <= frame_count
-  claim result.is_valid() and result.frames.lent.size == capacity
+  claim result.is_valid() and result.base == base and result.frames.lent.size == capacity
   claim every node: Node { result.has_table(node) == (node == top) }
   claim every node: Node { result.entry_of(node) == entry.empty }
 
@@ -404,6 +404,7 @@ fn Memory.index_of(self, table: Position) -> Index {
 
 pub fn Memory.address_of(self, table: Position) -> Physical {
   claim if @is_valid() and @is_in_use(table) { result == @frame_address_of(table) }
+  claim if @is_valid() and table == root { u64(result) == @base * 4096 }
 
   proof if @is_valid() and @is_in_use(table) { @home_is_known(@owner(table)) }
   frame_address(@base + @index_of(table))

@@ -63,6 +63,7 @@ spec fn Tree.differs_in_table(self, before: Tree, node: Node) -> Bool {
 pub fn Tree.new(base: Frame, capacity: Size) -> Tree {
   proved require capacity > 0 and base + capacity <= address.frame_count
   claim result.is_sound() and result.layout == layout.unmapped() and result.capacity() == capacity
+  claim result.memory.base == base
 
   Tree { memory: Memory.new(base, capacity), layout: proof_only(layout.unmapped()) }
 }
