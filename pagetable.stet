@@ -240,7 +240,6 @@ fn PageTable.change_range(
 
   if physical is some(start) { _ = first_frame(start, whole_pages(size)) }
   range = pages_from(virtual, size) else return
-  prove request.is_valid() and request.pages() == range
   scope = @tree.scope_of(range)
   match precondition {
     :anything => {}
@@ -256,7 +255,6 @@ fn PageTable.change_range(
     }
   }
 
-  prove @accepts(request) and @tree.layout.allows(range, change)
   shortfall = @tree.shortfall(scope, change)
   if shortfall > 0 { fail :out_of_tables(shortfall) }
   @tree.apply(scope, change)
@@ -284,7 +282,6 @@ pub inline fn PageTable.translate(self, virtual: Virtual, access: Access, mode: 
   claim terminates
 
   if not is_canonical(virtual) { fail :not_canonical }
-  proof @tree.end_is_known(page_at(virtual), 0)
   (leaf, level) = @tree.memory.walk(virtual)
   proof @tree.end_is_known(page_at(virtual), level)
   if is_barred(leaf, access, mode) { fail fault_of(leaf, access, mode) }
@@ -336,7 +333,6 @@ pub fn PageTable.lookup(self, virtual: Virtual) -> Mapping? {
   if not is_canonical(virtual) { return none }
   proof @tree.end_is_known(page_at(virtual), 0)
   (leaf, level) = @tree.memory.walk(virtual)
-  proof @tree.end_is_known(page_at(virtual), level)
   if leaf.is_empty() { return none }
 
   proof @page_is_known(virtual, leaf, level)
@@ -362,7 +358,6 @@ pub fn PageTable.free_tables(self) -> Int {
 pub fn PageTable.root(self) -> Physical {
   claim u64(result) == @base() and @table_of(nodes.top) == result
 
-  proof @tree.root_is_known(0)
   @tree.memory.address_of(memory.root)
 }
 
@@ -377,7 +372,6 @@ pub fn PageTable.read_word(self, at: Physical) -> u64? {
     }
   }
 
-  proof @tree.root_is_known(0)
   if u64(at) % 8 != 0 { return none }
   @tree.memory.read(Int(u64(at) >> page_bits), Int(u64(at) % page_bytes / 8))
 }

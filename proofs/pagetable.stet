@@ -34,24 +34,6 @@ spec fn PageTable.layout_after(self, request: Request) -> Layout {
   }
 }
 
-// An address is in a request's range exactly when its page is, and pages are in the same order.
-proof fn Request.address_is_known(self, at: Virtual) {
-  require @is_valid(), @size > 0
-
-  claim @pages() is some(range) and @holds(at) == (is_in_a_half(at, 0) and range.has(page_at(at)))
-  claim if @holds(at) {
-    page_at(at) - page_at(@virtual) == (u64(at) - u64(@virtual)) / 4096
-  }
-}
-
-proof fn Request.page_is_known(self, page: PageNumber) {
-  require @is_valid(), @pages() is some(range) and range.has(page)
-
-  claim @holds(address_of(page))
-    and page_at(address_of(page)) == page
-    and u64(address_of(page)) % 4096 == 0
-}
-
 // What a search of a request's pages says of its addresses.
 proof fn PageTable.search_is_known(self, request: Request, found: PageNumber?) {
   require request.is_valid(), request.precondition() is not :anything
@@ -62,16 +44,6 @@ proof fn PageTable.search_is_known(self, request: Request, found: PageNumber?) {
     @first_objects_to(request, address_of(page))
   } else {
     @accepts(request)
-  }
-
-  if found is some(page) {
-    request.page_is_known(page)
-    request.address_is_known(address_of(page))
-    prove every at: Virtual { at >= address_of(page) or not @objects_to(request, at) } by {
-      request.address_is_known(at)
-    }
-  } else {
-    prove every at: Virtual { not @objects_to(request, at) } by { request.address_is_known(at) }
   }
 }
 
@@ -90,11 +62,7 @@ proof fn PageTable.request_was_done(self, request: Request, before: PageTable) {
         before.target_of(at)
       }
   } by {
-    unfold @target_of(at)
-    unfold before.target_of(at)
-    if request.size > 0 { request.address_is_known(at) }
     if request.holds(at) {
-      prove not before.objects_to(request, at)
       request.leaf_is_known(at, before.tree.layout.at(page_at(at)))
     }
   }
@@ -133,10 +101,6 @@ proof fn PageTable.small_request_was_done(self, request: Request, before: PageTa
 
   claim @has_done(request, before) and @is_same_outside(request, before)
 
-  nodes.small_node_is_a_page(node)
-  prove request.pages() == node.pages()
-  if request.precondition() is not :anything { before.search_is_known(request, none) }
-  @tree.layout.is_decided_by_pages(before.layout_after(request))
   @request_was_done(request, before)
 }
 
@@ -154,14 +118,12 @@ proof fn PageTable.page_is_known(self, virtual: Virtual, leaf: Entry, level: Lev
   } by {
     larger = if other.size == 1 << 30 { 2 } else { 1 }
     if other.size > page.size {
-      prove level < larger and other.size == page_size(larger) by { cases level }
       @page_needs_no_table(other, larger, virtual)
       nodes.nodes_nest(node.parent(), node_at(page_at(virtual), larger))
       @tree.layout.needs_tables_above(node.parent(), node_at(page_at(virtual), larger))
     }
   }
 
-  mapping_is_aligned(leaf, level, virtual, virtual)
   prove every at: Virtual {
     if page.holds(at) {
       @target_of(at) == Target {
@@ -171,8 +133,6 @@ proof fn PageTable.page_is_known(self, virtual: Virtual, leaf: Entry, level: Lev
     }
   } by {
     mapping_is_aligned(leaf, level, virtual, at)
-    prove @tree.layout.at(page_at(at)) == leaf
-    unfold @target_of(at)
   }
 }
 
@@ -189,8 +149,6 @@ proof fn mapping_is_aligned(leaf: Entry, level: Level, virtual: Virtual, at: Vir
   claim if page.holds(at) {
     u64(leaf.physical_of(at)) == u64(page.physical) + (u64(at) - u64(page.virtual))
   }
-
-  cases level
 }
 
 proof fn PageTable.page_has_one_leaf(self, page: Mapping, at: Virtual) {
@@ -205,10 +163,7 @@ proof fn PageTable.page_has_one_leaf(self, page: Mapping, at: Virtual) {
     permissions: page.permissions,
   }
 
-  unfold @target_of(at)
-  prove u64(page.virtual) % 4096 == 0 and u64(page.physical) % 4096 == 0
   @tree.page_is_normal(page_at(at), 3)
-  entry.leaf_keeps_step(page.virtual, page.physical, page.permissions, at)
   entry.same_target_is_same_leaf(found, leaf, at)
 }
 
@@ -224,16 +179,12 @@ proof fn PageTable.page_needs_no_table(self, page: Mapping, level: Level, virtua
     and @target_of(page.virtual) is some(start)
     and start.physical == u64(page.physical)
   prove is_in_a_half(virtual, 0) and u64(page.physical) < 1 << 52
-  prove u64(page.virtual) % 4096 == 0 and u64(page.physical) % 4096 == 0 and leaf.fits(level) by {
-    cases level
-  }
+  prove u64(page.virtual) % 4096 == 0 and u64(page.physical) % 4096 == 0 and leaf.fits(level)
 
   prove every number in node.first()..node.end() { @tree.layout.at(number) == leaf } by {
     page.holds_its_pages(level, virtual, number)
     @page_has_one_leaf(page, address_of(number))
   }
-
-  prove @tree.layout.at(node.first()) == leaf
 }
 
 proof fn Mapping.holds_its_pages(self, level: Level, virtual: Virtual, number: PageNumber) {
@@ -241,6 +192,4 @@ proof fn Mapping.holds_its_pages(self, level: Level, virtual: Virtual, number: P
   require is_in_a_half(virtual, 0), node_at(page_at(virtual), level).holds(number)
 
   claim @holds(address_of(number)) and page_at(address_of(number)) == number
-
-  cases level
 }

@@ -96,7 +96,6 @@ proof fn PageTable.lookup_ends_at(self, virtual: Virtual, level: Level) {
   spec leaf = @tree.memory.entry_of(node)
   claim @lookup(virtual) == if leaf.is_empty() { none } else { mapping_of(leaf, level, virtual) }
 
-  @tree.end_is_known(page_at(virtual), level)
   (_, found) = @tree.memory.walk(virtual)
   @tree.has_one_end(page_at(virtual), min(level, found), max(level, found))
 }

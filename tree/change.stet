@@ -23,16 +23,12 @@ pub proof fn Change.result_is_known(self, current: Entry, level: Level) {
   spec after = @applied_to(current)
   claim after.is_normal() and after.fits(0)
   claim if self is :protect(_) { after.fits(level) == current.fits(level) }
-
-  cases level
 }
 
 pub proof fn Change.keeps_alignment(self, current: Entry, level: Level) {
   require @is_aligned_at(level), self is :put(_) or current.fits(level)
 
   claim @applied_to(current).fits(level)
-
-  cases level
 }
 
 // Making a change twice does no harm.

@@ -132,16 +132,12 @@ pub proof fn fits_exactly_when_aligned(leaf: Entry, level: Level, start: Virtual
 
   claim page_size(level) == [4096, 2 << 20, 1 << 30, 512 << 30][level]
   claim leaf.fits(level) == (level < 3 and u64(leaf.physical_of(start)) % page_size(level) == 0)
-
-  cases level
 }
 
 pub proof fn fits_lower_levels(value: Entry, lower: Level, upper: Level) {
   require lower <= upper
 
   claim if value.fits(upper) { value.fits(lower) }
-
-  cases lower, upper
 }
 
 // A leaf sends the addresses after the one that it was made for to the same distance after its

@@ -276,7 +276,6 @@ pub fn Memory.shorten(edit self, table: Position, page: PageNumber, leaf: Entry)
   claim @has_filled(old self, node, leaf) and @home(node) == result and @is_short(result)
   claim @frames.used_count == old @frames.used_count
 
-  proof @home_is_known(node)
   @write_short(@index_of(table), page, leaf)
 }
 
@@ -289,7 +288,6 @@ pub fn Memory.lengthen(edit self, table: Position, page: PageNumber) -> Position
   claim @home(node) == result and not @is_short(result)
   claim @frames.used_count == old @frames.used_count
 
-  proof @home_is_known(node)
   @write_full(@index_of(table), 0, page, @entries[table])
 }
 
@@ -313,15 +311,7 @@ fn Memory.write_full(
   @tables[index] = table
   @coverage[index] = coverage_of(page, level)
   prove @has_sound_storage()
-  prove every other in 0..@tables.size {
-    every slot in 0..slot_count {
-      if other != index and @is_written(other) {
-        @stored(other, slot) == (old self).stored(other, slot)
-      }
-    }
-  }
 
-  prove every slot in 0..slot_count { @stored(index, slot) == fill }
   proof @frame_was_filled(old self, node, index, fill)
   table
 }
@@ -338,16 +328,7 @@ fn Memory.write_short(edit self, index: Index, page: PageNumber, leaf: Entry) ->
   @entries[table] = leaf
   @tables[index] = table
   @coverage[index] = coverage_of(page, 0)
-  prove @has_sound_storage()
-  prove every other in 0..@tables.size {
-    every slot in 0..slot_count {
-      if other != index and @is_written(other) {
-        @stored(other, slot) == (old self).stored(other, slot)
-      }
-    }
-  }
 
-  prove every slot in 0..slot_count { @stored(index, slot) == leaf }
   proof @frame_was_filled(old self, node, index, leaf)
   table
 }
@@ -406,7 +387,6 @@ pub fn Memory.address_of(self, table: Position) -> Physical {
   claim if @is_valid() and @is_in_use(table) { result == @frame_address_of(table) }
   claim if @is_valid() and table == root { u64(result) == @base * 4096 }
 
-  proof if @is_valid() and @is_in_use(table) { @home_is_known(@owner(table)) }
   frame_address(@base + @index_of(table))
 }
 
@@ -490,14 +470,7 @@ pub inline fn Memory.set_at(edit self, position: Position, value: Entry) {
   proof @entries_were_written(old self, node.parent())
   prove every other: Node {
     other == node or @entry_of(other) == (old self).entry_of(other)
-  } by {
-    if other.parent() == node.parent() and other.level < 4 {
-      @position_is_known(other)
-      (old self).position_is_known(other)
-    }
   }
-
-  proof @position_is_known(node)
 }
 
 // Whether the entries on both sides of one are the same as it. The ends of a table count as
@@ -519,7 +492,6 @@ pub fn Memory.get(self, table: Position, slot: Slot) -> Entry {
   proved require @is_valid() and @is_in_use(table) and (slot == 0 or not @is_short(table))
   claim result == @entry_of(@owner(table).child(slot))
 
-  proof @position_is_known(@owner(table).child(slot))
   @entries[table + slot]
 }
 
@@ -556,32 +528,14 @@ pub fn Memory.change_row(edit self, table: Position, range: Pages, change: Chang
   proof @row_is_known(table, range)
   (first, last) = (table + slot_of(range.first, 0), table + slot_of(range.last, 0))
   change.apply_to_row(edit @entries[first..last + 1])
-  prove every at in 0..@entries.size {
-    before = (old @entries)[at]
-    @entries[at] == if first <= at <= last { change.applied_to(before) } else { before }
-  }
 
   proof @entries_were_written(old self, owner)
-  prove every node: Node {
-    before = (old self).entry_of(node)
-    @entry_of(node)
-      == if node.level == 0 and node.touches(range) { change.applied_to(before) } else { before }
-  } by {
-    if node.parent() == owner {
-      @position_is_known(node)
-      (old self).position_is_known(node)
-      nodes.small_node_is_a_page(node)
-    } else if node.level == 0 and node.touches(range) {
-      nodes.nodes_nest(node.parent(), owner)
-    }
-  }
 }
 
 pub fn Memory.copy_of(self, table: Position) -> [Entry; slot_count] {
   proved require @is_valid() and @is_in_use(table)
   claim every slot in 0..slot_count { result[slot] == @entry_of(@owner(table).child(slot)) }
 
-  proof @table_is_known(table)
   var entries = [entry.empty; slot_count]
   if @is_short(table) {
     entries.fill(@entries[table])
@@ -606,8 +560,6 @@ pub inline fn Memory.read(self, frame: Int, slot: Slot) -> u64? {
     if @home(node) is some(table) and u64(@frame_address_of(table)) == frame * 4096 {
       @frame_of.get(node) == index and @node_of.get(index) == node
     }
-  } by {
-    @home_is_known(node)
   }
 
   proof if @node_of.get(index) is some(node) and @frame_of.get(node) == index {

@@ -133,8 +133,6 @@ pub proof fn nodes_nest(inner: Node, outer: Node) {
 
   claim outer.first() <= inner.first() and inner.end() <= outer.end()
   claim if inner.level == outer.level { inner == outer }
-
-  cases inner.level, outer.level
 }
 
 // `nodes_nest`, for all the nodes that could be inside this one.
@@ -145,8 +143,6 @@ pub proof fn all_nest_in(outer: Node) {
         and inner.end() <= outer.end()
         and (inner.level < outer.level or inner == outer)
     }
-  } by {
-    nodes_nest(inner, outer)
   }
 }
 
@@ -158,7 +154,6 @@ pub proof fn parents_nest_in(outer: Node) {
     inner.parent().is_within(outer) == (inner != outer and inner.is_within(outer))
   } by {
     all_nest_in(outer)
-    prove inner.first() < inner.end() and inner.parent().first() < inner.parent().end()
   }
 }
 
@@ -167,8 +162,6 @@ pub proof fn child_is_between_edges(node: Node, slot: Slot) {
 
   claim node.child(slot).first() == node.edge(slot)
     and node.child(slot).end() == node.edge(slot + 1)
-
-  cases node.level
 }
 
 pub proof fn page_is_in_child(page: PageNumber, node: Node) {
@@ -176,29 +169,16 @@ pub proof fn page_is_in_child(page: PageNumber, node: Node) {
 
   claim node_at(page, node.level) == node
   claim node.child(slot_of(page, node.level - 1)) == node_at(page, node.level - 1)
-
-  nodes_nest(node_at(page, node.level), node)
-  slot_leads_to_node(page, node.level - 1)
-}
-
-pub proof fn is_its_parents_child(node: Node) {
-  require node.level < 4
-
-  claim node.parent().child(node.slot()) == node
 }
 
 pub proof fn slot_leads_to_node(page: PageNumber, level: Level) {
   claim node_at(page, level).parent() == node_at(page, level + 1)
   claim node_at(page, level).slot() == slot_of(page, level)
   claim node_at(page, level + 1).child(slot_of(page, level)) == node_at(page, level)
-
-  cases level
 }
 
 pub proof fn address_has_its_pages_slots(address: Virtual, level: Level) {
   claim slot_at(address, level) == slot_of(page_at(address), level)
-
-  cases level
 }
 
 // The number of nodes at a level.
@@ -221,29 +201,12 @@ pub proof fn last_page_is_masked(page: PageNumber, level: Level) {
   spec end = node_at(page, level).end()
   claim page | (span(level) - 1) == end - 1
   claim end == page_count or node_at(end, level).first() == end
-
-  cases level
 }
 
 pub proof fn filled_node_is_the_range(node: Node, range: Pages) {
   require node.level < 4, node.spans(range)
 
   claim range.fills(node.level) == (range == node.pages())
-
-  cases node.level
-}
-
-// The nodes of one level are in the order of their indexes.
-pub proof fn index_gives_order(page: PageNumber, level: Level) {
-  spec middle = node_at(page, level)
-  claim every node: Node {
-    if node.level == level {
-      (node.index < middle.index) == (node.end() <= page)
-        and (node.index > middle.index) == (node.first() > page)
-    }
-  } by {
-    cases level
-  }
 }
 
 // The nodes of one level that are within a node have a run of indexes.
@@ -255,11 +218,7 @@ pub proof fn indexes_are_within(outer: Node, level: Level) {
   claim if level == outer.level { from == outer.index and to == from + 1 }
   claim every node: Node {
     if node.level == level { node.is_within(outer) == (from <= node.index < to) }
-  } by {
-    cases level, outer.level
   }
-
-  cases level, outer.level
 }
 
 // A page's node at one level is in the run of each node above that holds the page.
@@ -276,7 +235,4 @@ pub proof fn indexes_nest(page: PageNumber, level: Level, inner: Node, outer: No
     <= nodes_at(level)
 
   nodes_nest(inner, outer)
-  indexes_are_within(inner, level)
-  nodes_nest(node_at(page, level), inner)
-  cases level
 }

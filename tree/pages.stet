@@ -79,7 +79,6 @@ pub Parts is Iterator {
     }
 
     if @start > @last { return none }
-    proof nodes.last_page_is_masked(@start, @level)
     part = Pages { first: @start, last: min(@start | (span(@level) - 1), @last) }
     @start = part.last + 1
     part
@@ -91,7 +90,6 @@ pub fn Pages.touched_count(self, level: Level) -> Int {
   claim result == node_at(@last, level).index - node_at(@first, level).index + 1
   claim (result <= 1) == node_at(@first, level).spans(self)
 
-  proof { cases level }
   (@last >> (slot_bits * level)) - (@first >> (slot_bits * level)) + 1
 }
 
@@ -102,7 +100,6 @@ pub fn Pages.partial_count(self, level: Level) -> Int {
   claim result
     == Int(not first.is_covered_by(self)) + Int(first != last and not last.is_covered_by(self))
 
-  proof { cases level }
   starts_inside = @first & (span(level) - 1) != 0
   ends_inside = (@last + 1) & (span(level) - 1) != 0
   min(Int(starts_inside) + Int(ends_inside), @touched_count(level))

@@ -11,13 +11,7 @@ pub simd fn fill(edit table: [Entry], value: Entry) {
   claim every slot in 0..slot_count { table[slot] == value }
 
   for start in 0..slot_count by stride {
-    invariant every slot in 0..start { table[slot] == value }
-
-    for i in 0..stride {
-      invariant every slot in 0..start + i { table[slot] == value }
-
-      table[start + i] = value
-    }
+    for i in 0..stride { table[start + i] = value }
   }
 }
 
@@ -28,15 +22,7 @@ pub simd fn find(row: [Entry], is_mapped: Bool) -> Int? {
 
   // The search nearly always finds nothing, and merging the row's bits is the fastest way to tell.
   var in_all = entry.empty, in_any = Entry(0)
-  for at, each in row {
-    invariant if in_all.is_empty() {
-      every i in 0..at { row[i].is_empty() }
-    }
-
-    invariant if not in_any.is_empty() {
-      every i in 0..at { not row[i].is_empty() }
-    }
-
+  for each in row {
     in_all &= each
     in_any |= each
   }
@@ -70,8 +56,6 @@ simd fn all_equal(table: [Entry], expected: Entry) -> Bool {
   claim result == every slot in 0..slot_count { table[slot] == expected }
 
   for start in 0..slot_count by stride {
-    invariant every slot in 0..start { table[slot] == expected }
-
     var differences: u64 = 0
     for i in 0..stride {
       invariant (differences == 0) == every slot in start..start + i { table[slot] == expected }

@@ -104,7 +104,6 @@ pub fn Tree.scope_of(self, range: Pages) -> Scope {
   }
 
   var path = [root; root_level + 1]
-  proof @root_is_known(range.first)
   for level in reverse 1..root_level + 1 {
     invariant @has_scope(Scope { range, level: level - 1, path })
 
@@ -149,8 +148,6 @@ fn Tree.find_in(self, table: Position, level: Level, range: Pages, is_mapped: Bo
 
   if level == 0 {
     proof @row_is_known(table, range)
-    spec row = @memory.row(table, range)
-    prove every page in range.first..=range.last { @layout.at(page) == row[page - range.first] }
     return range.first + try rows.find(@memory.row(table, range), is_mapped)
   }
 
@@ -184,7 +181,6 @@ pub fn Tree.shortfall(self, scope: Scope, change: Change) -> Int {
   proved require @is_sound() and @has_scope(scope) and @layout.allows(scope.range, change)
   claim result == max(after.table_count() - @capacity(), 0)
 
-  proof @change_is_ready(scope, change)
   proof @gain_decides_shortfall(scope, change)
 
   // There's usually room even for the worst case, and then no walk is needed.
@@ -214,7 +210,6 @@ fn Tree.forecast(
   claim result.0 == @layout.gain_in(goal, node, level)
   claim result.1 == goal.one_entry_for(node)
 
-  prove @memory.is_valid()
   var entries = @memory.copy_of(table), growth = 0
   spec stored = entries
   if level == 0 {
@@ -336,8 +331,7 @@ inline fn Tree.join_above(edit self, scope: Scope) {
   claim @memory.frames.used_count <= old @memory.frames.used_count
 
   for level in scope.level + 1..root_level + 1 {
-    invariant @follows(old self) and @layout == old @layout
-    invariant @memory.frames.used_count <= old @memory.frames.used_count
+    // Only this table and those above it may still be needless.
     invariant @is_tidy_off_path(scope.range.first, level)
     invariant @has_path(scope, level - 1)
 
@@ -378,8 +372,10 @@ fn Tree.apply_in(
   for part in range.parts(level) {
     invariant _rest.are_left_of(range, level)
     invariant @has_advanced(old self, goal, node, range.first, _rest.start, is_complete)
-    invariant @is_tidy_below(goal, node, _rest.start, range.last + 1)
     invariant if (old self).has_room_for(goal) { is_complete and @has_room_for(goal) }
+
+    // Only the tables for the parts that are left may still be needless.
+    invariant @is_tidy_below(goal, node, _rest.start, range.last + 1)
 
     var is_part_complete = true
     spec before = self
@@ -576,7 +572,7 @@ fn Tree.release_subtree(edit self, table: Position, level: Level) {
   proof nodes.all_nest_in(node)
   if level > 0 {
     for slot in 0..slot_count {
-      invariant @layout == old @layout
+      // The tables below the earlier slots are freed, and nothing else has changed.
       invariant is_cleared_up_to(@memory, old @memory, node, node.edge(slot))
 
       spec before = @memory
@@ -587,7 +583,6 @@ fn Tree.release_subtree(edit self, table: Position, level: Level) {
     }
   }
 
-  prove is_cleared_up_to(@memory, old @memory, node, node.end())
   @memory.release(table)
 }
 
@@ -602,7 +597,6 @@ fn Tree.subtree_size(self, table: Position, level: Level) -> Int {
     and level < root_level
   claim result == @layout.tables_in(node, level + 1)
 
-  prove @memory.is_valid()
   proof @layout.counts_node(node)
   var size = 1
   if level > 0 {

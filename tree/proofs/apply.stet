@@ -99,9 +99,6 @@ proof fn Tree.part_is_ready(
   spec child = node_at(part.first, node.level - 1)
   claim child.parent() == node and @layout.leads_to(goal, child, part, change)
   claim @is_tidy_below(goal, child, part.first, part.last + 1)
-
-  nodes.page_is_in_child(part.first, node)
-  nodes.all_nest_in(child)
 }
 
 proof fn Tree.part_was_skipped(self, goal: Layout, child: Node, part: Pages) {
@@ -126,10 +123,6 @@ proof fn Tree.part_was_shortened(
   require @differs_in_table(before, child), @layout == before.layout.changed(part, :put(leaf))
 
   claim @has_changed_part(before, goal, child, part, true)
-
-  nodes.all_nest_in(child)
-  prove goal.at(child.first()) == leaf
-  prove goal.needs_table(child) and @memory.is_valid()
 }
 
 // The part's table was opened, changed, and then joined if it could be.
@@ -153,15 +146,12 @@ proof fn Tree.part_was_joined(
 
   claim @has_changed_part(before, goal, child, part, is_complete)
 
-  nodes.all_nest_in(child)
   if is_complete { @layout.needs_same(goal, child) }
   prove every slot in 0..slot_count {
     if @memory.has_table(child.child(slot)) { goal.needs_table(child) }
   } by {
     goal.needs_tables_above(child.child(slot), child)
   }
-
-  prove not @memory.has_table(child) or goal.needs_table(child)
 }
 
 proof fn Tree.part_was_done(
@@ -215,8 +205,6 @@ proof fn Tree.untouched_tables_are_needed(self, range: Pages, change: Change) {
   spec goal = @layout.changed(range, change)
   claim every node: Node {
     if @memory.has_table(node) and not node.touches(range) { goal.needs_table(node) }
-  } by {
-    @layout.needs_same(goal, node)
   }
 }
 
@@ -229,7 +217,6 @@ proof fn Tree.change_is_ready(self, scope: Scope, change: Change) {
   claim @layout.leads_to(goal, scope.node(), scope.range, change)
   claim @is_tidy_below(goal, scope.node(), scope.range.first, scope.range.last + 1)
 
-  prove @memory.is_valid()
   @untouched_tables_are_needed(scope.range, change)
 }
 
@@ -246,8 +233,6 @@ proof fn Tree.second_pass_is_ready(self, start: Tree, scope: Scope, change: Chan
 
   prove every page in range.first..=range.last {
     change.suits(goal.at(page)) and change.applied_to(goal.at(page)) == goal.at(page)
-  } by {
-    change.is_idempotent(start.layout.at(page))
   }
 
   start.untouched_tables_are_needed(range, change)
@@ -255,12 +240,7 @@ proof fn Tree.second_pass_is_ready(self, start: Tree, scope: Scope, change: Chan
     if @memory.has_table(other) { goal.needs_table(other) }
   } by {
     if other.touches(range) {
-      if other.level < node.level {
-        nodes.nodes_nest(other, node)
-      } else {
-        nodes.nodes_nest(node, other)
-        goal.needs_tables_above(node, other)
-      }
+      if other.level >= node.level { goal.needs_tables_above(node, other) }
     }
   }
 }
@@ -287,7 +267,6 @@ proof fn Tree.scope_was_changed(self, start: Tree, scope: Scope, change: Change)
       @layout.needs_table(other) or (node.level <= other.level < 4 and other.holds(range.first))
     }
   } by {
-    prove @memory.is_valid() and other.level > 0
     if other.touches(range) {
       if other.level < node.level {
         nodes.nodes_nest(other, node)
@@ -321,7 +300,6 @@ proof fn Tree.path_was_joined(self, before: Tree, page: PageNumber, level: Level
     }
   } by {
     nodes.nodes_nest(node, other)
-    if @memory.has_table(node) { @layout.needs_tables_above(node, other) }
   }
 }
 
@@ -337,15 +315,9 @@ proof fn Tree.small_entry_was_set(self, before: Tree, page: PageNumber, value: E
   claim (value.fits(1) and @memory.is_uniform(parent)) or @has_only_tables_for(@layout)
 
   nodes.slot_leads_to_node(page, 0)
-  nodes.small_node_is_a_page(node)
-  prove before.memory.is_valid()
-  prove every other: Node {
-    if other.level == 0 { not before.memory.has_table(other) }
-  }
 
   @entry_was_replaced(before, node, value)
   before.untouched_tables_are_needed(node.pages(), :put(value))
-  prove @is_tidy_off_path(page, 1)
   @table_is_uniform_if_pages_are(parent)
   if @layout.needs_table(parent) { @path_was_joined(self, page, 1) }
 }

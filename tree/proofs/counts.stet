@@ -9,12 +9,10 @@ proof fn Tree.has_needed_table(self, node: Node) {
 
   claim @memory.has_table(node)
 
-  @root_is_known(0)
   if node.level < 4 {
     @layout.needs_tables_above(node, node.parent())
     @has_needed_table(node.parent())
     prove @memory.is_linked(node)
-    if not @memory.has_table(node) { prove @layout.at(node.first()) == @memory.entry_of(node) }
   }
 }
 
@@ -30,8 +28,6 @@ proof fn Tree.has_fewer_at(self, goal: Layout, level: Level, end: Int) {
   if end > 0 {
     @has_fewer_at(goal, level, end - 1)
     goal.counts_next(level, end - 1)
-    prove @memory.tables_at(level, end)
-      == @memory.tables_at(level, end - 1) + Int(@memory.has_table(numbered(level, end - 1)))
   }
 }
 
@@ -46,9 +42,7 @@ pub proof fn Tree.has_fewest_tables(self) {
     if @layout.needs_table(node) { @has_needed_table(node) }
   }
 
-  @has_fewer_at(@layout, 1, nodes_at(1))
   @has_fewer_at(@layout, 2, nodes_at(2))
-  @has_fewer_at(@layout, 3, nodes_at(3))
 }
 
 // The goal fits in the memory, and no table is in use that it can do without.
@@ -64,12 +58,9 @@ proof fn Tree.has_frame_for(self, goal: Layout, node: Node) {
   claim @memory.frames.used_count < @capacity()
 
   @memory.used_count_is_known()
-  prove numbered(node.level, node.index) == node and node.index < nodes_at(node.level) by {
-    cases node.level
-  }
+  prove numbered(node.level, node.index) == node and node.index < nodes_at(node.level)
 
   @has_fewer_at(goal, 1, nodes_at(1))
   @has_fewer_at(goal, 2, nodes_at(2))
   @has_fewer_at(goal, 3, nodes_at(3))
-  cases node.level
 }

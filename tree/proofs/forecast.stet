@@ -15,7 +15,6 @@ proof fn Tree.sound_entry_is_known(self, node: Node) {
   claim found.is_link() or (found.is_normal() and @layout.tables_in(node, node.level) == 0)
 
   prove @memory.is_valid() and @memory.is_linked(node)
-  if @layout.needs_table(node) { @has_needed_table(node) }
   if not @memory.has_table(node) { prove @layout.at(node.first()) == found }
   if node.level > 0 { @layout.counts_node(node) }
 }
@@ -111,12 +110,7 @@ proof fn Tree.row_is_foreseen(
     child = node.child(slot)
     nodes.small_node_is_a_page(child)
     @sound_entry_is_known(child)
-    prove @memory.is_valid() and not @memory.has_table(child)
-    prove slot_of(range.first, 0) == range.first - node.first()
-      and slot_of(range.last, 0) == range.last - node.first()
-    prove stored[slot] == @layout.at(child.first()) and stored[slot].is_normal()
     if range.has(child.first()) { change.result_is_known(stored[slot], 0) }
-    prove entries[slot] == goal.at(child.first()) and entries[slot].fits(0)
   }
 }
 
@@ -146,7 +140,6 @@ proof fn Tree.part_is_foreseeable(
   nodes.page_is_in_child(part.first, node)
   @sound_entry_is_known(child)
   nodes.last_page_is_masked(part.first, level)
-  if part.last == range.last { nodes.page_is_in_child(range.last, child) }
 }
 
 proof fn Tree.part_was_foreseen(
@@ -169,7 +162,6 @@ proof fn Tree.part_was_foreseen(
   claim @foresees(goal, node, part.last + 1, range.last, entries)
 
   nodes.page_is_in_child(part.first, node)
-  nodes.all_nest_in(child)
 }
 
 // A table's entries are all one that fits a level up, exactly when its node doesn't need it.
@@ -183,16 +175,10 @@ proof fn collapse_is_right(goal: Layout, node: Node, entries: [Entry]) {
   claim goal.one_entry_for(node) == if is_uniform { entries[0] } else { none }
 
   if is_uniform {
-    prove every slot in 0..slot_count { goal.is_all(node.child(slot), entries[0]) } by {
-      prove not goal.needs_table(node.child(slot))
-    }
-
     goal.joins_children(node, entries[0])
-    prove goal.at(node.first()) == entries[0]
   } else if not goal.needs_table(node) {
     prove every slot in 0..slot_count { entries[slot] == goal.at(node.first()) } by {
       if goal.needs_table(node.child(slot)) { goal.needs_tables_above(node.child(slot), node) }
-      prove goal.at(node.child(slot).first()) == goal.at(node.first())
     }
   }
 }
@@ -206,11 +192,8 @@ proof fn Tree.gain_decides_shortfall(self, scope: Scope, change: Change) {
   claim max(goal.table_count() - @capacity(), 0) == max(gain - @memory.frames.free_count(), 0)
   claim gain <= change.splits_up_to(scope.level, scope.range)
 
-  @change_is_ready(scope, change)
   @has_fewest_tables()
-  @root_is_known(0)
   @layout.counts_all()
-  goal.counts_all()
   @layout.gain_is_below(goal, scope.node(), scope.range, change, 3)
   @layout.split_count_is_right(goal, scope.node(), scope.range, change, scope.level)
   if not goal.needs_table(scope.node()) {

@@ -34,7 +34,6 @@ proof fn Layout.gain_is_bounded(self, goal: Layout, level: Level, from: Int, to:
     @gain_is_bounded(goal, level, from, to - 1)
     @counts_next(level, to - 1)
     goal.counts_next(level, to - 1)
-    prove is_in_run(numbered(level, to - 1), level, from, to)
   }
 }
 
@@ -48,11 +47,7 @@ proof fn Layout.run_needs_none(self, level: Level, from: Int, to: Int) {
 
   claim @needed_at(level, to) == @needed_at(level, from)
 
-  if from < to {
-    @run_needs_none(level, from, to - 1)
-    @counts_next(level, to - 1)
-    prove is_in_run(numbered(level, to - 1), level, from, to)
-  }
+  if from < to { @run_needs_none(level, from, to - 1) }
 }
 
 proof fn Layout.needs_none_in(self, node: Node, level: Level) {
@@ -63,7 +58,6 @@ proof fn Layout.needs_none_in(self, node: Node, level: Level) {
 
   if level > 0 {
     @needs_none_in(node, level - 1)
-    nodes.indexes_are_within(node, level)
     prove every inner: Node {
       if inner.is_within(node) { not @needs_table(inner) }
     } by {
@@ -81,9 +75,7 @@ pub proof fn Layout.counts_node(self, node: Node) {
   claim @tables_in(node, node.level) == @tables_in(node, node.level - 1) + Int(@needs_table(node))
   claim @needs_table(node) or @tables_in(node, node.level) == 0
 
-  nodes.indexes_are_within(node, node.level)
   @counts_next(node.level, node.index)
-  prove numbered(node.level, node.index) == node
   if not @needs_table(node) { @needs_none_in(node, node.level) }
 }
 
@@ -115,16 +107,12 @@ proof fn Layout.node_gain_is_known(
   if not node.touches(range) { @needs_same(goal, node) }
   if is_kept_whole and (change is :put(_) or not @needs_table(node)) {
     change.keeps_alignment(first, node.level)
-    prove goal.is_all(node, change.applied_to(first))
-    prove goal.at(node.first()) == change.applied_to(first)
   }
 
   if @is_split_by(outer, change) {
     if @needs_table(node) { @needs_tables_above(node, outer) }
-    prove @is_all(outer, @at(outer.first())) and first == @at(outer.first())
     if node.touches(range) {
       prove goal.at(max(node.first(), range.first)) == change.applied_to(first)
-      prove range.has(node.first()) or goal.at(node.first()) == first
       prove range.has(node.end() - 1) or goal.at(node.end() - 1) == first
     }
   }
@@ -152,14 +140,10 @@ proof fn Layout.level_gain_is_in_range(
   claim @gain_at(goal, level, start, end) == @gain_at(goal, level, from, to)
 
   nodes.indexes_are_within(outer, level)
-  nodes.index_gives_order(range.first, level)
-  nodes.index_gives_order(range.last, level)
   prove every node: Node {
     if is_in_run(node, level, start, from) or is_in_run(node, level, to, end) {
       goal.needs_table(node) == @needs_table(node)
     }
-  } by {
-    @node_gain_is_known(goal, outer, node, range, change)
   }
 
   @gain_is_bounded(goal, level, start, from)
@@ -181,21 +165,10 @@ proof fn Layout.level_gain_is_known(
   claim if @is_split_by(outer, change) { gain == change.splits_at(level, range) }
 
   spec (first, last) = (node_at(range.first, level), node_at(range.last, level))
-  nodes.indexes_are_within(outer, level)
-  nodes.index_gives_order(range.first, level)
-  nodes.index_gives_order(range.last, level)
-  nodes_nest(first, outer)
-  nodes_nest(last, outer)
-  prove first.index <= last.index and first.is_within(outer) and last.is_within(outer)
   @level_gain_is_in_range(goal, outer, range, change, level, first.index, last.index + 1)
   @end_gain_is_known(goal, outer, first, range, change)
   if first != last {
     @end_gain_is_known(goal, outer, last, range, change)
-    prove every node: Node {
-      if is_in_run(node, level, first.index + 1, last.index) {
-        node.is_within(outer) and node.is_covered_by(range)
-      }
-    }
 
     @covered_gain_is_known(goal, outer, range, change, level, first.index + 1, last.index)
   }
@@ -220,10 +193,7 @@ proof fn Layout.end_gain_is_known(
   claim gain <= most and if @is_split_by(outer, change) { gain == most }
 
   @node_gain_is_known(goal, outer, node, range, change)
-  nodes.indexes_are_within(node, node.level)
-  prove numbered(node.level, node.index) == node
   @counts_next(node.level, node.index)
-  goal.counts_next(node.level, node.index)
 }
 
 // The nodes between the range's ends.
@@ -250,7 +220,6 @@ proof fn Layout.covered_gain_is_known(
 
   if from < to {
     @covered_gain_is_known(goal, outer, range, change, level, from, to - 1)
-    prove is_in_run(numbered(level, to - 1), level, from, to)
     @end_gain_is_known(goal, outer, numbered(level, to - 1), range, change)
   }
 }
@@ -303,7 +272,6 @@ pub proof fn Layout.gain_is_in_range(
 
   if level > 0 {
     @gain_is_in_range(goal, outer, range, change, height, level - 1)
-    nodes.indexes_nest(range.first, level, first, outer)
     nodes.indexes_nest(range.last, level, last, outer)
     @level_gain_is_in_range(
       goal,
@@ -341,27 +309,15 @@ pub proof fn Layout.gain_is_below(
   } else {
     above = node_at(range.first, level)
     nodes_nest(node, above)
-    nodes.page_is_in_child(range.last, above)
-    nodes.indexes_nest(range.first, level, above, top)
-    nodes.indexes_are_within(above, level)
     @gain_is_below(goal, node, range, change, level - 1)
     @level_gain_is_in_range(goal, top, range, change, level, above.index, above.index + 1)
     @needs_tables_above(node, above)
-    if goal.needs_table(node) { goal.needs_tables_above(node, above) }
-    prove numbered(level, above.index) == above
     @counts_next(level, above.index)
     goal.counts_next(level, above.index)
   }
 }
 
-pub proof fn Layout.counts_all(self) {
-  claim @table_count() == 1 + @tables_in(top, 3)
-
-  prove top.first() == 0 and top.end() == page_count
-
-  unfold @tables_before(3, page_count) 4
-  unfold @tables_before(3, 0) 4
-}
+pub proof fn Layout.counts_all(self) { claim @table_count() == 1 + @tables_in(top, 3) }
 
 pub proof fn Layout.count_is_natural(self, node: Node, level: Level) {
   require level <= node.level
@@ -369,21 +325,5 @@ pub proof fn Layout.count_is_natural(self, node: Node, level: Level) {
 
   claim @tables_in(node, level) >= 0
 
-  if level > 0 {
-    @count_is_natural(node, level - 1)
-    nodes.indexes_are_within(node, level)
-    @count_grows(level, index_at(node.first(), level), index_at(node.end(), level))
-  }
-}
-
-proof fn Layout.count_grows(self, level: Level, from: Int, to: Int) {
-  require 0 <= from <= to
-  decreases to
-
-  claim @needed_at(level, from) <= @needed_at(level, to)
-
-  if from < to {
-    @count_grows(level, from, to - 1)
-    @counts_next(level, to - 1)
-  }
+  if level > 0 { @count_is_natural(node, level - 1) }
 }

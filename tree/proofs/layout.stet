@@ -6,10 +6,6 @@ pub proof fn Layout.is_decided_by_pages(self, other: Layout) {
   require every page in 0..page_count { @at(page) == other.at(page) }
 
   claim self == other
-
-  prove every page in 0..page_count { @leaves[page] == other.leaves[page] } by {
-    prove @at(page) == other.at(page)
-  }
 }
 
 pub proof fn Layout.needs_same(self, other: Layout, node: Node) {
@@ -25,9 +21,6 @@ pub proof fn Layout.needs_tables_above(self, inner: Node, outer: Node) {
   claim @needs_table(outer)
 
   nodes_nest(inner, outer)
-  if outer.level < 4 {
-    entry.fits_lower_levels(@at(outer.first()), inner.level, outer.level)
-  }
 }
 
 pub proof fn Layout.joins_children(self, node: Node, value: Entry) {
@@ -81,13 +74,6 @@ pub proof fn Layout.in_place_is_right(
     }
   } else {
     change.result_is_known(current, node.level)
-    prove goal.at(part.first) == whole
-    prove part.has(node.first()) or goal.at(node.first()) == current
     prove part.has(node.end() - 1) or goal.at(node.end() - 1) == current
-  }
-
-  if change.in_place(current, node.level, part) is not none {
-    prove goal.is_all(node, whole)
-    prove goal.at(node.first()) == whole
   }
 }

@@ -127,12 +127,6 @@ pub proof fn Memory.used_count_is_known(self) {
   prove every node: Node { @has_table(node) == @frame_of.has(node) }
   prove every level in 1..4 {
     @tables_at(level, nodes_at(level)) == count_at(@frame_of, level)
-  } by {
-    count_same(
-      range_list(0, nodes_at(level)),
-      i => @has_table(numbered(level, i)),
-      i => @frame_of.has(numbered(level, i)),
-    )
   }
 }
 
@@ -169,8 +163,6 @@ proof fn counts_differ_by_one(fewer: SpecMap<Node, Index>, more: SpecMap<Node, I
         i => more.has(numbered(level, i)),
         i => fewer.has(numbered(level, i)),
       )
-    } else {
-      count_same(indexes, i => more.has(numbered(level, i)), i => fewer.has(numbered(level, i)))
     }
   }
 }
@@ -223,8 +215,6 @@ pub proof fn Memory.home_is_in_use(self, node: Node) {
   }
 
   claim if node == top { @home(node) == root }
-
-  if @has_table(node) { @home_is_known(node) }
 }
 
 // Where a node's entry is, if its parent has a table.
@@ -247,9 +237,6 @@ proof fn Memory.position_is_known(self, node: Node) {
   }
 
   claim if @has_full_table(node.parent()) { @node_stored_at(position) == node }
-
-  @home_is_known(node.parent())
-  nodes.is_its_parents_child(node)
 }
 
 proof fn Memory.table_is_known(self, table: Position) {
@@ -261,17 +248,6 @@ proof fn Memory.table_is_known(self, table: Position) {
     @entry_of(@owner(table).child(slot))
       == @entries[if @is_short(table) { table } else { table + slot }]
   }
-
-  @home_is_known(@owner(table))
-}
-
-pub proof fn Memory.short_table_is_uniform(self, node: Node) {
-  require @is_valid(), node.level < 4, @home(node.parent()) is some(table) and @is_short(table)
-
-  claim @entry_of(node) == @entry_of(node.parent().child(0))
-
-  @position_is_known(node)
-  @position_is_known(node.parent().child(0))
 }
 
 proof fn Memory.row_is_known(self, table: Position, range: Pages) {
@@ -283,17 +259,6 @@ proof fn Memory.row_is_known(self, table: Position, range: Pages) {
     and slot_of(range.last, 0) == range.last - start
   claim every page in range.first..=range.last {
     @entries[table + page - start] == @entry_of(node_at(page, 0))
-  }
-
-  @table_is_known(table)
-  prove every page in range.first..=range.last {
-    slot_of(page, 0) == page - start
-      and 0 <= page - start < slot_count
-      and @owner(table).child(page - start) == node_at(page, 0)
-  } by {
-    nodes.small_node_is_a_page(node_at(page, 0))
-    nodes.slot_leads_to_node(page, 0)
-    nodes.nodes_nest(node_at(page, 1), @owner(table))
   }
 }
 
@@ -314,15 +279,8 @@ proof fn Memory.entries_were_written(self, before: Memory, node: Node) {
   }
 
   prove @is_valid()
-  prove every other: Node { @home(other) == before.home(other) }
-  before.position_is_known(node.child(0))
   prove every other: Node {
     other.parent() == node or @entry_of(other) == before.entry_of(other)
-  } by {
-    if other.level < 4 and before.has_table(other.parent()) {
-      @position_is_known(other)
-      before.position_is_known(other)
-    }
   }
 }
 
@@ -362,12 +320,10 @@ proof fn Memory.step_down(self, address: Virtual, level: Level) {
 
   nodes.slot_leads_to_node(page_at(address), level)
   nodes.address_has_its_pages_slots(address, level)
-  prove @is_linked(node)
   if level == 3 { prove node.parent() == top }
   if @has_table(node.parent()) { @position_is_known(node) }
   if level > 0 {
     nodes.slot_leads_to_node(page_at(address), level - 1)
-    nodes.address_has_its_pages_slots(address, level - 1)
     if @has_table(node) { @position_is_known(node_at(page_at(address), level - 1)) }
     slot_is_merged(found, slot_at(address, level - 1))
   }
@@ -396,8 +352,6 @@ proof fn Memory.frame_is_known(self, node: Node, slot: Slot) {
   claim node.level == 4 or @coverage[index].address_at(slot) == address_of(node.child(slot).first())
   claim @is_linked(node.child(slot))
 
-  prove @has_table(node)
-  @home_is_known(node)
   @position_is_known(node.child(slot))
   coverage_gives_addresses(node, slot)
 }
@@ -413,10 +367,6 @@ proof fn coverage_gives_addresses(node: Node, slot: Slot) {
 
   if node.level < 4 {
     spec (level, first) = (node.level - 1, node.first())
-    prove first % width(node.level) == 0
-        and node.child(slot).first() == first + slot * width(level) by {
-      cases node.level
-    }
 
     coverage_is_unpacked(first, level, slot)
   }

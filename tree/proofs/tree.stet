@@ -31,18 +31,7 @@ proof fn Tree.entry_is_known(self, table: Position, page: PageNumber, level: Lev
     found.is_normal() and found.fits(level) and @layout.is_all(node, found)
   }
 
-  nodes.slot_leads_to_node(page, level)
   prove @memory.is_linked(node)
-}
-
-pub proof fn Tree.root_is_known(self, page: PageNumber) {
-  require @is_valid()
-
-  claim @memory.is_tree()
-    and node_at(page, 4) == top
-    and top.first() == 0
-    and top.end() == page_count
-  claim @memory.home(top) == root and not @memory.is_short(root)
 }
 
 // The entry that `Memory.walk` or `Memory.small_entry` finds for a page is the layout's.
@@ -58,8 +47,6 @@ pub proof fn Tree.end_is_known(self, page: PageNumber, level: Level) {
       and found.fits(level)
       and @layout.is_all(node, found)
   }
-
-  prove @memory.is_linked(node)
 }
 
 pub proof fn Tree.has_one_end(self, page: PageNumber, lower: Level, upper: Level) {
@@ -81,9 +68,6 @@ pub proof fn Tree.page_is_normal(self, page: PageNumber, level: Level) {
 
   claim @layout.at(page).is_normal()
 
-  @root_is_known(page)
-  nodes.slot_leads_to_node(page, level)
-  @end_is_known(page, level)
   if @memory.has_table(node_at(page, level)) { @page_is_normal(page, level - 1) }
 }
 
@@ -93,9 +77,6 @@ proof fn Tree.row_is_known(self, table: Position, range: Pages) {
   claim @memory.is_valid()
   claim every page in range.first..=range.last {
     @memory.entry_of(node_at(page, 0)) == @layout.at(page) and @layout.at(page).is_normal()
-  } by {
-    nodes.page_is_in_child(page, @memory.owner(table))
-    @entry_is_known(table, page, 0)
   }
 }
 
@@ -112,12 +93,7 @@ proof fn has_tables_above(memory: Memory, inner: Node, outer: Node) {
 
   claim memory.has_table(outer)
 
-  nodes.nodes_nest(inner, outer)
-  if inner != outer {
-    prove memory.is_linked(inner)
-    nodes.nodes_nest(inner.parent(), outer)
-    has_tables_above(memory, inner.parent(), outer)
-  }
+  if inner != outer { has_tables_above(memory, inner.parent(), outer) }
 }
 
 proof fn has_none_below(memory: Memory, node: Node) {
@@ -141,11 +117,7 @@ proof fn Tree.subtree_is_linked(self, after: Memory, node: Node) {
     }
   }
 
-  prove every other: Node { other == node or after.is_linked(other) } by {
-    prove @memory.is_linked(other)
-  }
-
-  if not after.has_table(node) { has_none_below(after, node) }
+  prove every other: Node { other == node or after.is_linked(other) }
 }
 
 // The tables below a node have been freed as far as the page `done`, and nothing else has changed.
@@ -174,17 +146,8 @@ proof fn next_child_is_linked(memory: Memory, start: Memory, node: Node, slot: e
     if other.is_within(child) { not memory.has_table(other) }
   }
 
-  nodes.child_is_between_edges(node, slot)
   nodes.parents_nest_in(child)
   prove start.is_linked(child)
-  prove every other: Node {
-    if other != child and other.is_within(child) { memory.is_linked(other) }
-  } by {
-    prove start.is_linked(other)
-    prove other.parent().is_within(child)
-  }
-
-  if not memory.has_table(child) { has_none_below(memory, child) }
 }
 
 proof fn child_was_cleared(
@@ -229,9 +192,7 @@ proof fn Tree.ends_apart(self, end: Node, node: Node) {
   claim end.end() <= node.first() or node.end() <= end.first()
 
   if end.first() < node.end() and node.first() < end.end() {
-    if end.level <= node.level {
-      nodes.nodes_nest(end, node)
-    } else {
+    if end.level > node.level {
       nodes.nodes_nest(node.parent(), end)
       has_tables_above(@memory, node.parent(), end)
     }
@@ -255,10 +216,7 @@ proof fn Tree.entry_was_replaced(self, before: Tree, node: Node, value: Entry) {
   claim @is_valid()
 
   nodes.parents_nest_in(node)
-  prove every other: Node { @memory.is_linked(other) } by {
-    prove before.memory.is_linked(other)
-    cases other == node, other.is_within(node)
-  }
+  prove every other: Node { @memory.is_linked(other) }
 
   prove every other: Node {
     if @memory.ends_at(other) { @layout.is_all(other, @memory.entry_of(other)) }
@@ -291,23 +249,13 @@ proof fn Tree.table_was_filled(self, before: Tree, node: Node, fill: Entry) {
   prove every other: Node {
     if other != node and other.is_within(node) { not before.memory.has_table(other) }
   } by {
-    nodes.nodes_nest(other, node)
     if before.memory.has_table(other) { has_tables_above(before.memory, other, node) }
   }
 
-  prove every other: Node { @memory.is_linked(other) } by {
-    prove before.memory.is_linked(other)
-    cases other == node, other.parent() == node
-  }
+  prove every other: Node { @memory.is_linked(other) }
 
   prove every other: Node {
     if @memory.ends_at(other) { @layout.is_all(other, @memory.entry_of(other)) }
-  } by {
-    if not other.is_within(node) {
-      before.ends_apart(other, node)
-    } else {
-      prove other.parent() == node
-    }
   }
 }
 
@@ -323,16 +271,9 @@ proof fn Tree.uniform_table_is_known(self, node: Node) {
   claim every other: Node {
     if other != node and other.is_within(node) { not @memory.has_table(other) }
   } by {
-    nodes.nodes_nest(other, node)
     nodes.page_is_in_child(other.first(), node)
     spec child = node_at(other.first(), node.level - 1)
     prove @memory.is_linked(child)
-    if @memory.has_table(other) { has_tables_above(@memory, other, child) }
-  }
-
-  prove @memory.is_linked(node.child(0))
-  prove every slot in 0..slot_count { @layout.is_all(node.child(slot), value) } by {
-    prove @memory.is_linked(node.child(slot))
   }
 
   @layout.joins_children(node, value)
@@ -348,11 +289,6 @@ proof fn Tree.short_table_is_known(self, node: Node) {
     and not value.fits(1)
     and not value.is_empty()
   claim @layout.is_all(node, value)
-
-  prove @memory.is_valid() and node.level == 1
-  prove every slot in 0..slot_count { @memory.entry_of(node.child(slot)) == value } by {
-    @memory.short_table_is_uniform(node.child(slot))
-  }
 
   prove @memory.is_linked(node.child(0)) and not @memory.has_table(node.child(0))
   @uniform_table_is_known(node)
@@ -371,7 +307,6 @@ proof fn Tree.table_is_uniform_if_pages_are(self, node: Node) {
     prove every slot in 0..slot_count {
       @memory.entry_of(node.child(slot)) == @layout.at(node.first())
     } by {
-      prove @memory.ends_at(node.child(slot))
       prove @layout.at(node.child(slot).first()) == @layout.at(node.first())
     }
   }
@@ -393,7 +328,6 @@ proof fn Tree.row_was_changed(self, before: Tree, table: Position, range: Pages,
   spec owner = before.memory.owner(table)
   before.row_is_known(table, range)
   prove every node: Node { @memory.is_linked(node) } by {
-    prove before.memory.is_linked(node)
     if node.level == 0 and node.touches(range) {
       nodes.small_node_is_a_page(node)
       nodes.nodes_nest(node.parent(), owner)
@@ -405,12 +339,6 @@ proof fn Tree.row_was_changed(self, before: Tree, table: Position, range: Pages,
     if @memory.ends_at(node) { @layout.is_all(node, @memory.entry_of(node)) }
   } by {
     prove before.memory.ends_at(node) and before.layout.is_all(node, before.memory.entry_of(node))
-    if node.level == 0 {
-      nodes.small_node_is_a_page(node)
-    } else {
-      if node.is_within(owner) { nodes.nodes_nest(node, owner) }
-      prove before.memory.is_linked(owner)
-      before.ends_apart(node, owner)
-    }
+    if node.level > 0 { before.ends_apart(node, owner) }
   }
 }
