@@ -70,29 +70,53 @@ that's mapped all at once is stored as one entry (tree/memory.stet). `read_word`
 as it's read, so `translate` is much the faster way to find where an address goes.
 
 ## What's proved
-- A change that's refused, for any reason, leaves the page table and its memory exactly as they were.
-- `translate` succeeds exactly when `lookup` finds a page whose permissions allow the access, and it
-  keeps the address's offset in that page, modulo 2^52. That the page is the right one, and that the
-  sum never wraps, are only tested.
-- Changes, `translate` and `lookup` always end. The compiler also checks that they never allocate.
-- For single entries: a page's physical address and permissions read back as they were packed, new
-  permissions leave its address alone, and an entry that passes the test for a large page describes
-  aligned, contiguous memory.
+These hold for every page table and all arguments. The claims are in pagetable.stet, and terms.stet
+defines their words.
+
+- **A change does what was asked.** A new table maps nothing. After `map` or `remap`, each byte of
+  the range leads to its physical address with the permissions given. After `unmap` none leads
+  anywhere, and after `protect` each leads where it did, with the new permissions.
+- **A change never alters an address outside its range,** whatever it splits, joins or frees.
+- **`translate` follows those changes.** It returns the exact physical address, or the first fault
+  that applies. It agrees with `lookup`, and keeps an address's exact offset in that page.
+- **Large pages are used only where they're allowed, and wherever they are.** The page that `lookup`
+  returns is aligned, contiguous and uniformly protected, and no larger one around the address is.
+  It's none exactly when the address isn't mapped.
+- **The tables are as few as they can be.** `used_tables` counts the root, and one table for each
+  aligned 2 MiB, 1 GiB or 512 GiB that has something mapped and can't be one page.
+- **A change is refused exactly when it should be, for a true reason.** `:already_mapped` and
+  `:not_mapped` give the first such address. `:out_of_tables` means that the finished tree wouldn't
+  fit, and `short_by` is exact.
+- **A refused change leaves the page table and its memory exactly as they were,** and one that's
+  accepted is finished. Changes, `translate` and `lookup` always end, and never panic. That leaves
+  out running out of stack, though a change only recurses once for each level.
+- **A processor finds what `lookup` does.** A walk by `root` and `read_word` that reads each word as
+  x86-64 would reaches the same page, with the same size and permissions, and each link on the way
+  allows everything (proofs/processor.stet). The root stays at `base`.
+
+The proofs compare the tree with a layout that has one entry for each small page (tree/layout.stet),
+and go down to the places of full and short tables in the memory (tree/memory.stet). The compiler
+also checks that changes, `translate` and `lookup` never allocate.
 
 ## What's only tested
-The walks that change the tree aren't proved, and nor is the memory. So these are tested:
-- A change does what was asked inside its range, and alters no address outside it.
-- Large pages are used exactly where memory is aligned, contiguous and uniformly protected, and the
-  tree has the fewest tables that it can.
-- A change is refused only when it should be, and a refusal or a fault gives the right reason.
-- `read_word` gives the x86-64 form of each entry.
+- What `read_word` gives outside the tables in use: a freed table's old entries, zeros in a frame
+  that was never used, and none outside the memory or at an address that isn't a multiple of 8.
+- Which frame each table takes.
+- The reason that `PageTable.new` gives for a refusal. When it refuses is proved.
+- That `PageTable.new`, `root` and `read_word` don't panic. Their claims are about calls that return.
+  Indexes and sums that the compiler couldn't prove safe are checked at run time, and only a bug in
+  this package could make one fail.
+
+If a change has several things wrong with it, no claim says which of them it's refused for. The
+x86-64 format is written out by hand in the claims and again in the tests, and neither has been
+compared with a real processor.
 
 The main test makes random changes to both the table and a plain list of ranges, often with the
-memory nearly full. After each, it reads the whole tree back as a processor would, and compares the
-two. It also compares every word of the memory with a plain version of the tree, as does a test of a
-kernel's work. test/large.stet runs the whole address space, and four million small pages.
+memory nearly full. They range from one page to whole entries of the root, and the tables' memory
+may be anywhere. After each, it reads the whole tree back as a processor would, and compares the
+two, and tries every kind of access on both sides of the range's ends. It also compares every word
+of the memory with a plain version of the tree, as does a test of a kernel's work. test/large.stet
+runs the whole address space, and four million small pages.
 
-Indexes and sums that the compiler couldn't prove safe are checked at run time, and so is the
-forecast that a change will fit. Only a bug in this package could make one of those panic.
 `PageTable.new` ends the program if the host can't reserve the memory that you ask for. A host that
 overcommits may only run out later, as the tables are used.

@@ -6,6 +6,8 @@
 //
 // Each change takes a whole range, and either happens completely or is refused and changes nothing.
 // The table chooses the sizes of pages itself, and always uses the largest that fit.
+//
+// terms.stet defines the words that the claims here use, and proofs/ has their lemmas.
 
 pub module
 

@@ -136,6 +136,30 @@ pub spec fn PageTable.tables_needed_after(self, request: Request) -> Int {
   @layout_after(request).table_count()
 }
 
+spec fn PageTable.layout_after(self, request: Request) -> Layout {
+  if request.pages() is some(range) {
+    @tree.layout.changed(range, request.change())
+  } else {
+    @tree.layout
+  }
+}
+
+// The pages of a valid request, unless it has none.
+spec fn Request.pages(self) -> Pages? {
+  first = page_at(@virtual)
+  if @size < 4096 or first + @size / 4096 > page_count { return none }
+  Pages { first, last: first + @size / 4096 - 1 }
+}
+
+spec fn Request.change(self) -> Change {
+  match @action {
+    :map(physical, permissions) | :remap(physical, permissions) =>
+      :put(entry.leaf(@virtual, physical, permissions))
+    :unmap => :put(entry.empty)
+    :protect(permissions) => :protect(permissions)
+  }
+}
+
 // The request was a fair one, and was carried out in the same memory.
 pub spec fn PageTable.has_done(self, request: Request, before: PageTable) -> Bool {
   before.accepts(request)
@@ -165,4 +189,9 @@ pub spec fn PageTable.may_refuse(self, request: Request, refusal: Refusal) -> Bo
       and short_by > 0
       and short_by == @tables_needed_after(request) - @max_tables()
   }
+}
+
+// The physical address of a node's table, if it has one.
+spec fn PageTable.table_of(self, node: Node) -> Physical? {
+  @tree.memory.frame_address_of(try @tree.memory.home(node))
 }

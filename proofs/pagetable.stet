@@ -2,35 +2,11 @@
 
 part of pagetable
 
-// The pages of a valid request, unless it has none.
-spec fn Request.pages(self) -> Pages? {
-  first = page_at(@virtual)
-  if @size < 4096 or first + @size / 4096 > page_count { return none }
-  Pages { first, last: first + @size / 4096 - 1 }
-}
-
-spec fn Request.change(self) -> Change {
-  match @action {
-    :map(physical, permissions) | :remap(physical, permissions) =>
-      :put(entry.leaf(@virtual, physical, permissions))
-    :unmap => :put(entry.empty)
-    :protect(permissions) => :protect(permissions)
-  }
-}
-
 spec fn Request.precondition(self) -> Precondition {
   match @action {
     :map(_, _) => :unmapped
     :remap(_, _) | :unmap => :anything
     :protect(_) => :mapped
-  }
-}
-
-spec fn PageTable.layout_after(self, request: Request) -> Layout {
-  if request.pages() is some(range) {
-    @tree.layout.changed(range, request.change())
-  } else {
-    @tree.layout
   }
 }
 

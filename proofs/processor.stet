@@ -42,11 +42,6 @@ fn PageTable.walk_as_processor(self, virtual: Virtual) -> Mapping? {
   none
 }
 
-// The physical address of a node's table, if it has one.
-spec fn PageTable.table_of(self, node: Node) -> Physical? {
-  @tree.memory.frame_address_of(try @tree.memory.home(node))
-}
-
 proof fn PageTable.word_is_known(self, virtual: Virtual, level: Level) {
   spec node = node_at(page_at(virtual), level)
 
