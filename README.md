@@ -90,6 +90,8 @@ defines their words.
 - **A refused change leaves the page table and its memory exactly as they were,** and one that's
   accepted is finished. Changes, `translate` and `lookup` always end, and never panic. That leaves
   out running out of stack, though a change only recurses once for each level.
+- **`PageTable.new` is refused exactly when it should be, for a true reason.** Neither it nor `root`
+  panics, as long as the host has the memory.
 - **A processor finds what `lookup` does.** A walk by `root` and `read_word` that reads each word as
   x86-64 would reaches the same page, with the same size and permissions, and each link on the way
   allows everything (proofs/processor.stet). The root stays at `base`.
@@ -102,10 +104,9 @@ also checks that changes, `translate` and `lookup` never allocate.
 - What `read_word` gives outside the tables in use: a freed table's old entries, zeros in a frame
   that was never used, and none outside the memory or at an address that isn't a multiple of 8.
 - Which frame each table takes.
-- The reason that `PageTable.new` gives for a refusal. When it refuses is proved.
-- That `PageTable.new`, `root` and `read_word` don't panic. Their claims are about calls that return.
-  Indexes and sums that the compiler couldn't prove safe are checked at run time, and only a bug in
-  this package could make one fail.
+- That `read_word` doesn't panic. Its claims are about calls that return. Indexes and sums that the
+  compiler couldn't prove safe are checked at run time, and only a bug in this package could make one
+  fail.
 
 If a change has several things wrong with it, no claim says which of them it's refused for. The
 x86-64 format is written out by hand in the claims and again in the tests, and neither has been

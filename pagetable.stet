@@ -95,6 +95,18 @@ pub fn PageTable.new(max_tables: Size, base: Physical = 0) -> PageTable fails Re
     every at: Virtual { result.target_of(at) is none }
   }
 
+  // The reason that's given for a refusal is true.
+  claim if fails refusal {
+    match refusal {
+      :misaligned => u64(base) % 4096 != 0
+      :outside_physical_space => u64(base) >= 1 << 52 or u64(base) + max_tables * 4096 > 1 << 52
+      :out_of_tables(short_by) => max_tables == 0 and short_by == 1
+      :outside_virtual_space | :already_mapped(_) | :not_mapped(_) => false
+    }
+  }
+
+  claim never panics
+
   first = first_frame(base, max_tables)
   if max_tables == 0 { fail :out_of_tables(1) }
   PageTable { tree: Tree.new(first, max_tables) }
@@ -359,6 +371,7 @@ pub fn PageTable.free_tables(self) -> Int {
 // The physical address of the root table, which a kernel would load into CR3.
 pub fn PageTable.root(self) -> Physical {
   claim u64(result) == @base() and @table_of(nodes.top) == result
+  claim never panics
 
   @tree.memory.address_of(memory.root)
 }
