@@ -380,6 +380,9 @@ pub fn PageTable.root(self) -> Physical {
 // none unless the address is a multiple of 8 inside that memory. A free table may hold stale
 // entries.
 pub fn PageTable.read_word(self, at: Physical) -> u64? {
+  claim (result is not none)
+    == (u64(at) % 8 == 0 and @base() <= u64(at) < @base() + @max_tables() * 4096)
+
   // proofs/processor.stet shows from this that a processor finds the page that `lookup` does.
   claim every node: Node {
     if u64(at) % 8 == 0 and @table_of(node) == Physical(u64(at) / 4096 * 4096) {

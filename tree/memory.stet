@@ -549,6 +549,7 @@ pub fn Memory.copy_of(self, table: Position) -> [Entry; slot_count] {
 // Reads an entry by its frame, as the processor would. It's none for a frame outside this memory.
 pub inline fn Memory.read(self, frame: Int, slot: Slot) -> u64? {
   proved require @is_tree()
+  claim (result is not none) == (@base <= frame < @base + @frames.lent.size)
   claim every node: Node {
     if @home(node) is some(table) and u64(@frame_address_of(table)) == frame * 4096 {
       result == @word_of(node.child(slot))
