@@ -95,7 +95,8 @@ defines their words.
 - **A processor finds what `lookup` does.** A walk by `root` and `read_word` that reads each word as
   x86-64 would reaches the same page, with the same size and permissions, and each link on the way
   allows everything (proofs/processor.stet). The root stays at `base`, and `read_word` is none
-  exactly when the address is outside the tables' memory or isn't a multiple of 8.
+  exactly when the address is outside the tables' memory or isn't a multiple of 8. It never panics,
+  even in a freed table.
 
 The proofs compare the tree with a layout that has one entry for each small page (tree/layout.stet),
 and go down to the places of full and short tables in the memory (tree/memory.stet). The compiler
@@ -104,9 +105,6 @@ also checks that changes, `translate` and `lookup` never allocate.
 ## What's only tested
 - What `read_word` gives in a free frame: a freed table's old entries, or zeros if it was never used.
 - Which frame each table takes.
-- That `read_word` doesn't panic. Its claims are about calls that return. Indexes and sums that the
-  compiler couldn't prove safe are checked at run time, and only a bug in this package could make one
-  fail.
 
 If a change has several things wrong with it, no claim says which of them it's refused for. The
 x86-64 format is written out by hand in the claims and again in the tests, and neither has been

@@ -390,6 +390,8 @@ pub fn PageTable.read_word(self, at: Physical) -> u64? {
     }
   }
 
+  claim never panics
+
   if u64(at) % 8 != 0 { return none }
   @tree.memory.read(Int(u64(at) >> page_bits), Int(u64(at) % page_bytes / 8))
 }

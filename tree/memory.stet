@@ -238,6 +238,7 @@ pub fn Memory.allocate(edit self, level: Level, page: PageNumber, fill: Entry) -
   spec node = node_at(page, level + 1)
 
   proved require @is_valid() and not @has_table(node) and @frames.free_count() > 0
+  proved require not fill.is_link()
   claim @has_filled(old self, node, fill) and @home(node) == result and not @is_short(result)
   claim @frames.used_count == old @frames.used_count + 1
 
@@ -249,6 +250,7 @@ pub fn Memory.allocate_short(edit self, page: PageNumber, leaf: Entry) -> Positi
   spec node = node_at(page, 1)
 
   proved require @is_valid() and not @has_table(node) and @frames.free_count() > 0
+  proved require not leaf.is_link()
   claim @has_filled(old self, node, leaf) and @home(node) == result and @is_short(result)
   claim @frames.used_count == old @frames.used_count + 1
 
@@ -272,7 +274,7 @@ inline fn Memory.take_frame(edit self, node: ProofOnly<Node>) -> Index {
 pub fn Memory.shorten(edit self, table: Position, page: PageNumber, leaf: Entry) -> Position {
   spec node = node_at(page, 1)
 
-  proved require @is_valid() and @home(node) == table
+  proved require @is_valid() and @home(node) == table and not leaf.is_link()
   claim @has_filled(old self, node, leaf) and @home(node) == result and @is_short(result)
   claim @frames.used_count == old @frames.used_count
 
@@ -301,6 +303,7 @@ fn Memory.write_full(
   spec node = node_at(page, level + 1)
 
   proved require @is_valid_apart_from(node) and @frame_of.get(node) == index and index > 0
+  proved require @can_store(fill)
   claim @has_filled(old self, node, fill) and @home(node) == result and not @is_short(result)
   claim @frames.used_count == old @frames.used_count
 
@@ -320,6 +323,7 @@ fn Memory.write_short(edit self, index: Index, page: PageNumber, leaf: Entry) ->
   spec node = node_at(page, 1)
 
   proved require @is_valid_apart_from(node) and @frame_of.get(node) == index and index > 0
+  proved require not leaf.is_link()
   claim @has_filled(old self, node, leaf) and @home(node) == result and @is_short(result)
   claim @frames.used_count == old @frames.used_count
 
@@ -461,7 +465,7 @@ pub inline fn Memory.at(self, position: Position) -> Entry {
 pub inline fn Memory.set_at(edit self, position: Position, value: Entry) {
   spec node = (old self).node_stored_at(position)
 
-  proved require @is_valid() and @is_in_full_table(position)
+  proved require @is_valid() and @is_in_full_table(position) and @can_store(value)
   claim @differs_in_entry(old self, node) and @entry_of(node) == value
   claim @is_in_full_table(position) and @node_stored_at(position) == node
 
@@ -498,7 +502,7 @@ pub fn Memory.get(self, table: Position, slot: Slot) -> Entry {
 pub fn Memory.set(edit self, table: Position, slot: Slot, value: Entry) {
   spec node = (old self).owner(table).child(slot)
 
-  proved require @is_valid() and @is_in_use(table) and not @is_short(table)
+  proved require @is_valid() and @is_in_use(table) and not @is_short(table) and @can_store(value)
   claim @differs_in_entry(old self, node) and @entry_of(node) == value
 
   proof @position_is_known(node)
@@ -517,6 +521,10 @@ pub fn Memory.row(self, table: Position, range: Pages) -> [Entry] {
 
 pub fn Memory.change_row(edit self, table: Position, range: Pages, change: Change) {
   proved require @is_valid() and @holds_range(table, 0, range)
+  proved require every page in range.first..=range.last {
+    not change.applied_to(@entry_of(node_at(page, 0))).is_link()
+  }
+
   claim @has_same_tables(old self)
   claim every node: Node {
     before = (old self).entry_of(node)

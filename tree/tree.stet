@@ -447,6 +447,7 @@ inline fn Tree.change_row(edit self, table: Position, range: Pages, change: Chan
   claim @is_valid() and @memory.has_same_tables(old @memory)
   claim @layout == (old @layout).changed(range, change)
 
+  proof @row_is_known(table, range)
   @memory.change_row(table, range, change)
   @layout = proof_only(@layout.changed(range, change))
   proof @row_was_changed(old self, table, range, change)

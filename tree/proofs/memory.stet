@@ -34,6 +34,8 @@ spec fn Memory.has_sound_storage(self) -> Bool {
     and @tables[0] == root
     and @blocks.lent[0]
     and @block_owners[0] == 0
+    and @has_readable_entries()
+    and (every owner in @block_owners { owner < @tables.size })
     and @blocks.used_count == 1 + @tables.count(table => 0 < table < @short_start)
     and every index, table in @tables {
       if table >= @short_start {
@@ -44,6 +46,20 @@ spec fn Memory.has_sound_storage(self) -> Bool {
         true
       }
     }
+}
+
+// Every link leads to one of the memory's frames, even in a table that has been freed.
+spec fn Memory.has_readable_entries(self) -> Bool {
+  every at in 0..@entries.size { @can_store(@entries[at]) }
+}
+
+// If it's a link, it leads into the blocks, or to the short place of one of the frames.
+pub spec fn Memory.can_store(self, value: Entry) -> Bool {
+  not value.is_link() or is_place(u64(value), @short_start)
+}
+
+spec fn is_place(table: Int, short_start: Int) -> Bool {
+  table < short_start or (table - short_start) / 64 * 32 + table % 32 < short_start / slot_count
 }
 
 // Each node with a table has a frame to itself, and no other frame counts as used.
@@ -265,7 +281,7 @@ proof fn Memory.row_is_known(self, table: Position, range: Pages) {
 // Writing inside one full table leaves all the others alone.
 proof fn Memory.entries_were_written(self, before: Memory, node: Node) {
   require before.is_valid(), before.has_full_table(node), @entries.size == before.entries.size
-  require identical(self, Memory { ..before, entries: @entries })
+  require identical(self, Memory { ..before, entries: @entries }), @has_readable_entries()
 
   spec table = before.home(node) else 0
 
