@@ -105,6 +105,7 @@ also checks that changes, `translate` and `lookup` never allocate.
 ## What's only tested
 - What `read_word` gives in a free frame: a freed table's old entries, or zeros if it was never used.
 - Which frame each table takes.
+- The messages that faults and refusals print.
 
 If a change has several things wrong with it, no claim says which of them it's refused for. The
 x86-64 format is written out by hand in the claims and again in the tests, and neither has been

@@ -129,6 +129,36 @@ test "a fault gives its first reason" {
   expect table.translate(0x3000, :write, :kernel) == 0x3000
 }
 
+test "each fault has its own message" {
+  expect Fault.all.map(fault => "{fault}") == [
+    "the address is between the two halves of the address space",
+    "the address isn't mapped",
+    "the page is only for the kernel",
+    "the page isn't writable",
+    "the page isn't executable",
+  ]
+}
+
+test "each refusal has its own message, with its address or its count" {
+  refusals: List<Refusal> = [
+    :misaligned,
+    :outside_virtual_space,
+    :outside_physical_space,
+    :already_mapped(upper_half),
+    :not_mapped(0),
+    :out_of_tables(512),
+  ]
+
+  expect refusals.map(refusal => "{refusal}") == [
+    "addresses and sizes have to be multiples of 4 KiB",
+    "the range isn't within one half of the 48-bit address space",
+    "the range doesn't fit in 52 bits of physical address",
+    "0xffff800000000000 is already mapped",
+    "0x0 isn't mapped",
+    "the change needs max_tables to be 512 larger",
+  ]
+}
+
 test "the tables can be read from the simulated memory" {
   var table = PageTable.new(2, 0x10_0000)
   table.map(Virtual(gib), Physical(2 * gib), gib, writable)
