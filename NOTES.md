@@ -3,6 +3,10 @@
 ## Open questions
 SPEC.md is a brief, so these were decided here.
 
+- **Should the tables' memory grow as it's needed?** It doesn't. `new` reserves all of it, so that no
+  change allocates. The price is that many roomy page tables, or a copy of one, can take gigabytes
+  while nearly empty, and that `new` ends the program if the host refuses. Growing would mend that,
+  but a change could then run out of the host's memory partway through.
 - **Which machine?** The entries read as those of x86-64 with four levels: 48-bit virtual addresses in
   two halves, 52-bit physical addresses, and pages of 4 KiB, 2 MiB and 1 GiB.
 - **Does the host have to store the very words that a processor reads?** No. The tree has four levels

@@ -29,7 +29,7 @@ demo/main.stet goes further. Build and run it with `stet build demo/main.stet -o
 ## Calls
 | Call | What it does |
 |-|-|
-| `PageTable.new(max_tables, base = 0)` | Makes an empty table. Its memory is `max_tables` × 4 KiB at the physical address `base`, and is all reserved at once. The host only has to supply the part that gets used. |
+| `PageTable.new(max_tables, base = 0)` | Makes an empty table. Its memory is `max_tables` × 4 KiB at the physical address `base`, and is all reserved at once (see Memory, below). |
 | `map(virtual, physical, size, permissions)` | Maps a range, or fails with `:already_mapped(address)`. |
 | `remap(virtual, physical, size, permissions)` | Maps a range in place of whatever it held. |
 | `unmap(virtual, size)` | Unmaps whatever is in a range. |
@@ -47,6 +47,16 @@ Any change can fail with `:out_of_tables(short_by)`, even `unmap`, since cutting
 takes tables. That happens only if the finished tree wouldn't fit. **A call that fails changes nothing.**
 
 There's no TLB, and there are no accessed, dirty, global or caching bits.
+
+## Memory
+**Budget 4 KiB for each of `max_tables`, however little is mapped.** A program's first few page tables
+usually cost only what they use, but that's up to the host's allocator, and later ones cost more. With
+`max_tables` at 4,096 and one page mapped, one page table took under 1 MB, a thousand took 5.8 GB, and
+making and dropping them in turn took over 1 ms each. A copy of a page table always takes the whole
+amount. So if each process has its own, keep `max_tables` near what it needs.
+
+`PageTable.new` ends the program if the host can't reserve the memory that you ask for. A host that
+overcommits may only run out later, as the tables are used.
 
 ## Speed
 These are the best times on one core of a 2.7 GHz Xeon. bench/kernel.stet does the work of 300
@@ -117,6 +127,3 @@ may be anywhere. After each, it reads the whole tree back as a processor would, 
 two, and tries every kind of access on both sides of the range's ends. It also compares every word
 of the memory with a plain version of the tree, as does a test of a kernel's work. test/large.stet
 runs the whole address space, and four million small pages.
-
-`PageTable.new` ends the program if the host can't reserve the memory that you ask for. A host that
-overcommits may only run out later, as the tables are used.

@@ -4,7 +4,7 @@
 // position of its first entry there, and is kept in one of two ways:
 //
 // - A full table is a block of 512 entries. Blocks are lent to the frames that need them, lowest
-//   first, so the host only has to supply the start of the list.
+//   first, so only the start of the list is written.
 // - A short table is one entry that stands for 512 equal ones. That's a table of small pages that
 //   was mapped all at once, until part of it changes. Each frame has a place for one after the
 //   blocks. A gigabyte of them is 4 KiB, and stays in the cache.
@@ -43,7 +43,8 @@ fn Coverage.address_at(self, slot: Slot) -> Virtual {
   Virtual((u64(self) & ~u64(3)) | (u64(slot) * page_size(@level())))
 }
 
-// Its lists all start as zeros, which cost the host nothing until they're written.
+// Its lists all start as zeros, which cost nothing until they're written if the allocator gives
+// them fresh small pages. It may clear used memory instead, or give them huge pages.
 pub type Memory {
   pub readonly base: Frame,
   pub readonly frames: Pool,
