@@ -32,8 +32,10 @@ SPEC.md is a brief, so these were decided here.
 ## Other rules
 - A change of size 0 does nothing, but its addresses still have to be valid.
 - The kernel may use a user's pages, and may not write to read-only ones. That's x86-64 with CR0.WP
-  set, and without SMEP or SMAP.
-- Any physical memory may be mapped, more than once too, and so may the memory that holds the tables.
+  set, and without SMEP or SMAP. So the kernel may also run a user's executable page.
+- A processor that reads the tables needs EFER.NXE set, and has to support pages of 1 GiB.
+- Any physical memory may be mapped, more than once too, and so may the memory that holds the tables,
+  even as writable by a user.
 - Pages from separate calls are joined like any others, so `lookup` may return a page that's larger
   than the range that was mapped.
 - A freed table isn't cleared until it's used again, so `read_word` can show its old entries.

@@ -110,7 +110,10 @@ defines their words.
 
 The proofs compare the tree with a layout that has one entry for each small page (tree/layout.stet),
 and go down to the places of full and short tables in the memory (tree/memory.stet). The compiler
-also checks that changes, `translate` and `lookup` never allocate.
+also checks that changes, `translate` and `lookup` never allocate, in this package's native build.
+
+A program that says `must not panic` is still refused when it calls this package. To rely on the
+proofs, put `claim never panics except ["deep recursion"]` on your own function instead.
 
 ## What's only tested
 - What `read_word` gives in a free frame: a freed table's old entries, or zeros if it was never used.
