@@ -345,7 +345,6 @@ pub fn PageTable.lookup(self, virtual: Virtual) -> Mapping? {
   claim terminates
 
   if not is_canonical(virtual) { return none }
-  proof @tree.end_is_known(page_at(virtual), 0)
   (leaf, level) = @tree.memory.walk(virtual)
   if leaf.is_empty() { return none }
 

@@ -488,7 +488,6 @@ pub inline fn Memory.matches_neighbors(self, position: Position) -> Bool {
 
   proof @position_is_known(node)
   table = position & ~(slot_count - 1)
-  prove @home(node.parent()) == table
   @get(table, (position + 1) % slot_count) == @entries[position]
     and @get(table, (position + slot_count - 1) % slot_count) == @entries[position]
 }

@@ -233,6 +233,4 @@ pub proof fn indexes_nest(page: PageNumber, level: Level, inner: Node, outer: No
     < index_at(inner.end(), level)
     <= index_at(outer.end(), level)
     <= nodes_at(level)
-
-  nodes_nest(inner, outer)
 }

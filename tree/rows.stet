@@ -58,6 +58,7 @@ simd fn all_equal(table: [Entry], expected: Entry) -> Bool {
   for start in 0..slot_count by stride {
     var differences: u64 = 0
     for i in 0..stride {
+      // The merged bits stay 0 for as long as every entry has matched.
       invariant (differences == 0) == every slot in start..start + i { table[slot] == expected }
 
       differences |= u64(table[start + i]) ^ u64(expected)

@@ -12,7 +12,6 @@ proof fn Tree.has_needed_table(self, node: Node) {
   if node.level < 4 {
     @layout.needs_tables_above(node, node.parent())
     @has_needed_table(node.parent())
-    prove @memory.is_linked(node)
   }
 }
 
@@ -25,10 +24,7 @@ proof fn Tree.has_fewer_at(self, goal: Layout, level: Level, end: Int) {
     @memory.has_table(numbered(level, index)) == goal.needs_table(numbered(level, index))
   }
 
-  if end > 0 {
-    @has_fewer_at(goal, level, end - 1)
-    goal.counts_next(level, end - 1)
-  }
+  if end > 0 { @has_fewer_at(goal, level, end - 1) }
 }
 
 // A sound tree has the fewest tables that it can.

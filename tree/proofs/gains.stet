@@ -303,8 +303,6 @@ pub proof fn Layout.gain_is_below(
   claim if goal.needs_table(node) { @gain_in(goal, top, level) == gain }
 
   if level == node.level - 1 {
-    nodes.page_is_in_child(range.first, node)
-    nodes.page_is_in_child(range.last, node)
     @gain_is_in_range(goal, top, range, change, node.level, level)
   } else {
     above = node_at(range.first, level)

@@ -63,16 +63,9 @@ pub proof fn Layout.in_place_is_right(
     current.is_link() or goal.needs_table(node)
   }
 
-  spec whole = change.applied_to(current)
   nodes.filled_node_is_the_range(node, part)
   prove change.suits(@at(part.first))
-  if current.is_link() {
-    prove if change is :protect(_) {
-      whole.is_link()
-    } else {
-      whole.is_normal() and not whole.is_link()
-    }
-  } else {
+  if not current.is_link() {
     change.result_is_known(current, node.level)
     prove part.has(node.end() - 1) or goal.at(node.end() - 1) == current
   }

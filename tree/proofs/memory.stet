@@ -295,9 +295,6 @@ proof fn Memory.entries_were_written(self, before: Memory, node: Node) {
   }
 
   prove @is_valid()
-  prove every other: Node {
-    other.parent() == node or @entry_of(other) == before.entry_of(other)
-  }
 }
 
 // One step of a walk to an address: where its entry at this level is, and where that leads.
@@ -334,9 +331,7 @@ proof fn Memory.step_down(self, address: Virtual, level: Level) {
     }
   }
 
-  nodes.slot_leads_to_node(page_at(address), level)
   nodes.address_has_its_pages_slots(address, level)
-  if level == 3 { prove node.parent() == top }
   if @has_table(node.parent()) { @position_is_known(node) }
   if level > 0 {
     nodes.slot_leads_to_node(page_at(address), level - 1)

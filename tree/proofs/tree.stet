@@ -272,8 +272,6 @@ proof fn Tree.uniform_table_is_known(self, node: Node) {
     if other != node and other.is_within(node) { not @memory.has_table(other) }
   } by {
     nodes.page_is_in_child(other.first(), node)
-    spec child = node_at(other.first(), node.level - 1)
-    prove @memory.is_linked(child)
   }
 
   @layout.joins_children(node, value)
@@ -338,7 +336,6 @@ proof fn Tree.row_was_changed(self, before: Tree, table: Position, range: Pages,
   prove every node: Node {
     if @memory.ends_at(node) { @layout.is_all(node, @memory.entry_of(node)) }
   } by {
-    prove before.memory.ends_at(node) and before.layout.is_all(node, before.memory.entry_of(node))
     if node.level > 0 { before.ends_apart(node, owner) }
   }
 }
