@@ -1,36 +1,43 @@
 # Notes
 
 ## Open questions
-SPEC.md is a brief, so these were decided here.
-
-- **Should the tables' memory grow as it's needed?** It doesn't. `new` reserves all of it, so that no
-  change allocates. The price is that many roomy page tables, or a copy of one, can take gigabytes
-  while nearly empty, and that `new` ends the program if the host refuses. Growing would mend that,
-  but a change could then run out of the host's memory partway through.
-- **Which machine?** The entries read as those of x86-64 with four levels: 48-bit virtual addresses in
-  two halves, 52-bit physical addresses, and pages of 4 KiB, 2 MiB and 1 GiB.
-- **Does the host have to store the very words that a processor reads?** No. The tree has four levels
-  of packed entries, and each table takes a frame of the simulated memory, but that memory is only
-  seen through `read_word`, which gives the x86-64 form. That makes `translate` faster, and
-  `read_word` slower.
-- **What if a new mapping overlaps an old one?** `map` refuses it, since that's usually a bug.
-  `remap` is the call that replaces what was there.
-- **What if a range has holes?** `unmap` passes over them, as munmap does. `protect` refuses the
-  whole range, and changes none of it.
-- **Can a page be mapped but unreadable?** No, since x86-64 has no such entry. Unmap a guard page.
+None. The owner settled the earlier ones as they were built, and they're among the rules below.
 
 ## Rules that must always hold
-1. An address leads where I last mapped it, with the permissions that I last gave it. Any other
-   access faults, and says why.
+Mapping, remapping, unmapping, protecting, limiting and copying are all changes.
+
+1. An address leads where I last mapped or copied it to lead, with the permissions that I last gave
+   or left it. Any other access faults, and says why.
 2. Changing a range never alters the translation or the permissions of an address outside it.
 3. A large entry is used only where the memory is aligned, contiguous and uniformly protected.
 4. A change that's refused, for lack of table space or anything else, leaves everything as it was.
 5. The tables are as few as they can be. A stretch that could be one large entry is one, and a
    table that empties is freed.
-6. I'm only told that table space has run out if the result of my change really wouldn't fit.
+6. I'm only told that table space has run out if the result of my change really wouldn't fit, and
+   then by the exact number.
+7. A listing shows every mapped byte of its range exactly once, as translating finds it, and nothing
+   else. No two of its regions could be one.
+8. Limiting or copying never gives an address a permission that it, or its original, didn't have.
+9. A copy leads exactly where its original does, and leaves the source as it was.
 
 ## Other rules
-- A change of size 0 does nothing, but its addresses still have to be valid.
+- `new` reserves all of the tables' memory, and it never grows. No change or listing takes memory
+  from the host.
+- The time of a listing, a limit or a copy goes by the tables involved, and not by the size of holes
+  or large pages.
+- The entries read as those of x86-64 with four levels: 48-bit virtual addresses in two halves,
+  52-bit physical addresses, and pages of 4 KiB, 2 MiB and 1 GiB. The host needn't store those very
+  words, since the memory is only seen through `read_word`.
+- `map` refuses a range that overlaps an old mapping, and `remap` replaces what was there. A copy
+  refuses one too, even where its source has a hole.
+- `unmap` and a limit pass over holes, and a copy keeps them. `protect` refuses the whole range.
+- A mapped page can always be read, so even a limit of no permissions leaves it mapped. Unmap a
+  guard page.
+- A call of size 0 lists or does nothing, but its addresses still have to be valid. For a copy,
+  that's both starts.
+- A call with several things wrong may be refused for any of them.
+- Physical memory doesn't wrap around, so a region ends at its last byte even if the next page leads
+  to address 0.
 - The kernel may use a user's pages, and may not write to read-only ones. That's x86-64 with CR0.WP
   set, and without SMEP or SMAP. So the kernel may also run a user's executable page.
 - A processor that reads the tables needs EFER.NXE set, and has to support pages of 1 GiB.
