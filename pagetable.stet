@@ -206,6 +206,21 @@ pub inline fn PageTable.protect(edit self, virtual: Virtual, size: u64, permissi
   }
 }
 
+// Leaves each mapped address in the range only those of its permissions that `limit` has too. Holes
+// are passed over.
+pub fn PageTable.limit(edit self, virtual: Virtual, size: u64, limit: Permissions) fails Refusal {
+  spec request = Request { virtual, size, action: :limit(limit) }
+  claim if succeeds { @has_done(request, old self) }
+  claim @is_same_outside(request, old self)
+  claim if fails refusal { (old self).may_refuse(request, refusal) }
+  claim if fails { identical(self, old self) }
+  claim never panics except ["deep recursion"]
+  claim never allocates
+  claim terminates
+
+  @change_range(virtual, none, size, :limit(limit), :anything, proof_only(request))
+}
+
 // Most changes are to one small page whose table is already there. For such a range, this returns
 // the position of its entry. All others, and every refusal, are left to `change_range`.
 inline fn PageTable.single_page(self, virtual: Virtual, size: u64) -> Position? {

@@ -6,6 +6,18 @@ part of pagetable
 // Where one byte's address leads, and what it allows.
 pub spec data Target { physical: Int, permissions: Permissions }
 
+// It leads to the same place, and allows only what both it and the limit do.
+pub spec fn Target.limited_to(self, limit: Permissions) -> Target {
+  Target {
+    physical: @physical,
+    permissions: Permissions {
+      writable: @permissions.writable and limit.writable,
+      executable: @permissions.executable and limit.executable,
+      user: @permissions.user and limit.user,
+    },
+  }
+}
+
 // What the page table means. Each change claims what it does to this, and `translate` and `lookup`
 // claim to agree with it.
 pub spec fn PageTable.target_of(self, virtual: Virtual) -> Target? {
@@ -76,6 +88,7 @@ pub spec type Action =
   | remap(Physical, Permissions)
   | unmap
   | protect(Permissions)
+  | limit(Permissions)
 
 pub spec fn Request.holds(self, at: Virtual) -> Bool {
   u64(@virtual) <= u64(at) < u64(@virtual) + @size
@@ -90,13 +103,14 @@ pub spec fn Request.target_after(self, at: Virtual, before: Target?) -> Target? 
     }
     :unmap => none
     :protect(permissions) => Target { physical: (try before).physical, permissions }
+    :limit(limit) => (try before).limited_to(limit)
   }
 }
 
 pub spec fn Request.physical(self) -> Physical? {
   match @action {
     :map(physical, _) | :remap(physical, _) => physical
-    :unmap | :protect(_) => none
+    :unmap | :protect(_) | :limit(_) => none
   }
 }
 
@@ -117,7 +131,7 @@ pub spec fn PageTable.objects_to(self, request: Request, at: Virtual) -> Bool {
   request.holds(at) and match request.action {
     :map(_, _) => @target_of(at) is not none
     :protect(_) => @target_of(at) is none
-    :remap(_, _) | :unmap => false
+    :remap(_, _) | :unmap | :limit(_) => false
   }
 }
 
@@ -157,6 +171,7 @@ spec fn Request.change(self) -> Change {
       :put(entry.leaf(@virtual, physical, permissions))
     :unmap => :put(entry.empty)
     :protect(permissions) => :protect(permissions)
+    :limit(limit) => :limit(limit)
   }
 }
 

@@ -5,9 +5,13 @@ part of pagetable
 spec fn Request.precondition(self) -> Precondition {
   match @action {
     :map(_, _) => :unmapped
-    :remap(_, _) | :unmap => :anything
+    :remap(_, _) | :unmap | :limit(_) => :anything
     :protect(_) => :mapped
   }
+}
+
+spec fn target_by(leaf: Entry, at: Virtual) -> Target {
+  Target { physical: u64(leaf.physical_of(at)), permissions: leaf.permissions() }
 }
 
 // What a search of a request's pages says of its addresses.
@@ -57,6 +61,8 @@ proof fn Request.leaf_is_known(self, at: Virtual, before: Entry) {
     :protect(permissions) => leaf.is_empty() == before.is_empty()
       and leaf.permissions() == permissions
       and leaf.physical_of(at) == before.physical_of(at)
+    :limit(limit) => leaf.is_empty() == before.is_empty()
+      and (leaf.is_empty() or target_by(leaf, at) == target_by(before, at).limited_to(limit))
   }
 
   if @action is :map(physical, permissions) | :remap(physical, permissions) {

@@ -9,6 +9,16 @@ pub const huge = 512 * 512
 // The pages from `start` up to `end` lead to the frames that are `offset` further on.
 pub data Stretch { start: Int, end: Int, offset: Int, permissions: Permissions }
 
+pub fn Stretch.limited_to(self, limit: Permissions) -> Stretch {
+  permissions = Permissions {
+    writable: @permissions.writable and limit.writable,
+    executable: @permissions.executable and limit.executable,
+    user: @permissions.user and limit.user,
+  }
+
+  Stretch { ..self, permissions }
+}
+
 // Neighbors that could be one stretch always are, so two models with the same meaning are equal.
 pub data Model { stretches: List<Stretch> = [] }
 

@@ -5,7 +5,11 @@
 import pagetable { PageTable, Permissions, Physical }
 
 // A mapping sends each page to the frame that's `offset` further on.
-pub type Edit = map(offset: Int, permissions: Permissions) | unmap | protect(Permissions)
+pub type Edit =
+  | map(offset: Int, permissions: Permissions)
+  | unmap
+  | protect(Permissions)
+  | limit(Permissions)
 
 // The table that was freed last is the next to be used.
 pub type PlainTable { base: u64, tables: List<[u64; 512]>, free: List<Int> }
@@ -95,7 +99,9 @@ fn is_link(word: u64, span: Int) -> Bool { span > 1 and word != 0 and word & lar
 fn changed_word(word: u64, span: Int, page: Int, change: Edit) -> u64? {
   match change {
     :unmap => 0
-    :protect(_) if is_link(word, span) => none
+    :protect(_) | :limit(_) if is_link(word, span) => none
+    :limit(_) if word == 0 => 0
+    :limit(limit) => (word & (flags(limit) | ~u64(6))) | (flags(limit) & (1 << 63))
     :protect(permissions) => (word & (address_bits | large_bit)) | flags(permissions)
     :map(offset, _) if span == root_span or offset % span != 0 => none
     :map(offset, permissions) =>

@@ -8,7 +8,7 @@ import ./model { Model, Stretch, huge, large }
 import ./plain { PlainTable }
 import ./processor { read_tree }
 
-type Kind = map | remap | unmap | protect
+type Kind = map | remap | unmap | protect | limit
 
 // `range` has the call's arguments. Each kind ignores those that it doesn't take.
 data Step { kind: Kind, range: Stretch }
@@ -70,6 +70,7 @@ fn Step.on_model(self, model: Model, max_tables: Int) -> Model fails Refusal {
     :map | :remap => [@range]
     :unmap => []
     :protect => before.map(it => Stretch { ..it, permissions })
+    :limit => before.map(it => it.limited_to(permissions))
   })
 
   if after.tables_needed() > max_tables { fail :out_of_tables(after.tables_needed() - max_tables) }
@@ -85,6 +86,7 @@ fn Step.on_table(self, edit table: PageTable) fails Refusal {
     :remap => table.remap(virtual(start), physical, size, permissions)
     :unmap => table.unmap(virtual(start), size)
     :protect => table.protect(virtual(start), size, permissions)
+    :limit => table.limit(virtual(start), size, permissions)
   }
 }
 
@@ -94,6 +96,7 @@ fn Step.on_plain(self, edit plain: PlainTable) {
     :map | :remap => :map(offset, permissions)
     :unmap => :unmap
     :protect => :protect(permissions)
+    :limit => :limit(permissions)
   })
 }
 

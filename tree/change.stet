@@ -6,14 +6,15 @@ import ./nodes { node_at }
 import ./pages { Pages, page_count }
 
 // Mapping puts one leaf all through a range, and unmapping puts the empty entry there. Only a range
-// that's all mapped may be protected.
-pub type Change = put(Entry) | protect(Permissions)
+// that's all mapped may be protected, but any may be limited.
+pub type Change = put(Entry) | protect(Permissions) | limit(Permissions)
 
 // Returns what a leaf or an empty entry becomes.
 pub fn Change.applied_to(self, current: Entry) -> Entry {
   match self {
     :put(replacement) => replacement
     :protect(permissions) => current.with_permissions(permissions)
+    :limit(limit) => current.limited_to(limit)
   }
 }
 
@@ -22,7 +23,7 @@ pub proof fn Change.result_is_known(self, current: Entry, level: Level) {
 
   spec after = @applied_to(current)
   claim after.is_normal() and after.fits(0)
-  claim if self is :protect(_) { after.fits(level) == current.fits(level) }
+  claim if self is not :put(_) { after.fits(level) == current.fits(level) }
 }
 
 pub proof fn Change.keeps_alignment(self, current: Entry, level: Level) {
@@ -44,6 +45,7 @@ pub spec fn Change.suits(self, current: Entry) -> Bool {
   match self {
     :put(replacement) => replacement.is_normal()
     :protect(_) => not current.is_empty()
+    :limit(_) => true
   }
 }
 
@@ -63,6 +65,7 @@ pub simd fn Change.apply_to_row(self, edit row: [Entry]) {
   match self {
     :put(replacement) => row.fill(replacement)
     :protect(permissions) => for edit leaf in row { leaf = leaf.with_permissions(permissions) }
+    :limit(limit) => for edit each in row { each = each.limited_to(limit) }
   }
 }
 
@@ -77,7 +80,7 @@ pub fn Change.split_count(self, level: Level, range: Pages) -> Int {
 
     is_aligned = match self {
       :put(replacement) => replacement.fits(lower)
-      :protect(_) => true
+      :protect(_) | :limit(_) => true
     }
 
     count += if is_aligned { range.partial_count(lower) } else { range.touched_count(lower) }

@@ -112,6 +112,12 @@ pub fn Entry.with_permissions(self, permissions: Permissions) -> Entry {
   Entry((u64(self) & ~permission_mask) | permission_bits(permissions))
 }
 
+// Takes away a leaf's permissions that the limit lacks. The empty entry stays empty, and a link
+// stays a link.
+pub fn Entry.limited_to(self, limit: Permissions) -> Entry {
+  if @is_empty() { self } else { Entry(u64(self) | permission_bits(limit)) }
+}
+
 // Whether this one entry can cover all that an entry at this level does. An empty one always can,
 // and a leaf can if its page would be aligned. There are no pages of 512 GiB.
 pub fn Entry.fits(self, level: Level) -> Bool {

@@ -1,0 +1,89 @@
+// Lists, limits and copies ranges, as a kernel does to fork a process.
+
+import pagetable { PageTable, Permissions, Physical, Virtual, gib, kib, mib }
+
+const page = 4 * kib
+const half: u64 = 1 << 47
+const upper_half = Virtual(0xffff_8000_0000_0000)
+
+const u = Permissions { user: true }
+const wu = Permissions { writable: true, user: true }
+const xu = Permissions { executable: true, user: true }
+const wxu = Permissions { writable: true, executable: true, user: true }
+
+fn process() -> PageTable {
+  var table = PageTable.new(64)
+  table.map(0x40_0000, 0x10_0000, 8 * kib, xu)
+  table.map(0x40_2000, 0x10_2000, page, wu)
+  table.map(0x4000_0000, 0x1_0000_0000, gib + page, wu)
+  table.map(0x7fff_ffff_f000, 0x20_0000, page, wu)
+  table
+}
+
+fn with_gigabyte(max_tables: Size) -> PageTable {
+  var table = PageTable.new(max_tables)
+  table.map(0x4000_0000, 0x1_0000_0000, gib, wu)
+  table
+}
+
+fn is_one_gigabyte(table: PageTable, virtual: Virtual, permissions: Permissions) -> Bool {
+  table.used_tables() == 2
+    and table.lookup(virtual)
+      == pagetable.Mapping { virtual, physical: 0x1_0000_0000, size: gib, permissions }
+}
+
+test "a limit write-protects a process, and passes over its holes" {
+  var table = process()
+  table.limit(0, half, xu)
+  expect table.used_tables() == 9
+  expect table.translate(0x4000_0000, :write, :user) fails :not_writable
+  expect table.translate(0x40_0010, :execute, :user) == 0x10_0010
+  expect table.translate(0x40_2000, :execute, :user) fails :not_executable
+  expect table.translate(0x40_3000, :read, :kernel) fails :not_present
+}
+
+test "a limit keeps just the permissions that both have" (had: Permissions, limit: Permissions) {
+  var table = PageTable.new(4)
+  table.map(upper_half, Physical(gib), each(page, 2 * mib, gib), had)
+  table.limit(upper_half, gib, limit)
+  expect table.lookup(upper_half)?.permissions == Permissions {
+    writable: had.writable and limit.writable,
+    executable: had.executable and limit.executable,
+    user: had.user and limit.user,
+  }
+}
+
+test "a limit rejoins pages that become alike" {
+  var table = with_gigabyte(4)
+  table.protect(0x4000_1000, page, u)
+  table.limit(0, half, u)
+  expect is_one_gigabyte(table, 0x4000_0000, u)
+}
+
+test "a limit only splits a page that it alters" {
+  var table = with_gigabyte(2)
+  table.limit(0x4000_0000, page, wxu)
+  expect is_one_gigabyte(table, 0x4000_0000, wu)
+  expect table.limit(0x4000_0000, page, u) fails :out_of_tables(2)
+  expect is_one_gigabyte(table, 0x4000_0000, wu)
+}
+
+test "a limit can use a table that it only frees further on" {
+  var table = PageTable.new(4)
+  table.map(0, 0x1_0000_0000, 4 * mib, wu)
+  table.protect(0x20_1000, page, u)
+  expect table.free_tables() == 0
+
+  table.limit(0x1f_f000, 0x20_1000, u)
+  expect table.lookup(0x20_0000)?.size == 2 * mib
+}
+
+test "a limit checks its range, and an empty one does nothing" {
+  var table = with_gigabyte(2)
+  expect table.limit(0x800, each(0, page), u) fails :misaligned
+  expect table.limit(0, page + 1, u) fails :misaligned
+  expect table.limit(0, half + page, u) fails :outside_virtual_space
+  expect table.limit(Virtual(half), 0, u) fails :outside_virtual_space
+  table.limit(0x4000_0000, 0, u)
+  expect is_one_gigabyte(table, 0x4000_0000, wu)
+}
