@@ -22,7 +22,7 @@ import ./tree/nodes { Node, node_at, page_at }
 import ./tree/pages {
   PageNumber, Pages, address_of, is_canonical, page_count, page_of, pages_per_half,
 }
-import ./tree/tree { Tree }
+import ./tree/tree { Tree, no_limit }
 import ./tree/x86
 
 pub type Virtual = address.Virtual
@@ -77,6 +77,9 @@ Fault is Shown {
 
 // One page of 4 KiB, 2 MiB or 1 GiB, with the addresses at which it starts.
 pub data Mapping { virtual: Virtual, physical: Physical, size: u64, permissions: Permissions }
+
+// A stretch that's mapped, physically contiguous and alike in permissions, whatever its pages are.
+pub data Region { virtual: Virtual, physical: Physical, size: u64, permissions: Permissions }
 
 pub type PageTable { tree: Tree }
   // Its tables say just what's mapped, and it has none that it could do without.
@@ -365,6 +368,42 @@ pub fn PageTable.lookup(self, virtual: Virtual) -> Mapping? {
 
   proof @page_is_known(virtual, leaf, level)
   mapping_of(leaf, level, virtual)
+}
+
+// Lists what's mapped in a range, in ascending order. Each region is as long as it can be within
+// the range, and is only looked for when it's asked for, so a loop over them can stop early.
+pub fn PageTable.regions(self, virtual: Virtual, size: u64) -> Regions fails Refusal {
+  range = pages_from(virtual, size) else return Regions { table: self, start: 0, end: 0 }
+  Regions { table: self, start: range.first, end: range.last + 1 }
+}
+
+// A listing. It borrows its page table, and still has the pages `start..end` to look at.
+pub type Regions { table: read PageTable, start: Size, end: Size } where start <= end <= page_count
+
+pub Regions is Iterator {
+  fn next(edit self) -> Region? {
+    while @start < @end {
+      virtual = address_of(@start)
+      run = @table.tree.first_run(Pages { first: @start, last: @end - 1 }, no_limit)
+      if run.value.is_empty() {
+        @start = run.last + 1
+        continue
+      }
+
+      // Pages that lead to the last frame and then to the first can have the same entry.
+      physical = run.value.physical_of(virtual)
+      count = min(run.last + 1 - @start, frame_count - Int(u64(physical) >> page_bits))
+      @start += count
+      return Region {
+        virtual,
+        physical,
+        size: u64(count) << page_bits,
+        permissions: run.value.permissions(),
+      }
+    }
+
+    none
+  }
 }
 
 // The number of tables in use, counting the root.

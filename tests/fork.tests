@@ -1,6 +1,6 @@
 // Lists, limits and copies ranges, as a kernel does to fork a process.
 
-import pagetable { PageTable, Permissions, Physical, Virtual, gib, kib, mib }
+import pagetable { PageTable, Permissions, Physical, Region, Virtual, gib, kib, mib }
 
 const page = 4 * kib
 const half: u64 = 1 << 47
@@ -20,6 +20,20 @@ fn process() -> PageTable {
   table
 }
 
+fn region(virtual: Virtual, physical: Physical, size: u64, permissions: Permissions) -> Region {
+  Region { virtual, physical, size, permissions }
+}
+
+// The process's regions, with these permissions for all but its code.
+fn process_regions(others: Permissions) -> List<Region> {
+  [
+    region(0x40_0000, 0x10_0000, 8 * kib, xu),
+    region(0x40_2000, 0x10_2000, page, others),
+    region(0x4000_0000, 0x1_0000_0000, gib + page, others),
+    region(0x7fff_ffff_f000, 0x20_0000, page, others),
+  ]
+}
+
 fn with_gigabyte(max_tables: Size) -> PageTable {
   var table = PageTable.new(max_tables)
   table.map(0x4000_0000, 0x1_0000_0000, gib, wu)
@@ -35,7 +49,7 @@ fn is_one_gigabyte(table: PageTable, virtual: Virtual, permissions: Permissions)
 test "a limit write-protects a process, and passes over its holes" {
   var table = process()
   table.limit(0, half, xu)
-  expect table.used_tables() == 9
+  expect table.used_tables() == 9 and table.regions(0, half).list() == process_regions(u)
   expect table.translate(0x4000_0000, :write, :user) fails :not_writable
   expect table.translate(0x40_0010, :execute, :user) == 0x10_0010
   expect table.translate(0x40_2000, :execute, :user) fails :not_executable
@@ -76,6 +90,8 @@ test "a limit can use a table that it only frees further on" {
 
   table.limit(0x1f_f000, 0x20_1000, u)
   expect table.lookup(0x20_0000)?.size == 2 * mib
+  expect table.regions(0, half).list()
+    == [region(0, 0x1_0000_0000, 0x1f_f000, wu), region(0x1f_f000, 0x1_001f_f000, 0x20_1000, u)]
 }
 
 test "a limit checks its range, and an empty one does nothing" {
@@ -86,4 +102,46 @@ test "a limit checks its range, and an empty one does nothing" {
   expect table.limit(Virtual(half), 0, u) fails :outside_virtual_space
   table.limit(0x4000_0000, 0, u)
   expect is_one_gigabyte(table, 0x4000_0000, wu)
+}
+
+test "a listing gives the longest regions, cut at the ends of its range" {
+  table = process()
+  expect table.regions(0, half).list() == process_regions(wu)
+  expect table.regions(0x7fff_f000, 12 * kib).list()
+    == [region(0x7fff_f000, 0x1_3fff_f000, 8 * kib, wu)]
+  expect table.regions(0x4000_1000, page).list() == [region(0x4000_1000, 0x1_0000_1000, page, wu)]
+  expect table.regions(0x50_0000, mib).count() == 0
+}
+
+test "a listing gives one region at a time, so it can be stopped early" {
+  table = process()
+  var regions = table.regions(0, half)
+  expect regions.next() == process_regions(wu)[0]
+  expect regions.next() == process_regions(wu)[1]
+}
+
+test "a listing checks its range, and an empty one lists nothing" {
+  table = process()
+  expect table.regions(0x800, each(0, page)) fails :misaligned
+  expect table.regions(0, page + 1) fails :misaligned
+  expect table.regions(0, half + page) fails :outside_virtual_space
+  expect table.regions(Virtual(half), 0) fails :outside_virtual_space
+  expect table.regions(0x40_0000, 0).count() == 0
+}
+
+test "a listing reaches the last byte of the address space" {
+  var table = PageTable.new(257)
+  table.map(upper_half, 0, half, u)
+  expect table.regions(upper_half, half).list() == [region(upper_half, 0, half, u)]
+  expect table.regions(0, half).count() == 0
+}
+
+test "a region ends where physical memory does" {
+  size = each(page, mib, 2 * mib, gib)
+  last = Physical((1 << 52) - size)
+  var table = PageTable.new(4)
+  table.map(0, last, size, u)
+  table.map(Virtual(size), 0, size, u)
+  expect table.regions(0, half).list()
+    == [region(0, last, size, u), region(Virtual(size), 0, size, u)]
 }

@@ -144,6 +144,17 @@ fn check_lookup(table: PageTable, model: Model, page: Int) {
   }
 }
 
+// Compares a listing with the model, whose stretches are as long as they can be.
+fn check_listing(table: PageTable, model: Model, start: Int, end: Int) {
+  expect table.regions(virtual(start), u64(end - start) * 4096).list()
+    == model.within(start, end).map(it => pagetable.Region {
+      virtual: virtual(it.start),
+      physical: Physical(u64(it.start + it.offset) * 4096),
+      size: u64(it.end - it.start) * 4096,
+      permissions: it.permissions,
+    })
+}
+
 // Tries both sides of each end of a range, and a page anywhere in it.
 fn check_around(table: PageTable, model: Model, range: Stretch, edit rng: Rng) {
   Stretch { start, end, .. } = range
@@ -175,6 +186,13 @@ fn check_steps(seed: u32, steps: [Step], max_tables: Size) {
     expect reading.model == model
     expect reading.tables.size == model.tables_needed()
     expect table.used_tables() == reading.tables.size
+
+    for start in [0, (1 << 52) - (1 << 35)] {
+      check_listing(table, model, start, start + (1 << 35))
+    }
+
+    any_range = pick(edit rng, steps).range
+    check_listing(table, model, any_range.start, any_range.end)
 
     check_around(table, model, step.range, edit rng)
     if rng.choice(model.stretches) is some(other) { check_around(table, model, other, edit rng) }

@@ -5,15 +5,15 @@
 //
 // Each walk is proved against the tree's layout (layout.stet). proofs/tree.stet has the lemmas.
 
-part proofs/apply, proofs/counts, proofs/forecast, proofs/tree
+part proofs/apply, proofs/counts, proofs/forecast, proofs/tree, runs
 
-import ./address { Frame, Virtual }
+import ./address { Frame, Permissions, Virtual }
 import ./change { Change }
 import ./entry { Entry, Level, Position, root_level, slot_count }
 import ./layout { Layout }
 import ./memory { Memory, root }
 import ./nodes { Node, node_at, nodes_at, numbered, page_at, top }
-import ./pages { PageNumber, Pages, page_count, slot_of }
+import ./pages { PageNumber, Pages, address_of, page_count, slot_of }
 import ./rows
 
 pub type Tree { pub readonly memory: Memory, pub readonly layout: ProofOnly<Layout> }

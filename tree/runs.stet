@@ -1,0 +1,47 @@
+// Reads a range as runs of pages that have the same entry, whatever sizes of page they're kept in.
+
+part of tree
+
+// The pages from the start of a range to `last` all have this entry, a leaf or the empty one.
+pub data Run { value: Entry, last: PageNumber }
+
+// As a limit, this leaves every entry as it is.
+pub const no_limit = Permissions { writable: true, executable: true, user: true }
+
+// Returns the longest run at the start of a range, as it would be under a limit.
+pub fn Tree.first_run(self, range: Pages, limit: Permissions) -> Run {
+  (found, _) = @memory.walk(address_of(range.first))
+  value = found.limited_to(limit)
+  end = @find_other(root, root_level, range, value, limit) else (range.last + 1)
+  Run { value, last: end - 1 }
+}
+
+// Returns the first page of the range whose entry wouldn't be `value` under a limit.
+fn Tree.find_other(
+  self,
+  table: Position,
+  level: Level,
+  range: Pages,
+  value: Entry,
+  limit: Permissions,
+) -> PageNumber? {
+  decreases level
+
+  if level == 0 {
+    row = @memory.row(table, range)
+    return range.first + try row.find_where(each => each.limited_to(limit) != value)
+  }
+
+  for part in range.parts(level) {
+    found = @memory.get(table, slot_of(part.first, level))
+    if @memory.links_to_full(found) {
+      if @find_other(found.table(), level - 1, part, value, limit) is some(page) { return page }
+    } else {
+      // A short table's one entry stands for all of its pages.
+      shared = if found.is_link() { @memory.get(found.table(), 0) } else { found }
+      if shared.limited_to(limit) != value { return part.first }
+    }
+  }
+
+  none
+}
