@@ -22,6 +22,7 @@ import ./tree/nodes { Node, node_at, page_at }
 import ./tree/pages {
   PageNumber, Pages, address_of, is_canonical, page_count, page_of, pages_per_half,
 }
+import ./tree/transfer { Transfer }
 import ./tree/tree { Tree, no_limit }
 import ./tree/x86
 
@@ -222,6 +223,27 @@ pub fn PageTable.limit(edit self, virtual: Virtual, size: u64, limit: Permission
   claim terminates
 
   @change_range(virtual, none, size, :limit(limit), :anything, proof_only(request))
+}
+
+// Makes `size` bytes at `to` map what `source` maps at `from`, with the same holes. Each address
+// gets only those of its original's permissions that `limit` has too. None of the range here may be
+// mapped already, even where the source has a hole.
+pub fn PageTable.copy_from(
+  edit self,
+  source: PageTable,
+  from: Virtual,
+  to: Virtual,
+  size: u64,
+  limit: Permissions,
+) fails Refusal {
+  (some(originals), some(range)) = (pages_from(from, size), pages_from(to, size)) else return
+  found = @tree.find_mapped(@tree.scope_of(range))
+  if found is some(page) { fail :already_mapped(address_of(page)) }
+
+  transfer = Transfer { range, origin: originals.first, limit }
+  shortfall = @tree.copy_shortfall(source.tree, transfer)
+  if shortfall > 0 { fail :out_of_tables(shortfall) }
+  @tree.copy_from(source.tree, transfer)
 }
 
 // Most changes are to one small page whose table is already there. For such a range, this returns

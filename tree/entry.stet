@@ -118,6 +118,12 @@ pub fn Entry.limited_to(self, limit: Permissions) -> Entry {
   if @is_empty() { self } else { Entry(u64(self) | permission_bits(limit)) }
 }
 
+// Returns the leaf that sends `to` where this one sends `from`. The empty entry stays empty.
+pub fn Entry.moved(self, from: Virtual, to: Virtual) -> Entry {
+  offset = (u64(self) +% u64(from) -% u64(to)) & offset_mask
+  if @is_empty() { self } else { Entry((u64(self) & ~offset_mask) | offset) }
+}
+
 // Whether this one entry can cover all that an entry at this level does. An empty one always can,
 // and a leaf can if its page would be aligned. There are no pages of 512 GiB.
 pub fn Entry.fits(self, level: Level) -> Bool {

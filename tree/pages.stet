@@ -54,6 +54,11 @@ pub spec fn Pages.has(self, page: Int) -> Bool { @first <= page <= @last }
 // For a range that lies within one entry at this level, whether it's all of that entry.
 pub fn Pages.fills(self, level: Level) -> Bool { @size() == span(level) }
 
+// All the pages of the entry at this level that covers a page.
+pub fn block_at(page: PageNumber, level: Level) -> Pages {
+  Pages { first: page & ~(span(level) - 1), last: page | (span(level) - 1) }
+}
+
 // Cuts the range into one part for each entry that it touches at this level.
 pub fn Pages.parts(self, level: Level) -> Parts { Parts { start: @first, last: @last, level } }
 

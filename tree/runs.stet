@@ -8,10 +8,17 @@ pub data Run { value: Entry, last: PageNumber }
 // As a limit, this leaves every entry as it is.
 pub const no_limit = Permissions { writable: true, executable: true, user: true }
 
+// Returns the leaf or the empty entry that covers a page.
+inline fn Tree.entry_at(self, page: PageNumber) -> Entry { @memory.walk(address_of(page)).0 }
+
+// Whether every page of a range has this entry.
+fn Tree.is_all(self, range: Pages, value: Entry) -> Bool {
+  @find_other(root, root_level, range, value, no_limit) is none
+}
+
 // Returns the longest run at the start of a range, as it would be under a limit.
 pub fn Tree.first_run(self, range: Pages, limit: Permissions) -> Run {
-  (found, _) = @memory.walk(address_of(range.first))
-  value = found.limited_to(limit)
+  value = @entry_at(range.first).limited_to(limit)
   end = @find_other(root, root_level, range, value, limit) else (range.last + 1)
   Run { value, last: end - 1 }
 }

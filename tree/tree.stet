@@ -5,16 +5,17 @@
 //
 // Each walk is proved against the tree's layout (layout.stet). proofs/tree.stet has the lemmas.
 
-part proofs/apply, proofs/counts, proofs/forecast, proofs/tree, runs
+part copying, proofs/apply, proofs/counts, proofs/forecast, proofs/tree, runs
 
 import ./address { Frame, Permissions, Virtual }
 import ./change { Change }
-import ./entry { Entry, Level, Position, root_level, slot_count }
+import ./entry { Entry, Level, Position, root_level, slot_count, span }
 import ./layout { Layout }
 import ./memory { Memory, root }
 import ./nodes { Node, node_at, nodes_at, numbered, page_at, top }
-import ./pages { PageNumber, Pages, address_of, page_count, slot_of }
+import ./pages { PageNumber, Pages, address_of, block_at, page_count, slot_of }
 import ./rows
+import ./transfer { Transfer }
 
 pub type Tree { pub readonly memory: Memory, pub readonly layout: ProofOnly<Layout> }
 
