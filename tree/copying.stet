@@ -63,15 +63,19 @@ fn Tree.copy_in(
     return true
   }
 
-  var is_complete = true
+  var is_complete = true, run = source.copied_run(transfer, range)
   for part in range.parts(level) {
-    run = source.copied_run(transfer, part)
+    // A hole or a large page often goes on through many parts, and is only read once.
+    if run.last < part.first {
+      run = source.copied_run(transfer, Pages { ..range, first: part.first })
+    }
+
     current = @memory.get(table, slot_of(part.first, level))
     if @entry_after(run, part, level) is some(value) {
       @replace(table, level, part.first, value)
     } else if not current.is_link() and @memory.frames.free_count() == 0 {
       is_complete = false
-    } else if level == 1 and part.fills(1) and run.last == part.last {
+    } else if level == 1 and part.fills(1) and run.last >= part.last {
       @make_short(table, part.first, run.value)
     } else {
       below = @open(table, level, part.first)
@@ -85,7 +89,8 @@ fn Tree.copy_in(
 // Copies a range within one full table at level 0.
 fn Tree.copy_row(edit self, table: Position, range: Pages, source: Tree, transfer: Transfer) {
   for page in range.first..range.last + 1 {
-    @replace(table, 0, page, transfer.applied_to(source.entry_at(transfer.original_of(page))))
+    value = transfer.applied_to(source.entry_at(transfer.original_of(page)))
+    @memory.set(table, slot_of(page, 0), value)
   }
 }
 
