@@ -9,6 +9,11 @@ pub const huge = 512 * 512
 // The pages from `start` up to `end` lead to the frames that are `offset` further on.
 pub data Stretch { start: Int, end: Int, offset: Int, permissions: Permissions }
 
+// The same frames, at pages that are `distance` further on.
+pub fn Stretch.moved(self, distance: Int) -> Stretch {
+  Stretch { ..self, start: @start + distance, end: @end + distance, offset: @offset - distance }
+}
+
 pub fn Stretch.limited_to(self, limit: Permissions) -> Stretch {
   permissions = Permissions {
     writable: @permissions.writable and limit.writable,

@@ -3,6 +3,7 @@
 // It shares no code with the package, and is only given changes that aren't refused.
 
 import pagetable { PageTable, Permissions, Physical }
+import ./model { Model }
 
 // A mapping sends each page to the frame that's `offset` further on.
 pub type Edit =
@@ -68,19 +69,49 @@ fn PlainTable.change_in(edit self, table: Int, span: Int, start: Int, end: Int, 
       continue
     }
 
-    if not is_link(word, span) {
-      fresh = @free.pop() else continue
-      for i in 0..512 { @tables[fresh][i] = piece(word, span, i) }
-      @tables[table][slot] = (@base + u64(fresh) * 4096) | 7
-    }
-
-    child = @follow(@tables[table][slot])
+    child = @open(table, slot, span) else continue
     @change_in(child, span / 512, from, to, change)
     if joined(@tables[child], span) is some(whole) {
       @tables[table][slot] = whole
       @free.push(child)
     }
   }
+}
+
+// Makes the unmapped pages from `start` up to `end` what they are in `goal`, as a copy does.
+pub fn PlainTable.fill(edit self, start: Int, end: Int, goal: Model) {
+  for _ in 0..2 { @fill_in(0, root_span, start, end, goal) }
+}
+
+fn PlainTable.fill_in(edit self, table: Int, span: Int, start: Int, end: Int, goal: Model) {
+  if start >= end { return }
+  for block in start / span..=(end - 1) / span {
+    (slot, first) = (block % 512, block * span)
+    inside = Model { stretches: goal.within(first, first + span) }
+    if one_word(inside, span, first) is some(word) {
+      @release(@tables[table][slot], span)
+      @tables[table][slot] = word
+    } else if @open(table, slot, span) is some(child) {
+      @fill_in(child, span / 512, max(start, first), min(end, first + span), inside)
+    }
+  }
+}
+
+// The word for a block that maps just this, unless that takes a table.
+fn one_word(inside: Model, span: Int, page: Int) -> u64? {
+  first = inside.stretches.first() else return 0
+  if first.end - first.start < span { return none }
+  changed_word(0, span, page, :map(first.offset, first.permissions))
+}
+
+// Returns the table below a word, and makes one if there's none. That takes a free table.
+fn PlainTable.open(edit self, table: Int, slot: Int, span: Int) -> Int? {
+  word = @tables[table][slot]
+  if is_link(word, span) { return @follow(word) }
+  fresh = try @free.pop()
+  for i in 0..512 { @tables[fresh][i] = piece(word, span, i) }
+  @tables[table][slot] = (@base + u64(fresh) * 4096) | 7
+  fresh
 }
 
 // Frees all the tables below a word.

@@ -1,6 +1,6 @@
 // Makes random changes to a page table and to the model. After each one, the whole tree is read
-// back and compared, so every address is checked, inside the range and outside it. Each word of the
-// memory is compared with the plain version's too.
+// back, listed and compared, so every address is checked, inside the range and outside it. Each
+// word of the memory is compared with the plain version's too.
 
 import pagetable { Access, Fault, Mode, PageTable, Permissions, Physical, Refusal, Virtual }
 import random { Rng }
@@ -12,6 +12,10 @@ type Kind = map | remap | unmap | protect | limit
 
 // `range` has the call's arguments. Each kind ignores those that it doesn't take.
 data Step { kind: Kind, range: Stretch }
+
+// The size of a half, and where the upper one starts, in pages.
+const half = 1 << 35
+const upper_half = (1 << 52) - half
 
 // Steps stay within 4 GiB of one of these pages: at each end of each half, and where two entries of
 // the root meet.
@@ -165,37 +169,78 @@ fn check_around(table: PageTable, model: Model, range: Stretch, edit rng: Rng) {
   }
 }
 
-fn check_steps(seed: u32, steps: [Step], max_tables: Size) {
-  // The tables' memory is at either end of physical memory, or aligned or not in between.
-  var rng = random.new(u64(seed) + (1 << 32))
+// A page table, with the model and the plain version that it has to agree with.
+type Subject { table: PageTable, model: Model, plain: PlainTable, max_tables: Size }
+
+// The tables' memory is at either end of physical memory, or aligned or not in between.
+fn Subject.new(max_tables: Size, edit rng: Rng) -> Subject {
   last_frame = (1 << 40) - max_tables
   base = u64(pick(edit rng, [0, large, rng.below(last_frame), last_frame])) * 4096
+  Subject {
+    table: PageTable.new(max_tables, Physical(base)),
+    model: Model {},
+    plain: PlainTable.new(max_tables, base),
+    max_tables,
+  }
+}
 
-  var table = PageTable.new(max_tables, Physical(base)), model = Model {}
-  var plain = PlainTable.new(max_tables, base)
+fn Subject.change(edit self, step: Step) {
+  var expected: Refusal? = none, actual: Refusal? = none
+  { @model = step.on_model(@model, @max_tables) } catch refusal { expected = refusal }
+  step.on_table(edit @table) catch refusal { actual = refusal }
+  expect actual == expected
+
+  if expected is none { step.on_plain(edit @plain) }
+}
+
+// Copies into `range` from the source's page `origin` on. The range's permissions are the limit.
+fn Subject.copy_from(edit self, source: Subject, origin: Int, range: Stretch) {
+  Stretch { start, end, permissions, .. } = range
+  copies = source.model.within(origin, origin + end - start)
+    .map(it => it.moved(start - origin).limited_to(permissions))
+  after = @model.replaced(start, end, copies)
+
+  var expected: Refusal? = none, actual: Refusal? = none
+  if @model.within(start, end).first() is some(first) {
+    expected = :already_mapped(virtual(first.start))
+  } else if after.tables_needed() > @max_tables {
+    expected = :out_of_tables(after.tables_needed() - @max_tables)
+  } else {
+    @plain.fill(start, end, after)
+    @model = after
+  }
+
+  size = u64(end - start) * 4096
+  @table.copy_from(source.table, virtual(origin), virtual(start), size, permissions) catch refusal {
+    actual = refusal
+  }
+
+  expect actual == expected
+}
+
+// Checks everything, and looks hardest at the range that was just changed.
+fn Subject.check(self, changed: Stretch, listed: Stretch, edit rng: Rng) {
+  @plain.check_memory(@table)
+
+  reading = read_tree(@table)
+  expect reading.model == @model
+  expect reading.tables.size == @model.tables_needed()
+  expect @table.used_tables() == reading.tables.size
+
+  for start in [0, upper_half] { check_listing(@table, @model, start, start + half) }
+  check_listing(@table, @model, listed.start, listed.end)
+
+  check_around(@table, @model, changed, edit rng)
+  if rng.choice(@model.stretches) is some(other) { check_around(@table, @model, other, edit rng) }
+}
+
+fn check_steps(seed: u32, steps: [Step], max_tables: Size) {
+  var rng = random.new(u64(seed) + (1 << 32))
+  var subject = Subject.new(max_tables, edit rng)
   for step in steps {
-    var expected: Refusal? = none, actual: Refusal? = none
-    { model = step.on_model(model, max_tables) } catch refusal { expected = refusal }
-    step.on_table(edit table) catch refusal { actual = refusal }
-    expect actual == expected
-
-    if expected is none { step.on_plain(edit plain) }
-    plain.check_memory(table)
-
-    reading = read_tree(table)
-    expect reading.model == model
-    expect reading.tables.size == model.tables_needed()
-    expect table.used_tables() == reading.tables.size
-
-    for start in [0, (1 << 52) - (1 << 35)] {
-      check_listing(table, model, start, start + (1 << 35))
-    }
-
-    any_range = pick(edit rng, steps).range
-    check_listing(table, model, any_range.start, any_range.end)
-
-    check_around(table, model, step.range, edit rng)
-    if rng.choice(model.stretches) is some(other) { check_around(table, model, other, edit rng) }
+    subject.change(step)
+    listed = pick(edit rng, steps).range
+    subject.check(step.range, listed, edit rng)
   }
 }
 
@@ -275,4 +320,53 @@ fn wide_edge(edit rng: Rng) -> Int {
 test "with changes that fill entries of the root, it agrees with the model" (seed: u32) {
   set_time_limit(120s)
   check_steps(seed, wide_steps(seed, 40), 2 + Int(seed) % 14)
+}
+
+// Makes most of the steps in both of two page tables, and copies a range after each. So what's
+// copied often matches its new neighbors, unless it's taken from a little way off.
+fn check_copies(seed: u32, steps: [Step], max_tables: Size) {
+  var rng = random.new(u64(seed) + (1 << 33))
+  var source = Subject.new(40, edit rng), target = Subject.new(max_tables, edit rng)
+  source_half = if steps[0].range.start < half { 0 } else { upper_half }
+  distance = pick(edit rng, [0, upper_half]) - source_half
+  everything = Permissions { writable: true, executable: true, user: true }
+  for step in steps {
+    source.change(step)
+    if rng.chance(0.7) {
+      target.change(Step { ..step, range: step.range.moved(distance) })
+    }
+
+    chosen = pick(edit rng, steps).range
+    limit = if rng.chance(0.5) { everything } else { chosen.permissions }
+    range = Stretch { ..chosen.moved(distance), permissions: limit }
+    if rng.chance(0.9) { target.change(Step { kind: :unmap, range }) }
+
+    nudge = pick(edit rng, [0, 0, 0, 0, 1, large, huge]) * pick(edit rng, [1, -1])
+    last_origin = source_half + half - max(range.end - range.start, 1)
+    target.copy_from(source, (chosen.start + nudge).clamp(source_half, last_origin), range)
+    target.check(range, range, edit rng)
+  }
+
+  source.check(steps[0].range, steps[0].range, edit rng)
+}
+
+test "copies of large and small pages agree with the model" (seed: u32) {
+  set_time_limit(120s)
+  check_copies(seed, random_steps(seed, 30), 2 + Int(seed) % 12)
+}
+
+test "copies of a few pages agree with the model" (seed: u32) {
+  set_time_limit(120s)
+  check_copies(seed, small_steps(seed, 40), 4 + Int(seed) % 6)
+}
+
+test "copies that fill entries of the root agree with the model" (seed: u32) {
+  set_time_limit(120s)
+  check_copies(seed, wide_steps(seed, 25), 2 + Int(seed) % 14)
+}
+
+test "copies with room for gigabytes of small pages agree with the model" {
+  set_time_limit(120s)
+  seed = u32(each(1..=4))
+  check_copies(seed, random_steps(seed, 20), 1100)
 }
