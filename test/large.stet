@@ -1,6 +1,6 @@
 // Runs the built package on the largest ranges there are, and on millions of small pages.
 
-import pagetable { PageTable, Permissions, Physical, Virtual, gib, kib }
+import pagetable { PageTable, Permissions, Physical, Region, Virtual, gib, kib }
 
 const page = 4 * kib
 const half: u64 = 1 << 47
@@ -56,7 +56,50 @@ fn small_pages(size: u64) {
   ensure(table.used_tables() == 1 + gigabytes.ceil_div(512), "the pages are joined into gigabytes")
 }
 
+// Each of a half's gigabytes is a region of its own.
+fn fork_of_a_half() {
+  var parent = PageTable.new(257), child = PageTable.new(257)
+  parent.map(0, 0, half, writable)
+  for at in u64(0)..half by Int(2 * gib) { parent.protect(Virtual(at), gib, read_only) }
+  ensure(parent.regions(0, half).count() == 1 << 17, "every gigabyte is listed")
+
+  var lacking = 0
+  child.copy_from(parent, Virtual(page), 0, half - page, writable) catch :out_of_tables(short_by) {
+    lacking = short_by
+  }
+
+  ensure(lacking == (1 << 26) + (1 << 17), "a misaligned copy is refused with its exact need")
+
+  child.copy_from(parent, 0, upper_half, half, read_only)
+  ensure(child.regions(upper_half, half).map(it => it.size) == [half], "the copy is one region")
+  parent.limit(0, half, read_only)
+  ensure(parent.regions(0, half).map(it => it.size) == [half], "so is the limited source")
+}
+
+// No two of its pages are contiguous, and the copy's lie differently across their tables.
+fn fork_of_scattered_pages(size: u64) {
+  var parent = PageTable.new(Int(size / gib) * 513 + 2)
+  for at in u64(0)..size by Int(page) { parent.map(Virtual(at), Physical(2 * at), page, writable) }
+
+  var child = PageTable.new(parent.used_tables() + 2)
+  child.copy_from(parent, 0, upper_half + Virtual(page), half - page, writable)
+  ensure(child.free_tables() == 0, "the last page takes two more tables")
+  child.limit(upper_half, half, read_only)
+
+  var at: u64 = 0
+  for region in child.regions(upper_half, half) {
+    virtual = upper_half + Virtual(at + page)
+    expected = Region { virtual, physical: Physical(2 * at), size: page, permissions: read_only }
+    ensure(region == expected, "each page is listed in its turn")
+    at += page
+  }
+
+  ensure(at == size, "every page is listed")
+}
+
 fn main() {
   whole_address_space()
   small_pages(16 * gib)
+  fork_of_a_half()
+  fork_of_scattered_pages(16 * gib)
 }
