@@ -11,7 +11,7 @@
 
 pub module
 
-part proofs/pagetable, proofs/processor, terms
+part proofs/listing, proofs/pagetable, proofs/processor, terms
 
 import ./tree/address { Frame, frame_count, page_bits, page_bytes }
 import ./tree/change { Change }
@@ -395,16 +395,44 @@ pub fn PageTable.lookup(self, virtual: Virtual) -> Mapping? {
 // Lists what's mapped in a range, in ascending order. Each region is as long as it can be within
 // the range, and is only looked for when it's asked for, so a loop over them can stop early.
 pub fn PageTable.regions(self, virtual: Virtual, size: u64) -> Regions fails Refusal {
+  claim succeeds == (is_aligned(virtual, size) and is_in_a_half(virtual, size))
+  claim if succeeds {
+    identical(result.table, self)
+      and every at: Virtual { result.has_left(at) == is_within(at, virtual, size) }
+  }
+
+  claim if fails refusal { may_refuse_range(virtual, size, refusal) }
+  claim never panics
+  claim never allocates
+
   range = pages_from(virtual, size) else return Regions { table: self, start: 0, end: 0 }
   Regions { table: self, start: range.first, end: range.last + 1 }
 }
 
 // A listing. It borrows its page table, and still has the pages `start..end` to look at.
 pub type Regions { table: read PageTable, start: Size, end: Size } where start <= end <= page_count
+  claim @end <= pages_per_half or @start >= pages_per_half
 
 pub Regions is Iterator {
   fn next(edit self) -> Region? {
+    claim identical(@table, old @table)
+    claim if result is some(region) {
+      (old self).starts_with(region) and every at: Virtual {
+        @has_left(at) == ((old self).has_left(at) and u64(at) >= region.end())
+      }
+    } else {
+      every at: Virtual { not @has_left(at) and not (old self).has_mapped(at) }
+    }
+
+    claim never panics except ["deep recursion"]
+    claim never allocates
+    claim terminates
+
     while @start < @end {
+      decreases @end - @start
+      invariant identical(@table, old @table) and @end == old @end and old @start <= @start
+      invariant every page in old @start..@start { @table.tree.layout.at(page).is_empty() }
+
       virtual = address_of(@start)
       run = @table.tree.first_run(Pages { first: @start, last: @end - 1 }, no_limit)
       if run.value.is_empty() {
@@ -415,13 +443,12 @@ pub Regions is Iterator {
       // Pages that lead to the last frame and then to the first can have the same entry.
       physical = run.value.physical_of(virtual)
       count = min(run.last + 1 - @start, frame_count - Int(u64(physical) >> page_bits))
+      size = u64(count) << page_bits
+      region = Region { virtual, physical, size, permissions: run.value.permissions() }
+      prove u64(physical) % 4096 == 0 and size == count * 4096
+      proof { (old self).region_is_first(region, @start, count, run.value) }
       @start += count
-      return Region {
-        virtual,
-        physical,
-        size: u64(count) << page_bits,
-        permissions: run.value.permissions(),
-      }
+      return region
     }
 
     none

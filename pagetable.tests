@@ -304,3 +304,11 @@ test "a processor finds the page that lookup does" {
   at = upper_half + Virtual(each(0, gib, gib + 2 * mib, gib + 3 * mib, 2 * gib, 512 * gib) + 0x123)
   expect table.walk_as_processor(at) == table.lookup(at)
 }
+
+test "the listing that's proved is the one that callers get" {
+  var table = PageTable.new(8)
+  table.map(upper_half, Physical(gib), gib + page, writable)
+  table.protect(upper_half + Virtual(page), page, read_only)
+  listed = table.listing(upper_half, 2 * gib)
+  expect listed.size == 3 and listed == table.regions(upper_half, 2 * gib).list()
+}

@@ -206,6 +206,54 @@ pub spec fn PageTable.may_refuse(self, request: Request, refusal: Refusal) -> Bo
   }
 }
 
+pub spec fn is_within(at: Virtual, start: Virtual, size: u64) -> Bool {
+  u64(start) <= u64(at) < u64(start) + size
+}
+
+pub spec fn is_aligned(virtual: Virtual, size: u64) -> Bool {
+  u64(virtual) % 4096 == 0 and size % 4096 == 0
+}
+
+// The refusal says something that's wrong with this virtual range.
+pub spec fn may_refuse_range(virtual: Virtual, size: u64, refusal: Refusal) -> Bool {
+  (refusal is :misaligned and not is_aligned(virtual, size))
+    or (refusal is :outside_virtual_space and not is_in_a_half(virtual, size))
+}
+
+pub spec fn Region.holds(self, at: Virtual) -> Bool { is_within(at, @virtual, @size) }
+
+// The address after its last.
+pub spec fn Region.end(self) -> Int { u64(@virtual) + @size }
+
+// Where it says that an address leads, or would if it went on that far.
+pub spec fn Region.target_of(self, at: Virtual) -> Target {
+  Target { physical: u64(@physical) + (u64(at) - u64(@virtual)), permissions: @permissions }
+}
+
+// The address is in the listing's range, and after all that has been listed.
+pub spec fn Regions.has_left(self, at: Virtual) -> Bool {
+  opaque
+
+  is_in_a_half(at, 0) and @start <= page_at(at) < @end
+}
+
+pub spec fn Regions.has_mapped(self, at: Virtual) -> Bool {
+  @has_left(at) and @table.target_of(at) is not none
+}
+
+// In what's left to list, the region is true, only holes come before it, and it can't be longer.
+pub spec fn Regions.starts_with(self, region: Region) -> Bool {
+  region.size > 0 and every at: Virtual {
+    if region.holds(at) {
+      @has_left(at) and @table.target_of(at) == region.target_of(at)
+    } else if at < region.virtual {
+      not @has_mapped(at)
+    } else {
+      u64(at) > region.end() or not @has_left(at) or @table.target_of(at) != region.target_of(at)
+    }
+  }
+}
+
 // The physical address of a node's table, if it has one.
 spec fn PageTable.table_of(self, node: Node) -> Physical? {
   @tree.memory.frame_address_of(try @tree.memory.home(node))

@@ -115,6 +115,8 @@ pub fn Entry.with_permissions(self, permissions: Permissions) -> Entry {
 // Takes away a leaf's permissions that the limit lacks. The empty entry stays empty, and a link
 // stays a link.
 pub fn Entry.limited_to(self, limit: Permissions) -> Entry {
+  claim if @is_normal() { result.is_normal() }
+
   if @is_empty() { self } else { Entry(u64(self) | permission_bits(limit)) }
 }
 
@@ -165,6 +167,15 @@ pub proof fn leaf_keeps_step(
   require virtual <= at, expected < 1 << 52
 
   claim u64(leaf(virtual, physical, permissions).physical_of(at)) == expected
+}
+
+// Any leaf keeps step like that, as far as the end of physical memory.
+pub proof fn offset_is_kept(leaf: Entry, start: Virtual, at: Virtual) {
+  spec expected = u64(leaf.physical_of(start)) + (u64(at) - u64(start))
+
+  require start <= at, expected < 1 << 52
+
+  claim u64(leaf.physical_of(at)) == expected
 }
 
 pub proof fn same_target_is_same_leaf(one: Entry, other: Entry, at: Virtual) {
