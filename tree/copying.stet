@@ -7,40 +7,92 @@ part of tree
 
 // Returns how many tables too few the memory has for the result of a copy, or 0 if it would fit.
 pub fn Tree.copy_shortfall(self, source: Tree, transfer: Transfer) -> Int {
+  spec after = @layout.with_copy(source.layout, transfer)
+
+  proved require @is_sound() and source.is_valid() and @layout.has_first(transfer.range, true, none)
+  claim result == max(after.table_count() - @capacity(), 0)
+
+  goal: ProofOnly<Layout> = proof_only(after)
   var growth = 0
-  for level in 1..root_level + 1 { growth += @copy_growth(source, transfer, level) }
+  for level in 1..root_level + 1 {
+    invariant growth == @layout.gain_in(goal, top, level - 1)
+
+    growth += @copy_growth(source, transfer, level, goal)
+  }
+
+  proof {
+    @has_fewest_tables()
+    @layout.counts_all()
+    after.counts_all()
+  }
+
   max(growth - @memory.frames.free_count(), 0)
 }
 
 // How many more entries at one level would link to a table after a copy.
-fn Tree.copy_growth(self, source: Tree, transfer: Transfer, level: Level) -> Int {
+fn Tree.copy_growth(
+  self,
+  source: Tree,
+  transfer: Transfer,
+  level: Level,
+  goal: ProofOnly<Layout>,
+) -> Int {
+  proved require @is_sound() and source.is_source_of(goal, transfer, transfer.range) and level > 0
+  proved require @layout.differs_within(goal, top, transfer.range)
+    and @layout.has_first(transfer.range, true, none)
+  claim result == @layout.gain_before(goal, level, page_count)
+
+  proof @layout.gains_nothing_outside(goal, transfer.range, level, transfer.range.first)
   var growth = 0, next = transfer.range.first
   while next <= transfer.range.last {
+    decreases page_count - next
+    invariant transfer.range.first <= next <= page_count
+    invariant next == transfer.range.first or nodes.is_edge(next, level)
+    invariant growth == @layout.gain_before(goal, level, next)
+
     rest = Pages { first: next, last: transfer.range.last }
-    run = source.copied_run(transfer, rest)
+    run = source.copied_run(transfer, rest, goal)
     block = block_at(next, level)
     if next == block.first and run.last >= block.last {
       // The entries that one run fills are counted together, however many they are.
       count = (run.last + 1 - next) / span(level)
+      prove every page in next..=run.last { @layout.at(page) == entry.empty } by {
+        @page_is_normal(page, root_level)
+      }
+
+      proof @layout.filled_gain_is_known(goal, level, next, run.last, run.value, count)
       if not run.value.fits(level) { growth += count }
       next += count * span(level)
     } else {
       part = Pages { first: next, last: min(block.last, rest.last) }
-      (_, end_level) = @memory.walk(address_of(next))
-      growth += Int(@entry_after(run, part, level) is none) - Int(end_level < level)
+      proof @layout.next_gain_is_known(goal, level, next)
+      growth += Int(@entry_after(run, part, level, goal) is none) - Int(@is_linked_at(next, level))
       next = block.last + 1
     }
   }
 
+  proof @layout.gains_nothing_outside(goal, transfer.range, level, next)
   growth
+}
+
+// Whether the entry at this level for a page exists, and links to a table.
+fn Tree.is_linked_at(self, page: PageNumber, level: Level) -> Bool {
+  proved require @is_sound()
+  claim result == @layout.needs_table(node_at(page, level))
+
+  proof pages.address_is_in_page(page)
+  (_, end_level) = @memory.walk(address_of(page))
+  proof @tables_are_above_end(page, level, end_level)
+  end_level < level
 }
 
 // Makes a copy that has no shortfall. Like `apply`, it may need a second pass, since a page at the
 // end of the range can free a table by joining its neighbors.
 pub fn Tree.copy_from(edit self, source: Tree, transfer: Transfer) {
-  var is_complete = @copy_in(root, root_level, transfer.range, source, transfer)
+  goal: ProofOnly<Layout> = proof_only(@layout.with_copy(source.layout, transfer))
+  var is_complete = @copy_in(root, root_level, transfer.range, source, transfer, goal)
   if not is_complete {
-    is_complete = @copy_in(root, root_level, transfer.range, source, transfer)
+    is_complete = @copy_in(root, root_level, transfer.range, source, transfer, goal)
   }
 
   if not is_complete { panic("the forecast said that the copy would fit") }
@@ -55,6 +107,7 @@ fn Tree.copy_in(
   range: Pages,
   source: Tree,
   transfer: Transfer,
+  goal: ProofOnly<Layout>,
 ) -> Bool {
   decreases level
 
@@ -63,15 +116,15 @@ fn Tree.copy_in(
     return true
   }
 
-  var is_complete = true, run = source.copied_run(transfer, range)
+  var is_complete = true, run = source.copied_run(transfer, range, goal)
   for part in range.parts(level) {
     // A hole or a large page often goes on through many parts, and is only read once.
     if run.last < part.first {
-      run = source.copied_run(transfer, Pages { ..range, first: part.first })
+      run = source.copied_run(transfer, Pages { ..range, first: part.first }, goal)
     }
 
     current = @memory.get(table, slot_of(part.first, level))
-    if @entry_after(run, part, level) is some(value) {
+    if @entry_after(run, part, level, goal) is some(value) {
       @replace(table, level, part.first, value)
     } else if not current.is_link() and @memory.frames.free_count() == 0 {
       is_complete = false
@@ -79,7 +132,7 @@ fn Tree.copy_in(
       @make_short(table, part.first, run.value)
     } else {
       below = @open(table, level, part.first)
-      if not @copy_in(below, level - 1, part, source, transfer) { is_complete = false }
+      if not @copy_in(below, level - 1, part, source, transfer, goal) { is_complete = false }
     }
   }
 
@@ -95,19 +148,35 @@ fn Tree.copy_row(edit self, table: Position, range: Pages, source: Tree, transfe
 }
 
 // For a source, returns the longest run that its copy has at the start of `part`.
-fn Tree.copied_run(self, transfer: Transfer, part: Pages) -> Run {
+fn Tree.copied_run(self, transfer: Transfer, part: Pages, goal: ProofOnly<Layout>) -> Run {
+  proved require @is_source_of(goal, transfer, part)
+  claim starts_with(goal, part, result) and result.last <= part.last
+
   originals = Pages {
     first: transfer.original_of(part.first),
     last: transfer.original_of(part.last),
   }
 
   run = @first_run(originals, transfer.limit)
-  Run { value: transfer.applied_to(run.value), last: part.first + (run.last - originals.first) }
+  last = part.first + (run.last - originals.first)
+  proof @run_is_copied(goal, transfer, part, run.value, last)
+  Run { value: transfer.applied_to(run.value), last }
 }
 
 // `part` is all that a copy has in one entry at this level, and starts with `run`. Returns what the
 // entry becomes, or none if it needs a table.
-fn Tree.entry_after(self, run: Run, part: Pages, level: Level) -> Entry? {
+fn Tree.entry_after(self, run: Run, part: Pages, level: Level, goal: ProofOnly<Layout>) -> Entry? {
+  spec node = node_at(part.first, level)
+
+  proved require @is_valid()
+    and @layout.differs_within(goal, node, part)
+    and starts_with(goal, part, run)
+  claim result == goal.one_entry_for(node)
+  claim if result is some(value) {
+    value == run.value and value.fits(level) and goal.is_all(node, value)
+  }
+
+  prove goal.at(part.first) == run.value
   block = block_at(part.first, level)
   is_one = run.last >= part.last
     and run.value.fits(level)

@@ -7,6 +7,7 @@ import ./change { Change }
 import ./entry { Entry, Level, slot_count }
 import ./nodes { Node, index_at, node_at, nodes_at, nodes_nest, numbered, top }
 import ./pages { PageNumber, Pages, page_count }
+import ./transfer { Transfer }
 
 pub spec type Layout { leaves: List<Entry> } where leaves.size == page_count
 
@@ -37,6 +38,38 @@ pub spec fn Layout.changed(self, range: Pages, change: Change) -> Layout {
       if range.has(page) { change.applied_to(@at(page)) } else { @at(page) }
     }),
   }
+}
+
+// The layout after a copy, which gives each page of its range an entry from `source`.
+pub spec fn Layout.with_copy(self, source: Layout, transfer: Transfer) -> Layout {
+  opaque
+
+  claim result.is_copy_of(source, transfer) and @differs_within(result, top, transfer.range)
+
+  Layout {
+    leaves: range_list(0, page_count).map(page => {
+      if transfer.range.has(page) { source.copy_at(transfer, page) } else { @at(page) }
+    }),
+  }
+}
+
+// For a source, the entry that a copy gives to a page of its range.
+pub spec fn Layout.copy_at(self, transfer: Transfer, page: Int) -> Entry {
+  transfer.applied_to(@at(page - transfer.range.first + transfer.origin))
+}
+
+pub spec fn Layout.is_copy_of(self, source: Layout, transfer: Transfer) -> Bool {
+  opaque
+
+  every page in transfer.range.first..=transfer.range.last {
+    @at(page) == source.copy_at(transfer, page)
+  }
+}
+
+// In this node, only the range's pages can be different in `goal`.
+pub spec fn Layout.differs_within(self, goal: Layout, node: Node, range: Pages) -> Bool {
+  node.spans(range)
+    and every page in node.first()..node.end() { range.has(page) or goal.at(page) == @at(page) }
 }
 
 pub spec fn Layout.allows(self, range: Pages, change: Change) -> Bool {

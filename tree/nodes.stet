@@ -181,6 +181,11 @@ pub proof fn address_has_its_pages_slots(address: Virtual, level: Level) {
   claim slot_at(address, level) == slot_of(page_at(address), level)
 }
 
+// A node of this level starts at the page, or the last one ends there.
+pub spec fn is_edge(page: Int, level: Level) -> Bool {
+  page == page_count or (0 <= page < page_count and node_at(page, level).first() == page)
+}
+
 // The number of nodes at a level.
 pub spec fn nodes_at(level: Int) -> Int { index_at(page_count, level) }
 
@@ -233,4 +238,38 @@ pub proof fn indexes_nest(page: PageNumber, level: Level, inner: Node, outer: No
     < index_at(inner.end(), level)
     <= index_at(outer.end(), level)
     <= nodes_at(level)
+}
+
+// The nodes of a level that end by a page are those with an index below its own.
+pub proof fn index_parts_nodes(page: Int, level: Level) {
+  require 0 <= page <= page_count
+
+  spec index = index_at(page, level)
+  claim 0 <= index <= nodes_at(level)
+  claim every node: Node {
+    if node.level == level {
+      if node.index < index {
+        node.end() <= page
+      } else {
+        node.first() >= page or not is_edge(page, level)
+      }
+    }
+  }
+}
+
+// How many whole nodes the pages `first..=last` have, with and without the first of them.
+pub proof fn count_is_one_more(first: PageNumber, last: PageNumber, level: Level) {
+  spec node = node_at(first, level)
+
+  require node.first() == first, node.end() <= last + 1
+
+  spec count = (last + 1 - first) / span(level)
+  claim count >= 1 and count - 1 == (last + 1 - node.end()) / span(level)
+  claim first + count * span(level) == node.end() + (count - 1) * span(level)
+  claim if count == 1 { first + count * span(level) == node.end() }
+  claim if count > 1 {
+    node.end() <= last and node_at(node.end(), level).end() <= last + 1
+  }
+
+  cases level
 }

@@ -58,6 +58,8 @@ pub fn Pages.fills(self, level: Level) -> Bool { @size() == span(level) }
 
 // All the pages of the entry at this level that covers a page.
 pub fn block_at(page: PageNumber, level: Level) -> Pages {
+  claim result == node_at(page, level).pages()
+
   Pages { first: page & ~(span(level) - 1), last: page | (span(level) - 1) }
 }
 

@@ -17,5 +17,14 @@ pub fn Transfer.original_of(self, page: PageNumber) -> PageNumber {
 
 // Returns the entry that a page gets from its original's.
 pub fn Transfer.applied_to(self, original: Entry) -> Entry {
+  claim if original.is_normal() { result.is_normal() }
+
   original.limited_to(@limit).moved(address_of(@origin), address_of(@range.first))
+}
+
+// Two pages get the same entry exactly when their originals are alike under the limit.
+pub proof fn Transfer.keeps_runs(self, original: Entry, limited: Entry) {
+  require original.is_normal(), limited.is_normal(), limited.limited_to(@limit) == limited
+
+  claim (@applied_to(original) == @applied_to(limited)) == (original.limited_to(@limit) == limited)
 }

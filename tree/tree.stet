@@ -5,7 +5,7 @@
 //
 // Each walk is proved against the tree's layout (layout.stet). proofs/tree.stet has the lemmas.
 
-part copying, proofs/apply, proofs/counts, proofs/forecast, proofs/tree, runs
+part copying, proofs/apply, proofs/copying, proofs/counts, proofs/forecast, proofs/tree, runs
 
 import ./address { Frame, Permissions, Virtual }
 import ./change { Change }

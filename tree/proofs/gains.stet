@@ -325,3 +325,78 @@ pub proof fn Layout.count_is_natural(self, node: Node, level: Level) {
 
   if level > 0 { @count_is_natural(node, level - 1) }
 }
+
+// How many more tables `goal` needs for the nodes of one level that end by this page.
+pub spec fn Layout.gain_before(self, goal: Layout, level: Level, page: Int) -> Int {
+  goal.needed_at(level, index_at(page, level)) - @needed_at(level, index_at(page, level))
+}
+
+// Nothing is gained before a range's first node, or after its last.
+pub proof fn Layout.gains_nothing_outside(
+  self,
+  goal: Layout,
+  range: Pages,
+  level: Level,
+  page: Int,
+) {
+  require @differs_within(goal, top, range), 0 <= page <= page_count
+
+  spec gain = @gain_before(goal, level, page)
+  claim if page <= range.first { gain == 0 }
+  claim if page > range.last and nodes.is_edge(page, level) {
+    gain == @gain_before(goal, level, page_count)
+  }
+
+  prove every node: Node {
+    node.touches(range) or goal.needs_table(node) == @needs_table(node)
+  } by {
+    if not node.touches(range) { @needs_same(goal, node) }
+  }
+
+  spec index = index_at(page, level)
+  nodes.index_parts_nodes(page, level)
+  @gain_is_bounded(goal, level, 0, index)
+  @gain_is_bounded(goal, level, index, nodes_at(level))
+}
+
+pub proof fn Layout.next_gain_is_known(self, goal: Layout, level: Level, page: PageNumber) {
+  spec node = node_at(page, level)
+  claim nodes.is_edge(node.end(), level)
+  claim @gain_before(goal, level, node.end())
+    == @gain_before(goal, level, page) + Int(goal.needs_table(node)) - Int(@needs_table(node))
+
+  nodes.last_page_is_masked(page, level)
+  prove index_at(page, level) == node.index and index_at(node.end(), level) == node.index + 1
+  prove numbered(level, node.index) == node
+  @counts_next(level, node.index)
+  goal.counts_next(level, node.index)
+}
+
+// The pages `first..=last` were unmapped, and all get one entry. They fill `count` nodes.
+pub proof fn Layout.filled_gain_is_known(
+  self,
+  goal: Layout,
+  level: Level,
+  first: PageNumber,
+  last: PageNumber,
+  value: Entry,
+  count: Int,
+) {
+  require node_at(first, level).first() == first, node_at(first, level).end() <= last + 1
+  require count == (last + 1 - first) / entry.span(level)
+  require every page in first..=last { @at(page) == entry.empty and goal.at(page) == value }
+  decreases count
+
+  spec end = first + count * entry.span(level)
+  claim first < end <= last + 1 and nodes.is_edge(end, level)
+  claim @gain_before(goal, level, end)
+    == @gain_before(goal, level, first) + if value.fits(level) { 0 } else { count }
+
+  spec node = node_at(first, level)
+  nodes.count_is_one_more(first, last, level)
+  @next_gain_is_known(goal, level, first)
+  prove not @needs_table(node) and goal.needs_table(node) == not value.fits(level)
+  if count > 1 {
+    @filled_gain_is_known(goal, level, node.end(), last, value, count - 1)
+  }
+}

@@ -1,0 +1,73 @@
+// Why a copy reaches its goal, and why the forecast of its tables is exact.
+
+part of tree
+
+// `goal` has this tree's copy, and `part` is within the copy's range.
+spec fn Tree.is_source_of(self, goal: Layout, transfer: Transfer, part: Pages) -> Bool {
+  @is_valid()
+    and goal.is_copy_of(@layout, transfer)
+    and transfer.range.first <= part.first
+    and part.last <= transfer.range.last
+}
+
+// The run starts where `part` does, and goes on to its end or to a page that differs.
+spec fn starts_with(goal: Layout, part: Pages, run: Run) -> Bool {
+  part.first <= run.last
+    and run.value.is_normal()
+    and (every page in part.first..=run.last { goal.at(page) == run.value })
+    and (run.last >= part.last or goal.at(run.last + 1) != run.value)
+}
+
+// A run of the source's entries under the limit is a run of the copy's.
+proof fn Tree.run_is_copied(
+  self,
+  goal: Layout,
+  transfer: Transfer,
+  part: Pages,
+  limited: Entry,
+  last: PageNumber,
+) {
+  spec distance = transfer.origin - transfer.range.first
+
+  require @is_source_of(goal, transfer, part), part.has(last), limited.is_normal()
+  require every page in part.first + distance..=last + distance {
+    @layout.at(page).limited_to(transfer.limit) == limited
+  }
+
+  require last == part.last or @layout.at(last + distance + 1).limited_to(transfer.limit) != limited
+
+  spec value = transfer.applied_to(limited)
+  claim starts_with(goal, part, Run { value, last })
+
+  prove @layout.at(part.first + distance).limited_to(transfer.limit) == limited
+  prove limited.limited_to(transfer.limit) == limited
+  prove every page in part.first..=last { goal.at(page) == value } by {
+    prove goal.at(page) == @layout.copy_at(transfer, page)
+    @page_is_normal(page + distance, 3)
+    transfer.keeps_runs(@layout.at(page + distance), limited)
+  }
+
+  if last < part.last {
+    prove goal.at(last + 1) == @layout.copy_at(transfer, last + 1)
+    @page_is_normal(last + distance + 1, 3)
+    transfer.keeps_runs(@layout.at(last + distance + 1), limited)
+  }
+}
+
+// A page's nodes need tables above the level where its walk ends, and not from there down.
+proof fn Tree.tables_are_above_end(self, page: PageNumber, level: Level, end_level: Level) {
+  spec (node, end) = (node_at(page, level), node_at(page, end_level))
+
+  require @is_sound(), @memory.ends_at(end)
+
+  claim @layout.needs_table(node) == (end_level < level)
+
+  if end_level < level {
+    nodes.nodes_nest(end.parent(), node)
+    @layout.needs_tables_above(end.parent(), node)
+  } else if @layout.needs_table(node) {
+    nodes.nodes_nest(node, end)
+    @layout.needs_tables_above(node, end)
+    @has_needed_table(end)
+  }
+}
