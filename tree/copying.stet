@@ -89,13 +89,23 @@ fn Tree.is_linked_at(self, page: PageNumber, level: Level) -> Bool {
 // Makes a copy that has no shortfall. Like `apply`, it may need a second pass, since a page at the
 // end of the range can free a table by joining its neighbors.
 pub fn Tree.copy_from(edit self, source: Tree, transfer: Transfer) {
-  goal: ProofOnly<Layout> = proof_only(@layout.with_copy(source.layout, transfer))
+  spec after = (old @layout).with_copy(source.layout, transfer)
+
+  proved require @is_sound() and source.is_valid() and after.table_count() <= @capacity()
+  claim @is_sound() and @follows(old self) and @layout == after
+
+  goal: ProofOnly<Layout> = proof_only(after)
+  proof @copy_is_ready(goal, transfer.range)
   var is_complete = @copy_in(root, root_level, transfer.range, source, transfer, goal)
+  prove @has_only_tables_for(goal)
   if not is_complete {
     is_complete = @copy_in(root, root_level, transfer.range, source, transfer, goal)
   }
 
+  // The second pass never runs out of tables.
+  prove is_complete
   if not is_complete { panic("the forecast said that the copy would fit") }
+  proof @layout.is_decided_by_pages(after)
 }
 
 // Returns false if it skipped part of the range for lack of a free table. It only opens tables that
@@ -109,41 +119,97 @@ fn Tree.copy_in(
   transfer: Transfer,
   goal: ProofOnly<Layout>,
 ) -> Bool {
+  spec node = node_at(range.first, level + 1)
+
   decreases level
+  proved require @is_valid() and @memory.home(node) == table and not @memory.is_short(table)
+  proved require source.is_source_of(goal, transfer, range)
+    and @layout.differs_within(goal, node, range)
+  proved require @is_tidy_below(goal, node, range.first, range.last + 1)
+  claim @has_advanced(old self, goal, node, range.first, range.last + 1, result)
+  claim @is_tidy_below(goal, node, 0, 0)
+  claim if (old self).has_room_for(goal) { result }
 
   if level == 0 {
-    @copy_row(table, range, source, transfer)
+    @copy_row(table, range, source, transfer, goal)
     return true
   }
 
   var is_complete = true, run = source.copied_run(transfer, range, goal)
   for part in range.parts(level) {
+    invariant _rest.are_left_of(range, level)
+    invariant @has_advanced(old self, goal, node, range.first, _rest.start, is_complete)
+    invariant if (old self).has_room_for(goal) { is_complete and @has_room_for(goal) }
+    invariant @is_tidy_below(goal, node, _rest.start, range.last + 1)
+    invariant run.last <= range.last
+      and (run.last < _rest.start or starts_with(goal, Pages { ..range, first: _rest.start }, run))
+
     // A hole or a large page often goes on through many parts, and is only read once.
     if run.last < part.first {
       run = source.copied_run(transfer, Pages { ..range, first: part.first }, goal)
     }
 
+    var is_part_complete = true
+    spec before = self
+    spec child = node_at(part.first, level)
+    proof @part_can_be_copied(old self, goal, node, range, part, is_complete)
+    proof @entry_is_known(table, part.first, level)
     current = @memory.get(table, slot_of(part.first, level))
     if @entry_after(run, part, level, goal) is some(value) {
       @replace(table, level, part.first, value)
+      prove @has_changed_part(before, goal, child, part, true)
     } else if not current.is_link() and @memory.frames.free_count() == 0 {
-      is_complete = false
+      is_part_complete = false
+      proof @part_was_skipped(goal, child, part)
     } else if level == 1 and part.fills(1) and run.last >= part.last {
+      proof nodes.filled_node_is_the_range(child, part)
+      prove goal.is_all(child, run.value) and not run.value.fits(1)
       @make_short(table, part.first, run.value)
+      proof @part_was_shortened(before, goal, child, part, run.value)
     } else {
       below = @open(table, level, part.first)
-      if not @copy_in(below, level - 1, part, source, transfer, goal) { is_complete = false }
+      spec opened = self
+      is_part_complete = @copy_in(below, level - 1, part, source, transfer, goal)
+      proof @part_was_copied(before, opened, goal, child, part, is_part_complete)
     }
+
+    proof @part_was_done(old self, before, goal, node, range, part, is_complete, is_part_complete)
+    if not is_part_complete { is_complete = false }
   }
 
   is_complete
 }
 
 // Copies a range within one full table at level 0.
-fn Tree.copy_row(edit self, table: Position, range: Pages, source: Tree, transfer: Transfer) {
+fn Tree.copy_row(
+  edit self,
+  table: Position,
+  range: Pages,
+  source: Tree,
+  transfer: Transfer,
+  goal: ProofOnly<Layout>,
+) {
+  proved require @is_valid()
+    and @memory.holds_range(table, 0, range)
+    and source.is_source_of(goal, transfer, range)
+  claim @is_valid() and @memory.has_same_tables(old @memory)
+  claim @has_moved(old self, goal, range.first, range.last + 1, true)
+
+  spec owner = @memory.owner(table)
   for page in range.first..range.last + 1 {
+    invariant @is_valid() and @memory.has_same_tables(old @memory)
+    invariant @has_moved(old self, goal, range.first, page, true)
+
+    spec before = self
+    spec node = node_at(page, 0)
+    proof nodes.page_is_in_child(page, owner)
+    proof nodes.small_node_is_a_page(node)
+    proof @entry_is_known(table, page, 0)
     value = transfer.applied_to(source.entry_at(transfer.original_of(page)))
+    prove value == goal.at(page)
     @memory.set(table, slot_of(page, 0), value)
+    @layout = proof_only(@layout.changed(node.pages(), :put(value)))
+    proof @entry_was_replaced(before, node, value)
   }
 }
 

@@ -71,3 +71,52 @@ proof fn Tree.tables_are_above_end(self, page: PageNumber, level: Level, end_lev
     @has_needed_table(end)
   }
 }
+
+// Only the tables that the range touches can become needless.
+proof fn Tree.copy_is_ready(self, goal: Layout, range: Pages) {
+  require @is_sound(), @layout.differs_within(goal, top, range)
+
+  claim @is_tidy_below(goal, top, range.first, range.last + 1)
+
+  prove every node: Node {
+    if @memory.has_table(node) and not node.touches(range) { goal.needs_table(node) }
+  } by {
+    @layout.needs_same(goal, node)
+  }
+}
+
+proof fn Tree.part_can_be_copied(
+  self,
+  start: Tree,
+  goal: Layout,
+  node: Node,
+  range: Pages,
+  part: Pages,
+  is_complete: Bool,
+) {
+  require is_part_of(part, range, node), start.layout.differs_within(goal, node, range)
+  require @has_moved(start, goal, range.first, part.first, is_complete)
+  require @is_tidy_below(goal, node, part.first, range.last + 1)
+
+  spec child = node_at(part.first, node.level - 1)
+  claim child.parent() == node and @layout.differs_within(goal, child, part)
+  claim @is_tidy_below(goal, child, part.first, part.last + 1)
+}
+
+// The part's table, which the goal needs, was opened and then filled.
+proof fn Tree.part_was_copied(
+  self,
+  before: Tree,
+  opened: Tree,
+  goal: Layout,
+  child: Node,
+  part: Pages,
+  is_complete: Bool,
+) {
+  require 0 < child.level < 4, goal.needs_table(child)
+  require opened.differs_in_table(before, child), opened.layout == before.layout
+  require @has_advanced(opened, goal, child, part.first, part.last + 1, is_complete)
+  require @is_tidy_below(goal, child, 0, 0)
+
+  claim @has_changed_part(before, goal, child, part, is_complete)
+}
