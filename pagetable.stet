@@ -11,7 +11,7 @@
 
 pub module
 
-part proofs/listing, proofs/pagetable, proofs/processor, terms
+part proofs/copying, proofs/listing, proofs/pagetable, proofs/processor, terms
 
 import ./tree/address { Frame, frame_count, page_bits, page_bytes }
 import ./tree/change { Change }
@@ -218,6 +218,10 @@ pub fn PageTable.limit(edit self, virtual: Virtual, size: u64, limit: Permission
   claim @is_same_outside(request, old self)
   claim if fails refusal { (old self).may_refuse(request, refusal) }
   claim if fails { identical(self, old self) }
+
+  // No access goes anywhere that it couldn't before.
+  claim every at: Virtual { @allows_no_more(at, old self, at) }
+
   claim never panics except ["deep recursion"]
   claim never allocates
   claim terminates
@@ -236,14 +240,37 @@ pub fn PageTable.copy_from(
   size: u64,
   limit: Permissions,
 ) fails Refusal {
+  spec request = CopyRequest { from, to, size, limit }
+  claim if succeeds { @has_copied(request, source, old self) }
+  claim every at: Virtual {
+    request.holds(at) or @target_of(at) == (old self).target_of(at)
+  }
+
+  claim if fails refusal { (old self).may_refuse_copy(request, source, refusal) }
+  claim if fails { identical(self, old self) }
+
+  // An access to the copy goes nowhere that the same access to its original couldn't.
+  claim if succeeds {
+    every at: Virtual {
+      if request.holds(at) { @allows_no_more(at, source, request.original_of(at)) }
+    }
+  }
+
+  claim never panics except ["deep recursion"]
+  claim never allocates
+  claim terminates
+
   (some(originals), some(range)) = (pages_from(from, size), pages_from(to, size)) else return
   found = @tree.find_mapped(@tree.scope_of(range))
+  proof @copy_search_is_known(request, range, found)
   if found is some(page) { fail :already_mapped(address_of(page)) }
 
   transfer = Transfer { range, origin: originals.first, limit }
+  prove request.transfer() == transfer
   shortfall = @tree.copy_shortfall(source.tree, transfer)
   if shortfall > 0 { fail :out_of_tables(shortfall) }
   @tree.copy_from(source.tree, transfer)
+  proof @copy_was_done(request, source, old self, transfer)
 }
 
 // Most changes are to one small page whose table is already there. For such a range, this returns

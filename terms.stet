@@ -220,6 +220,100 @@ pub spec fn may_refuse_range(virtual: Virtual, size: u64, refusal: Refusal) -> B
     or (refusal is :outside_virtual_space and not is_in_a_half(virtual, size))
 }
 
+// Each access that's allowed at `at` is allowed at `other_at` in `other`, and reaches the same
+// byte.
+pub spec fn PageTable.allows_no_more(
+  self,
+  at: Virtual,
+  other: PageTable,
+  other_at: Virtual,
+) -> Bool {
+  if @target_of(at) is some(target) {
+    other.target_of(other_at) is some(original)
+      and target.physical == original.physical
+      and every access: Access {
+        every mode: Mode {
+          if allows(target.permissions, access, mode) { allows(original.permissions, access, mode) }
+        }
+      }
+  }
+}
+
+// One call of `copy_from`, apart from its source.
+pub spec data CopyRequest { from: Virtual, to: Virtual, size: u64, limit: Permissions }
+
+pub spec fn CopyRequest.holds(self, at: Virtual) -> Bool { is_within(at, @to, @size) }
+
+// The address at the same offset in the source's range. It doesn't wrap for an address that a valid
+// request holds (`pages_are_known`).
+pub spec fn CopyRequest.original_of(self, at: Virtual) -> Virtual {
+  Virtual(u64(@from) +% (u64(at) -% u64(@to)))
+}
+
+pub spec fn CopyRequest.is_valid(self) -> Bool {
+  is_aligned(@from, @size)
+    and is_in_a_half(@from, @size)
+    and is_aligned(@to, @size)
+    and is_in_a_half(@to, @size)
+}
+
+// Nothing but a lack of tables could stop the copy.
+pub spec fn PageTable.accepts_copy(self, request: CopyRequest) -> Bool {
+  request.is_valid() and every at: Virtual { not request.holds(at) or @target_of(at) is none }
+}
+
+// The fewest tables that could hold the copy's result.
+pub spec fn PageTable.tables_needed_with(self, request: CopyRequest, source: PageTable) -> Int {
+  transfer = request.transfer() else return @tables_needed()
+  @tree.layout.with_copy(source.tree.layout, transfer).table_count()
+}
+
+// A valid request's pages, unless it has none.
+spec fn CopyRequest.transfer(self) -> Transfer? {
+  (first, origin, count) = (page_at(@to), page_at(@from), @size / 4096)
+  if count == 0 or max(first, origin) + count > page_count { return none }
+  Transfer { range: Pages { first, last: first + count - 1 }, origin, limit: @limit }
+}
+
+// The request was a fair one, and was carried out in the same memory.
+pub spec fn PageTable.has_copied(
+  self,
+  request: CopyRequest,
+  source: PageTable,
+  before: PageTable,
+) -> Bool {
+  before.accepts_copy(request)
+    and @tables_needed() == before.tables_needed_with(request, source)
+    and @max_tables() == before.max_tables()
+    and @base() == before.base()
+    and every at: Virtual {
+      if request.holds(at) {
+        @target_of(at) == source.target_of(request.original_of(at))?.limited_to(request.limit)
+      }
+    }
+}
+
+// The reason that's given for refusing a copy is true.
+pub spec fn PageTable.may_refuse_copy(
+  self,
+  request: CopyRequest,
+  source: PageTable,
+  refusal: Refusal,
+) -> Bool {
+  match refusal {
+    :already_mapped(at) => request.holds(at)
+      and @target_of(at) is not none
+      and every other: Virtual {
+        other >= at or not request.holds(other) or @target_of(other) is none
+      }
+    :out_of_tables(short_by) => @accepts_copy(request)
+      and short_by > 0
+      and short_by == @tables_needed_with(request, source) - @max_tables()
+    else => may_refuse_range(request.from, request.size, refusal)
+      or may_refuse_range(request.to, request.size, refusal)
+  }
+}
+
 pub spec fn Region.holds(self, at: Virtual) -> Bool { is_within(at, @virtual, @size) }
 
 // The address after its last.

@@ -178,6 +178,24 @@ pub proof fn offset_is_kept(leaf: Entry, start: Virtual, at: Virtual) {
   claim u64(leaf.physical_of(at)) == expected
 }
 
+// A moved leaf sends each address where the leaf sent the one that was as far from `from`.
+pub proof fn moved_leaf_keeps_step(
+  leaf: Entry,
+  from: Virtual,
+  to: Virtual,
+  at: Virtual,
+  original: Virtual,
+) {
+  require not leaf.is_empty(), u64(original) - u64(from) == u64(at) - u64(to)
+
+  spec moved = leaf.moved(from, to)
+  claim moved.physical_of(at) == leaf.physical_of(original)
+
+  prove u64(moved) % (1 << 52) == (u64(leaf) +% u64(from) -% u64(to)) % (1 << 52)
+  prove u64(moved.physical_of(at)) == (u64(moved) + u64(at)) % (1 << 52)
+  prove u64(leaf.physical_of(original)) == (u64(leaf) + u64(original)) % (1 << 52)
+}
+
 pub proof fn same_target_is_same_leaf(one: Entry, other: Entry, at: Virtual) {
   require one.is_normal(), other.is_normal(), not one.is_empty(), not other.is_empty()
   require one.physical_of(at) == other.physical_of(at), one.permissions() == other.permissions()
