@@ -266,7 +266,6 @@ pub fn PageTable.copy_from(
   if found is some(page) { fail :already_mapped(address_of(page)) }
 
   transfer = Transfer { range, origin: originals.first, limit }
-  prove request.transfer() == transfer
   shortfall = @tree.copy_shortfall(source.tree, transfer)
   if shortfall > 0 { fail :out_of_tables(shortfall) }
   @tree.copy_from(source.tree, transfer)
@@ -457,7 +456,8 @@ pub Regions is Iterator {
 
     while @start < @end {
       decreases @end - @start
-      invariant identical(@table, old @table) and @end == old @end and old @start <= @start
+
+      // Only holes have been passed over.
       invariant every page in old @start..@start { @table.tree.layout.at(page).is_empty() }
 
       virtual = address_of(@start)

@@ -41,7 +41,6 @@ proof fn PageTable.copy_was_done(
   } by {
     original = request.original_of(at)
     request.pages_are_known(transfer, at)
-    prove @tree.layout.at(page_at(at)) == source.tree.layout.copy_at(transfer, page_at(at))
     leaf_is_copied(transfer, source.tree.layout.at(page_at(original)), at, original)
   }
 }

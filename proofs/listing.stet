@@ -27,7 +27,6 @@ fn PageTable.listing(self, virtual: Virtual, size: u64) -> List<Region> fails Re
 
   var regions = @regions(virtual, size), listed = List<Region>()
   loop {
-    invariant identical(regions.table, self)
     invariant every at: Virtual {
       regions.has_left(at)
         == (is_within(at, virtual, size)
@@ -40,12 +39,6 @@ fn PageTable.listing(self, virtual: Virtual, size: u64) -> List<Region> fails Re
       }
     }
 
-    invariant every region in listed { @has_region(region, virtual, size) }
-    invariant every j in 0..listed.size {
-      every i in 0..j { listed[i].is_apart_before(listed[j]) }
-    }
-
-    invariant every region in listed { region.end() <= listed[listed.size - 1].end() }
     invariant every region in listed {
       every at: Virtual {
         if u64(at) == region.end() and regions.has_left(at) {
@@ -57,8 +50,6 @@ fn PageTable.listing(self, virtual: Virtual, size: u64) -> List<Region> fails Re
     spec before = regions
     region = regions.next() else return listed
     prove region.holds(region.virtual) and before.has_left(region.virtual)
-    prove @has_region(region, virtual, size)
-    prove every earlier in listed { earlier.is_apart_before(region) }
     listed.push(region)
   }
 }
@@ -104,21 +95,14 @@ proof fn Regions.region_is_first(self, region: Region, first: PageNumber, count:
       @has_left(at) and @table.target_of(at) == region.target_of(at)
     }
   } by {
-    prove is_in_a_half(at, 0) and first <= page_at(at) < end
     entry.offset_is_kept(leaf, region.virtual, at)
-  }
-
-  prove every at: Virtual {
-    if at < region.virtual { not @has_mapped(at) }
   }
 
   prove every at: Virtual {
     if u64(at) == region.end() and @has_left(at) { @table.target_of(at) != region.target_of(at) }
   } by {
-    prove page_at(at) == end
     @table.tree.page_is_normal(page_at(at), 3)
     if @table.target_of(at) == region.target_of(at) {
-      entry.offset_is_kept(leaf, region.virtual, at)
       entry.same_target_is_same_leaf(layout.at(end), leaf, at)
     }
   }

@@ -23,7 +23,6 @@ pub fn Tree.copy_shortfall(self, source: Tree, transfer: Transfer) -> Int {
   proof {
     @has_fewest_tables()
     @layout.counts_all()
-    after.counts_all()
   }
 
   max(growth - @memory.frames.free_count(), 0)
@@ -46,7 +45,6 @@ fn Tree.copy_growth(
   var growth = 0, next = transfer.range.first
   while next <= transfer.range.last {
     decreases page_count - next
-    invariant transfer.range.first <= next <= page_count
     invariant next == transfer.range.first or nodes.is_edge(next, level)
     invariant growth == @layout.gain_before(goal, level, next)
 
@@ -80,7 +78,6 @@ fn Tree.is_linked_at(self, page: PageNumber, level: Level) -> Bool {
   proved require @is_sound()
   claim result == @layout.needs_table(node_at(page, level))
 
-  proof pages.address_is_in_page(page)
   (_, end_level) = @memory.walk(address_of(page))
   proof @tables_are_above_end(page, level, end_level)
   end_level < level
@@ -140,6 +137,8 @@ fn Tree.copy_in(
     invariant _rest.are_left_of(range, level)
     invariant @has_advanced(old self, goal, node, range.first, _rest.start, is_complete)
     invariant if (old self).has_room_for(goal) { is_complete and @has_room_for(goal) }
+
+    // Only the tables for the parts that are left may still be needless.
     invariant @is_tidy_below(goal, node, _rest.start, range.last + 1)
     invariant run.last <= range.last
       and (run.last < _rest.start or starts_with(goal, Pages { ..range, first: _rest.start }, run))
@@ -206,7 +205,6 @@ fn Tree.copy_row(
     proof nodes.small_node_is_a_page(node)
     proof @entry_is_known(table, page, 0)
     value = transfer.applied_to(source.entry_at(transfer.original_of(page)))
-    prove value == goal.at(page)
     @memory.set(table, slot_of(page, 0), value)
     @layout = proof_only(@layout.changed(node.pages(), :put(value)))
     proof @entry_was_replaced(before, node, value)

@@ -190,10 +190,6 @@ pub proof fn moved_leaf_keeps_step(
 
   spec moved = leaf.moved(from, to)
   claim moved.physical_of(at) == leaf.physical_of(original)
-
-  prove u64(moved) % (1 << 52) == (u64(leaf) +% u64(from) -% u64(to)) % (1 << 52)
-  prove u64(moved.physical_of(at)) == (u64(moved) + u64(at)) % (1 << 52)
-  prove u64(leaf.physical_of(original)) == (u64(leaf) + u64(original)) % (1 << 52)
 }
 
 pub proof fn same_target_is_same_leaf(one: Entry, other: Entry, at: Virtual) {

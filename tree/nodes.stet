@@ -270,6 +270,4 @@ pub proof fn count_is_one_more(first: PageNumber, last: PageNumber, level: Level
   claim if count > 1 {
     node.end() <= last and node_at(node.end(), level).end() <= last + 1
   }
-
-  cases level
 }

@@ -30,8 +30,6 @@ pub fn address_of(page: PageNumber) -> Virtual {
   Virtual((u64(page) << page_bits) | sign_of(page))
 }
 
-pub proof fn address_is_in_page(page: PageNumber) { claim page_at(address_of(page)) == page }
-
 fn sign_of(page: PageNumber) -> u64 {
   if page >= pages_per_half { sign_bits } else { 0 }
 }

@@ -13,7 +13,6 @@ inline fn Tree.entry_at(self, page: PageNumber) -> Entry {
   proved require @is_valid()
   claim result == @layout.at(page) and result.is_normal()
 
-  proof pages.address_is_in_page(page)
   (found, level) = @memory.walk(address_of(page))
   proof @end_is_known(page, level)
   found

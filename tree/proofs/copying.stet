@@ -43,12 +43,9 @@ proof fn Tree.run_is_copied(
   prove limited.limited_to(transfer.limit) == limited
   prove every page in part.first..=last { goal.at(page) == value } by {
     prove goal.at(page) == @layout.copy_at(transfer, page)
-    @page_is_normal(page + distance, 3)
-    transfer.keeps_runs(@layout.at(page + distance), limited)
   }
 
   if last < part.last {
-    prove goal.at(last + 1) == @layout.copy_at(transfer, last + 1)
     @page_is_normal(last + distance + 1, 3)
     transfer.keeps_runs(@layout.at(last + distance + 1), limited)
   }
@@ -63,12 +60,10 @@ proof fn Tree.tables_are_above_end(self, page: PageNumber, level: Level, end_lev
   claim @layout.needs_table(node) == (end_level < level)
 
   if end_level < level {
-    nodes.nodes_nest(end.parent(), node)
     @layout.needs_tables_above(end.parent(), node)
   } else if @layout.needs_table(node) {
     nodes.nodes_nest(node, end)
     @layout.needs_tables_above(node, end)
-    @has_needed_table(end)
   }
 }
 
@@ -80,8 +75,6 @@ proof fn Tree.copy_is_ready(self, goal: Layout, range: Pages) {
 
   prove every node: Node {
     if @memory.has_table(node) and not node.touches(range) { goal.needs_table(node) }
-  } by {
-    @layout.needs_same(goal, node)
   }
 }
 

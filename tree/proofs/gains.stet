@@ -349,8 +349,6 @@ pub proof fn Layout.gains_nothing_outside(
 
   prove every node: Node {
     node.touches(range) or goal.needs_table(node) == @needs_table(node)
-  } by {
-    if not node.touches(range) { @needs_same(goal, node) }
   }
 
   spec index = index_at(page, level)
@@ -366,10 +364,7 @@ pub proof fn Layout.next_gain_is_known(self, goal: Layout, level: Level, page: P
     == @gain_before(goal, level, page) + Int(goal.needs_table(node)) - Int(@needs_table(node))
 
   nodes.last_page_is_masked(page, level)
-  prove index_at(page, level) == node.index and index_at(node.end(), level) == node.index + 1
-  prove numbered(level, node.index) == node
   @counts_next(level, node.index)
-  goal.counts_next(level, node.index)
 }
 
 // The pages `first..=last` were unmapped, and all get one entry. They fill `count` nodes.
