@@ -1,8 +1,8 @@
 # pagetable
 A four-level page table for kernel writers, kept as packed entries in simulated memory. You
-map, unmap and protect whole ranges. It uses pages of 1 GiB and 2 MiB wherever they fit, splits them
-when part of one changes, rejoins them when they can be one again, and frees tables as they empty.
-An emulated processor reads the memory as x86-64 tables.
+map, unmap, protect, list, limit and copy whole ranges. It uses pages of 1 GiB and 2 MiB wherever they
+fit, splits them when part of one changes, rejoins them when they can be one again, and frees tables
+as they empty. An emulated processor reads the memory as x86-64 tables.
 
 Add it to a program with `stet add PATH/TO/THIS/FOLDER kernel/pagetable`, and then:
 
@@ -26,6 +26,35 @@ fn main() {
 
 demo/main.stet goes further. Build and run it with `stet build demo/main.stet -o tmp/demo && tmp/demo`.
 
+## A fork
+For copy-on-write, the child gets the parent's pages, and both lose the permission to write. Code
+stays executable, and data doesn't become so.
+
+```stet
+import kernel/pagetable { PageTable, Permissions, gib, kib }
+
+const lower_half: u64 = 1 << 47
+const no_writing = Permissions { executable: true, user: true }
+
+fn main() {
+  var parent = PageTable.new(64), child = PageTable.new(64, 0x4_0000)
+  parent.map(0x40_0000, 0x10_0000, 8 * kib, Permissions { executable: true, user: true })
+  parent.map(0x4000_0000, 0x1_0000_0000, gib, Permissions { writable: true, user: true })
+
+  // Copy first, so that if that's refused, neither has changed. Limiting a whole half splits no
+  // page, so it takes no tables.
+  child.copy_from(parent, 0, 0, lower_half, no_writing)
+  parent.limit(0, lower_half, no_writing)
+
+  // These are the frames that the two now share: 8 KiB at 100000, and 1048576 KiB at 100000000.
+  for region in child.regions(0, lower_half) {
+    Console.print("{region.size / kib} KiB at {u64(region.physical).hex(1)}")
+  }
+}
+```
+
+A limit doesn't remember what it took away, so the kernel has to know which pages were writable.
+
 ## Calls
 | Call | What it does |
 |-|-|
@@ -34,14 +63,22 @@ demo/main.stet goes further. Build and run it with `stet build demo/main.stet -o
 | `remap(virtual, physical, size, permissions)` | Maps a range in place of whatever it held. |
 | `unmap(virtual, size)` | Unmaps whatever is in a range. |
 | `protect(virtual, size, permissions)` | Sets a range's permissions, or fails with `:not_mapped(address)` at a hole. |
+| `limit(virtual, size, limit)` | Leaves each mapped address only those of its permissions that `limit` has too. It passes over holes. |
+| `copy_from(source, from, to, size, limit)` | Makes the range at `to` map what another page table maps at `from`, with the same holes, and with permissions limited as above. It fails with `:already_mapped(address)` unless all of the range at `to` is unmapped. |
+| `regions(virtual, size)` | Lists what's mapped in a range, in ascending order, as an iterator that you can stop early. Each `Region` has a `virtual`, a `physical`, a `size` and `permissions`. |
 | `translate(virtual, access, mode)` | Returns the physical address for a `:read`, `:write` or `:execute` by the `:kernel` or a `:user`. Or it fails with the first of `:not_canonical`, `:not_present`, `:kernel_only`, `:not_writable` and `:not_executable` that applies. |
 | `lookup(virtual)` | Returns the page that holds an address, with its size and permissions, or none. |
 | `used_tables()`, `free_tables()` | Count tables. The root is one of them. |
 | `root()`, `read_word(physical)` | Let an emulated processor walk the tables for itself. |
 
-Addresses and sizes in a change are multiples of 4 KiB. A range lies within one half of the 48-bit
-address space, and within 52 bits of physical address. Otherwise the call fails with `:misaligned`,
-`:outside_virtual_space` or `:outside_physical_space`.
+Addresses and sizes in a change or a listing are multiples of 4 KiB. A range lies within one half of
+the 48-bit address space, and within 52 bits of physical address. Otherwise the call fails with
+`:misaligned`, `:outside_virtual_space` or `:outside_physical_space`. A copy's two ranges may be in
+different halves, and its page sizes are chosen afresh.
+
+A region is a longest stretch within the range that's mapped, physically contiguous and alike in
+permissions, whatever pages it's made of. A listing borrows its page table, so the compiler won't let
+you change that table until you've finished with the listing.
 
 Any change can fail with `:out_of_tables(short_by)`, even `unmap`, since cutting into a large page
 takes tables. That happens only if the finished tree wouldn't fit. **A call that fails changes nothing.**
@@ -52,8 +89,11 @@ There's no TLB, and there are no accessed, dirty, global or caching bits.
 **Budget 4 KiB for each of `max_tables`, however little is mapped.** A program's first few page tables
 usually cost only what they use, but that's up to the host's allocator, and later ones cost more. With
 `max_tables` at 4,096 and one page mapped, one page table took under 1 MB, a thousand took 5.8 GB, and
-making and dropping them in turn took over 1 ms each. A copy of a page table always takes the whole
-amount. So if each process has its own, keep `max_tables` near what it needs.
+making and dropping them in turn took over 1 ms each. A copy of a whole `PageTable` value always takes
+the whole amount. So if each process has its own, keep `max_tables` near what it needs.
+
+`copy_from` takes no memory from the host. But if you pass a page table as its own source, Stet first
+makes a copy of that whole value.
 
 `PageTable.new` ends the program if the host can't reserve the memory that you ask for. A host that
 overcommits may only run out later, as the tables are used.
@@ -75,6 +115,14 @@ The table is from bench/main.stet. A change's time is half that of doing and und
 | Map or unmap an aligned 128 TiB | 0.2 ms |
 | Walk four levels by `read_word` | 25 ns |
 
+These are from bench/fork.stet, and each is for the whole lower half. The times go by the tables
+involved, and not by the size of holes or large pages.
+
+| | List | Limit | Copy, and unmap again |
+|-|-|-|-|
+| A process of six pages, in nine tables | 8 us | 10 us | 50 us |
+| A gigabyte of small pages, no two of them contiguous | 7 ms | 0.1 ms | 1.7 ms |
+
 Entries are packed in a form that's quick to walk (tree/entry.stet), and a table of small pages
 that's mapped all at once is stored as one entry (tree/memory.stet). `read_word` converts each word
 as it's read, so `translate` is much the faster way to find where an address goes.
@@ -86,6 +134,15 @@ defines their words.
 - **A change does what was asked.** A new table maps nothing. After `map` or `remap`, each byte of
   the range leads to its physical address with the permissions given. After `unmap` none leads
   anywhere, and after `protect` each leads where it did, with the new permissions.
+  After `limit` each leads where it did, or is still a hole, and after `copy_from` each leads where its
+  original does, or is a hole as that is. Both leave just the permissions that it, or its original,
+  shares with the limit.
+- **Limiting and copying never grant an access.** Each access that's allowed afterward was allowed
+  at that address, or at its original, and reaches the same byte. `copy_from` can't alter its source,
+  since it's only given it to read.
+- **A listing shows every mapped byte of its range exactly once,** in ascending order and as
+  `translate` finds it, and shows nothing else. No two of its regions could be one
+  (proofs/listing.stet). It's refused exactly when its range is bad, for a true reason.
 - **A change never alters an address outside its range,** whatever it splits, joins or frees.
 - **`translate` follows those changes.** It returns the exact physical address, or the first fault
   that applies. It agrees with `lookup`, and keeps an address's exact offset in that page.
@@ -98,8 +155,9 @@ defines their words.
   `:not_mapped` give the first such address. `:out_of_tables` means that the finished tree wouldn't
   fit, and `short_by` is exact.
 - **A refused change leaves the page table and its memory exactly as they were,** and one that's
-  accepted is finished. Changes, `translate` and `lookup` always end, and never panic. That leaves
-  out running out of stack, though a change only recurses once for each level.
+  accepted is finished. Changes, `translate`, `lookup` and each step of a listing always end,
+  and never panic. That leaves out running out of stack, though each walk only recurses once for
+  each level.
 - **`PageTable.new` is refused exactly when it should be, for a true reason.** Neither it nor `root`
   panics, as long as the host has the memory.
 - **A processor finds what `lookup` does.** A walk by `root` and `read_word` that reads each word as
@@ -110,7 +168,8 @@ defines their words.
 
 The proofs compare the tree with a layout that has one entry for each small page (tree/layout.stet),
 and go down to the places of full and short tables in the memory (tree/memory.stet). The compiler
-also checks that changes, `translate` and `lookup` never allocate, in this package's native build.
+also checks that changes, listings, `translate` and `lookup` never allocate, in this package's native
+build.
 
 A program that says `must not panic` is still refused when it calls this package. To rely on the
 proofs, put `claim never panics except ["deep recursion"]` on your own function instead.
@@ -120,13 +179,14 @@ proofs, put `claim never panics except ["deep recursion"]` on your own function 
 - Which frame each table takes.
 - The messages that faults and refusals print.
 
-If a change has several things wrong with it, no claim says which of them it's refused for. The
-x86-64 format is written out by hand in the claims and again in the tests, and neither has been
-compared with a real processor.
+Times are only measured. If a call has several things wrong with it, it may be refused for any of
+them. The x86-64 format is written out by hand in the claims and again in the tests, and neither has
+been compared with a real processor.
 
 The main test makes random changes to both the table and a plain list of ranges, often with the
 memory nearly full. They range from one page to whole entries of the root, and the tables' memory
-may be anywhere. After each, it reads the whole tree back as a processor would, and compares the
-two, and tries every kind of access on both sides of the range's ends. It also compares every word
-of the memory with a plain version of the tree, as does a test of a kernel's work. test/large.stet
-runs the whole address space, and four million small pages.
+may be anywhere. After each, it reads the whole tree back as a processor would, lists it, and compares
+both with the plain list, and tries every kind of access on both sides of the range's ends. Random
+copies between two page tables are checked in the same way. It also compares every word of the memory
+with a plain version of the tree, as does a test of a kernel's work. test/large.stet runs the whole
+address space, and four million small pages, and forks a half and as many pages.
