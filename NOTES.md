@@ -1,7 +1,13 @@
 # Notes
 
 ## Open questions
-None. The owner settled the earlier ones as they were built, and they're among the rules below.
+**Should trimming move a table that's in the way?** The ticket wants to trim a process to just the
+tables that it uses, and also wants tables to stay in their frames. Both can't hold once a table has
+been freed below one that's still in use: 4 tables may be in frames 0, 4, 5 and 6. Cutting those off
+would break rule 1, and moving them would go behind a processor's back. So a room of 4, 5 or 6 is
+refused there as `:table_in_the_way(7)`, which gives the least room that works. It isn't refused as
+out of tables, since there are enough of them (rule 6). If a process that's idle may have its tables
+moved, that could be a call of its own, after which the kernel flushes what the processor has cached.
 
 ## Rules that must always hold
 Mapping, remapping, unmapping, protecting, limiting and copying are all changes.
@@ -19,10 +25,17 @@ Mapping, remapping, unmapping, protecting, limiting and copying are all changes.
    else. No two of its regions could be one.
 8. Limiting or copying never gives an address a permission that it, or its original, didn't have.
 9. A copy leads exactly where its original does, and leaves the source as it was.
+10. Setting the room only moves the end of the tables' memory. Every table stays in its frame and
+    reads as before, so none is ever cut off. If it's refused, or is the room that I already have,
+    nothing changes.
+11. Once the room is set, the used and free tables add up to it, and just that many frames can be read.
+12. A change that was short by some number of tables succeeds after I add that many.
 
 ## Other rules
-- `new` reserves all of the tables' memory, and it never grows. No change or listing takes memory
-  from the host.
+- `new` reserves all of the tables' memory. Only `set_room` grows it, or gives some back. No change or
+  listing takes memory from the host.
+- A room below the number of tables in use is short by the difference, even if a table is also in the
+  way. So asking for that many more may then be refused as `:table_in_the_way`.
 - The time of a listing, a limit or a copy goes by the tables involved, and not by the size of holes
   or large pages.
 - The entries read as those of x86-64 with four levels: 48-bit virtual addresses in two halves,
@@ -45,4 +58,6 @@ Mapping, remapping, unmapping, protecting, limiting and copying are all changes.
   even as writable by a user.
 - Pages from separate calls are joined like any others, so `lookup` may return a page that's larger
   than the range that was mapped.
-- A freed table isn't cleared until it's used again, so `read_word` can show its old entries.
+- A freed table isn't cleared until it's used again, so `read_word` can show its old entries. What a
+  free frame reads after the room has changed isn't promised.
+- After the room has changed, the free frames are used lowest first.
