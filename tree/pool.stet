@@ -36,6 +36,34 @@ pub fn Pool.new(capacity: Size) -> Pool {
   }
 }
 
+// Makes a pool that has already lent the numbers that are marked. The rest go out lowest first.
+pub fn Pool.with_lent(capacity: Size, marks: [Bool]) -> Pool {
+  require marks.size <= capacity
+
+  var returned = List<Size>.filled(capacity, 0), returned_count = 0
+  for number in reverse 0..marks.size {
+    if not marks[number] {
+      returned[returned_count] = number
+      returned_count += 1
+    }
+  }
+
+  Pool {
+    used_count: marks.size - returned_count,
+    returned,
+    returned_count,
+    lent: proof_only(marks + range_list(marks.size, capacity).map(_ => false)),
+  }
+}
+
+// Returns whether each number is out, as far as the highest that is.
+pub fn Pool.marks(self) -> List<Bool> {
+  var marks = List.filled(@used_count + @returned_count, true)
+  for i in 0..@returned_count { marks[@returned[i]] = false }
+  while marks.last() == false { marks.pop() }
+  marks
+}
+
 pub fn Pool.free_count(self) -> Int {
   claim result == @lent.size - @used_count
 
