@@ -14,7 +14,7 @@
 // Claims see the memory by node (nodes.stet): `home` is where a node's table is, and `entry_of` is
 // the node's entry in its parent's table. proofs/memory.stet says what a valid memory is.
 
-part proofs/memory
+part proofs/memory, resizing
 
 import ./address { Frame, Physical, Virtual, frame_address, frame_count }
 import ./change { Change }
@@ -214,7 +214,19 @@ pub fn Memory.new(base: Frame, capacity: Size) -> Memory {
   claim every node: Node { result.has_table(node) == (node == top) }
   claim every node: Node { result.entry_of(node) == entry.empty }
 
-  var memory = Memory {
+  var memory = Memory.blank(base, capacity)
+  _ = memory.frames.acquire()
+  _ = memory.blocks.acquire()
+  memory.coverage[0] = coverage_of(0, root_level)
+  rows.fill(edit memory.entries[..slot_count], entry.empty)
+  memory
+}
+
+// Reserves the lists. No frame is taken yet, even for the root.
+fn Memory.blank(base: Frame, capacity: Size) -> Memory {
+  require capacity > 0, base + capacity <= frame_count
+
+  Memory {
     base,
     frames: Pool.new(capacity),
     tables: List.filled(capacity, root),
@@ -226,12 +238,6 @@ pub fn Memory.new(base: Frame, capacity: Size) -> Memory {
     frame_of: proof_only(SpecMap<Node, Index>().with_entry(top, 0)),
     node_of: proof_only(range_list(0, capacity).map(_ => top)),
   }
-
-  _ = memory.frames.acquire()
-  _ = memory.blocks.acquire()
-  memory.coverage[0] = coverage_of(0, root_level)
-  rows.fill(edit memory.entries[..slot_count], entry.empty)
-  memory
 }
 
 // Takes a free frame for the table at `level` that covers `page`, and fills it with one entry.
@@ -338,7 +344,8 @@ fn Memory.write_short(edit self, index: Index, page: PageNumber, leaf: Entry) ->
   table
 }
 
-// The root's frame is only written once, so a 0 here means that the frame has never had a table.
+// The root's frame is only written once, so a 0 here means that the frame has had no table since
+// the memory was made or resized.
 fn Memory.block_of(self, index: Index) -> Size? {
   table = @tables[index]
   if table == 0 or @is_short(table) { none } else { table / slot_count }

@@ -71,3 +71,39 @@ test "a block that a short table gives up goes to the next frame that needs one"
   expect memory.address_of(short) == 100 * 4096 and memory.address_of(block) == 101 * 4096
   expect memory.read(100, 1) == x86.leaf(0x9000, read_only, 0) and memory.read(101, 1) == 0
 }
+
+test "a resized memory keeps a table in its frame, though its block is cut off" {
+  leaf = entry.leaf(0, 0x8000, read_only)
+  var memory = Memory.new(99, 4)
+  short = memory.allocate_short(0, leaf)
+  spare = [memory.allocate(0, 512, entry.empty), memory.allocate(0, 1024, entry.empty)]
+  table = memory.lengthen(short, 0)
+  memory.set(root, 5, entry.link(table))
+  expect table == 3 * slot_count and memory.least_capacity() == 4
+  for each in spare { memory.release(each) }
+  expect memory.least_capacity() == 2
+
+  memory = memory.resized(2)
+  expect memory.read(99, 5) == x86.link(100 * 4096)
+  expect memory.read(100, 1) == x86.leaf(0x9000, read_only, 0) and memory.read(101, 0) is none
+}
+
+test "a resized memory keeps its links to short tables, and lends the frames between them" {
+  leaf = entry.leaf(0, 0x8000, read_only)
+  var memory = Memory.new(0, 40)
+  freed = memory.allocate(0, 0, leaf)
+  for slot in 2..35 {
+    memory.set(root, slot, entry.link(memory.allocate_short(0, leaf)))
+  }
+
+  memory.release(freed)
+
+  capacity = each(35, 39, 41, 100)
+  memory = memory.resized(capacity)
+  expect memory.frames.free_count() == capacity - 34
+  expect memory.address_of(memory.allocate(0, 0, entry.empty)) == 4096
+  for slot in 2..35 {
+    expect memory.read(0, slot) == x86.link(Physical(u64(slot) * 4096))
+    expect memory.read(slot, 511) == x86.leaf(0x20_7000, read_only, 0)
+  }
+}
