@@ -42,6 +42,7 @@ pub type Refusal =
   | already_mapped(Virtual)
   | not_mapped(Virtual)
   | out_of_tables(short_by: Int)
+  | table_in_the_way(least_room: Int)
 
 Refusal is Shown {
   fn text(self) -> Text {
@@ -52,6 +53,8 @@ Refusal is Shown {
       :already_mapped(at) => "0x{u64(at).hex(1)} is already mapped"
       :not_mapped(at) => "0x{u64(at).hex(1)} isn't mapped"
       :out_of_tables(short_by) => "the change needs max_tables to be {short_by} larger"
+      :table_in_the_way(least_room) =>
+        "a table would be cut off, unless max_tables is at least {least_room}"
     }
   }
 }
@@ -105,7 +108,7 @@ pub fn PageTable.new(max_tables: Size, base: Physical = 0) -> PageTable fails Re
       :misaligned => u64(base) % 4096 != 0
       :outside_physical_space => u64(base) >= 1 << 52 or u64(base) + max_tables * 4096 > 1 << 52
       :out_of_tables(short_by) => max_tables == 0 and short_by == 1
-      :outside_virtual_space | :already_mapped(_) | :not_mapped(_) => false
+      :outside_virtual_space | :already_mapped(_) | :not_mapped(_) | :table_in_the_way(_) => false
     }
   }
 
@@ -114,6 +117,20 @@ pub fn PageTable.new(max_tables: Size, base: Physical = 0) -> PageTable fails Re
   first = first_frame(base, max_tables)
   if max_tables == 0 { fail :out_of_tables(1) }
   PageTable { tree: Tree.new(first, max_tables) }
+}
+
+// Moves the end of the tables' memory, so that it has room for `max_tables` tables. Each table
+// stays in its frame, so the room can't end before the last frame that's in use. This reserves a
+// new memory on the host, copies the tables to it and gives the old one back.
+pub fn PageTable.set_room(edit self, max_tables: Size) fails Refusal {
+  used = @used_tables()
+  if max_tables == used + @free_tables() { return }
+
+  _ = first_frame(@root(), max_tables)
+  if max_tables < used { fail :out_of_tables(used - max_tables) }
+  least_room = @tree.memory.least_capacity()
+  if max_tables < least_room { fail :table_in_the_way(least_room) }
+  @tree.resize(max_tables)
 }
 
 // Maps `size` bytes, none of which may be mapped already.

@@ -147,6 +147,7 @@ test "each refusal has its own message, with its address or its count" {
     :already_mapped(upper_half),
     :not_mapped(0),
     :out_of_tables(512),
+    :table_in_the_way(7),
   ]
 
   expect refusals.map(refusal => "{refusal}") == [
@@ -156,6 +157,7 @@ test "each refusal has its own message, with its address or its count" {
     "0xffff800000000000 is already mapped",
     "0x0 isn't mapped",
     "the change needs max_tables to be 512 larger",
+    "a table would be cut off, unless max_tables is at least 7",
   ]
 }
 

@@ -203,6 +203,7 @@ pub spec fn PageTable.may_refuse(self, request: Request, refusal: Refusal) -> Bo
     :out_of_tables(short_by) => @accepts(request)
       and short_by > 0
       and short_by == @tables_needed_after(request) - @max_tables()
+    :table_in_the_way(_) => false
   }
 }
 

@@ -69,6 +69,9 @@ pub fn Tree.new(base: Frame, capacity: Size) -> Tree {
   Tree { memory: Memory.new(base, capacity), layout: proof_only(layout.unmapped()) }
 }
 
+// Gives the memory more frames or fewer. None that's in use may be cut off.
+pub fn Tree.resize(edit self, capacity: Size) { @memory = @memory.resized(capacity) }
+
 // A range, and the lowest table that holds all of it and isn't short. Work on the range starts
 // there and not at the root, which matters most for a small one. It's only valid until the tree
 // changes.
