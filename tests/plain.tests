@@ -27,6 +27,17 @@ pub fn PlainTable.new(max_tables: Size, base: u64) -> PlainTable {
   }
 }
 
+// The tables in use stay where they are. The ticket leaves the free frames open, and here they're
+// cleared and then used lowest first.
+pub fn PlainTable.set_room(edit self, max_tables: Size) {
+  if max_tables == @tables.size { return }
+  for id in @free { @tables[id] = [0; 512] }
+  @free.extend(List.filled_by(max(max_tables - @tables.size, 0), i => @tables.size + i))
+  @free = @free.filter(id => id < max_tables).sorted().reversed()
+  @tables.truncate(max_tables)
+  @tables.grow_to(max_tables, [0; 512])
+}
+
 pub fn PlainTable.check_memory(self, table: PageTable) {
   for id, words in @tables {
     for slot, word in words {

@@ -218,6 +218,32 @@ fn Subject.copy_from(edit self, source: Subject, origin: Int, range: Stretch) {
   expect actual == expected
 }
 
+// The room that reaches just past the last table that a processor finds.
+fn Subject.least_room(self) -> Int {
+  last = read_tree(@table).tables.keys().max() else panic("there's always a root")
+  Int((last - u64(@table.root())) / 4096) + 1
+}
+
+fn Subject.set_room(edit self, max_tables: Size) {
+  (base, needed, least_room) = (u64(@table.root()), @model.tables_needed(), @least_room())
+  var expected: Refusal? = none, actual: Refusal? = none
+  if base + u64(max_tables) * 4096 > 1 << 52 {
+    expected = :outside_physical_space
+  } else if max_tables < needed {
+    expected = :out_of_tables(needed - max_tables)
+  } else if max_tables < least_room {
+    expected = :table_in_the_way(least_room)
+  } else {
+    @plain.set_room(max_tables)
+    @max_tables = max_tables
+  }
+
+  @table.set_room(max_tables) catch refusal { actual = refusal }
+  expect actual == expected
+  expect @table.used_tables() + @table.free_tables() == @max_tables
+  expect @table.read_word(Physical(base + u64(@max_tables) * 4096)) is none
+}
+
 // Checks everything, and looks hardest at the range that was just changed.
 fn Subject.check(self, changed: Stretch, listed: Stretch, edit rng: Rng) {
   @plain.check_memory(@table)
@@ -369,4 +395,51 @@ test "copies with room for gigabytes of small pages agree with the model" {
   set_time_limit(120s)
   seed = u32(each(1..=4))
   check_copies(seed, random_steps(seed, 20), 1100)
+}
+
+// Before each step, adds just the tables that it lacks, unless that passes `most_room`. After it,
+// asks for a room at or beside one of the limits, and sometimes copies a range over itself.
+fn check_rooms(seed: u32, steps: [Step], most_room: Size) {
+  var rng = random.new(u64(seed) + (1 << 34))
+  var subject = Subject.new(rng.between(1, most_room), edit rng)
+  for step in steps {
+    _ = step.on_model(subject.model, subject.max_tables) catch refusal {
+      if refusal is :out_of_tables(short_by) and subject.max_tables + short_by <= most_room {
+        subject.set_room(subject.max_tables + short_by)
+      }
+    }
+
+    subject.change(step)
+    limits = [
+      subject.table.used_tables(),
+      subject.least_room(),
+      subject.max_tables,
+      rng.below(most_room),
+    ]
+    room = max(pick(edit rng, limits) + pick(edit rng, [0, 0, 1, -1]), 0)
+    subject.set_room(room)
+    if rng.chance(0.2) {
+      source = copy subject
+      subject.change(Step { ..step, kind: :unmap })
+      subject.copy_from(source, step.range.start, step.range)
+    }
+
+    subject.check(step.range, step.range, edit rng)
+  }
+}
+
+test "as its room changes, it agrees with the model" (seed: u32) {
+  set_time_limit(120s)
+  check_rooms(seed, random_steps(seed, 30), 16)
+}
+
+test "as its room changes, changes of a few pages agree with the model" (seed: u32) {
+  set_time_limit(120s)
+  check_rooms(seed, small_steps(seed, 40), 12)
+}
+
+test "as its room changes by gigabytes of small pages, it agrees with the model" {
+  set_time_limit(120s)
+  seed = u32(each(1..=4))
+  check_rooms(seed, random_steps(seed, 20), 1100)
 }
