@@ -97,9 +97,31 @@ fn fork_of_scattered_pages(size: u64) {
   ensure(at == size, "every page is listed")
 }
 
+// Starts with room for the root, and doubles it whenever that's too little.
+fn growth_of_scattered_pages(size: u64) {
+  var table = PageTable.new(1)
+  for at in u64(0)..size by Int(page) {
+    table.map(Virtual(at), Physical(2 * at), page, writable) catch :out_of_tables(short_by) {
+      table.set_room(2 * (table.used_tables() + short_by))
+      table.map(Virtual(at), Physical(2 * at), page, writable)
+    }
+  }
+
+  table.set_room(table.used_tables())
+  ensure(table.free_tables() == 0, "it's trimmed to the tables that it uses")
+  for at in u64(0)..size by Int(page) {
+    ensure(table.translate(Virtual(at), :write, :kernel) == Physical(2 * at), "each page is kept")
+  }
+
+  table.unmap(0, half)
+  table.set_room(1)
+  ensure(table.read_word(Physical(page)) is none, "only the root's frame is left")
+}
+
 fn main() {
   whole_address_space()
   small_pages(16 * gib)
   fork_of_a_half()
   fork_of_scattered_pages(16 * gib)
+  growth_of_scattered_pages(16 * gib)
 }
