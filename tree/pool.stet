@@ -39,9 +39,20 @@ pub fn Pool.new(capacity: Size) -> Pool {
 // Makes a pool that has already lent the numbers that are marked. The rest go out lowest first.
 pub fn Pool.with_lent(capacity: Size, marks: [Bool]) -> Pool {
   require marks.size <= capacity
+  claim result.lent.size == capacity and result.used_count == marks.count(is_lent => is_lent)
+  claim every number in 0..capacity { result.lent[number] == (marks.get(number) == true) }
 
   var returned = List<Size>.filled(capacity, 0), returned_count = 0
   for number in reverse 0..marks.size {
+    invariant returned_count == marks.size - number - marks[number..].count(is_lent => is_lent)
+    invariant every i in 0..returned_count {
+      number <= returned[i] < marks.size and not marks[returned[i]]
+    }
+
+    invariant every j in 0..returned_count {
+      every i in 0..j { returned[i] != returned[j] }
+    }
+
     if not marks[number] {
       returned[returned_count] = number
       returned_count += 1
@@ -58,9 +69,29 @@ pub fn Pool.with_lent(capacity: Size, marks: [Bool]) -> Pool {
 
 // Returns whether each number is out, as far as the highest that is.
 pub fn Pool.marks(self) -> List<Bool> {
+  claim result.size <= @lent.size and result.last() != false
+  claim result.count(is_lent => is_lent) == @used_count
+  claim every number in 0..@lent.size { @lent[number] == (result.get(number) == true) }
+
   var marks = List.filled(@used_count + @returned_count, true)
-  for i in 0..@returned_count { marks[@returned[i]] = false }
-  while marks.last() == false { marks.pop() }
+  for i in 0..@returned_count {
+    invariant marks.count(is_lent => is_lent) == marks.size - i
+    invariant every number in 0..marks.size { marks[number] or not @lent[number] }
+    invariant every j in i..@returned_count { marks[@returned[j]] }
+
+    marks[@returned[i]] = false
+  }
+
+  // Each number that's out is marked, and there are no more marks than that.
+  proof same_count_is_same_marks(@lent[..marks.size], marks)
+  while marks.last() == false {
+    decreases marks.size
+    invariant marks.count(is_lent => is_lent) == @used_count
+    invariant every number in 0..@lent.size { @lent[number] == (marks.get(number) == true) }
+
+    marks.pop()
+  }
+
   marks
 }
 
@@ -94,4 +125,14 @@ pub fn Pool.release(edit self, number: Size) {
   @returned_count += 1
   @used_count -= 1
   @lent = proof_only(@lent.with_item_at(number, false))
+}
+
+proof fn same_count_is_same_marks(fewer: [Bool], more: [Bool]) {
+  require fewer.size == more.size, every i in 0..more.size { more[i] or not fewer[i] }
+  decreases more.size
+
+  spec (few, many) = (fewer.count(is_lent => is_lent), more.count(is_lent => is_lent))
+  claim few <= many and (few < many or fewer == more)
+
+  if more.size > 0 { same_count_is_same_marks(fewer[..more.size - 1], more[..more.size - 1]) }
 }
