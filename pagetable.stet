@@ -123,14 +123,39 @@ pub fn PageTable.new(max_tables: Size, base: Physical = 0) -> PageTable fails Re
 // stays in its frame, so the room can't end before the last frame that's in use. This reserves a
 // new memory on the host, copies the tables to it and gives the old one back.
 pub fn PageTable.set_room(edit self, max_tables: Size) fails Refusal {
+  claim succeeds
+    == (old @base() + max_tables * 4096 <= 1 << 52 and (old self).has_tables_within(max_tables))
+  claim if succeeds {
+    @used_tables() + @free_tables() == max_tables == @max_tables()
+  }
+
+  claim if fails refusal { (old self).may_refuse_room(max_tables, refusal) }
+  claim if fails or max_tables == old @max_tables() { identical(self, old self) }
+
+  // Only the end of the memory moves.
+  claim @base() == old @base() and @tables_needed() == old @tables_needed()
+  claim every at: Virtual { @target_of(at) == (old self).target_of(at) }
+  claim every node: Node { @table_of(node) == (old self).table_of(node) }
+  claim every at: Physical {
+    if (old self).has_table_at(at) { @read_word(at) == (old self).read_word(at) }
+  }
+
+  // A change that was short by just the tables that were added can't be refused now.
+  spec shortage = Refusal.out_of_tables(max_tables - old @max_tables())
+  claim if succeeds { @mends(shortage, old self) }
+
+  claim never panics
+  claim terminates
+
   used = @used_tables()
   if max_tables == used + @free_tables() { return }
 
   _ = first_frame(@root(), max_tables)
-  if max_tables < used { fail :out_of_tables(used - max_tables) }
   least_room = @tree.memory.least_capacity()
+  if max_tables < used { fail :out_of_tables(used - max_tables) }
   if max_tables < least_room { fail :table_in_the_way(least_room) }
   @tree.resize(max_tables)
+  proof @words_are_kept(old self)
 }
 
 // Maps `size` bytes, none of which may be mapped already.

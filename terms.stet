@@ -315,6 +315,46 @@ pub spec fn PageTable.may_refuse_copy(
   }
 }
 
+// The address is in a table that's in use.
+pub spec fn PageTable.has_table_at(self, at: Physical) -> Bool {
+  any node: Node { @table_of(node) == Physical(u64(at) / 4096 * 4096) }
+}
+
+// No table would be cut off if the memory ended after this many frames.
+pub spec fn PageTable.has_tables_within(self, room: Int) -> Bool {
+  every node: Node {
+    if @table_of(node) is some(table) { u64(table) + 4096 <= @base() + room * 4096 }
+  }
+}
+
+// The reason that's given for refusing a room is true.
+pub spec fn PageTable.may_refuse_room(self, room: Int, refusal: Refusal) -> Bool {
+  match refusal {
+    :outside_physical_space => @base() + room * 4096 > 1 << 52
+    :out_of_tables(short_by) => short_by > 0 and short_by == @tables_needed() - room
+    :table_in_the_way(least_room) => @tables_needed() <= room < least_room
+      and @has_tables_within(least_room)
+      and not @has_tables_within(least_room - 1)
+    :misaligned | :outside_virtual_space | :already_mapped(_) | :not_mapped(_) => false
+  }
+}
+
+// Any change or copy that had this refusal before now has no true reason to be refused.
+pub spec fn PageTable.mends(self, shortage: Refusal, before: PageTable) -> Bool {
+  every refusal: Refusal {
+    (every request: Request {
+      if before.may_refuse(request, shortage) { not @may_refuse(request, refusal) }
+    })
+      and every request: CopyRequest {
+        every source: PageTable {
+          if before.may_refuse_copy(request, source, shortage) {
+            not @may_refuse_copy(request, source, refusal)
+          }
+        }
+      }
+  }
+}
+
 pub spec fn Region.holds(self, at: Virtual) -> Bool { is_within(at, @virtual, @size) }
 
 // The address after its last.

@@ -94,3 +94,26 @@ proof fn PageTable.lookup_ends_at(self, virtual: Virtual, level: Level) {
   (_, found) = @tree.memory.walk(virtual)
   @tree.has_one_end(page_at(virtual), min(level, found), max(level, found))
 }
+
+// A table that's in the same frame, with the same entries, reads the same.
+proof fn PageTable.words_are_kept(self, before: PageTable) {
+  require @tree.memory.has_tables_of(before.tree.memory)
+
+  claim every at: Physical {
+    if before.has_table_at(at) { @read_word(at) == before.read_word(at) }
+  }
+
+  prove every at: Physical {
+    every node: Node {
+      if before.table_of(node) == Physical(u64(at) / 4096 * 4096) {
+        @read_word(at) == before.read_word(at)
+      }
+    }
+  } by {
+    child = node.child(u64(at) % 4096 / 8)
+    prove @tree.memory.agrees_on(before.tree.memory, node)
+    prove @tree.memory.agrees_on(before.tree.memory, child)
+    prove @table_of(node) == before.table_of(node)
+    prove @tree.memory.word_of(child) == before.tree.memory.word_of(child)
+  }
+}

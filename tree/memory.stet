@@ -14,7 +14,7 @@
 // Claims see the memory by node (nodes.stet): `home` is where a node's table is, and `entry_of` is
 // the node's entry in its parent's table. proofs/memory.stet says what a valid memory is.
 
-part proofs/memory, resizing
+part proofs/memory, proofs/resizing, resizing
 
 import ./address { Frame, Physical, Virtual, frame_address, frame_count }
 import ./change { Change }

@@ -134,5 +134,7 @@ proof fn same_count_is_same_marks(fewer: [Bool], more: [Bool]) {
   spec (few, many) = (fewer.count(is_lent => is_lent), more.count(is_lent => is_lent))
   claim few <= many and (few < many or fewer == more)
 
-  if more.size > 0 { same_count_is_same_marks(fewer[..more.size - 1], more[..more.size - 1]) }
+  if more.size > 0 {
+    same_count_is_same_marks(fewer[..more.size - 1], more[..more.size - 1])
+  }
 }

@@ -70,7 +70,14 @@ pub fn Tree.new(base: Frame, capacity: Size) -> Tree {
 }
 
 // Gives the memory more frames or fewer. None that's in use may be cut off.
-pub fn Tree.resize(edit self, capacity: Size) { @memory = @memory.resized(capacity) }
+pub fn Tree.resize(edit self, capacity: Size) {
+  proved require @is_sound() and @memory.has_tables_within(capacity)
+  proved require @memory.base + capacity <= address.frame_count
+  claim @is_sound() and @layout == old @layout and @capacity() == capacity
+  claim @memory.has_tables_of(old @memory)
+
+  @memory = @memory.resized(capacity)
+}
 
 // A range, and the lowest table that holds all of it and isn't short. Work on the range starts
 // there and not at the root, which matters most for a small one. It's only valid until the tree

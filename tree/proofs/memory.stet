@@ -64,11 +64,16 @@ spec fn is_place(table: Int, short_start: Int) -> Bool {
 
 // Each node with a table has a frame to itself, and no other frame counts as used.
 spec fn Memory.has_sound_frames(self) -> Bool {
-  @frame_of.get(top) == 0 and @frames.used_count == table_count(@frame_of) and every node: Node {
-    if @frame_of.get(node) is some(index) {
-      node.level > 0 and @frames.lent.get(index) == true and @node_of.get(index) == node
+  @frame_of.get(top) == 0
+    and @frames.used_count == table_count(@frame_of)
+    and (every index, node in @node_of {
+      if @frames.lent.get(index) == true { @frame_of.get(node) == index }
+    })
+    and every node: Node {
+      if @frame_of.get(node) is some(index) {
+        node.level > 0 and @frames.lent.get(index) == true and @node_of.get(index) == node
+      }
     }
-  }
 }
 
 spec fn Memory.has_written_table(self, node: Node) -> Bool {
