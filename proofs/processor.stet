@@ -109,11 +109,5 @@ proof fn PageTable.words_are_kept(self, before: PageTable) {
         @read_word(at) == before.read_word(at)
       }
     }
-  } by {
-    child = node.child(u64(at) % 4096 / 8)
-    prove @tree.memory.agrees_on(before.tree.memory, node)
-    prove @tree.memory.agrees_on(before.tree.memory, child)
-    prove @table_of(node) == before.table_of(node)
-    prove @tree.memory.word_of(child) == before.tree.memory.word_of(child)
   }
 }

@@ -44,13 +44,8 @@ pub fn Pool.with_lent(capacity: Size, marks: [Bool]) -> Pool {
 
   var returned = List<Size>.filled(capacity, 0), returned_count = 0
   for number in reverse 0..marks.size {
-    invariant returned_count == marks.size - number - marks[number..].count(is_lent => is_lent)
     invariant every i in 0..returned_count {
       number <= returned[i] < marks.size and not marks[returned[i]]
-    }
-
-    invariant every j in 0..returned_count {
-      every i in 0..j { returned[i] != returned[j] }
     }
 
     if not marks[number] {
@@ -76,8 +71,10 @@ pub fn Pool.marks(self) -> List<Bool> {
   var marks = List.filled(@used_count + @returned_count, true)
   for i in 0..@returned_count {
     invariant marks.count(is_lent => is_lent) == marks.size - i
-    invariant every number in 0..marks.size { marks[number] or not @lent[number] }
     invariant every j in i..@returned_count { marks[@returned[j]] }
+
+    // A number that's out never loses its mark.
+    invariant every number in 0..marks.size { marks[number] or not @lent[number] }
 
     marks[@returned[i]] = false
   }
@@ -86,8 +83,6 @@ pub fn Pool.marks(self) -> List<Bool> {
   proof same_count_is_same_marks(@lent[..marks.size], marks)
   while marks.last() == false {
     decreases marks.size
-    invariant marks.count(is_lent => is_lent) == @used_count
-    invariant every number in 0..@lent.size { @lent[number] == (marks.get(number) == true) }
 
     marks.pop()
   }

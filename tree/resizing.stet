@@ -27,6 +27,8 @@ pub fn Memory.resized(self, capacity: Size) -> Memory {
   var memory = Memory.blank(@base, capacity), has_block = List.filled(is_used.size, false)
   for index in 0..is_used.size {
     invariant memory.has_copied(self, index) and memory.tables.size == capacity
+
+    // The blocks that are taken are those of the full tables that have been copied.
     invariant every i, is_full in has_block {
       is_full == (i < index and is_used[i] and not @is_short(@tables[i]))
     }

@@ -145,8 +145,6 @@ proof fn Memory.copy_is_same_tree(self, source: Memory) {
 
   prove every node: Node { @is_linked(node) and @agrees_on(source, node) } by {
     @node_was_copied(source, node)
-    @node_was_copied(source, node.parent())
-    prove source.is_linked(node)
   }
 }
 
