@@ -55,10 +55,45 @@ fn main() {
 
 A limit doesn't remember what it took away, so the kernel has to know which pages were writable.
 
+## More room, or less
+A refusal says how many tables a change lacks. Add that many, and it succeeds. Only the end of the
+tables' memory moves, so the frames after it have to be yours to give.
+
+```stet
+import kernel/pagetable { PageTable, Permissions, gib, kib }
+
+const read_only = Permissions { user: true }
+
+fn main() {
+  var table = PageTable.new(2, 0x10_0000)
+  table.map(0x4000_0000, 0x1_0000_0000, gib, Permissions { writable: true, user: true })
+
+  table.protect(0x4000_1000, 4 * kib, read_only) catch :out_of_tables(short_by) {
+    table.set_room(table.used_tables() + table.free_tables() + short_by)
+    table.protect(0x4000_1000, 4 * kib, read_only)
+  }
+
+  // Give back as many frames as possible.
+  table.unmap(0x4000_0000, gib)
+  table.set_room(table.used_tables()) catch :table_in_the_way(least_room) {
+    table.set_room(least_room)
+  }
+
+  Console.print("{table.used_tables()} used, {table.free_tables()} free")  // 1 used, 0 free
+}
+```
+
+**Tables never move, so trimming stops at the last one that's in use.** Free frames before it stay in
+the room, and once tables have been freed, that can be most of it. To close those gaps, copy into a
+new page table, and load that one's root.
+
+Each `set_room` copies all the tables on the host. If a process keeps growing, double its room.
+
 ## Calls
 | Call | What it does |
 |-|-|
 | `PageTable.new(max_tables, base = 0)` | Makes an empty table. Its memory is `max_tables` × 4 KiB at the physical address `base`, and is all reserved at once (see Memory, below). |
+| `set_room(max_tables)` | Moves the end of that memory, and leaves each table in its frame. It fails with `:outside_physical_space`, with `:out_of_tables(short_by)` if more tables than that are in use, or else with `:table_in_the_way(least_room)` if one would be cut off. |
 | `map(virtual, physical, size, permissions)` | Maps a range, or fails with `:already_mapped(address)`. |
 | `remap(virtual, physical, size, permissions)` | Maps a range in place of whatever it held. |
 | `unmap(virtual, size)` | Unmaps whatever is in a range. |
@@ -92,11 +127,15 @@ usually cost only what they use, but that's up to the host's allocator, and late
 making and dropping them in turn took over 1 ms each. A copy of a whole `PageTable` value always takes
 the whole amount. So if each process has its own, keep `max_tables` near what it needs.
 
+`set_room` reserves a whole new memory, copies the tables in use to it and gives the old one back. So
+it holds both for a moment, even when it trims. Trimming a thousand page tables from 256 tables to 4
+took a program from 1 GB to 38 MB. Asking for the same room costs nothing.
+
 `copy_from` takes no memory from the host. But if you pass a page table as its own source, Stet first
 makes a copy of that whole value.
 
-`PageTable.new` ends the program if the host can't reserve the memory that you ask for. A host that
-overcommits may only run out later, as the tables are used.
+`PageTable.new` and `set_room` end the program if the host can't reserve the memory that you ask for.
+A host that overcommits may only run out later, as the tables are used.
 
 ## Speed
 These are the best times on one core of a 2.7 GHz Xeon. bench/kernel.stet does the work of 300
@@ -122,6 +161,15 @@ involved, and not by the size of holes or large pages.
 |-|-|-|-|
 | A process of six pages, in nine tables | 8 us | 10 us | 50 us |
 | A gigabyte of small pages, no two of them contiguous | 7 ms | 0.1 ms | 1.7 ms |
+
+These are from bench/room.stet. The time of `set_room` goes by the tables in use, and by the new room
+if the host clears it, however few tables are added or cut off.
+
+| | Grow, and trim again |
+|-|-|
+| 4 tables, from a room of 4 to 5 | 4 us |
+| 4 tables, from a room of 4 to 4,096 | 1.5 ms |
+| 515 tables, from a room of 515 to 516 | 0.7 ms |
 
 Entries are packed in a form that's quick to walk (tree/entry.stet), and a table of small pages
 that's mapped all at once is stored as one entry (tree/memory.stet). `read_word` converts each word
@@ -160,6 +208,13 @@ defines their words.
   each level.
 - **`PageTable.new` is refused exactly when it should be, for a true reason.** Neither it nor `root`
   panics, as long as the host has the memory.
+- **Setting the room only moves the end of the memory.** The base stays, every address leads where it
+  did, and each table in use stays in its frame and reads as before. Once it succeeds, the used and
+  free tables add up to the room, and just that many frames can be read.
+- **A room is refused exactly when it would cut off a table or pass the end of physical memory,** for a
+  true reason, and `short_by` and `least_room` are exact. A refusal changes nothing, and nor does asking
+  for the same room. The call always ends, and doesn't panic as long as the host has the memory.
+- **A change or a copy that was short by some tables succeeds once that many are added.**
 - **A processor finds what `lookup` does.** A walk by `root` and `read_word` that reads each word as
   x86-64 would reaches the same page, with the same size and permissions, and each link on the way
   allows everything (proofs/processor.stet). The root stays at `base`, and `read_word` is none
@@ -176,17 +231,19 @@ proofs, put `claim never panics except ["deep recursion"]` on your own function 
 
 ## What's only tested
 - What `read_word` gives in a free frame: a freed table's old entries, or zeros if it was never used.
+  After the room has changed, that isn't promised.
 - Which frame each table takes.
 - The messages that faults and refusals print.
 
-Times are only measured. If a call has several things wrong with it, it may be refused for any of
-them. The x86-64 format is written out by hand in the claims and again in the tests, and neither has
-been compared with a real processor.
+Times, and the memory that the host gets back, are only measured. If a call has several things wrong
+with it, it may be refused for any of them. The x86-64 format is written out by hand in the claims and
+again in the tests, and neither has been compared with a real processor.
 
-The main test makes random changes to both the table and a plain list of ranges, often with the
-memory nearly full. They range from one page to whole entries of the root, and the tables' memory
-may be anywhere. After each, it reads the whole tree back as a processor would, lists it, and compares
-both with the plain list, and tries every kind of access on both sides of the range's ends. Random
-copies between two page tables are checked in the same way. It also compares every word of the memory
-with a plain version of the tree, as does a test of a kernel's work. test/large.stet runs the whole
-address space, and four million small pages, and forks a half and as many pages.
+The main test makes random changes to both the table and a plain list of ranges, often with the memory
+nearly full. They range from one page to whole entries of the root, and the tables' memory may be
+anywhere. After each, it reads the whole tree back as a processor would, lists it, and compares both
+with the plain list, and tries every kind of access on both sides of the range's ends. Random copies
+between two page tables, and random rooms, are checked in the same way. It also compares every word of
+the memory with a plain version of the tree, as does a test of a kernel's work. test/large.stet runs
+the whole address space, and four million small pages, and forks a half and as many pages, and grows
+from one table to hold them.
