@@ -4,7 +4,7 @@
 // position of its first entry there, and is kept in one of two ways:
 //
 // - A full table is a block of 512 entries. Blocks are lent to the frames that need them, lowest
-//   first, so only the start of the list is written.
+//   first, so only the start of the list is written. Resizing lends them afresh (resizing.stet).
 // - A short table is one entry that stands for 512 equal ones. That's a table of small pages that
 //   was mapped all at once, until part of it changes. Each frame has a place for one after the
 //   blocks. A gigabyte of them is 4 KiB, and stays in the cache.

@@ -18,6 +18,7 @@ pub fn Memory.least_capacity(self) -> Size {
   count
 }
 
+// Returns a memory of `capacity` frames that has the same tree. Its free frames read as zeros.
 pub fn Memory.resized(self, capacity: Size) -> Memory {
   proved require @is_tree() and @has_tables_within(capacity) and @base + capacity <= frame_count
   claim result.is_tree() and result.has_tables_of(self) and result.frames.lent.size == capacity
@@ -55,11 +56,11 @@ fn Memory.copy_frame(edit self, source: Memory, index: Index) {
   proof source.frame_is_in_use(index)
   from = source.tables[index]
   to = @position_for(source, from)
-  spec size = if source.is_short(from) { 1 } else { slot_count }
+  size = if source.is_short(from) { 1 } else { slot_count }
   @tables[index] = to
   @coverage[index] = source.coverage[index]
   @block_owners[index] = index
-  for slot in 0..(if source.is_short(from) { 1 } else { slot_count }) {
+  for slot in 0..size {
     invariant @has_readable_entries()
     invariant every at in 0..@entries.size {
       to <= at < to + size or @entries[at] == (old @entries)[at]
