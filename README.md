@@ -176,50 +176,51 @@ that's mapped all at once is stored as one entry (tree/memory.stet). `read_word`
 as it's read, so `translate` is much the faster way to find where an address goes.
 
 ## What's proved
-These hold for every page table and all arguments. The claims are in pagetable.stet, and terms.stet
-defines their words.
+These hold for every page table and all arguments. A *change* is a call of `map`, `remap`, `unmap`,
+`protect`, `limit` or `copy_from`. The claims are in pagetable.stet, and terms.stet defines their words.
 
-- **A change does what was asked.** A new table maps nothing. After `map` or `remap`, each byte of
-  the range leads to its physical address with the permissions given. After `unmap` none leads
-  anywhere, and after `protect` each leads where it did, with the new permissions.
-  After `limit` each leads where it did, or is still a hole, and after `copy_from` each leads where its
-  original does, or is a hole as that is. Both leave just the permissions that it, or its original,
-  shares with the limit.
+- **A new page table maps nothing, and a change does what was asked** to each byte of its range:
+  - After `map` or `remap`, it leads to its physical address, with the permissions given.
+  - After `unmap`, it leads nowhere.
+  - After `protect`, it leads where it did, with the new permissions.
+  - After `limit`, it leads where it did, and keeps just the permissions that the limit has too. A hole
+    stays a hole.
+  - After `copy_from`, it leads where its original does, with that one's permissions, limited in the
+    same way. A hole is copied as a hole.
 - **Limiting and copying never grant an access.** Each access that's allowed afterward was allowed
   at that address, or at its original, and reaches the same byte. `copy_from` can't alter its source,
   since it's only given it to read.
 - **A listing shows every mapped byte of its range exactly once,** in ascending order and as
   `translate` finds it, and shows nothing else. No two of its regions could be one
-  (proofs/listing.stet). It's refused exactly when its range is bad, for a true reason.
+  (proofs/listing.stet).
 - **A change never alters an address outside its range,** whatever it splits, joins or frees.
 - **`translate` follows those changes.** It returns the exact physical address, or the first fault
   that applies. It agrees with `lookup`, and keeps an address's exact offset in that page.
-- **Large pages are used only where they're allowed, and wherever they are.** The page that `lookup`
+- **Large pages are used wherever they're allowed, and nowhere else.** The page that `lookup`
   returns is aligned, contiguous and uniformly protected, and no larger one around the address is.
   It's none exactly when the address isn't mapped.
 - **The tables are as few as they can be.** `used_tables` counts the root, and one table for each
   aligned 2 MiB, 1 GiB or 512 GiB that has something mapped and can't be one page.
-- **A change is refused exactly when it should be, for a true reason.** `:already_mapped` and
-  `:not_mapped` give the first such address. `:out_of_tables` means that the finished tree wouldn't
-  fit, and `short_by` is exact.
-- **A refused change leaves the page table and its memory exactly as they were,** and one that's
-  accepted is finished. Changes, `translate`, `lookup` and each step of a listing always end,
-  and never panic. That leaves out running out of stack, though each walk only recurses once for
-  each level.
-- **`PageTable.new` is refused exactly when it should be, for a true reason.** Neither it nor `root`
-  panics, as long as the host has the memory.
-- **Setting the room only moves the end of the memory.** The base stays, every address leads where it
+- **A call is refused exactly when it should be, and the reason that it gives is true.** That covers
+  changes, `regions`, `PageTable.new` and `set_room`.
+  - `:already_mapped` and `:not_mapped` give the first such address.
+  - `:out_of_tables` means that the finished tree would need exactly `short_by` more tables than
+    there's room for.
+  - `:table_in_the_way` gives the least room that cuts off no table. `set_room`'s own `short_by` only
+    counts tables, so asking for that many more can still meet this refusal.
+- **A refused change or `set_room` leaves the page table and its memory exactly as they were.** So does
+  asking for the room that it already has.
+- **`set_room` only moves the end of the memory.** The base stays, every address leads where it
   did, and each table in use stays in its frame and reads as before. Once it succeeds, the used and
   free tables add up to the room, and just that many frames can be read.
-- **A room is refused exactly when it would cut off a table or pass the end of physical memory,** for a
-  true reason, and `short_by` and `least_room` are exact. A refusal changes nothing, and nor does asking
-  for the same room. The call always ends, and doesn't panic as long as the host has the memory.
-- **A change or a copy that was short by some tables succeeds once that many are added.**
+- **A change that was short by some tables succeeds once `set_room` has added that many.**
 - **A processor finds what `lookup` does.** A walk by `root` and `read_word` that reads each word as
   x86-64 would reaches the same page, with the same size and permissions, and each link on the way
   allows everything (proofs/processor.stet). The root stays at `base`, and `read_word` is none
-  exactly when the address is outside the tables' memory or isn't a multiple of 8. It never panics,
-  even in a freed table.
+  exactly when the address is outside the tables' memory or isn't a multiple of 8.
+- **Changes, `set_room`, `translate`, `lookup` and each step of a listing always end, and never panic.**
+  Nor do `PageTable.new`, `root` and `read_word` panic. That leaves out the host running out of memory
+  (see Memory, above) or of stack, though each walk only recurses once for each level.
 
 The proofs compare the tree with a layout that has one entry for each small page (tree/layout.stet),
 and go down to the places of full and short tables in the memory (tree/memory.stet). The compiler
@@ -232,12 +233,15 @@ proofs, put `claim never panics except ["deep recursion"]` on your own function 
 ## What's only tested
 - What `read_word` gives in a free frame: a freed table's old entries, or zeros if it was never used.
   After the room has changed, that isn't promised.
-- Which frame each table takes.
+- Which frame each new table takes, and that a change leaves the tables below the root in their frames.
 - The messages that faults and refusals print.
 
-Times, and the memory that the host gets back, are only measured. If a call has several things wrong
-with it, it may be refused for any of them. The x86-64 format is written out by hand in the claims and
-again in the tests, and neither has been compared with a real processor.
+Times, and the memory that the host gets back, are only measured. The allocator may keep trimmed memory
+to use again, so a program that has trimmed many times may not shrink at all.
+
+If a call has several things wrong with it, it may be refused for any of them. The x86-64 format is
+written out by hand in the claims and again in the tests, and neither has been compared with a real
+processor.
 
 The main test makes random changes to both the table and a plain list of ranges, often with the memory
 nearly full. They range from one page to whole entries of the root, and the tables' memory may be
