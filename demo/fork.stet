@@ -5,18 +5,22 @@ import pagetable { PageTable, Permissions, gib, kib }
 const lower_half: u64 = 1 << 47
 const no_writing = Permissions { executable: true, user: true }
 
-fn main() {
-  var parent = PageTable.new(64), child = PageTable.new(64, 0x4_0000)
-  parent.map(0x40_0000, 0x10_0000, 8 * kib, Permissions { executable: true, user: true })
-  parent.map(0x4000_0000, 0x1_0000_0000, gib, Permissions { writable: true, user: true })
-
+pub fn fork(edit tables: List<PageTable>, parent: Int, child: Int) {
   // Copy first, so that if that's refused, neither has changed. Limiting a whole half splits no
   // page, so it takes no tables.
-  child.copy_from(parent, 0, 0, lower_half, no_writing)
-  parent.limit(0, lower_half, no_writing)
+  tables[child].copy_from(tables[parent], 0, 0, lower_half, no_writing)
+  tables[parent].limit(0, lower_half, no_writing)
+}
+
+fn main() {
+  var tables: List<PageTable> = [PageTable.new(64), PageTable.new(64, 0x4_0000)]
+  (parent, child) = (0, 1)
+  tables[parent].map(0x40_0000, 0x10_0000, 8 * kib, Permissions { executable: true, user: true })
+  tables[parent].map(0x4000_0000, 0x1_0000_0000, gib, Permissions { writable: true, user: true })
+  fork(edit tables, parent, child)
 
   // These are the frames that the two now share: 8 KiB at 100000, and 1048576 KiB at 100000000.
-  for region in child.regions(0, lower_half) {
+  for region in tables[child].regions(0, lower_half) {
     Console.print("{region.size / kib} KiB at {u64(region.physical).hex(1)}")
   }
 }

@@ -1,0 +1,48 @@
+// Times README.md's examples in the built package. Each takes some hundredths of a second.
+
+import pagetable { PageTable, Permissions, Region, kib }
+import ../demo/fork { fork }
+
+const half: u64 = 1 << 47
+const xu = Permissions { executable: true, user: true }
+const code = Region { virtual: 0x40_0000, physical: 0x10_0000, size: 8 * kib, permissions: xu }
+
+fn ensure(condition: Bool, what: Str) {
+  if not condition { panic("expected that {what}") }
+}
+
+fn new_parent(room: Size) -> PageTable {
+  var table = PageTable.new(room, 0x10_0000)
+  table.map(code.virtual, code.physical, code.size, code.permissions)
+  table
+}
+
+fn new_child() -> PageTable { PageTable.new(64, 0x1_0000_0000) }
+
+fn check_and_unmap(edit child: PageTable) {
+  ensure(child.used_tables() == 4, "the child uses 4 tables")
+  ensure(child.regions(0, half).list() == [code], "the code is the child's one region")
+  child.unmap(0, half)
+}
+
+fn time_forks<E>(fork_and_undo: fn() fails E) fails E {
+  start = Clock.monotonic()
+  for _ in 0..1000 {
+    fork_and_undo()
+    ensure(Clock.monotonic() - start < 1s, "a thousand forks take under a second")
+  }
+}
+
+fn forks_in_a_list(room: Size, parent: Int, child: Int) {
+  var tables: List<PageTable> = [new_child()]
+  tables.insert(parent, new_parent(room))
+  time_forks(() => {
+    fork(edit tables, parent, child)
+    check_and_unmap(edit tables[child])
+  })
+}
+
+fn main() {
+  parent = Random.below(2)  // The compiler can't know which is which.
+  for room in [4, 65_536, 525_315] { forks_in_a_list(room, parent, 1 - parent) }
+}
