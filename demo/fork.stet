@@ -6,6 +6,8 @@ const lower_half: u64 = 1 << 47
 const no_writing = Permissions { executable: true, user: true }
 
 pub fn fork(edit tables: List<PageTable>, parent: Int, child: Int) {
+  claim never allocates
+
   // Copy first, so that if that's refused, neither has changed. Limiting a whole half splits no
   // page, so it takes no tables.
   tables[child].copy_from(tables[parent], 0, 0, lower_half, no_writing)
