@@ -30,6 +30,7 @@ Mapping, remapping, unmapping, protecting, limiting and copying are all changes.
     nothing changes.
 11. Once the room is set, the used and free tables add up to it, and just that many frames can be read.
 12. A change that was short by some number of tables succeeds after I add that many.
+13. A fork that's written as README.md shows costs the same whatever the parent's room.
 
 ## Other rules
 - `new` reserves all of the tables' memory. Only `set_room` grows it, or gives some back. No change or

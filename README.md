@@ -39,10 +39,14 @@ const no_writing = Permissions { executable: true, user: true }
 pub fn fork(edit tables: List<PageTable>, parent: Int, child: Int) {
   claim never allocates
 
+  tables.edit_two(parent, child, (from, to) => share_pages(edit from, edit to))
+}
+
+pub fn share_pages(edit parent: PageTable, edit child: PageTable) {
   // Copy first, so that if that's refused, neither has changed. Limiting a whole half splits no
   // page, so it takes no tables.
-  tables[child].copy_from(tables[parent], 0, 0, lower_half, no_writing)
-  tables[parent].limit(0, lower_half, no_writing)
+  child.copy_from(parent, 0, 0, lower_half, no_writing)
+  parent.limit(0, lower_half, no_writing)
 }
 
 fn main() {
@@ -58,6 +62,13 @@ fn main() {
   }
 }
 ```
+
+**Don't write `tables[child].copy_from(tables[parent], …)`.** Stet can't tell that those are two page
+tables, so it first copies the parent's whole room on the host, with no warning: 261 MB for a room of
+65,536, however little is mapped. `edit_two` lends both and copies neither, so this fork costs the same
+at any room. A `Map` has `edit_two` too, and for process records, pass it
+`(from, to) => share_pages(edit from.table, edit to.table)`. Keep `claim never allocates` on your own
+fork, and the compiler will refuse the costly form.
 
 A limit doesn't remember what it took away, so the kernel has to know which pages were writable.
 
@@ -137,8 +148,9 @@ the whole amount. So if each process has its own, keep `max_tables` near what it
 it holds both for a moment, even when it trims. Trimming a thousand page tables from 256 tables to 4
 took a program from 1 GB to 38 MB. Asking for the same room costs nothing.
 
-`copy_from` takes no memory from the host. But if you pass a page table as its own source, Stet first
-makes a copy of that whole value.
+`copy_from` takes no memory from the host. But if its source might be the page table that it changes,
+Stet first makes a copy of that whole value. That goes for a page table that's its own source, and for
+two in one list or map, unless you reach them by `edit_two` (see A fork, above).
 
 `PageTable.new` and `set_room` end the program if the host can't reserve the memory that you ask for.
 A host that overcommits may only run out later, as the tables are used.

@@ -274,6 +274,9 @@ pub fn PageTable.limit(edit self, virtual: Virtual, size: u64, limit: Permission
 // Makes `size` bytes at `to` map what `source` maps at `from`, with the same holes. Each address
 // gets only those of its original's permissions that `limit` has too. None of the range here may be
 // mapped already, even where the source has a hole.
+//
+// If both page tables are in one list or map, reach them by its `edit_two`. For
+// `tables[child].copy_from(tables[parent], …)`, Stet first copies the source's whole room.
 pub fn PageTable.copy_from(
   edit self,
   source: PageTable,

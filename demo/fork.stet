@@ -8,10 +8,14 @@ const no_writing = Permissions { executable: true, user: true }
 pub fn fork(edit tables: List<PageTable>, parent: Int, child: Int) {
   claim never allocates
 
+  tables.edit_two(parent, child, (from, to) => share_pages(edit from, edit to))
+}
+
+pub fn share_pages(edit parent: PageTable, edit child: PageTable) {
   // Copy first, so that if that's refused, neither has changed. Limiting a whole half splits no
   // page, so it takes no tables.
-  tables[child].copy_from(tables[parent], 0, 0, lower_half, no_writing)
-  tables[parent].limit(0, lower_half, no_writing)
+  child.copy_from(parent, 0, 0, lower_half, no_writing)
+  parent.limit(0, lower_half, no_writing)
 }
 
 fn main() {

@@ -1,7 +1,7 @@
 // Times README.md's examples in the built package. Each takes some hundredths of a second.
 
 import pagetable { PageTable, Permissions, Region, kib }
-import ../demo/fork { fork }
+import ../demo/fork { fork, share_pages }
 
 const half: u64 = 1 << 47
 const xu = Permissions { executable: true, user: true }
@@ -42,7 +42,32 @@ fn forks_in_a_list(room: Size, parent: Int, child: Int) {
   })
 }
 
+fn forks_in_a_map(room: Size, parent: Int, child: Int) {
+  var tables = Map<Int, PageTable>()
+  tables[parent] = new_parent(room)
+  tables[child] = new_child()
+  time_forks(() => {
+    tables.edit_two(parent, child, (from, to) => share_pages(edit from, edit to))
+    check_and_unmap(edit tables[child])
+  })
+}
+
+data Process { name: Text, table: PageTable }
+
+fn forks_in_records(room: Size, parent: Int, child: Int) {
+  var processes: List<Process> = [Process { name: "child", table: new_child() }]
+  processes.insert(parent, Process { name: "parent", table: new_parent(room) })
+  time_forks(() => {
+    processes.edit_two(parent, child, (from, to) => share_pages(edit from.table, edit to.table))
+    check_and_unmap(edit processes[child].table)
+  })
+}
+
 fn main() {
   parent = Random.below(2)  // The compiler can't know which is which.
-  for room in [4, 65_536, 525_315] { forks_in_a_list(room, parent, 1 - parent) }
+  for room in [4, 65_536, 525_315] {
+    forks_in_a_list(room, parent, 1 - parent)
+    forks_in_a_map(room, parent, 1 - parent)
+    forks_in_records(room, parent, 1 - parent)
+  }
 }
