@@ -1,6 +1,7 @@
 // Gives a page table more room or less, after it's made.
 
-import pagetable { PageTable, Permissions, Physical, gib, kib, mib }
+import pagetable { PageTable, Permissions, Physical, Virtual, gib, kib, mib }
+import ./processor { read_tree }
 
 const page = 4 * kib
 const half: u64 = 1 << 47
@@ -12,9 +13,17 @@ const xu = Permissions { executable: true, user: true }
 
 fn map_code(edit table: PageTable) { table.map(0x40_0000, 0x10_0000, 8 * kib, xu) }
 
+// These small pages take 513 tables.
+fn map_gigabyte(edit table: PageTable) { table.map(0x4000_0000, 0x1_0000_1000, gib, wu) }
+
+// The frames of the tables in use, by their addresses, with each before those that it links to.
+fn frames(table: PageTable) -> List<Int> {
+  read_tree(table).tables.keys().map(at => Int((at - u64(table.root())) / page))
+}
+
 // Every word of the first frames.
-fn words(table: PageTable, frames: Int) -> List<u64?> {
-  List.filled_by(frames * 512, i => table.read_word(table.root() + Physical(u64(i) * 8)))
+fn words(table: PageTable, count: Int) -> List<u64?> {
+  List.filled_by(count * 512, i => table.read_word(table.root() + Physical(u64(i) * 8)))
 }
 
 test "a change that was short succeeds once that many tables are added, and no sooner" {
@@ -129,4 +138,38 @@ test "a copy into a new page table closes the gaps" {
   source = with_gap()
   var table = PageTable.new(source.used_tables(), base)
   expect table.copy_from(source, 0, 0, half, xu) succeeds
+}
+
+test "after an exec, new tables take the first frames, whichever change makes them" {
+  var table = PageTable.new(1000, base)
+  map_gigabyte(edit table)
+  table.unmap(0x4000_0000, gib)
+  match each(0..3) {
+    0 => map_code(edit table)
+    1 => {
+      var source = PageTable.new(4, 0x100_0000)
+      map_code(edit source)
+      table.copy_from(source, 0, 0, half, xu)
+    }
+    else => {
+      table.map(0x4000_0000, 0x1_0000_0000, gib, wu)
+      table.protect(0x4000_1000, page, u)
+    }
+  }
+
+  expect frames(table) == [0, 1, 2, 3]
+  expect table.set_room(4) succeeds
+}
+
+test "a new table takes the lowest free frame, and not the one that was freed last" {
+  var table = PageTable.new(64, base)
+  for i in u64(1)..=4 { table.map(Virtual(i * 2 * mib), 0x90_0000, page, wu) }
+  expect frames(table) == [0, 1, 2, 3, 4, 5, 6]
+  table.unmap(0x20_0000, page)
+  table.unmap(0x60_0000, page)
+  table.map(0xa0_0000, 0x90_0000, page, wu)
+  expect frames(table) == [0, 1, 2, 4, 6, 3]
+
+  table.unmap(0x80_0000, page)
+  expect table.set_room(5) succeeds
 }
