@@ -12,7 +12,7 @@ pub type Edit =
   | protect(Permissions)
   | limit(Permissions)
 
-// The table that was freed last is the next to be used.
+// `free` is in no order. A new table takes the lowest of them.
 pub type PlainTable { base: u64, tables: List<[u64; 512]>, free: List<Int> }
 
 const root_span = 1 << 27
@@ -23,17 +23,17 @@ pub fn PlainTable.new(max_tables: Size, base: u64) -> PlainTable {
   PlainTable {
     base,
     tables: List.filled(max_tables, [u64(0); 512]),
-    free: List.filled_by(max_tables - 1, i => max_tables - 1 - i),
+    free: List.filled_by(max_tables - 1, i => i + 1),
   }
 }
 
-// The tables in use stay where they are. The ticket leaves the free frames open, and here they're
-// cleared and then used lowest first.
+// The tables in use stay where they are. What a free frame then reads isn't promised, and here
+// it's cleared.
 pub fn PlainTable.set_room(edit self, max_tables: Size) {
   if max_tables == @tables.size { return }
   for id in @free { @tables[id] = [0; 512] }
   @free.extend(List.filled_by(max(max_tables - @tables.size, 0), i => @tables.size + i))
-  @free = @free.filter(id => id < max_tables).sorted().reversed()
+  @free.retain(id => id < max_tables)
   @tables.truncate(max_tables)
   @tables.grow_to(max_tables, [0; 512])
 }
@@ -119,7 +119,7 @@ fn one_word(inside: Model, span: Int, page: Int) -> u64? {
 fn PlainTable.open(edit self, table: Int, slot: Int, span: Int) -> Int? {
   word = @tables[table][slot]
   if is_link(word, span) { return @follow(word) }
-  fresh = try @free.pop()
+  fresh = @free.swap_remove(try @free.find_min_by(id => id))
   for i in 0..512 { @tables[fresh][i] = piece(word, span, i) }
   @tables[table][slot] = (@base + u64(fresh) * 4096) | 7
   fresh

@@ -99,6 +99,7 @@ pub fn Pool.free_count(self) -> Int {
 pub fn Pool.acquire(edit self) -> Size {
   require @free_count() > 0
   claim result < @lent.size and not (old @lent)[result]
+  claim every lower in 0..result { (old @lent)[lower] }
   claim @lent == (old @lent).with_item_at(result, true) and @used_count == old @used_count + 1
 
   var number = @used_count
