@@ -31,6 +31,8 @@ Mapping, remapping, unmapping, protecting, limiting and copying are all changes.
 11. Once the room is set, the used and free tables add up to it, and just that many frames can be read.
 12. A change that was short by some number of tables succeeds after I add that many.
 13. A fork that's written as README.md shows costs the same whatever the parent's room.
+14. A new table takes the lowest frame that's free at that moment, and no table ever changes its frame.
+    Of several along one path, the one nearer the root is made first.
 
 ## Other rules
 - `new` reserves all of the tables' memory. Only `set_room` grows it, or gives some back. No change or
@@ -38,7 +40,9 @@ Mapping, remapping, unmapping, protecting, limiting and copying are all changes.
 - A room below the number of tables in use is short by the difference, even if a table is also in the
   way. So asking for that many more may then be refused as `:table_in_the_way`.
 - The time of a listing, a limit or a copy goes by the tables involved, and not by the size of holes
-  or large pages.
+  or large pages. Changes keep their speed at any room.
+- A change works through its range from the lowest address up. So a frame that it only frees further
+  on may be left free, below a table that it has just made.
 - The entries read as those of x86-64 with four levels: 48-bit virtual addresses in two halves,
   52-bit physical addresses, and pages of 4 KiB, 2 MiB and 1 GiB. The host needn't store those very
   words, since the memory is only seen through `read_word`.
@@ -61,4 +65,3 @@ Mapping, remapping, unmapping, protecting, limiting and copying are all changes.
   than the range that was mapped.
 - A freed table isn't cleared until it's used again, so `read_word` can show its old entries. What a
   free frame reads after the room has changed isn't promised.
-- After the room has changed, the free frames are used lowest first.

@@ -100,9 +100,9 @@ fn main() {
 }
 ```
 
-**Tables never move, so trimming stops at the last one that's in use.** Free frames before it stay in
-the room, and once tables have been freed, that can be most of it. To close those gaps, copy into a
-new page table, and load that one's root.
+**Tables never move, so trimming stops at the last one that's in use.** A new table always takes the
+lowest free frame, but one that's freed can leave a gap below the others, and that can be most of the
+room. To close those gaps, copy into a new page table, and load that one's root.
 
 Each `set_room` copies all the tables on the host. If a process keeps growing, double its room.
 

@@ -173,3 +173,19 @@ test "a new table takes the lowest free frame, and not the one that was freed la
   table.unmap(0x80_0000, page)
   expect table.set_room(5) succeeds
 }
+
+test "a freed table keeps its old links, though a frame that it linked to is used again" {
+  var table = PageTable.new(64, base)
+  table.map(0, 0x1000, 2 * mib, wu)
+  for at in [2 * mib, gib] { table.map(Virtual(at), 0, page, wu) }
+  table.unmap(Virtual(2 * mib), page)
+  table.map(Virtual(gib + 2 * mib), 0, page, wu)
+  expect frames(table) == [0, 1, 2, 3, 5, 6, 4]
+
+  // Frame 4 is then taken by a short table, and the first short one is written out in full.
+  table.unmap(Virtual(gib), gib)
+  table.map(Virtual(2 * mib), 0x1000, 2 * mib, wu)
+  table.protect(0, page, u)
+  expect frames(table) == [0, 1, 2, 3, 4]
+  expect table.read_word(0x10_5000) == 0x10_6007 and table.read_word(0x10_5008) == 0x10_4007
+}

@@ -1,28 +1,24 @@
-// Lends out the numbers below a capacity. The last to come back is the next to go out, and a new
-// one is only used if none has come back. So the numbers stay as low as they can.
+// Lends out the numbers below a capacity, always the lowest that isn't out.
+
+import ./numbers { Numbers }
 
 pub type Pool {
   pub readonly used_count: Size,
+  capacity: Size,
 
-  // A stack that has room for all of the numbers, so it never grows.
-  returned: List<Size>,
-  returned_count: Size,
+  // The numbers from `unused_start` on have never been out. Those below it are, unless they've
+  // been returned.
+  unused_start: Size,
+  returned: Numbers,
 
   // Whether each number is out.
   pub readonly lent: ProofOnly<List<Bool>>,
 }
-  claim @lent.size == @returned.size and @used_count == @lent.count(is_lent => is_lent)
-  claim @used_count + @returned_count <= @lent.size
-
-  // The numbers that have never been out are the highest.
-  claim every number in @used_count + @returned_count..@lent.size { not @lent[number] }
-
-  // The stack has numbers that were out and came back, and has none twice.
-  claim every i in 0..@returned_count {
-    @returned[i] < @used_count + @returned_count and not @lent[@returned[i]]
-  }
-  claim every j in 0..@returned_count {
-    every i in 0..j { @returned[i] != @returned[j] }
+  claim @lent.size == @capacity and @used_count == @lent.count(is_lent => is_lent)
+  claim @unused_start <= @capacity <= @returned.limit()
+  claim every number: Int { number < @unused_start or not @returned.holds(number) }
+  claim every number, is_lent in @lent {
+    is_lent == (number < @unused_start and not @returned.holds(number))
   }
 
 pub fn Pool.new(capacity: Size) -> Pool {
@@ -30,34 +26,29 @@ pub fn Pool.new(capacity: Size) -> Pool {
 
   Pool {
     used_count: 0,
-    returned: List.filled(capacity, 0),
-    returned_count: 0,
+    capacity,
+    unused_start: 0,
+    returned: Numbers.new(capacity),
     lent: proof_only(range_list(0, capacity).map(_ => false)),
   }
 }
 
-// Makes a pool that has already lent the numbers that are marked. The rest go out lowest first.
+// Makes a pool that has already lent the numbers that are marked.
 pub fn Pool.with_lent(capacity: Size, marks: [Bool]) -> Pool {
   require marks.size <= capacity
   claim result.lent.size == capacity and result.used_count == marks.count(is_lent => is_lent)
   claim every number in 0..capacity { result.lent[number] == (marks.get(number) == true) }
 
-  var returned = List<Size>.filled(capacity, 0), returned_count = 0
-  for number in reverse 0..marks.size {
-    invariant every i in 0..returned_count {
-      number <= returned[i] < marks.size and not marks[returned[i]]
-    }
-
-    if not marks[number] {
-      returned[returned_count] = number
-      returned_count += 1
-    }
+  var returned = Numbers.new(capacity)
+  for number, is_lent in marks {
+    if not is_lent { returned.add(number) }
   }
 
   Pool {
-    used_count: marks.size - returned_count,
+    used_count: marks.count(is_lent => is_lent),
+    capacity,
+    unused_start: marks.size,
     returned,
-    returned_count,
     lent: proof_only(marks + range_list(marks.size, capacity).map(_ => false)),
   }
 }
@@ -68,19 +59,11 @@ pub fn Pool.marks(self) -> List<Bool> {
   claim result.count(is_lent => is_lent) == @used_count
   claim every number in 0..@lent.size { @lent[number] == (result.get(number) == true) }
 
-  var marks = List.filled(@used_count + @returned_count, true)
-  for i in 0..@returned_count {
-    invariant marks.count(is_lent => is_lent) == marks.size - i
-    invariant every j in i..@returned_count { marks[@returned[j]] }
-
-    // A number that's out never loses its mark.
-    invariant every number in 0..marks.size { marks[number] or not @lent[number] }
-
-    marks[@returned[i]] = false
-  }
-
-  // Each number that's out is marked, and there are no more marks than that.
-  proof same_count_is_same_marks(@lent[..marks.size], marks)
+  var marks = List.filled_by(@unused_start, number => not @returned.has(number))
+  prove marks == @lent[..@unused_start]
+  prove every is_lent in @lent[@unused_start..] { not is_lent }
+  prove @lent == marks + @lent[@unused_start..]
+  prove @lent[@unused_start..].count(is_lent => is_lent) == 0
   while marks.last() == false {
     decreases marks.size
 
@@ -93,21 +76,16 @@ pub fn Pool.marks(self) -> List<Bool> {
 pub fn Pool.free_count(self) -> Int {
   claim result == @lent.size - @used_count
 
-  @returned.size - @used_count
+  @capacity - @used_count
 }
 
-pub fn Pool.acquire(edit self) -> Size {
+pub inline fn Pool.acquire(edit self) -> Size {
   require @free_count() > 0
   claim result < @lent.size and not (old @lent)[result]
   claim every lower in 0..result { (old @lent)[lower] }
   claim @lent == (old @lent).with_item_at(result, true) and @used_count == old @used_count + 1
 
-  var number = @used_count
-  if @returned_count > 0 {
-    @returned_count -= 1
-    number = @returned[@returned_count]
-  }
-
+  number = @returned.take_lowest() else replace(edit @unused_start, @unused_start + 1)
   @used_count += 1
   @lent = proof_only(@lent.with_item_at(number, true))
   number
@@ -117,20 +95,7 @@ pub fn Pool.release(edit self, number: Size) {
   proved require number < @lent.size and @lent[number]
   claim @lent == (old @lent).with_item_at(number, false) and @used_count == old @used_count - 1
 
-  @returned[@returned_count] = number
-  @returned_count += 1
+  @returned.add(number)
   @used_count -= 1
   @lent = proof_only(@lent.with_item_at(number, false))
-}
-
-proof fn same_count_is_same_marks(fewer: [Bool], more: [Bool]) {
-  require fewer.size == more.size, every i in 0..more.size { more[i] or not fewer[i] }
-  decreases more.size
-
-  spec (few, many) = (fewer.count(is_lent => is_lent), more.count(is_lent => is_lent))
-  claim few <= many and (few < many or fewer == more)
-
-  if more.size > 0 {
-    same_count_is_same_marks(fewer[..more.size - 1], more[..more.size - 1])
-  }
 }

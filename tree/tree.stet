@@ -563,9 +563,6 @@ inline fn Tree.join(edit self, table: Position, level: Level, changed: Pages) ->
 }
 
 // Frees a table and all those below it. Tables at level 0 have no links, so they aren't even read.
-//
-// A table is freed after those that it links to, so its frame is used again before theirs are.
-// Until then its old links still read as they did, since those frames still have their blocks.
 fn Tree.release_subtree(edit self, table: Position, level: Level) {
   spec node = (old @memory).owner(table)
 
@@ -590,7 +587,13 @@ fn Tree.release_subtree(edit self, table: Position, level: Level) {
       spec before = @memory
       proof next_child_is_linked(@memory, old @memory, node, slot)
       found = @memory.get(table, slot)
-      if found.is_link() { @release_subtree(found.table(), level - 1) }
+      if found.is_link() {
+        // It's much quicker not to recurse for the lowest tables, which are nearly all of them.
+        below = found.table()
+        if level == 1 { @memory.release(below) } else { @release_subtree(below, level - 1) }
+        @memory.pin_link(table, slot)
+      }
+
       proof child_was_cleared(@memory, before, old @memory, node, slot)
     }
   }
