@@ -134,6 +134,22 @@ test "a table in use is neither cut off nor moved" {
   expect table.free_tables() == 0
 }
 
+test "above a gap, every room that's too small is refused with the least that works" {
+  var table = PageTable.new(1000, base)
+  map_gigabyte(edit table)
+  map_code(edit table)
+  table.unmap(0x4000_0000, gib)
+  expect frames(table) == [0, 1, 515, 516]
+
+  before = words(table, 517)
+  expect table.set_room(each(0, 3, 4, 516)) fails :table_in_the_way(517)
+  expect table.free_tables() == 996 and words(table, 517) == before
+
+  table.set_room(517)
+  table.map(0x60_0000, 0x90_0000, page, wu)
+  expect frames(table) == [0, 1, 515, 516, 2]
+}
+
 test "a copy into a new page table closes the gaps" {
   source = with_gap()
   var table = PageTable.new(source.used_tables(), base)
