@@ -123,14 +123,17 @@ pub fn PageTable.new(max_tables: Size, base: Physical = 0) -> PageTable fails Re
 // stays in its frame, so the room can't end before the last frame that's in use. This reserves a
 // new memory on the host, copies the tables to it and gives the old one back.
 pub fn PageTable.set_room(edit self, max_tables: Size) fails Refusal {
-  claim succeeds
-    == (old @base() + max_tables * 4096 <= 1 << 52 and (old self).has_tables_within(max_tables))
+  claim succeeds == (old self).accepts_room(max_tables)
   claim if succeeds {
     @used_tables() + @free_tables() == max_tables == @max_tables()
   }
 
   claim if fails refusal { (old self).may_refuse_room(max_tables, refusal) }
   claim if fails or max_tables == old @max_tables() { identical(self, old self) }
+
+  // The room that a refusal points to is the least that succeeds.
+  claim if fails :out_of_tables(short_by) { @has_least_room(max_tables + short_by) }
+  claim if fails :table_in_the_way(least_room) { @has_least_room(least_room) }
 
   // Only the end of the memory moves.
   claim @base() == old @base() and @tables_needed() == old @tables_needed()

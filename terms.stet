@@ -327,12 +327,21 @@ pub spec fn PageTable.has_tables_within(self, room: Int) -> Bool {
   }
 }
 
-// The reason that's given for refusing a room is true.
+pub spec fn PageTable.accepts_room(self, room: Int) -> Bool {
+  @base() + room * 4096 <= 1 << 52 and @has_tables_within(room)
+}
+
+pub spec fn PageTable.has_least_room(self, room: Int) -> Bool {
+  @accepts_room(room) and every smaller in 0..room { not @accepts_room(smaller) }
+}
+
+// The reason that's given for refusing a room is true. A table is only in the way if there's a free
+// frame below it, so that the least room is more than the tables need.
 pub spec fn PageTable.may_refuse_room(self, room: Int, refusal: Refusal) -> Bool {
   match refusal {
     :outside_physical_space => @base() + room * 4096 > 1 << 52
     :out_of_tables(short_by) => short_by > 0 and short_by == @tables_needed() - room
-    :table_in_the_way(least_room) => @tables_needed() <= room < least_room
+    :table_in_the_way(least_room) => max(@tables_needed(), room) < least_room
       and @has_tables_within(least_room)
       and not @has_tables_within(least_room - 1)
     :misaligned | :outside_virtual_space | :already_mapped(_) | :not_mapped(_) => false

@@ -120,8 +120,7 @@ test "asking for the same room leaves even freed tables as they were" {
 test "a table in use is neither cut off nor moved" {
   var table = with_gap()
   before = words(table, 65)
-  expect table.set_room(3) fails :out_of_tables(1)
-  expect table.set_room(each(4, 5, 6)) fails :table_in_the_way(7)
+  expect table.set_room(each(3, 4, 5, 6)) fails :table_in_the_way(7)
   expect table.free_tables() == 60 and words(table, 65) == before
 
   table.set_room(7)
