@@ -1,13 +1,7 @@
 # Notes
 
 ## Open questions
-**Should trimming move a table that's in the way?** The ticket wants to trim a process to just the
-tables that it uses, and also wants tables to stay in their frames. Both can't hold once a table has
-been freed below one that's still in use: 4 tables may be in frames 0, 4, 5 and 6. Cutting those off
-would break rule 1, and moving them would go behind a processor's back. So a room of 4, 5 or 6 is
-refused there as `:table_in_the_way(7)`, which gives the least room that works. It isn't refused as
-out of tables, since there are enough of them (rule 6). If a process that's idle may have its tables
-moved, that could be a call of its own, after which the kernel flushes what the processor has cached.
+None.
 
 ## Rules that must always hold
 Mapping, remapping, unmapping, protecting, limiting and copying are all changes.
@@ -33,12 +27,11 @@ Mapping, remapping, unmapping, protecting, limiting and copying are all changes.
 13. A fork that's written as README.md shows costs the same whatever the parent's room.
 14. A new table takes the lowest frame that's free at that moment, and no table ever changes its frame.
     Of several along one path, the one nearer the root is made first.
+15. When a room is refused as too small, the room that the refusal points to is the least that succeeds.
 
 ## Other rules
 - `new` reserves all of the tables' memory. Only `set_room` grows it, or gives some back. No change or
   listing takes memory from the host.
-- A room below the number of tables in use is short by the difference, even if a table is also in the
-  way. So asking for that many more may then be refused as `:table_in_the_way`.
 - The time of a listing, a limit or a copy goes by the tables involved, and not by the size of holes
   or large pages. Changes keep their speed at any room.
 - A change works through its range from the lowest address up. So a frame that it only frees further

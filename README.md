@@ -110,7 +110,7 @@ Each `set_room` copies all the tables on the host. If a process keeps growing, d
 | Call | What it does |
 |-|-|
 | `PageTable.new(max_tables, base = 0)` | Makes an empty table. Its memory is `max_tables` × 4 KiB at the physical address `base`, and is all reserved at once (see Memory, below). |
-| `set_room(max_tables)` | Moves the end of that memory, and leaves each table in its frame. It fails with `:outside_physical_space`, with `:out_of_tables(short_by)` if more tables than that are in use, or else with `:table_in_the_way(least_room)` if one would be cut off. |
+| `set_room(max_tables)` | Moves the end of that memory, and leaves each table in its frame. It can fail with `:outside_physical_space`. A room that's too small fails with `:table_in_the_way(least_room)` if any free frame lies below a table in use, and otherwise with `:out_of_tables(short_by)`. Either points to the least room that succeeds. |
 | `map(virtual, physical, size, permissions)` | Maps a range, or fails with `:already_mapped(address)`. |
 | `remap(virtual, physical, size, permissions)` | Maps a range in place of whatever it held. |
 | `unmap(virtual, size)` | Unmaps whatever is in a range. |
@@ -224,8 +224,8 @@ These hold for every page table and all arguments. A *change* is a call of `map`
   - `:already_mapped` and `:not_mapped` give the first such address.
   - `:out_of_tables` means that the finished tree would need exactly `short_by` more tables than
     there's room for.
-  - `:table_in_the_way` gives the least room that cuts off no table. `set_room`'s own `short_by` only
-    counts tables, so asking for that many more can still meet this refusal.
+  - When a room is too small, `least_room`, or that room plus `short_by`, is the least that succeeds.
+    It's `:table_in_the_way` exactly when that's more than the tables in use.
 - **A refused change or `set_room` leaves the page table and its memory exactly as they were.** So does
   asking for the room that it already has.
 - **`set_room` only moves the end of the memory.** The base stays, every address leads where it

@@ -155,8 +155,11 @@ pub fn PageTable.set_room(edit self, max_tables: Size) fails Refusal {
 
   _ = first_frame(@root(), max_tables)
   least_room = @tree.memory.least_capacity()
-  if max_tables < used { fail :out_of_tables(used - max_tables) }
-  if max_tables < least_room { fail :table_in_the_way(least_room) }
+  if max_tables < least_room {
+    if least_room > used { fail :table_in_the_way(least_room) }
+    fail :out_of_tables(used - max_tables)
+  }
+
   @tree.resize(max_tables)
   proof @words_are_kept(old self)
 }
