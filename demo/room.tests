@@ -1,3 +1,4 @@
+import pagetable { Physical, Virtual }
 import system { FakeLog, FakeStdout }
 
 test "the room is grown, and trimmed to the root" {
@@ -5,4 +6,20 @@ test "the room is grown, and trimmed to the root" {
   code = with Console = edit stdout, Log = FakeLog.new() { main() }
   expect code == 0
   expect stdout.out.utf8_lossy() == "1 used, 0 free\n"
+}
+
+fn map_growing(edit table: PageTable, virtual: Virtual, physical: Physical, size: u64, cap: Size) {
+  table.map(virtual, physical, size, read_only) catch :out_of_tables(short_by) {
+    grow(edit table, short_by, cap)
+    table.map(virtual, physical, size, read_only)
+  }
+}
+
+test "a request that's far past the cap is refused, and the program goes on" {
+  var table = PageTable.new(1, 0x10_0000)
+  expect map_growing(edit table, 0, 0x1000, 1 << 47, 8192) fails :out_of_tables(67_240_192)
+  expect table.regions(0, 1 << 47).count() == 0 and table.free_tables() == 0
+
+  map_growing(edit table, 0x40_0000, 0x10_0000, 8 * kib, 8192)
+  expect table.translate(0x40_1000, :read, :user) == 0x10_1000
 }

@@ -1,7 +1,8 @@
 // Times README.md's examples in the built package. Each takes some hundredths of a second.
 
-import pagetable { PageTable, Permissions, Region, kib }
+import pagetable { PageTable, Permissions, Physical, Region, Virtual, gib, kib }
 import ../demo/fork { fork, share_pages }
+import ../demo/room { grow }
 
 const half: u64 = 1 << 47
 const xu = Permissions { executable: true, user: true }
@@ -63,6 +64,21 @@ fn forks_in_records(room: Size, parent: Int, child: Int) {
   })
 }
 
+fn growth_by_scattered_pages(cap: Size) {
+  start = Clock.monotonic()
+  var table = PageTable.new(1, 0x10_0000)
+  for at in u64(0)..8 * gib by 4096 {
+    table.map(Virtual(at), Physical(2 * at), 4 * kib, xu) catch :out_of_tables(short_by) {
+      grow(edit table, short_by, cap)
+      table.map(Virtual(at), Physical(2 * at), 4 * kib, xu)
+    }
+  }
+
+  ensure(Clock.monotonic() - start < 1s, "growing to 8 GiB of pages takes under a second")
+  ensure(table.used_tables() == 4106, "they use 4,106 tables")
+  ensure(table.used_tables() + table.free_tables() <= cap, "the room is within the cap")
+}
+
 fn main() {
   parent = Random.below(2)  // The compiler can't know which is which.
   for room in [4, 65_536, 525_315] {
@@ -70,4 +86,6 @@ fn main() {
     forks_in_a_map(room, parent, 1 - parent)
     forks_in_records(room, parent, 1 - parent)
   }
+
+  for cap in [8192, 4106] { growth_by_scattered_pages(cap) }
 }
