@@ -73,17 +73,24 @@ fork, and the compiler will refuse the costly form.
 A limit doesn't remember what it took away, so the kernel has to know which pages were writable.
 
 ## More room, or less
-A refusal says how many tables a change lacks. Add that many, and it succeeds. Only the end of the
-tables' memory moves, so the frames after it have to be yours to give.
+A refusal says how many tables a change lacks. Add that many, and it succeeds. But don't add just
+that many each time, since each `set_room` copies all the tables on the host. And keep a cap: one
+process's request can be short by 67 million tables, and a room that the host can't reserve ends the
+program. Only the end of the tables' memory moves, so the frames after it have to be yours to give.
 
 ```stet
-import kernel/pagetable { PageTable, Permissions, gib, kib }
+import kernel/pagetable { PageTable, Permissions, Refusal, gib, kib }
 
-const most_tables = 8192
+const most_tables = 8192  // The kernel chooses this cap.
 const read_only = Permissions { user: true }
 
-pub fn grow(edit table: PageTable, short_by: Int, _cap: Size) {
-  table.set_room(table.used_tables() + table.free_tables() + short_by)
+// Makes room for a change that was short, or passes its refusal on if it can't fit within the cap.
+pub fn grow(edit table: PageTable, short_by: Int, cap: Size) fails Refusal {
+  room = table.used_tables() + table.free_tables()
+  if short_by > cap - room { fail :out_of_tables(short_by) }
+
+  // Setting the room copies every table, so at least double it, as far as the cap allows.
+  table.set_room(min(room + max(room, short_by), cap))
 }
 
 fn main() {
@@ -108,8 +115,6 @@ fn main() {
 **Tables never move, so trimming stops at the last one that's in use.** A new table always takes the
 lowest free frame, but one that's freed can leave a gap below the others, and that can be most of the
 room. To close those gaps, copy into a new page table, and load that one's root.
-
-Each `set_room` copies all the tables on the host. If a process keeps growing, double its room.
 
 ## Calls
 | Call | What it does |

@@ -1,12 +1,17 @@
 // README.md shows this program, and tests/readme.tests checks that the two are the same.
 
-import pagetable { PageTable, Permissions, gib, kib }
+import pagetable { PageTable, Permissions, Refusal, gib, kib }
 
-const most_tables = 8192
+const most_tables = 8192  // The kernel chooses this cap.
 const read_only = Permissions { user: true }
 
-pub fn grow(edit table: PageTable, short_by: Int, _cap: Size) {
-  table.set_room(table.used_tables() + table.free_tables() + short_by)
+// Makes room for a change that was short, or passes its refusal on if it can't fit within the cap.
+pub fn grow(edit table: PageTable, short_by: Int, cap: Size) fails Refusal {
+  room = table.used_tables() + table.free_tables()
+  if short_by > cap - room { fail :out_of_tables(short_by) }
+
+  // Setting the room copies every table, so at least double it, as far as the cap allows.
+  table.set_room(min(room + max(room, short_by), cap))
 }
 
 fn main() {
