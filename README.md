@@ -31,7 +31,7 @@ For copy-on-write, the child gets the parent's pages, and both lose the permissi
 stays executable, and data doesn't become so.
 
 ```stet
-import kernel/pagetable { PageTable, Permissions, gib, kib }
+import kernel/pagetable { PageTable, Permissions, Physical, gib, kib }
 
 const lower_half: u64 = 1 << 47
 const no_writing = Permissions { executable: true, user: true }
@@ -49,11 +49,17 @@ pub fn share_pages(edit parent: PageTable, edit child: PageTable) {
   parent.limit(0, lower_half, no_writing)
 }
 
+fn new_table(process: Int) -> PageTable { PageTable.new(64, Physical(u64(process) * 0x4_0000)) }
+
+fn load_program(edit table: PageTable) {
+  table.map(0x40_0000, 0x10_0000, 8 * kib, Permissions { executable: true, user: true })
+  table.map(0x4000_0000, 0x1_0000_0000, gib, Permissions { writable: true, user: true })
+}
+
 fn main() {
-  var tables: List<PageTable> = [PageTable.new(64), PageTable.new(64, 0x4_0000)]
   (parent, child) = (0, 1)
-  tables[parent].map(0x40_0000, 0x10_0000, 8 * kib, Permissions { executable: true, user: true })
-  tables[parent].map(0x4000_0000, 0x1_0000_0000, gib, Permissions { writable: true, user: true })
+  var tables: List<PageTable> = [new_table(parent), new_table(child)]
+  load_program(edit tables[parent])
   fork(edit tables, parent, child)
 
   // These are the frames that the two now share: 8 KiB at 100000, and 1048576 KiB at 100000000.
