@@ -87,7 +87,7 @@ program. Only the end of the tables' memory moves, so the frames after it have t
 ```stet
 import kernel/pagetable { PageTable, Permissions, Refusal, gib, kib }
 
-const most_tables = 8192  // The kernel chooses this cap.
+pub const most_tables = 8192  // The kernel chooses this cap.
 const read_only = Permissions { user: true }
 
 // Makes room for a change that was short, or passes its refusal on if it can't fit within the cap.

@@ -2,7 +2,7 @@
 
 import pagetable { PageTable, Permissions, Refusal, gib, kib }
 
-const most_tables = 8192  // The kernel chooses this cap.
+pub const most_tables = 8192  // The kernel chooses this cap.
 const read_only = Permissions { user: true }
 
 // Makes room for a change that was short, or passes its refusal on if it can't fit within the cap.
