@@ -53,7 +53,7 @@ Mapping, remapping, unmapping, protecting, limiting and copying are all changes.
   set, and without SMEP or SMAP. So the kernel may also run a user's executable page.
 - A processor that reads the tables needs EFER.NXE set, and has to support pages of 1 GiB.
 - Any physical memory may be mapped, more than once too, and so may the memory that holds the tables,
-  even as writable by a user.
+  even as writable by a user. Likewise, the room may grow over any frames.
 - Pages from separate calls are joined like any others, so `lookup` may return a page that's larger
   than the range that was mapped.
 - A freed table isn't cleared until it's used again, so `read_word` can show its old entries. What a

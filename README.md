@@ -33,6 +33,7 @@ stays executable, and data doesn't become so.
 ```stet
 import kernel/pagetable { PageTable, Permissions, Physical, gib, kib }
 
+const most_tables = 8192  // The kernel chooses this cap on a process's room.
 const lower_half: u64 = 1 << 47
 const no_writing = Permissions { executable: true, user: true }
 
@@ -49,7 +50,10 @@ pub fn share_pages(edit parent: PageTable, edit child: PageTable) {
   parent.limit(0, lower_half, no_writing)
 }
 
-fn new_table(process: Int) -> PageTable { PageTable.new(64, Physical(u64(process) * 0x4_0000)) }
+// Each process has frames of its own for `most_tables`, above all that's mapped, to grow into.
+fn new_table(process: Int) -> PageTable {
+  PageTable.new(64, Physical(0x2_0000_0000 + u64(process * most_tables) * 4 * kib))
+}
 
 fn load_program(edit table: PageTable) {
   table.map(0x40_0000, 0x10_0000, 8 * kib, Permissions { executable: true, user: true })
@@ -82,12 +86,12 @@ A limit doesn't remember what it took away, so the kernel has to know which page
 A refusal says how many tables a change lacks. Add that many, and it succeeds. But don't add just
 that many each time, since each `set_room` copies all the tables on the host. And keep a cap: one
 process's request can be short by 67 million tables, and a room that the host can't reserve ends the
-program. Only the end of the tables' memory moves, so the frames after it have to be yours to give.
+program.
 
 ```stet
 import kernel/pagetable { PageTable, Permissions, Refusal, gib, kib }
 
-pub const most_tables = 8192  // The kernel chooses this cap.
+const most_tables = 8192  // The kernel chooses this cap on a process's room.
 const read_only = Permissions { user: true }
 
 // Makes room for a change that was short, or passes its refusal on if it can't fit within the cap.
@@ -100,7 +104,8 @@ pub fn grow(edit table: PageTable, short_by: Int, cap: Size) fails Refusal {
 }
 
 fn main() {
-  var table = PageTable.new(2, 0x10_0000)
+  // The frames for `most_tables` from this base on are above all that's mapped, and kept for it.
+  var table = PageTable.new(2, 0x2_0000_0000)
   table.map(0x4000_0000, 0x1_0000_0000, gib, Permissions { writable: true, user: true })
 
   table.protect(0x4000_1000, 4 * kib, read_only) catch :out_of_tables(short_by) {
@@ -117,6 +122,15 @@ fn main() {
   Console.print("{table.used_tables()} used, {table.free_tables()} free")  // 1 used, 0 free
 }
 ```
+
+**Growing takes the frames after the tables' memory, and the package can't know whose they are.** So
+set aside frames for the whole cap, as both examples do. That costs the host nothing until you grow.
+Otherwise `set_room` still succeeds, and a new table may land where it does harm:
+- **In another page table's memory.** Two tables then have one physical address, and a real machine
+  would write one over the other, even over that process's root. Here each page table's memory is
+  simulated apart, so nothing shows it.
+- **In a frame that's mapped.** The table takes the place of that page's contents. If a user may write
+  the page, that user can then write your tables, and so reach any physical memory.
 
 **Tables never move, so trimming stops at the last one that's in use.** A new table always takes the
 lowest free frame, but one that's freed can leave a gap below the others, and that can be most of the

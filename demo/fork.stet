@@ -2,6 +2,7 @@
 
 import pagetable { PageTable, Permissions, Physical, gib, kib }
 
+const most_tables = 8192  // The kernel chooses this cap on a process's room.
 const lower_half: u64 = 1 << 47
 const no_writing = Permissions { executable: true, user: true }
 
@@ -18,7 +19,10 @@ pub fn share_pages(edit parent: PageTable, edit child: PageTable) {
   parent.limit(0, lower_half, no_writing)
 }
 
-fn new_table(process: Int) -> PageTable { PageTable.new(64, Physical(u64(process) * 0x4_0000)) }
+// Each process has frames of its own for `most_tables`, above all that's mapped, to grow into.
+fn new_table(process: Int) -> PageTable {
+  PageTable.new(64, Physical(0x2_0000_0000 + u64(process * most_tables) * 4 * kib))
+}
 
 fn load_program(edit table: PageTable) {
   table.map(0x40_0000, 0x10_0000, 8 * kib, Permissions { executable: true, user: true })

@@ -1,5 +1,4 @@
 import system { FakeLog, FakeStdout }
-import ./room { most_tables }
 
 test "the child shares the parent's code and heap" {
   var stdout = FakeStdout.new()

@@ -2,7 +2,7 @@
 
 import pagetable { PageTable, Permissions, Refusal, gib, kib }
 
-pub const most_tables = 8192  // The kernel chooses this cap.
+const most_tables = 8192  // The kernel chooses this cap on a process's room.
 const read_only = Permissions { user: true }
 
 // Makes room for a change that was short, or passes its refusal on if it can't fit within the cap.
@@ -15,7 +15,8 @@ pub fn grow(edit table: PageTable, short_by: Int, cap: Size) fails Refusal {
 }
 
 fn main() {
-  var table = PageTable.new(2, 0x10_0000)
+  // The frames for `most_tables` from this base on are above all that's mapped, and kept for it.
+  var table = PageTable.new(2, 0x2_0000_0000)
   table.map(0x4000_0000, 0x1_0000_0000, gib, Permissions { writable: true, user: true })
 
   table.protect(0x4000_1000, 4 * kib, read_only) catch :out_of_tables(short_by) {
