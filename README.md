@@ -25,6 +25,7 @@ fn main() {
 ```
 
 demo/main.stet goes further. Build and run it with `stet build demo/main.stet -o tmp/demo && tmp/demo`.
+The next two examples are demo/fork.stet and demo/room.stet.
 
 ## A fork
 For copy-on-write, the child gets the parent's pages, and both lose the permission to write. Code
@@ -78,7 +79,7 @@ tables, so it first copies the parent's whole room on the host, with no warning:
 65,536, however little is mapped. `edit_two` lends both and copies neither, so this fork costs the same
 at any room. A `Map` has `edit_two` too, and for process records, pass it
 `(from, to) => share_pages(edit from.table, edit to.table)`. Keep `claim never allocates` on your own
-fork, and the compiler will refuse the costly form.
+fork, and `stet prove` will refuse the costly form.
 
 A limit doesn't remember what it took away, so the kernel has to know which pages were writable.
 
@@ -196,11 +197,14 @@ The table is from bench/main.stet. A change's time is half that of doing and und
 | Translate an address | 3 to 4 ns |
 | Map, unmap or protect one small page | 4 ns, or 25 ns if its table is nearly empty or nearly one large page |
 | Map or unmap an aligned gigabyte | 20 ns |
-| Split a gigabyte down to one small page, or rejoin it | 65 ns |
-| Map or unmap a gigabyte of small pages | 2.5 us |
+| Split a gigabyte down to one small page, or rejoin it | 70 ns |
+| Map or unmap a gigabyte of small pages | 3 us |
 | Protect a gigabyte of small pages that have been changed one by one | 0.1 ms |
 | Map or unmap an aligned 128 TiB | 0.2 ms |
 | Walk four levels by `read_word` | 25 ns |
+
+The room hardly matters. In bench/frames.stet, making and freeing tables takes at most about an eighth
+longer in a nearly full room of 527,364 than in one of 1,028.
 
 These are from bench/fork.stet, and each is for the whole lower half. The times go by the tables
 involved, and not by the size of holes or large pages.
@@ -256,6 +260,8 @@ These hold for every page table and all arguments. A *change* is a call of `map`
     there's room for.
   - When a room is too small, `least_room`, or that room plus `short_by`, is the least that succeeds.
     It's `:table_in_the_way` exactly when that's more than the tables in use.
+- **A new table takes the lowest frame that's free as it's made** (tree/memory.stet). The order in which
+  a change makes and frees its tables is only tested.
 - **A refused change or `set_room` leaves the page table and its memory exactly as they were.** So does
   asking for the room that it already has.
 - **`set_room` only moves the end of the memory.** The base stays, every address leads where it
@@ -272,8 +278,8 @@ These hold for every page table and all arguments. A *change* is a call of `map`
 
 The proofs compare the tree with a layout that has one entry for each small page (tree/layout.stet),
 and go down to the places of full and short tables in the memory (tree/memory.stet). The compiler
-also checks that changes, listings, `translate` and `lookup` never allocate, in this package's native
-build.
+also checks that changes, listings, `translate`, `lookup` and the `fork` above never allocate, in this
+package's native build.
 
 A program that says `must not panic` is still refused when it calls this package. To rely on the
 proofs, put `claim never panics except ["deep recursion"]` on your own function instead.
@@ -281,7 +287,9 @@ proofs, put `claim never panics except ["deep recursion"]` on your own function 
 ## What's only tested
 - What `read_word` gives in a free frame: a freed table's old entries, or zeros if it was never used.
   After the room has changed, that isn't promised.
-- Which frame each new table takes, and that a change leaves the tables below the root in their frames.
+- That a change leaves the tables below the root in their frames, and makes those nearer the root first.
+- That the `grow` above keeps to its cap and is quick when it's repeated, and that the fork's processes
+  have space to grow. test/readme.stet times that growth, and forks in a list, a map and process records.
 - The messages that faults and refusals print.
 
 Times, and the memory that the host gets back, are only measured. The allocator may keep trimmed memory

@@ -7,6 +7,17 @@ test "the child shares the parent's code and heap" {
   expect stdout.out.utf8_lossy() == "8 KiB at 100000\n1048576 KiB at 100000000\n"
 }
 
+test "a fork that's refused leaves the parent able to write" {
+  var tables: List<PageTable> = [PageTable.new(1), new_table(1)]
+  load_program(edit tables[1])
+  expect fork(edit tables, 1, 0) fails :out_of_tables(3)
+  expect tables[1].translate(0x4000_0000, :write, :user) succeeds
+
+  tables[0].set_room(4)
+  fork(edit tables, 1, 0)
+  expect tables[each(0, 1)].translate(0x4000_0000, :write, :user) fails :not_writable
+}
+
 test "growing the parent doesn't reach the child's root" {
   var parent = new_table(0)
   parent.set_room(65)
