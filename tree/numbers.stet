@@ -50,7 +50,6 @@ pub fn Numbers.new(capacity: Size) -> Numbers {
   var first_leaf = 1
   while first_leaf < leaf_count {
     decreases leaf_count - first_leaf
-    invariant is_level_start(first_leaf)
 
     first_leaf *= 64
   }
@@ -124,7 +123,6 @@ fn set_above(edit words: [u64], leaf: Size, first_leaf: ProofOnly<Size>) {
     invariant place <= leaf
       and words[place] != 0
       and is_summarized_apart_from(words, first_leaf, place)
-    invariant every other in first_leaf..words.size { words[other] == (old words)[other] }
 
     words[place / 64] = with_bit(words[place / 64], place % 64)
     place /= 64
@@ -143,7 +141,6 @@ fn clear_above(edit words: [u64], leaf: Size, first_leaf: ProofOnly<Size>) {
     decreases place
     invariant place <= leaf
       and is_summarized_apart_from(words, first_leaf, if words[place] == 0 { place } else { 0 })
-    invariant every other in first_leaf..words.size { words[other] == (old words)[other] }
 
     words[place / 64] = without_bit(words[place / 64], place % 64)
     place /= 64
@@ -161,6 +158,8 @@ fn Numbers.search(self) -> Size {
   while place < @first_leaf {
     decreases @words.size - place
     invariant is_level_start(start) and start <= @first_leaf and start <= place < 2 * start
+
+    // It's at the first word that isn't 0, in the level that begins at `start`.
     invariant place < @words.size and @words[place] != 0
     invariant every earlier in start..place { @words[earlier] == 0 }
 
@@ -192,10 +191,7 @@ proof fn root_shows(words: [u64], first_leaf: Int, start: Int, place: Int) {
 
   claim words[place] == 0 or words[1] != 0
 
-  if start > 1 {
-    prove is_set(words, place) == (words[place] != 0)
-    root_shows(words, first_leaf, start / 64, place / 64)
-  }
+  if start > 1 { root_shows(words, first_leaf, start / 64, place / 64) }
 }
 
 // From the first word of a level that isn't 0, its first bit leads to that of the next level.
@@ -210,5 +206,4 @@ proof fn first_bit_leads_down(words: [u64], first_leaf: Int, start: Int, place: 
   claim every earlier in 64 * start..next { words[earlier] == 0 }
 
   prove is_set(words, next)
-  prove every earlier in 64 * start..next { not is_set(words, earlier) }
 }

@@ -63,7 +63,6 @@ pub fn Pool.marks(self) -> List<Bool> {
   prove marks == @lent[..@unused_start]
   prove every is_lent in @lent[@unused_start..] { not is_lent }
   prove @lent == marks + @lent[@unused_start..]
-  prove @lent[@unused_start..].count(is_lent => is_lent) == 0
   while marks.last() == false {
     decreases marks.size
 
