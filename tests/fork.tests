@@ -1,27 +1,15 @@
 // Lists, limits and copies ranges, as a kernel does to fork a process.
 
 import pagetable { PageTable, Permissions, Physical, Region, Virtual, gib, kib, mib }
-
-const page = 4 * kib
-const half: u64 = 1 << 47
-const upper_half = Virtual(0xffff_8000_0000_0000)
-
-const u = Permissions { user: true }
-const wu = Permissions { writable: true, user: true }
-const xu = Permissions { executable: true, user: true }
-const wxu = Permissions { writable: true, executable: true, user: true }
+import ./fixtures { half, map_code, map_heap, map_stack, page, region, u, upper_half, wu, wxu, xu }
 
 fn process() -> PageTable {
   var table = PageTable.new(64)
-  table.map(0x40_0000, 0x10_0000, 8 * kib, xu)
+  map_code(edit table)
   table.map(0x40_2000, 0x10_2000, page, wu)
-  table.map(0x4000_0000, 0x1_0000_0000, gib + page, wu)
-  table.map(0x7fff_ffff_f000, 0x20_0000, page, wu)
+  map_heap(edit table, gib + page)
+  map_stack(edit table)
   table
-}
-
-fn region(virtual: Virtual, physical: Physical, size: u64, permissions: Permissions) -> Region {
-  Region { virtual, physical, size, permissions }
 }
 
 // The process's regions, with these permissions for all but its code.
@@ -36,7 +24,7 @@ fn process_regions(others: Permissions) -> List<Region> {
 
 fn with_gigabyte(max_tables: Size) -> PageTable {
   var table = PageTable.new(max_tables)
-  table.map(0x4000_0000, 0x1_0000_0000, gib, wu)
+  map_heap(edit table)
   table
 }
 

@@ -1,25 +1,12 @@
 // Gives a page table more room or less, after it's made.
 
 import pagetable { PageTable, Permissions, Physical, Virtual, gib, kib, mib }
-import ./processor { read_tree }
+import ./fixtures { frames, half, map_code, map_heap, map_stack, page, u, wu, xu }
 
-const page = 4 * kib
-const half: u64 = 1 << 47
 const base = Physical(0x10_0000)
 
-const u = Permissions { user: true }
-const wu = Permissions { writable: true, user: true }
-const xu = Permissions { executable: true, user: true }
-
-fn map_code(edit table: PageTable) { table.map(0x40_0000, 0x10_0000, 8 * kib, xu) }
-
 // These small pages take 513 tables.
-fn map_gigabyte(edit table: PageTable) { table.map(0x4000_0000, 0x1_0000_1000, gib, wu) }
-
-// The frames of the tables in use, by their addresses, with each before those that it links to.
-fn frames(table: PageTable) -> List<Int> {
-  read_tree(table).tables.keys().map(at => Int((at - u64(table.root())) / page))
-}
+fn map_unaligned_heap(edit table: PageTable) { table.map(0x4000_0000, 0x1_0000_1000, gib, wu) }
 
 // Every word of the first frames.
 fn words(table: PageTable, count: Int) -> List<u64?> {
@@ -28,7 +15,7 @@ fn words(table: PageTable, count: Int) -> List<u64?> {
 
 test "a change that was short succeeds once that many tables are added, and no sooner" {
   var table = PageTable.new(2, base)
-  table.map(0x4000_0000, 0x1_0000_0000, gib, wu)
+  map_heap(edit table)
   expect table.protect(0x4000_1000, page, u) fails :out_of_tables(2)
   table.set_room(3)
   expect table.protect(0x4000_1000, page, u) fails :out_of_tables(1)
@@ -49,7 +36,7 @@ test "growing leaves the tables in their frames, and adds free ones" {
   expect table.translate(0x3f_ffff, :write, :user) == 0xa0_0fff
   expect table.read_word(0x4e_7ff8) is not none and table.read_word(0x4e_8000) is none
 
-  table.map(0x4000_0000, 0x1_0000_1000, gib, wu)
+  map_unaligned_heap(edit table)
   expect table.used_tables() == 517
 }
 
@@ -88,8 +75,8 @@ test "the room can't run past the end of physical memory" {
 test "a copy that was short succeeds once that many tables are added" {
   var source = PageTable.new(64, base), table = PageTable.new(1, base)
   map_code(edit source)
-  source.map(0x4000_0000, 0x1_0000_0000, gib, wu)
-  source.map(0x7fff_ffff_f000, 0x20_0000, page, wu)
+  map_heap(edit source)
+  map_stack(edit source)
   expect table.copy_from(source, 0, 0, half, xu) fails :out_of_tables(6)
 
   table.set_room(7)
@@ -104,7 +91,7 @@ test "a copy that was short succeeds once that many tables are added" {
 // Its four tables are in frames 0, 4, 5 and 6, and the three frames between have been freed.
 fn with_gap() -> PageTable {
   var table = PageTable.new(64, base)
-  table.map(0x7fff_ffff_f000, 0x20_0000, page, wu)
+  map_stack(edit table)
   map_code(edit table)
   table.unmap(0x7fff_ffff_f000, page)
   table
@@ -129,13 +116,13 @@ test "a table in use is neither cut off nor moved" {
   expect after[..512] == before[..512] and after[4 * 512..] == before[4 * 512..7 * 512]
   expect table.translate(0x40_0010, :execute, :user) == 0x10_0010
 
-  table.map(0x7fff_ffff_f000, 0x20_0000, page, wu)
+  map_stack(edit table)
   expect table.free_tables() == 0
 }
 
 test "above a gap, every room that's too small is refused with the least that works" {
   var table = PageTable.new(1000, base)
-  map_gigabyte(edit table)
+  map_unaligned_heap(edit table)
   map_code(edit table)
   table.unmap(0x4000_0000, gib)
   expect frames(table) == [0, 1, 515, 516]
@@ -157,7 +144,7 @@ test "a copy into a new page table closes the gaps" {
 
 test "after an exec, new tables take the first frames, whichever change makes them" {
   var table = PageTable.new(1000, base)
-  map_gigabyte(edit table)
+  map_unaligned_heap(edit table)
   table.unmap(0x4000_0000, gib)
   match each(0..3) {
     0 => map_code(edit table)
@@ -167,7 +154,7 @@ test "after an exec, new tables take the first frames, whichever change makes th
       table.copy_from(source, 0, 0, half, xu)
     }
     else => {
-      table.map(0x4000_0000, 0x1_0000_0000, gib, wu)
+      map_heap(edit table)
       table.protect(0x4000_1000, page, u)
     }
   }
