@@ -1,16 +1,11 @@
 // Runs the built package on the largest ranges there are, and on millions of small pages.
 
-import pagetable { PageTable, Permissions, Physical, Region, Virtual, gib, kib }
+import pagetable { PageTable, Permissions, Physical, Region, Virtual, gib }
+import ./helpers { ensure, half, map_scattered_pages, page, shortage_of }
 
-const page = 4 * kib
-const half: u64 = 1 << 47
 const upper_half = Virtual(0xffff_8000_0000_0000)
 const read_only = Permissions {}
 const writable = Permissions { writable: true }
-
-fn ensure(condition: Bool, what: Str) {
-  if not condition { panic("expected that {what}") }
-}
 
 fn whole_address_space() {
   var table = PageTable.new(513)
@@ -19,11 +14,7 @@ fn whole_address_space() {
   ensure(table.used_tables() == 513, "256 TiB takes the root and 512 tables")
 
   // It would take 2^26 tables of small pages, and 2^17 tables above those.
-  var lacking = 0
-  table.remap(0, Physical(page), half, writable) catch :out_of_tables(short_by) {
-    lacking = short_by
-  }
-
+  lacking = shortage_of(() => table.remap(0, Physical(page), half, writable))
   ensure(lacking == (1 << 26) + (1 << 17), "a misaligned half is refused with its exact need")
 
   table.protect(0, half, read_only)
@@ -63,11 +54,7 @@ fn fork_of_a_half() {
   for at in u64(0)..half by Int(2 * gib) { parent.protect(Virtual(at), gib, read_only) }
   ensure(parent.regions(0, half).count() == 1 << 17, "every gigabyte is listed")
 
-  var lacking = 0
-  child.copy_from(parent, Virtual(page), 0, half - page, writable) catch :out_of_tables(short_by) {
-    lacking = short_by
-  }
-
+  lacking = shortage_of(() => child.copy_from(parent, Virtual(page), 0, half - page, writable))
   ensure(lacking == (1 << 26) + (1 << 17), "a misaligned copy is refused with its exact need")
 
   child.copy_from(parent, 0, upper_half, half, read_only)
@@ -78,8 +65,9 @@ fn fork_of_a_half() {
 
 // No two of its pages are contiguous, and the copy's lie differently across their tables.
 fn fork_of_scattered_pages(size: u64) {
-  var parent = PageTable.new(Int(size / gib) * 513 + 2)
-  for at in u64(0)..size by Int(page) { parent.map(Virtual(at), Physical(2 * at), page, writable) }
+  room = Int(size / gib) * 513 + 2
+  var parent = PageTable.new(room)
+  map_scattered_pages(edit parent, size, writable, room)
 
   var child = PageTable.new(parent.used_tables() + 2)
   child.copy_from(parent, 0, upper_half + Virtual(page), half - page, writable)
@@ -97,15 +85,10 @@ fn fork_of_scattered_pages(size: u64) {
   ensure(at == size, "every page is listed")
 }
 
-// Starts with room for the root, and doubles it whenever that's too little.
-fn growth_of_scattered_pages(size: u64) {
+// Starts with room for the root, and has twice the cap that it needs.
+fn growing_and_trimming(size: u64) {
   var table = PageTable.new(1)
-  for at in u64(0)..size by Int(page) {
-    table.map(Virtual(at), Physical(2 * at), page, writable) catch :out_of_tables(short_by) {
-      table.set_room(2 * (table.used_tables() + short_by))
-      table.map(Virtual(at), Physical(2 * at), page, writable)
-    }
-  }
+  map_scattered_pages(edit table, size, writable, 2 * Int(size / gib) * 513)
 
   table.set_room(table.used_tables())
   ensure(table.free_tables() == 0, "it's trimmed to the tables that it uses")
@@ -123,5 +106,5 @@ fn main() {
   small_pages(16 * gib)
   fork_of_a_half()
   fork_of_scattered_pages(16 * gib)
-  growth_of_scattered_pages(16 * gib)
+  growing_and_trimming(16 * gib)
 }

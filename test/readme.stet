@@ -1,16 +1,11 @@
 // Times README.md's examples in the built package. Each takes some hundredths of a second.
 
-import pagetable { PageTable, Permissions, Physical, Region, Virtual, gib, kib }
+import pagetable { PageTable, Permissions, Region, gib, kib }
 import ../demo/fork { fork, share_pages }
-import ../demo/room { grow }
+import ./helpers { ensure, half, map_scattered_pages, shortage_of }
 
-const half: u64 = 1 << 47
 const xu = Permissions { executable: true, user: true }
 const code = Region { virtual: 0x40_0000, physical: 0x10_0000, size: 8 * kib, permissions: xu }
-
-fn ensure(condition: Bool, what: Str) {
-  if not condition { panic("expected that {what}") }
-}
 
 fn new_parent(room: Size) -> PageTable {
   var table = PageTable.new(room, 0x10_0000)
@@ -64,19 +59,22 @@ fn forks_in_records(room: Size, parent: Int, child: Int) {
   })
 }
 
-fn growth_by_scattered_pages(cap: Size) {
+fn time_growth(cap: Size) {
   start = Clock.monotonic()
   var table = PageTable.new(1, 0x10_0000)
-  for at in u64(0)..8 * gib by 4096 {
-    table.map(Virtual(at), Physical(2 * at), 4 * kib, xu) catch :out_of_tables(short_by) {
-      grow(edit table, short_by, cap)
-      table.map(Virtual(at), Physical(2 * at), 4 * kib, xu)
-    }
-  }
-
+  map_scattered_pages(edit table, 8 * gib, xu, cap)
   ensure(Clock.monotonic() - start < 1s, "growing to 8 GiB of pages takes under a second")
   ensure(table.used_tables() == 4106, "they use 4,106 tables")
   ensure(table.used_tables() + table.free_tables() <= cap, "the room is within the cap")
+}
+
+fn growth_stops_at_the_cap() {
+  var table = PageTable.new(1, 0x10_0000)
+  user = Permissions { user: true }
+  lacking = shortage_of(() => map_scattered_pages(edit table, 8 * gib, user, 4105))
+  ensure(lacking == 1 and table.lookup(0x1_ffe0_0000) is none, "the last 2 MiB lack one table")
+  ensure(table.used_tables() == 4105 and table.free_tables() == 0, "the whole cap is used")
+  ensure(table.translate(0x1_ffdf_f000, :read, :user) == 0x3_ffbf_e000, "the page before is mapped")
 }
 
 fn main() {
@@ -87,5 +85,6 @@ fn main() {
     forks_in_records(room, parent, 1 - parent)
   }
 
-  for cap in [8192, 4106] { growth_by_scattered_pages(cap) }
+  for cap in [8192, 4106] { time_growth(cap) }
+  growth_stops_at_the_cap()
 }
