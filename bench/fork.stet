@@ -1,10 +1,10 @@
 // Times listing, limiting and copying the lower half. A copy is timed together with the unmap that
 // undoes it.
 
-import pagetable { PageTable, Permissions, Physical, Virtual, gib, kib }
+import pagetable { PageTable, Permissions, gib }
 import extra/timing
+import ./helpers { page, scattered_process }
 
-const page = 4 * kib
 const half: u64 = 1 << 47
 const code = Permissions { user: true, executable: true }
 const read_write = Permissions { user: true, writable: true }
@@ -16,13 +16,6 @@ fn small_process() -> PageTable {
   table.map(0x40_2000, 0x10_2000, page, read_write)
   table.map(0x4000_0000, 0x1_0000_0000, gib + page, read_write)
   table.map(0x7fff_ffff_f000, 0x20_0000, page, read_write)
-  table
-}
-
-// A gigabyte of small pages, no two of which are contiguous.
-fn scattered_process() -> PageTable {
-  var table = PageTable.new(515)
-  for at in u64(0)..gib by Int(page) { table.map(Virtual(at), Physical(2 * at), page, read_write) }
   table
 }
 
@@ -39,7 +32,7 @@ fn copy_and_undo(edit table: PageTable, source: PageTable, size: u64) -> Int {
 
 fn main() {
   sizes = timing.inputs([half])
-  var small = small_process(), scattered = scattered_process(), child = PageTable.new(515)
+  var small = small_process(), scattered = scattered_process(gib), child = PageTable.new(515)
   report = timing.run((edit bench) => {
     bench.time("list six pages", sizes, size => small.regions(0, size).count())
     bench.time("limit them", sizes, size => limit(edit small, size))

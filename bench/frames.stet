@@ -1,11 +1,10 @@
 // Times changes that make and free tables, at several rooms. Each memory is full, but for free
 // frames at both of its ends, which is the most that a search for the lowest can be given to do.
 
-import pagetable { PageTable, Permissions, Physical, Virtual, gib, kib, mib }
+import pagetable { PageTable, Physical, Virtual, gib, mib }
 import extra/timing
+import ./helpers { map_and_undo, page, protect_and_undo, writable }
 
-const page = 4 * kib
-const writable = Permissions { writable: true }
 const upper_half = Virtual(0xffff_8000_0000_0000)
 
 // The first gigabyte is one page. Frame 2 is free, and so are the frames after the small pages.
@@ -18,29 +17,17 @@ fn nearly_full(gigabytes: Int) -> PageTable {
   table
 }
 
-fn split_and_rejoin(edit table: PageTable, at: Virtual) -> Int {
-  table.protect(at, page, Permissions {})
-  table.protect(at, page, writable)
-  table.used_tables()
-}
-
-fn map_and_undo(edit table: PageTable, at: Virtual) -> Int {
-  table.map(at, Physical(page), gib, writable)
-  table.unmap(at, gib)
-  table.used_tables()
-}
-
 fn main() {
   (first, second) = (timing.inputs([Virtual(0)]), timing.inputs([Virtual(gib)]))
   var tables: List<PageTable> = [nearly_full(0), nearly_full(128), nearly_full(1024)]
   report = timing.run((edit bench) => {
     for edit table in tables {
       room = "room {table.used_tables() + table.free_tables()}"
-      bench.time("split and rejoin, {room}", first, at => split_and_rejoin(edit table, at))
+      bench.time("split and rejoin, {room}", first, at => protect_and_undo(edit table, at, page))
       bench.time(
         "1 GiB of small pages and undo, {room}",
         second,
-        at => map_and_undo(edit table, at),
+        at => map_and_undo(edit table, at, Physical(page), gib),
       )
     }
   })

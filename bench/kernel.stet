@@ -7,8 +7,8 @@
 
 import pagetable { Mode, PageTable, Permissions, Physical, Virtual, gib, kib, mib }
 import random { Rng }
+import ./helpers { page }
 
-const page = 4 * kib
 const physical_memory = 64 * gib
 
 const code = Permissions { user: true, executable: true }

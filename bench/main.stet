@@ -1,31 +1,16 @@
 // Times the package. Each case leaves its table as it found it, so a change is timed together with
 // the one that undoes it.
 
-import pagetable { PageTable, Permissions, Physical, Virtual, gib, kib, mib }
+import pagetable { PageTable, Permissions, Physical, Virtual, gib, mib }
 import random
 import extra/timing
-
-const page = 4 * kib
-const read_only = Permissions {}
-const writable = Permissions { writable: true }
+import ./helpers { map_and_undo, page, protect_and_undo, writable }
 
 // A table whose first gigabyte is mapped. It's one page if `physical` is aligned.
 fn with_gigabyte(physical: Physical, max_tables: Size) -> PageTable {
   var table = PageTable.new(max_tables)
   table.map(0, physical, gib, writable)
   table
-}
-
-fn protect_and_undo(edit table: PageTable, at: Virtual, size: u64) -> Int {
-  table.protect(at, size, read_only)
-  table.protect(at, size, writable)
-  table.used_tables()
-}
-
-fn map_and_undo(edit table: PageTable, at: Virtual, physical: Physical, size: u64) -> Int {
-  table.map(at, physical, size, writable)
-  table.unmap(at, size)
-  table.used_tables()
 }
 
 fn unmap_and_undo(edit table: PageTable, at: Virtual) -> Int {

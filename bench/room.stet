@@ -1,20 +1,8 @@
 // Times setting the room. Each case adds some tables, and takes them away again.
 
-import pagetable { PageTable, Permissions, Physical, Virtual, gib, kib }
+import pagetable { PageTable, gib }
 import extra/timing
-
-const page = 4 * kib
-
-// Its memory has just the tables for this many small pages, no two of which are contiguous.
-fn scattered_process(size: u64) -> PageTable {
-  var table = PageTable.new(515)
-  for at in u64(0)..size by Int(page) {
-    table.map(Virtual(at), Physical(2 * at), page, Permissions { user: true })
-  }
-
-  table.set_room(table.used_tables())
-  table
-}
+import ./helpers { page, scattered_process }
 
 fn grow_and_undo(edit table: PageTable, added: Int) -> Int {
   table.set_room(table.used_tables() + added)
