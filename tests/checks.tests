@@ -1,0 +1,88 @@
+// Compares what a page table answers with what the model says.
+
+import pagetable { Access, Fault, Mode, PageTable, Physical, Virtual }
+import random { Rng }
+import ./model { Model, Stretch, huge, large }
+import ./processor { Block, read_tree }
+import ./steps { virtual }
+
+// Returns the first reason why the model doesn't allow an access to a page, if there is one.
+fn expected_fault(model: Model, page: Int, access: Access, mode: Mode) -> Fault? {
+  if 1 << 35 <= page < (1 << 52) - (1 << 35) { return :not_canonical }
+  [stretch] = model.within(page, page + 1) else return :not_present
+  if mode is :user and not stretch.permissions.user { return :kernel_only }
+  if access is :write and not stretch.permissions.writable { return :not_writable }
+  if access is :execute and not stretch.permissions.executable { return :not_executable }
+  none
+}
+
+// Compares `translate` with the model, for every kind of access to one byte of a page.
+fn check_translations(table: PageTable, model: Model, page: Int, byte: u64) {
+  at = virtual(page) + Virtual(byte)
+  for access in Access.all {
+    for mode in Mode.all {
+      if expected_fault(model, page, access, mode) is some(fault) {
+        expect table.translate(at, access, mode) fails (fault)
+      } else {
+        frame = page + model.within(page, page + 1)[0].offset
+        expect table.translate(at, access, mode) == Physical(u64(frame) * 4096 + byte)
+      }
+    }
+  }
+}
+
+// Compares `lookup` with the model, at the last byte of a page.
+fn check_lookup(table: PageTable, model: Model, page: Int) {
+  at = virtual(page) + 4095
+  [stretch] = model.within(page, page + 1) else {
+    expect table.lookup(at) is none
+    return
+  }
+
+  whole = model.stretches.first_where(it => it.end > page) else panic("the page is in a stretch")
+  size =
+    [huge, large, 1].first_where(it => whole.holds_page(page, it)) else panic("any page holds 1")
+  expect table.lookup(at) == pagetable.Mapping {
+    virtual: virtual(page / size * size),
+    physical: Physical(u64(page / size * size + stretch.offset) * 4096),
+    size: u64(size) * 4096,
+    permissions: stretch.permissions,
+  }
+}
+
+// Compares a listing with the model, whose stretches are as long as they can be.
+pub fn check_listing(table: PageTable, model: Model, start: Int, end: Int) {
+  expect table.regions(virtual(start), u64(end - start) * 4096).list()
+    == model.within(start, end).map(it => pagetable.Region {
+      virtual: virtual(it.start),
+      physical: Physical(u64(it.start + it.offset) * 4096),
+      size: u64(it.end - it.start) * 4096,
+      permissions: it.permissions,
+    })
+}
+
+// Tries both sides of each end of a range, and a page anywhere in it.
+pub fn check_around(table: PageTable, model: Model, range: Stretch, edit rng: Rng) {
+  Stretch { start, end, .. } = range
+  for near in [start - 1, start, rng.between(start, end), end - 1, end] {
+    page = near.floor_mod(1 << 52)
+    check_lookup(table, model, page)
+    for byte in [0, u64(rng.below(4096)), 4095] { check_translations(table, model, page, byte) }
+  }
+}
+
+// Checks the tables against those that were there before a call. None has changed its frame, and
+// none that's new has passed over a frame that stayed free.
+pub fn check_frames(table: PageTable, before: Map<u64, Block>) {
+  after = read_tree(table).tables
+  old_addresses = Map.of_pairs(before.map((at, block) => (block, at)))
+  var lowest_free = u64(table.root())
+  while before.has(lowest_free) or after.has(lowest_free) { lowest_free += 4096 }
+  for at, block in after {
+    if old_addresses.get(block) is some(old_address) {
+      expect at == old_address
+    } else {
+      expect at < lowest_free
+    }
+  }
+}

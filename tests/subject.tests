@@ -1,0 +1,114 @@
+// A page table under test. Each call is made on the model and the plain version too. `check` then
+// reads the whole tree back, lists it and compares it, so every address is checked, inside the
+// call's range and outside it. It also compares each word of the memory with the plain version's.
+
+import pagetable { PageTable, Physical, Refusal }
+import random { Rng }
+import ./checks { check_around, check_frames, check_listing }
+import ./generators { pick }
+import ./model { Model, Stretch, half, large, upper_half }
+import ./plain { PlainTable }
+import ./processor { read_tree }
+import ./steps { Step, virtual }
+
+// A page table, with the model and the plain version that it has to agree with.
+pub type Subject {
+  pub readonly table: PageTable,
+  pub readonly model: Model,
+  pub readonly plain: PlainTable,
+  pub readonly max_tables: Size,
+}
+
+// The tables' memory is at either end of physical memory, or aligned or not in between.
+pub fn Subject.new(max_tables: Size, edit rng: Rng) -> Subject {
+  last_frame = (1 << 40) - max_tables
+  base = u64(pick(edit rng, [0, large, rng.below(last_frame), last_frame])) * 4096
+  Subject {
+    table: PageTable.new(max_tables, Physical(base)),
+    model: Model {},
+    plain: PlainTable.new(max_tables, base),
+    max_tables,
+  }
+}
+
+pub fn Subject.change(edit self, step: Step) {
+  var expected: Refusal? = none, actual: Refusal? = none
+  { @model = step.on_model(@model, @max_tables) } catch refusal { expected = refusal }
+  before = read_tree(@table).tables
+  step.on_table(edit @table) catch refusal { actual = refusal }
+  expect actual == expected
+  check_frames(@table, before)
+
+  if expected is none { step.on_plain(edit @plain) }
+}
+
+// Copies into `range` from the source's page `origin` on. The range's permissions are the limit.
+pub fn Subject.copy_from(edit self, source: Subject, origin: Int, range: Stretch) {
+  Stretch { start, end, permissions, .. } = range
+  copies = source.model.within(origin, origin + end - start)
+    .map(it => it.moved(start - origin).limited_to(permissions))
+  after = @model.replaced(start, end, copies)
+
+  var expected: Refusal? = none, actual: Refusal? = none
+  if @model.within(start, end).first() is some(first) {
+    expected = :already_mapped(virtual(first.start))
+  } else if after.tables_needed() > @max_tables {
+    expected = :out_of_tables(after.tables_needed() - @max_tables)
+  } else {
+    @plain.fill(start, end, after)
+    @model = after
+  }
+
+  size = u64(end - start) * 4096
+  before = read_tree(@table).tables
+  @table.copy_from(source.table, virtual(origin), virtual(start), size, permissions) catch refusal {
+    actual = refusal
+  }
+
+  expect actual == expected
+  check_frames(@table, before)
+}
+
+// The room that reaches just past the last table that a processor finds.
+pub fn Subject.least_room(self) -> Int {
+  last = read_tree(@table).tables.keys().max() else panic("there's always a root")
+  Int((last - u64(@table.root())) / 4096) + 1
+}
+
+pub fn Subject.set_room(edit self, max_tables: Size) {
+  (base, needed, least_room) = (u64(@table.root()), @model.tables_needed(), @least_room())
+  tables = read_tree(@table).tables
+  has_gap = tables.any((at, _) => at > base and not tables.has(at - 4096))
+  var expected: Refusal? = none, actual: Refusal? = none
+  if base + u64(max_tables) * 4096 > 1 << 52 {
+    expected = :outside_physical_space
+  } else if max_tables < least_room and has_gap {
+    expected = :table_in_the_way(least_room)
+  } else if max_tables < needed {
+    expected = :out_of_tables(needed - max_tables)
+  } else {
+    @plain.set_room(max_tables)
+    @max_tables = max_tables
+  }
+
+  @table.set_room(max_tables) catch refusal { actual = refusal }
+  expect actual == expected
+  expect @table.used_tables() + @table.free_tables() == @max_tables
+  expect @table.read_word(Physical(base + u64(@max_tables) * 4096)) is none
+}
+
+// Checks everything, and looks hardest at the range that was just changed.
+pub fn Subject.check(self, changed: Stretch, listed: Stretch, edit rng: Rng) {
+  @plain.check_memory(@table)
+
+  reading = read_tree(@table)
+  expect reading.model == @model
+  expect reading.tables.size == @model.tables_needed()
+  expect @table.used_tables() == reading.tables.size
+
+  for start in [0, upper_half] { check_listing(@table, @model, start, start + half) }
+  check_listing(@table, @model, listed.start, listed.end)
+
+  check_around(@table, @model, changed, edit rng)
+  if rng.choice(@model.stretches) is some(other) { check_around(@table, @model, other, edit rng) }
+}
