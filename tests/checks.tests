@@ -2,9 +2,9 @@
 
 import pagetable { Access, Fault, Mode, PageTable, Physical, Virtual }
 import random { Rng }
-import ./model { Model, Stretch, huge, large }
+import ./model { Model, huge, large }
 import ./processor { Block, read_tree }
-import ./steps { virtual }
+import ./steps { Range, physical, virtual }
 
 // Returns the first reason why the model doesn't allow an access to a page, if there is one.
 fn expected_fault(model: Model, page: Int, access: Access, mode: Mode) -> Fault? {
@@ -25,7 +25,7 @@ fn check_translations(table: PageTable, model: Model, page: Int, byte: u64) {
         expect table.translate(at, access, mode) fails (fault)
       } else {
         frame = page + model.within(page, page + 1)[0].offset
-        expect table.translate(at, access, mode) == Physical(u64(frame) * 4096 + byte)
+        expect table.translate(at, access, mode) == physical(frame) + Physical(byte)
       }
     }
   }
@@ -44,26 +44,26 @@ fn check_lookup(table: PageTable, model: Model, page: Int) {
     [huge, large, 1].first_where(it => whole.holds_page(page, it)) else panic("any page holds 1")
   expect table.lookup(at) == pagetable.Mapping {
     virtual: virtual(page / size * size),
-    physical: Physical(u64(page / size * size + stretch.offset) * 4096),
+    physical: physical(page / size * size + stretch.offset),
     size: u64(size) * 4096,
     permissions: stretch.permissions,
   }
 }
 
 // Compares a listing with the model, whose stretches are as long as they can be.
-pub fn check_listing(table: PageTable, model: Model, start: Int, end: Int) {
-  expect table.regions(virtual(start), u64(end - start) * 4096).list()
-    == model.within(start, end).map(it => pagetable.Region {
+pub fn check_listing(table: PageTable, model: Model, range: Range) {
+  expect table.regions(virtual(range.start), range.bytes()).list()
+    == model.within(range.start, range.end).map(it => pagetable.Region {
       virtual: virtual(it.start),
-      physical: Physical(u64(it.start + it.offset) * 4096),
+      physical: physical(it.start + it.offset),
       size: u64(it.end - it.start) * 4096,
       permissions: it.permissions,
     })
 }
 
 // Tries both sides of each end of a range, and a page anywhere in it.
-pub fn check_around(table: PageTable, model: Model, range: Stretch, edit rng: Rng) {
-  Stretch { start, end, .. } = range
+pub fn check_around(table: PageTable, model: Model, range: Range, edit rng: Rng) {
+  Range { start, end } = range
   for near in [start - 1, start, rng.between(start, end), end - 1, end] {
     page = near.floor_mod(1 << 52)
     check_lookup(table, model, page)

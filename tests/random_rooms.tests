@@ -2,7 +2,7 @@
 
 import random
 import ./generators { pick, random_steps, small_steps }
-import ./steps { Step }
+import ./steps { CopyStep, Step }
 import ./subject { Subject }
 
 // Before each step, adds just the tables that it lacks, unless that passes `most_room`. After it,
@@ -28,8 +28,9 @@ fn check_rooms(seed: u32, steps: [Step], most_room: Size) {
     subject.set_room(room)
     if rng.chance(0.2) {
       source = copy subject
-      subject.change(Step { ..step, kind: :unmap })
-      subject.copy_from(source, step.range.start, step.range)
+      subject.change(Step { ..step, action: :unmap })
+      limit = step.action.most_permissions()
+      subject.copy_from(source, CopyStep { range: step.range, origin: step.range.start, limit })
     }
 
     subject.check(step.range, step.range, edit rng)

@@ -1,29 +1,73 @@
-// One call of a change, and how it's made on the page table, the model and the plain version.
+// The calls that the random tests make, and how each is made on the page table, the model and the
+// plain version. Like those two, they count in pages of 4 KiB.
 
-import pagetable { PageTable, Physical, Refusal, Virtual }
+import pagetable { PageTable, Permissions, Physical, Refusal, Virtual }
 import ./model { Model, Stretch }
 import ./plain { PlainTable }
 
-pub type Kind = map | remap | unmap | protect | limit
+// The pages from `start` up to `end`, whether or not they're mapped.
+pub data Range { start: Int, end: Int }
 
-// `range` has the call's arguments. Each kind ignores those that it doesn't take.
-pub data Step { kind: Kind, range: Stretch }
+pub fn Range.size(self) -> Int { @end - @start }
+
+pub fn Range.bytes(self) -> u64 { u64(@size()) * 4096 }
+
+pub fn Range.moved(self, distance: Int) -> Range {
+  Range { start: @start + distance, end: @end + distance }
+}
 
 pub fn virtual(page: Int) -> Virtual { Virtual(u64(page) * 4096) }
 
+pub fn physical(frame: Int) -> Physical { Physical(u64(frame) * 4096) }
+
+// A mapping sends each page to the frame that's `offset` further on.
+pub type Action =
+  | map(offset: Int, permissions: Permissions)
+  | remap(offset: Int, permissions: Permissions)
+  | unmap
+  | protect(Permissions)
+  | limit(Permissions)
+
+// The most that it leaves a page of its range.
+pub fn Action.most_permissions(self) -> Permissions {
+  match self {
+    :map(_, given) | :remap(_, given) | :protect(given) | :limit(given) => given
+    :unmap => Permissions {}
+  }
+}
+
+// One call of a change other than a copy.
+pub data Step { range: Range, action: Action }
+
+// The same call, with the same frames, at pages that are `distance` further on.
+pub fn Step.moved(self, distance: Int) -> Step {
+  action: Action = match @action {
+    :map(offset, permissions) => :map(offset - distance, permissions)
+    :remap(offset, permissions) => :remap(offset - distance, permissions)
+    :unmap | :protect(_) | :limit(_) => @action
+  }
+
+  Step { range: @range.moved(distance), action }
+}
+
 pub fn Step.on_model(self, model: Model, max_tables: Int) -> Model fails Refusal {
-  Stretch { start, end, permissions, .. } = @range
+  Range { start, end } = @range
   before = model.within(start, end)
-  if @kind is :map and before.first() is some(first) { fail :already_mapped(virtual(first.start)) }
-  if @kind is :protect and model.first_hole(start, end) is some(hole) {
+  if @action is :map(_, _) and before.first() is some(first) {
+    fail :already_mapped(virtual(first.start))
+  }
+
+  if @action is :protect(_) and model.first_hole(start, end) is some(hole) {
     fail :not_mapped(virtual(hole))
   }
 
-  after = model.replaced(start, end, match @kind {
-    :map | :remap => [@range]
+  after = model.replaced(start, end, match @action {
+    :map(offset, permissions) | :remap(offset, permissions) => [
+      Stretch { start, end, offset, permissions },
+    ]
     :unmap => []
-    :protect => before.map(it => Stretch { ..it, permissions })
-    :limit => before.map(it => it.limited_to(permissions))
+    :protect(permissions) => before.map(it => Stretch { ..it, permissions })
+    :limit(limit) => before.map(it => it.limited_to(limit))
   })
 
   if after.tables_needed() > max_tables { fail :out_of_tables(after.tables_needed() - max_tables) }
@@ -31,24 +75,25 @@ pub fn Step.on_model(self, model: Model, max_tables: Int) -> Model fails Refusal
 }
 
 pub fn Step.on_table(self, edit table: PageTable) fails Refusal {
-  Stretch { start, end, offset, permissions } = @range
-  physical = Physical(u64(start + offset) * 4096)
-  size = u64(end - start) * 4096
-  match @kind {
-    :map => table.map(virtual(start), physical, size, permissions)
-    :remap => table.remap(virtual(start), physical, size, permissions)
-    :unmap => table.unmap(virtual(start), size)
-    :protect => table.protect(virtual(start), size, permissions)
-    :limit => table.limit(virtual(start), size, permissions)
+  (at, size) = (virtual(@range.start), @range.bytes())
+  match @action {
+    :map(offset, permissions) => table.map(at, physical(@range.start + offset), size, permissions)
+    :remap(offset, permissions) =>
+      table.remap(at, physical(@range.start + offset), size, permissions)
+    :unmap => table.unmap(at, size)
+    :protect(permissions) => table.protect(at, size, permissions)
+    :limit(limit) => table.limit(at, size, limit)
   }
 }
 
 pub fn Step.on_plain(self, edit plain: PlainTable) {
-  Stretch { start, end, offset, permissions } = @range
-  plain.change(start, end, match @kind {
-    :map | :remap => :map(offset, permissions)
+  plain.change(@range.start, @range.end, match @action {
+    :map(offset, permissions) | :remap(offset, permissions) => :map(offset, permissions)
     :unmap => :unmap
-    :protect => :protect(permissions)
-    :limit => :limit(permissions)
+    :protect(permissions) => :protect(permissions)
+    :limit(limit) => :limit(limit)
   })
 }
+
+// One call of `copy_from`, which copies into `range` from the source's page `origin` on.
+pub data CopyStep { range: Range, origin: Int, limit: Permissions }

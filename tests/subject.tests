@@ -6,10 +6,10 @@ import pagetable { PageTable, Physical, Refusal }
 import random { Rng }
 import ./checks { check_around, check_frames, check_listing }
 import ./generators { pick }
-import ./model { Model, Stretch, half, large, upper_half }
+import ./model { Model, half, large, upper_half }
 import ./plain { PlainTable }
 import ./processor { read_tree }
-import ./steps { Step, virtual }
+import ./steps { CopyStep, Range, Step, virtual }
 
 // A page table, with the model and the plain version that it has to agree with.
 pub type Subject {
@@ -42,11 +42,11 @@ pub fn Subject.change(edit self, step: Step) {
   if expected is none { step.on_plain(edit @plain) }
 }
 
-// Copies into `range` from the source's page `origin` on. The range's permissions are the limit.
-pub fn Subject.copy_from(edit self, source: Subject, origin: Int, range: Stretch) {
-  Stretch { start, end, permissions, .. } = range
-  copies = source.model.within(origin, origin + end - start)
-    .map(it => it.moved(start - origin).limited_to(permissions))
+pub fn Subject.copy_from(edit self, source: Subject, step: CopyStep) {
+  CopyStep { range, origin, limit } = step
+  Range { start, end } = range
+  copies = source.model.within(origin, origin + range.size())
+    .map(it => it.moved(start - origin).limited_to(limit))
   after = @model.replaced(start, end, copies)
 
   var expected: Refusal? = none, actual: Refusal? = none
@@ -61,7 +61,7 @@ pub fn Subject.copy_from(edit self, source: Subject, origin: Int, range: Stretch
 
   size = u64(end - start) * 4096
   before = read_tree(@table).tables
-  @table.copy_from(source.table, virtual(origin), virtual(start), size, permissions) catch refusal {
+  @table.copy_from(source.table, virtual(origin), virtual(start), size, limit) catch refusal {
     actual = refusal
   }
 
@@ -98,7 +98,7 @@ pub fn Subject.set_room(edit self, max_tables: Size) {
 }
 
 // Checks everything, and looks hardest at the range that was just changed.
-pub fn Subject.check(self, changed: Stretch, listed: Stretch, edit rng: Rng) {
+pub fn Subject.check(self, changed: Range, listed: Range, edit rng: Rng) {
   @plain.check_memory(@table)
 
   reading = read_tree(@table)
@@ -106,9 +106,14 @@ pub fn Subject.check(self, changed: Stretch, listed: Stretch, edit rng: Rng) {
   expect reading.tables.size == @model.tables_needed()
   expect @table.used_tables() == reading.tables.size
 
-  for start in [0, upper_half] { check_listing(@table, @model, start, start + half) }
-  check_listing(@table, @model, listed.start, listed.end)
+  for start in [0, upper_half] {
+    check_listing(@table, @model, Range { start, end: start + half })
+  }
+
+  check_listing(@table, @model, listed)
 
   check_around(@table, @model, changed, edit rng)
-  if rng.choice(@model.stretches) is some(other) { check_around(@table, @model, other, edit rng) }
+  if rng.choice(@model.stretches) is some(other) {
+    check_around(@table, @model, Range { start: other.start, end: other.end }, edit rng)
+  }
 }
