@@ -1,6 +1,6 @@
 // Compares what a page table answers with what the model says.
 
-import pagetable { Access, Fault, Mode, PageTable, Physical, Virtual }
+import pagetable { Access, Fault, Mode, PageTable, Physical, Refusal, Virtual }
 import random { Rng }
 import ./model { Model, huge, large }
 import ./processor { Block, read_tree }
@@ -73,7 +73,7 @@ pub fn check_around(table: PageTable, model: Model, range: Range, edit rng: Rng)
 
 // Checks the tables against those that were there before a call. None has changed its frame, and
 // none that's new has passed over a frame that stayed free.
-pub fn check_frames(table: PageTable, before: Map<u64, Block>) {
+fn check_frames(table: PageTable, before: Map<u64, Block>) {
   after = read_tree(table).tables
   old_addresses = Map.of_pairs(before.map((at, block) => (block, at)))
   var lowest_free = u64(table.root())
@@ -85,4 +85,21 @@ pub fn check_frames(table: PageTable, before: Map<u64, Block>) {
       expect at < lowest_free
     }
   }
+}
+
+pub fn refusal_of(call: fn() fails Refusal) -> Refusal? {
+  call() catch refusal { return refusal }
+  none
+}
+
+// Makes a call, which has to be refused just as expected, and to keep the rules for frames.
+pub fn check_call(
+  edit table: PageTable,
+  expected: Refusal?,
+  call: fn(edit PageTable) fails Refusal,
+) {
+  before = read_tree(table).tables
+  actual = refusal_of(() => call(edit table))
+  expect actual == expected
+  check_frames(table, before)
 }

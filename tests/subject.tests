@@ -4,12 +4,12 @@
 
 import pagetable { PageTable, Physical, Refusal }
 import random { Rng }
-import ./checks { check_around, check_frames, check_listing }
+import ./checks { check_around, check_call, check_listing, refusal_of }
 import ./generators { pick }
 import ./model { Model, half, large, upper_half }
 import ./plain { PlainTable }
 import ./processor { read_tree }
-import ./steps { CopyStep, Range, Step, virtual }
+import ./steps { CopyStep, Range, Step, physical }
 
 // A page table, with the model and the plain version that it has to agree with.
 pub type Subject {
@@ -32,69 +32,51 @@ pub fn Subject.new(max_tables: Size, edit rng: Rng) -> Subject {
 }
 
 pub fn Subject.change(edit self, step: Step) {
-  var expected: Refusal? = none, actual: Refusal? = none
-  { @model = step.on_model(@model, @max_tables) } catch refusal { expected = refusal }
-  before = read_tree(@table).tables
-  step.on_table(edit @table) catch refusal { actual = refusal }
-  expect actual == expected
-  check_frames(@table, before)
+  expected = refusal_of(() => {
+    @model = step.on_model(@model, @max_tables)
+    step.on_plain(edit @plain)
+  })
 
-  if expected is none { step.on_plain(edit @plain) }
+  check_call(edit @table, expected, (edit table) => step.on_table(edit table))
 }
 
 pub fn Subject.copy_from(edit self, source: Subject, step: CopyStep) {
-  CopyStep { range, origin, limit } = step
-  Range { start, end } = range
-  copies = source.model.within(origin, origin + range.size())
-    .map(it => it.moved(start - origin).limited_to(limit))
-  after = @model.replaced(start, end, copies)
+  expected = refusal_of(() => {
+    @model = step.on_model(@model, source.model, @max_tables)
+    @plain.fill(step.range.start, step.range.end, @model)
+  })
 
-  var expected: Refusal? = none, actual: Refusal? = none
-  if @model.within(start, end).first() is some(first) {
-    expected = :already_mapped(virtual(first.start))
-  } else if after.tables_needed() > @max_tables {
-    expected = :out_of_tables(after.tables_needed() - @max_tables)
-  } else {
-    @plain.fill(start, end, after)
-    @model = after
+  check_call(edit @table, expected, (edit table) => step.on_table(edit table, source.table))
+}
+
+pub fn Subject.set_room(edit self, max_tables: Size) {
+  expected = @room_refusal(max_tables)
+  if expected is none {
+    @plain.set_room(max_tables)
+    @max_tables = max_tables
   }
 
-  size = u64(end - start) * 4096
-  before = read_tree(@table).tables
-  @table.copy_from(source.table, virtual(origin), virtual(start), size, limit) catch refusal {
-    actual = refusal
-  }
+  end = @table.root() + physical(@max_tables)
+  check_call(edit @table, expected, (edit table) => table.set_room(max_tables))
+  expect @table.used_tables() + @table.free_tables() == @max_tables
+  expect @table.read_word(end) is none
+}
 
-  expect actual == expected
-  check_frames(@table, before)
+// Why a room should be refused, if it should.
+fn Subject.room_refusal(self, max_tables: Size) -> Refusal? {
+  (base, needed, least_room) = (u64(@table.root()), @model.tables_needed(), @least_room())
+  tables = read_tree(@table).tables
+  has_gap = tables.any((at, _) => at > base and not tables.has(at - 4096))
+  if base + u64(max_tables) * 4096 > 1 << 52 { return :outside_physical_space }
+  if max_tables < least_room and has_gap { return :table_in_the_way(least_room) }
+  if max_tables < needed { return :out_of_tables(needed - max_tables) }
+  none
 }
 
 // The room that reaches just past the last table that a processor finds.
 pub fn Subject.least_room(self) -> Int {
   last = read_tree(@table).tables.keys().max() else panic("there's always a root")
   Int((last - u64(@table.root())) / 4096) + 1
-}
-
-pub fn Subject.set_room(edit self, max_tables: Size) {
-  (base, needed, least_room) = (u64(@table.root()), @model.tables_needed(), @least_room())
-  tables = read_tree(@table).tables
-  has_gap = tables.any((at, _) => at > base and not tables.has(at - 4096))
-  var expected: Refusal? = none, actual: Refusal? = none
-  if base + u64(max_tables) * 4096 > 1 << 52 {
-    expected = :outside_physical_space
-  } else if max_tables < least_room and has_gap {
-    expected = :table_in_the_way(least_room)
-  } else if max_tables < needed {
-    expected = :out_of_tables(needed - max_tables)
-  } else {
-    @plain.set_room(max_tables)
-    @max_tables = max_tables
-  }
-
-  @table.set_room(max_tables) catch refusal { actual = refusal }
-  expect actual == expected
-  expect @table.used_tables() + @table.free_tables() == @max_tables
-  expect @table.read_word(Physical(base + u64(@max_tables) * 4096)) is none
 }
 
 // Checks everything, and looks hardest at the range that was just changed.
