@@ -2,7 +2,7 @@
 
 import pagetable { PageTable, Permissions, Physical, Virtual }
 import random { Rng }
-import ./model { huge }
+import ./model { huge, pages_per_half }
 import ./plain { PlainTable }
 
 // These count pages of 4 KiB.
@@ -81,7 +81,7 @@ fn Both.run_process(edit self, edit rng: Rng) {
   }
 
   @check(edit rng)
-  @unmap(0, 1 << 35)
+  @unmap(0, pages_per_half)
 }
 
 test "a kernel's work leaves the same memory as in the plain version" {

@@ -3,12 +3,16 @@
 
 import pagetable { Permissions }
 
+// The number of pages in 2 MiB, in 1 GiB and in one half of the address space.
 pub const large = 512
 pub const huge = 512 * 512
+pub const pages_per_half = 1 << 35
 
-// The size of a half, and where the upper one starts, in pages.
-pub const half = 1 << 35
-pub const upper_half = (1 << 52) - half
+// Pages are numbered through all of the 64-bit addresses, so there's a gap between the halves.
+pub const page_count = 1 << 52
+pub const first_upper_page = page_count - pages_per_half
+
+pub const frame_count = 1 << 40
 
 // The pages from `start` up to `end` lead to the frames that are `offset` further on.
 pub data Stretch { start: Int, end: Int, offset: Int, permissions: Permissions }
@@ -53,7 +57,7 @@ pub fn Model.within(self, start: Int, end: Int) -> List<Stretch> {
 // Returns the model with `inside` in place of what was between `start` and `end`.
 pub fn Model.replaced(self, start: Int, end: Int, inside: List<Stretch>) -> Model {
   var model = Model {}
-  for stretch in @within(0, start) + inside + @within(end, 1 << 52) { model.push(stretch) }
+  for stretch in @within(0, start) + inside + @within(end, page_count) { model.push(stretch) }
   model
 }
 

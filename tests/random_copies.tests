@@ -3,7 +3,7 @@
 import random
 import ./fixtures { wxu }
 import ./generators { pick, random_steps, small_steps, wide_steps }
-import ./model { half, huge, large, upper_half }
+import ./model { first_upper_page, huge, large, pages_per_half }
 import ./steps { CopyStep, Step }
 import ./subject { Subject }
 
@@ -12,8 +12,8 @@ import ./subject { Subject }
 fn check_copies(seed: u32, steps: [Step], max_tables: Size) {
   var rng = random.new(u64(seed) + (1 << 33))
   var source = Subject.new(40, edit rng), target = Subject.new(max_tables, edit rng)
-  source_half = if steps[0].range.start < half { 0 } else { upper_half }
-  distance = pick(edit rng, [0, upper_half]) - source_half
+  half_start = if steps[0].range.start < pages_per_half { 0 } else { first_upper_page }
+  distance = pick(edit rng, [0, first_upper_page]) - half_start
   for step in steps {
     source.change(step)
     if rng.chance(0.7) { target.change(step.moved(distance)) }
@@ -24,8 +24,8 @@ fn check_copies(seed: u32, steps: [Step], max_tables: Size) {
     if rng.chance(0.9) { target.change(Step { range, action: :unmap }) }
 
     nudge = pick(edit rng, [0, 0, 0, 0, 1, large, huge]) * pick(edit rng, [1, -1])
-    last_origin = source_half + half - max(range.size(), 1)
-    origin = (chosen.range.start + nudge).clamp(source_half, last_origin)
+    last_origin = half_start + pages_per_half - max(range.size(), 1)
+    origin = (chosen.range.start + nudge).clamp(half_start, last_origin)
     target.copy_from(source, CopyStep { range, origin, limit })
     target.check(range, range, edit rng)
   }
