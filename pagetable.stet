@@ -293,10 +293,7 @@ pub fn PageTable.copy_from(
 ) fails Refusal {
   spec request = CopyRequest { from, to, size, limit }
   claim if succeeds { @has_copied(request, source, old self) }
-  claim every at: Virtual {
-    request.holds(at) or @target_of(at) == (old self).target_of(at)
-  }
-
+  claim @is_same_outside_range(to, size, old self)
   claim if fails refusal { (old self).may_refuse_copy(request, source, refusal) }
   claim if fails { identical(self, old self) }
 

@@ -59,9 +59,7 @@ pub spec fn PageTable.fault_at(self, virtual: Virtual, access: Access, mode: Mod
   none
 }
 
-pub spec fn Mapping.holds(self, at: Virtual) -> Bool {
-  u64(@virtual) <= u64(at) < u64(@virtual) + @size
-}
+pub spec fn Mapping.holds(self, at: Virtual) -> Bool { is_within(at, @virtual, @size) }
 
 // It has one of the three sizes, and its memory is aligned, contiguous and uniformly protected.
 pub spec fn PageTable.could_be_page(self, page: Mapping) -> Bool {
@@ -90,9 +88,7 @@ pub spec type Action =
   | protect(Permissions)
   | limit(Permissions)
 
-pub spec fn Request.holds(self, at: Virtual) -> Bool {
-  u64(@virtual) <= u64(at) < u64(@virtual) + @size
-}
+pub spec fn Request.holds(self, at: Virtual) -> Bool { is_within(at, @virtual, @size) }
 
 // Where an address in its range should lead afterward.
 pub spec fn Request.target_after(self, at: Virtual, before: Target?) -> Target? {
@@ -115,7 +111,7 @@ pub spec fn Request.physical(self) -> Physical? {
 }
 
 pub spec fn Request.is_aligned(self) -> Bool {
-  u64(@virtual) % 4096 == 0 and @size % 4096 == 0 and u64(@physical() else 0) % 4096 == 0
+  is_aligned(@virtual, @size) and u64(@physical() else 0) % 4096 == 0
 }
 
 pub spec fn Request.is_in_physical_space(self) -> Bool {
@@ -188,8 +184,20 @@ pub spec fn PageTable.has_done(self, request: Request, before: PageTable) -> Boo
     }
 }
 
+// Every address outside the range leads where it did, with the permissions that it had.
+pub spec fn PageTable.is_same_outside_range(
+  self,
+  start: Virtual,
+  size: u64,
+  before: PageTable,
+) -> Bool {
+  every at: Virtual {
+    is_within(at, start, size) or @target_of(at) == before.target_of(at)
+  }
+}
+
 pub spec fn PageTable.is_same_outside(self, request: Request, before: PageTable) -> Bool {
-  every at: Virtual { request.holds(at) or @target_of(at) == before.target_of(at) }
+  @is_same_outside_range(request.virtual, request.size, before)
 }
 
 // The reason that's given for a refusal is true.
@@ -341,9 +349,8 @@ pub spec fn PageTable.may_refuse_room(self, room: Int, refusal: Refusal) -> Bool
   match refusal {
     :outside_physical_space => @base() + room * 4096 > 1 << 52
     :out_of_tables(short_by) => short_by > 0 and short_by == @tables_needed() - room
-    :table_in_the_way(least_room) => max(@tables_needed(), room) < least_room
-      and @has_tables_within(least_room)
-      and not @has_tables_within(least_room - 1)
+    :table_in_the_way(least_room) =>
+      max(@tables_needed(), room) < least_room and @has_least_room(least_room)
     :misaligned | :outside_virtual_space | :already_mapped(_) | :not_mapped(_) => false
   }
 }

@@ -32,7 +32,7 @@ proof fn PageTable.copy_was_done(
   require @tree.layout == before.tree.layout.with_copy(source.tree.layout, transfer)
 
   claim @has_copied(request, source, before)
-  claim every at: Virtual { request.holds(at) or @target_of(at) == before.target_of(at) }
+  claim @is_same_outside_range(request.to, request.size, before)
 
   prove every at: Virtual {
     if request.holds(at) {
