@@ -1,7 +1,34 @@
 // The terms in which pagetable.stet makes its claims. None of this runs. It has its own numbers and
 // exact arithmetic, so that a slip in the code's masks can't satisfy it.
+//
+// Each term comes before its uses, so this can be read from the top. Those that aren't `pub` tie
+// the others to the tree, and to its layout of one entry for each small page (tree/layout.stet).
 
 part of pagetable
+
+// 1. Ranges of virtual addresses
+
+pub spec fn is_within(at: Virtual, start: Virtual, size: u64) -> Bool {
+  u64(start) <= u64(at) < u64(start) + size
+}
+
+pub spec fn is_aligned(virtual: Virtual, size: u64) -> Bool {
+  u64(virtual) % 4096 == 0 and size % 4096 == 0
+}
+
+// The range is within the lowest 2^47 addresses, or the highest.
+pub spec fn is_in_a_half(virtual: Virtual, size: u64) -> Bool {
+  end = if u64(virtual) < 1 << 47 { 1 << 47 } else { 1 << 64 }
+  u64(virtual) >= end - (1 << 47) and u64(virtual) + size <= end
+}
+
+// The refusal says something that's wrong with this virtual range.
+pub spec fn may_refuse_range(virtual: Virtual, size: u64, refusal: Refusal) -> Bool {
+  (refusal is :misaligned and not is_aligned(virtual, size))
+    or (refusal is :outside_virtual_space and not is_in_a_half(virtual, size))
+}
+
+// 2. Where an address leads, and who may use it
 
 // Where one byte's address leads, and what it allows.
 pub spec data Target { physical: Int, permissions: Permissions }
@@ -28,19 +55,6 @@ pub spec fn PageTable.target_of(self, virtual: Virtual) -> Target? {
   Target { physical: u64(leaf.physical_of(virtual)), permissions: leaf.permissions() }
 }
 
-pub spec fn PageTable.max_tables(self) -> Int { @tree.capacity() }
-
-// The physical address at which the tables' memory starts.
-pub spec fn PageTable.base(self) -> Int { @tree.memory.base * 4096 }
-
-// The fewest tables that can hold what's mapped (`Layout.table_count`).
-pub spec fn PageTable.tables_needed(self) -> Int { @tree.layout.table_count() }
-
-pub spec fn is_in_a_half(virtual: Virtual, size: u64) -> Bool {
-  end = if u64(virtual) < 1 << 47 { 1 << 47 } else { 1 << 64 }
-  u64(virtual) >= end - (1 << 47) and u64(virtual) + size <= end
-}
-
 pub spec fn allows(permissions: Permissions, access: Access, mode: Mode) -> Bool {
   (mode is :kernel or permissions.user) and match access {
     :read => true
@@ -58,6 +72,39 @@ pub spec fn PageTable.fault_at(self, virtual: Virtual, access: Access, mode: Mod
   if access is :execute and not target.permissions.executable { return :not_executable }
   none
 }
+
+// Each access that's allowed at `at` is allowed at `other_at` in `other`, and reaches the same
+// byte.
+pub spec fn PageTable.allows_no_more(
+  self,
+  at: Virtual,
+  other: PageTable,
+  other_at: Virtual,
+) -> Bool {
+  if @target_of(at) is some(target) {
+    other.target_of(other_at) is some(original)
+      and target.physical == original.physical
+      and every access: Access {
+        every mode: Mode {
+          if allows(target.permissions, access, mode) { allows(original.permissions, access, mode) }
+        }
+      }
+  }
+}
+
+// Every address outside the range leads where it did, with the permissions that it had.
+pub spec fn PageTable.is_same_outside_range(
+  self,
+  start: Virtual,
+  size: u64,
+  before: PageTable,
+) -> Bool {
+  every at: Virtual {
+    is_within(at, start, size) or @target_of(at) == before.target_of(at)
+  }
+}
+
+// 3. Pages
 
 pub spec fn Mapping.holds(self, at: Virtual) -> Bool { is_within(at, @virtual, @size) }
 
@@ -78,8 +125,29 @@ pub spec fn PageTable.could_be_page(self, page: Mapping) -> Bool {
     }
 }
 
-// One call that changes the page table.
-pub spec data Request { virtual: Virtual, size: u64, action: Action }
+// 4. The tables and their memory
+
+// The physical address at which the tables' memory starts.
+pub spec fn PageTable.base(self) -> Int { @tree.memory.base * 4096 }
+
+// Its room: the number of frames in that memory.
+pub spec fn PageTable.max_tables(self) -> Int { @tree.capacity() }
+
+// The fewest tables that can hold what's mapped (`Layout.table_count`).
+pub spec fn PageTable.tables_needed(self) -> Int { @tree.layout.table_count() }
+
+// The physical address of a node's table, if it has one. A node is the aligned stretch of pages
+// that one entry covers (tree/nodes.stet).
+spec fn PageTable.table_of(self, node: Node) -> Physical? {
+  @tree.memory.frame_address_of(try @tree.memory.home(node))
+}
+
+// The address is in a table that's in use.
+pub spec fn PageTable.has_table_at(self, at: Physical) -> Bool {
+  any node: Node { @table_of(node) == Physical(u64(at) / 4096 * 4096) }
+}
+
+// 5. Mapping, remapping, unmapping, protecting and limiting
 
 pub spec type Action =
   | map(Physical, Permissions)
@@ -88,20 +156,10 @@ pub spec type Action =
   | protect(Permissions)
   | limit(Permissions)
 
-pub spec fn Request.holds(self, at: Virtual) -> Bool { is_within(at, @virtual, @size) }
+// One call of a change other than a copy.
+pub spec data Request { virtual: Virtual, size: u64, action: Action }
 
-// Where an address in its range should lead afterward.
-pub spec fn Request.target_after(self, at: Virtual, before: Target?) -> Target? {
-  match @action {
-    :map(physical, permissions) | :remap(physical, permissions) => Target {
-      physical: u64(physical) + (u64(at) - u64(@virtual)),
-      permissions,
-    }
-    :unmap => none
-    :protect(permissions) => Target { physical: (try before).physical, permissions }
-    :limit(limit) => (try before).limited_to(limit)
-  }
-}
+pub spec fn Request.holds(self, at: Virtual) -> Bool { is_within(at, @virtual, @size) }
 
 pub spec fn Request.physical(self) -> Physical? {
   match @action {
@@ -141,16 +199,16 @@ pub spec fn PageTable.accepts(self, request: Request) -> Bool {
   request.is_valid() and every at: Virtual { not @objects_to(request, at) }
 }
 
-// The fewest tables that could hold the request's result.
-pub spec fn PageTable.tables_needed_after(self, request: Request) -> Int {
-  @layout_after(request).table_count()
-}
-
-spec fn PageTable.layout_after(self, request: Request) -> Layout {
-  if request.pages() is some(range) {
-    @tree.layout.changed(range, request.change())
-  } else {
-    @tree.layout
+// Where an address in its range should lead afterward.
+pub spec fn Request.target_after(self, at: Virtual, before: Target?) -> Target? {
+  match @action {
+    :map(physical, permissions) | :remap(physical, permissions) => Target {
+      physical: u64(physical) + (u64(at) - u64(@virtual)),
+      permissions,
+    }
+    :unmap => none
+    :protect(permissions) => Target { physical: (try before).physical, permissions }
+    :limit(limit) => (try before).limited_to(limit)
   }
 }
 
@@ -171,6 +229,19 @@ spec fn Request.change(self) -> Change {
   }
 }
 
+spec fn PageTable.layout_after(self, request: Request) -> Layout {
+  if request.pages() is some(range) {
+    @tree.layout.changed(range, request.change())
+  } else {
+    @tree.layout
+  }
+}
+
+// The fewest tables that could hold the request's result.
+pub spec fn PageTable.tables_needed_after(self, request: Request) -> Int {
+  @layout_after(request).table_count()
+}
+
 // The request was a fair one, and was carried out in the same memory.
 pub spec fn PageTable.has_done(self, request: Request, before: PageTable) -> Bool {
   before.accepts(request)
@@ -182,18 +253,6 @@ pub spec fn PageTable.has_done(self, request: Request, before: PageTable) -> Boo
         @target_of(at) == request.target_after(at, before.target_of(at))
       }
     }
-}
-
-// Every address outside the range leads where it did, with the permissions that it had.
-pub spec fn PageTable.is_same_outside_range(
-  self,
-  start: Virtual,
-  size: u64,
-  before: PageTable,
-) -> Bool {
-  every at: Virtual {
-    is_within(at, start, size) or @target_of(at) == before.target_of(at)
-  }
 }
 
 pub spec fn PageTable.is_same_outside(self, request: Request, before: PageTable) -> Bool {
@@ -215,38 +274,7 @@ pub spec fn PageTable.may_refuse(self, request: Request, refusal: Refusal) -> Bo
   }
 }
 
-pub spec fn is_within(at: Virtual, start: Virtual, size: u64) -> Bool {
-  u64(start) <= u64(at) < u64(start) + size
-}
-
-pub spec fn is_aligned(virtual: Virtual, size: u64) -> Bool {
-  u64(virtual) % 4096 == 0 and size % 4096 == 0
-}
-
-// The refusal says something that's wrong with this virtual range.
-pub spec fn may_refuse_range(virtual: Virtual, size: u64, refusal: Refusal) -> Bool {
-  (refusal is :misaligned and not is_aligned(virtual, size))
-    or (refusal is :outside_virtual_space and not is_in_a_half(virtual, size))
-}
-
-// Each access that's allowed at `at` is allowed at `other_at` in `other`, and reaches the same
-// byte.
-pub spec fn PageTable.allows_no_more(
-  self,
-  at: Virtual,
-  other: PageTable,
-  other_at: Virtual,
-) -> Bool {
-  if @target_of(at) is some(target) {
-    other.target_of(other_at) is some(original)
-      and target.physical == original.physical
-      and every access: Access {
-        every mode: Mode {
-          if allows(target.permissions, access, mode) { allows(original.permissions, access, mode) }
-        }
-      }
-  }
-}
+// 6. Copies
 
 // One call of `copy_from`, apart from its source.
 pub spec data CopyRequest { from: Virtual, to: Virtual, size: u64, limit: Permissions }
@@ -271,17 +299,17 @@ pub spec fn PageTable.accepts_copy(self, request: CopyRequest) -> Bool {
   request.is_valid() and every at: Virtual { not request.holds(at) or @target_of(at) is none }
 }
 
-// The fewest tables that could hold the copy's result.
-pub spec fn PageTable.tables_needed_with(self, request: CopyRequest, source: PageTable) -> Int {
-  transfer = request.transfer() else return @tables_needed()
-  @tree.layout.with_copy(source.tree.layout, transfer).table_count()
-}
-
 // A valid request's pages, unless it has none.
 spec fn CopyRequest.transfer(self) -> Transfer? {
   (first, origin, count) = (page_at(@to), page_at(@from), @size / 4096)
   if count == 0 or max(first, origin) + count > page_count { return none }
   Transfer { range: Pages { first, last: first + count - 1 }, origin, limit: @limit }
+}
+
+// The fewest tables that could hold the copy's result.
+pub spec fn PageTable.tables_needed_with(self, request: CopyRequest, source: PageTable) -> Int {
+  transfer = request.transfer() else return @tables_needed()
+  @tree.layout.with_copy(source.tree.layout, transfer).table_count()
 }
 
 // The request was a fair one, and was carried out in the same memory.
@@ -323,53 +351,7 @@ pub spec fn PageTable.may_refuse_copy(
   }
 }
 
-// The address is in a table that's in use.
-pub spec fn PageTable.has_table_at(self, at: Physical) -> Bool {
-  any node: Node { @table_of(node) == Physical(u64(at) / 4096 * 4096) }
-}
-
-// No table would be cut off if the memory ended after this many frames.
-pub spec fn PageTable.has_tables_within(self, room: Int) -> Bool {
-  every node: Node {
-    if @table_of(node) is some(table) { u64(table) + 4096 <= @base() + room * 4096 }
-  }
-}
-
-pub spec fn PageTable.accepts_room(self, room: Int) -> Bool {
-  @base() + room * 4096 <= 1 << 52 and @has_tables_within(room)
-}
-
-pub spec fn PageTable.has_least_room(self, room: Int) -> Bool {
-  @accepts_room(room) and every smaller in 0..room { not @accepts_room(smaller) }
-}
-
-// The reason that's given for refusing a room is true. A table is only in the way if there's a free
-// frame below it, so that the least room is more than the tables need.
-pub spec fn PageTable.may_refuse_room(self, room: Int, refusal: Refusal) -> Bool {
-  match refusal {
-    :outside_physical_space => @base() + room * 4096 > 1 << 52
-    :out_of_tables(short_by) => short_by > 0 and short_by == @tables_needed() - room
-    :table_in_the_way(least_room) =>
-      max(@tables_needed(), room) < least_room and @has_least_room(least_room)
-    :misaligned | :outside_virtual_space | :already_mapped(_) | :not_mapped(_) => false
-  }
-}
-
-// Any change or copy that had this refusal before now has no true reason to be refused.
-pub spec fn PageTable.mends(self, shortage: Refusal, before: PageTable) -> Bool {
-  every refusal: Refusal {
-    (every request: Request {
-      if before.may_refuse(request, shortage) { not @may_refuse(request, refusal) }
-    })
-      and every request: CopyRequest {
-        every source: PageTable {
-          if before.may_refuse_copy(request, source, shortage) {
-            not @may_refuse_copy(request, source, refusal)
-          }
-        }
-      }
-  }
-}
+// 7. Listings
 
 pub spec fn Region.holds(self, at: Virtual) -> Bool { is_within(at, @virtual, @size) }
 
@@ -405,7 +387,48 @@ pub spec fn Regions.starts_with(self, region: Region) -> Bool {
   }
 }
 
-// The physical address of a node's table, if it has one.
-spec fn PageTable.table_of(self, node: Node) -> Physical? {
-  @tree.memory.frame_address_of(try @tree.memory.home(node))
+// 8. Rooms
+
+// No table would be cut off if the memory ended after this many frames.
+pub spec fn PageTable.has_tables_within(self, room: Int) -> Bool {
+  every node: Node {
+    if @table_of(node) is some(table) { u64(table) + 4096 <= @base() + room * 4096 }
+  }
+}
+
+// The room is within physical memory, and keeps every table.
+pub spec fn PageTable.accepts_room(self, room: Int) -> Bool {
+  @base() + room * 4096 <= 1 << 52 and @has_tables_within(room)
+}
+
+pub spec fn PageTable.has_least_room(self, room: Int) -> Bool {
+  @accepts_room(room) and every smaller in 0..room { not @accepts_room(smaller) }
+}
+
+// The reason that's given for refusing a room is true. A table is only in the way if there's a free
+// frame below it, so that the least room is more than the tables need.
+pub spec fn PageTable.may_refuse_room(self, room: Int, refusal: Refusal) -> Bool {
+  match refusal {
+    :outside_physical_space => @base() + room * 4096 > 1 << 52
+    :out_of_tables(short_by) => short_by > 0 and short_by == @tables_needed() - room
+    :table_in_the_way(least_room) =>
+      max(@tables_needed(), room) < least_room and @has_least_room(least_room)
+    :misaligned | :outside_virtual_space | :already_mapped(_) | :not_mapped(_) => false
+  }
+}
+
+// Any change or copy that had this refusal before now has no true reason to be refused.
+pub spec fn PageTable.mends(self, shortage: Refusal, before: PageTable) -> Bool {
+  every refusal: Refusal {
+    (every request: Request {
+      if before.may_refuse(request, shortage) { not @may_refuse(request, refusal) }
+    })
+      and every request: CopyRequest {
+        every source: PageTable {
+          if before.may_refuse_copy(request, source, shortage) {
+            not @may_refuse_copy(request, source, refusal)
+          }
+        }
+      }
+  }
 }
