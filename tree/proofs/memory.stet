@@ -15,6 +15,15 @@ spec fn Memory.is_valid_apart_from(self, pending: Node) -> Bool {
     and every node: Node { node == pending or @has_written_table(node) }
 }
 
+// These two say where the short places are (memory/places.stet), in numbers of their own.
+spec fn short_place_for(index: Int, short_start: Int) -> Int {
+  short_start + index / 32 * 64 + 32 + index % 32
+}
+
+spec fn short_frame_at(table: Int, short_start: Int) -> Int {
+  (table - short_start) / 64 * 32 + table % 32
+}
+
 spec fn Memory.has_sound_sizes(self) -> Bool {
   capacity = @tables.size
   capacity > 0
@@ -39,7 +48,7 @@ spec fn Memory.has_sound_storage(self) -> Bool {
     and @blocks.used_count == 1 + @tables.count(table => 0 < table < @short_start)
     and every index, table in @tables {
       if table >= @short_start {
-        table == @short_start + index / 32 * 64 + 32 + index % 32
+        table == short_place_for(index, @short_start)
       } else if table > 0 {
         table % 512 == 0 and @blocks.lent[table / 512] and @block_owners[table / 512] == index
       } else {
@@ -59,7 +68,7 @@ pub spec fn Memory.can_store(self, value: Entry) -> Bool {
 }
 
 spec fn is_place(table: Int, short_start: Int) -> Bool {
-  table < short_start or (table - short_start) / 64 * 32 + table % 32 < short_start / slot_count
+  table < short_start or short_frame_at(table, short_start) < short_start / slot_count
 }
 
 // Each node with a table has a frame to itself, and no other frame counts as used.
@@ -103,7 +112,7 @@ spec fn Memory.stored(self, index: Int, slot: Int) -> Entry {
 // `index_of`, for any position.
 spec fn Memory.frame_at(self, table: Position) -> Int {
   if table >= @short_start {
-    (table - @short_start) / 64 * 32 + table % 32
+    short_frame_at(table, @short_start)
   } else {
     @block_owners.get(table / 512) else 0
   }
