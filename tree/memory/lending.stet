@@ -109,9 +109,8 @@ inline fn Memory.write_short(edit self, index: Index, page: PageNumber, leaf: En
   table
 }
 
-// The root's frame is only written once, so a 0 here means that the frame has had no table since
-// the memory was made or resized.
+// The block that's lent to a frame, if it has one.
 fn Memory.block_of(self, index: Index) -> Size? {
-  table = @tables[index]
-  if table == 0 or @is_short(table) { none } else { table / slot_count }
+  table = try @table_in(index)
+  if @is_short(table) { none } else { table / slot_count }
 }

@@ -3,7 +3,8 @@
 
 part of memory
 
-// The first address that a table is for, with the table's level in its low bits.
+// The first address that a table is for, with the table's level in its low bits. `read` needs
+// both to turn a leaf's offset into a physical address.
 type Coverage = distinct u64
 
 fn coverage_of(page: PageNumber, level: Level) -> Coverage {
@@ -39,9 +40,8 @@ pub inline fn Memory.read(self, frame: Int, slot: Slot) -> u64? {
     @frame_is_known(node, slot)
   }
 
-  table = try @tables.get(index)
-  if table == 0 and index > 0 { return 0 }
-
+  if not 0 <= index < @tables.size { return none }
+  table = @table_in(index) else return 0
   found = @entries[Int(place_of(entry.link(table), slot))]
   if found.is_link() { return x86.link(@address_of(found.table())) }
   if found.is_empty() { return 0 }
