@@ -17,7 +17,7 @@
 //   terms.stet       the words that claims use
 //   places.stet      where full and short tables are in the list
 //   lending.stet     how a table gets its frame, and a full one its block
-//   releasing.stet   how a table is freed
+//   releasing.stet   how a table is freed, and why it still reads as it did
 //   walking.stet     the fast walks to one address
 //   reading.stet     what a processor sees
 //   resizing.stet    more frames or fewer
@@ -50,7 +50,7 @@ pub type Memory {
   entries: List<Entry>,
   short_start: Position,
 
-  // A frame keeps its block when it's freed, since its old entries can still be read.
+  // The blocks that are lent, and the frame that has each. A freed frame keeps its block.
   blocks: Pool,
   block_owners: List<Index>,
 

@@ -591,6 +591,9 @@ fn Tree.release_subtree(edit self, table: Position, level: Level) {
         // It's much quicker not to recurse for the lowest tables, which are nearly all of them.
         below = found.table()
         if level == 1 { @memory.release(below) } else { @release_subtree(below, level - 1) }
+
+        // This table can still be read once it's freed, and the link has to go on naming the same
+        // frame, whoever is lent that frame's block next (memory/releasing.stet).
         @memory.pin_link(table, slot)
       }
 
