@@ -10,12 +10,6 @@ pub fn ensure(condition: Bool, what: Str) {
   if not condition { panic("expected that {what}") }
 }
 
-// Returns how many tables a change is short by, or 0 if it succeeds.
-pub fn shortage_of(change: fn() fails Refusal) -> Int fails Refusal {
-  change() catch :out_of_tables(short_by) { return short_by }
-  0
-}
-
 // Maps the first `size` bytes one small page at a time, each to twice its own address, so that no
 // two are contiguous. The room grows as README.md shows, up to the cap.
 pub fn map_scattered_pages(edit table: PageTable, size: u64, permissions: Permissions, cap: Size)

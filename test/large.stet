@@ -1,7 +1,7 @@
 // Runs the built package on the largest ranges there are, and on millions of small pages.
 
 import pagetable { PageTable, Permissions, Physical, Region, Virtual, gib }
-import ./helpers { ensure, half, map_scattered_pages, page, shortage_of }
+import ./helpers { ensure, half, map_scattered_pages, page }
 
 const upper_half = Virtual(0xffff_8000_0000_0000)
 const read_only = Permissions {}
@@ -14,7 +14,11 @@ fn whole_address_space() {
   ensure(table.used_tables() == 513, "256 TiB takes the root and 512 tables")
 
   // It would take 2^26 tables of small pages, and 2^17 tables above those.
-  lacking = shortage_of(() => table.remap(0, Physical(page), half, writable))
+  var lacking = 0
+  table.remap(0, Physical(page), half, writable) catch :out_of_tables(short_by) {
+    lacking = short_by
+  }
+
   ensure(lacking == (1 << 26) + (1 << 17), "a misaligned half is refused with its exact need")
 
   table.protect(0, half, read_only)
@@ -54,7 +58,11 @@ fn fork_of_a_half() {
   for at in u64(0)..half by Int(2 * gib) { parent.protect(Virtual(at), gib, read_only) }
   ensure(parent.regions(0, half).count() == 1 << 17, "every gigabyte is listed")
 
-  lacking = shortage_of(() => child.copy_from(parent, Virtual(page), 0, half - page, writable))
+  var lacking = 0
+  child.copy_from(parent, Virtual(page), 0, half - page, writable) catch :out_of_tables(short_by) {
+    lacking = short_by
+  }
+
   ensure(lacking == (1 << 26) + (1 << 17), "a misaligned copy is refused with its exact need")
 
   child.copy_from(parent, 0, upper_half, half, read_only)

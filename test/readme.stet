@@ -2,7 +2,7 @@
 
 import pagetable { PageTable, Permissions, Region, gib, kib }
 import ../demo/fork { fork, share_pages }
-import ./helpers { ensure, half, map_scattered_pages, shortage_of }
+import ./helpers { ensure, half, map_scattered_pages }
 
 const xu = Permissions { executable: true, user: true }
 const code = Region { virtual: 0x40_0000, physical: 0x10_0000, size: 8 * kib, permissions: xu }
@@ -71,7 +71,11 @@ fn time_growth(cap: Size) {
 fn growth_stops_at_the_cap() {
   var table = PageTable.new(1, 0x10_0000)
   user = Permissions { user: true }
-  lacking = shortage_of(() => map_scattered_pages(edit table, 8 * gib, user, 4105))
+  var lacking = 0
+  map_scattered_pages(edit table, 8 * gib, user, 4105) catch :out_of_tables(short_by) {
+    lacking = short_by
+  }
+
   ensure(lacking == 1 and table.lookup(0x1_ffe0_0000) is none, "the last 2 MiB lack one table")
   ensure(table.used_tables() == 4105 and table.free_tables() == 0, "the whole cap is used")
   ensure(table.translate(0x1_ffdf_f000, :read, :user) == 0x3_ffbf_e000, "the page before is mapped")
