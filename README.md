@@ -10,7 +10,9 @@ Add it to a program with `stet add PATH/TO/THIS/FOLDER kernel/pagetable`, and th
 import kernel/pagetable { PageTable, Permissions, Physical, Virtual, gib, kib }
 
 fn main() {
-  var table = PageTable.new(64)  // Its memory has room for 64 tables.
+  var table = PageTable.new(64)  // It has room for 64 tables.
+
+  // Map a gigabyte that a user may write, and then make its first page read-only.
   heap = Virtual(0x4000_0000)
   table.map(heap, Physical(0x1_0000_0000), gib, Permissions { writable: true, user: true })
   table.protect(heap, 4 * kib, Permissions { user: true })
