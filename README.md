@@ -1,10 +1,23 @@
 # pagetable
-A four-level page table for kernel writers, kept as packed entries in simulated memory. You
-map, unmap, protect, list, limit and copy whole ranges. It uses pages of 1 GiB and 2 MiB wherever they
-fit, splits them when part of one changes, rejoins them when they can be one again, and frees tables
-as they empty. An emulated processor reads the memory as x86-64 tables.
+This package is a four-level page table for kernel writers. A page table is the tree that turns a
+program's virtual addresses into places in physical memory. You map, unmap, protect, list, limit and
+copy whole ranges, and ask where an address leads or why it faults.
 
-Add it to a program with `stet add PATH/TO/THIS/FOLDER kernel/pagetable`, and then:
+The package uses pages of 1 GiB and 2 MiB wherever they fit. It splits them when part of one changes,
+rejoins them when they can be one again, and frees tables as they empty. The tables are kept in
+simulated physical memory, which an emulated processor can read as x86-64 tables. There's no TLB, and
+there are no accessed, dirty, global or caching bits.
+
+## A first program
+Make a program, and add this package to it:
+
+```sh
+stet new hello tool empty
+cd hello
+stet add PATH/TO/THIS/FOLDER kernel/pagetable
+```
+
+Put this in src/main.stet, and run it with `stet run`. Its last two comments show what it prints.
 
 ```stet
 import kernel/pagetable { PageTable, Permissions, Physical, Virtual, gib, kib }
@@ -26,12 +39,64 @@ fn main() {
 }
 ```
 
-demo/main.stet goes further. Build and run it with `stet build demo/main.stet -o tmp/demo && tmp/demo`.
-The next two examples are demo/fork.stet and demo/room.stet.
+You can also run it in this folder, with `stet run demo/first.stet`. For a longer one that shows pages
+being split and rejoined, run `stet run demo/main.stet`.
+
+## Words
+- A **table** is one node of the tree. It has 512 entries, and takes 4 KiB. The **root** is the top one.
+- A **frame** is an aligned 4 KiB of physical memory. Each table is in a frame of its own.
+- A page table's **room** is the number of frames that it has for its tables. They lie side by side,
+  from the physical address that's called its **base**, and make up the tables' memory. The calls name
+  the room `max_tables`.
+- **The host** is the real machine that runs your program. Physical memory is only simulated, so
+  the pages that you map take none of the host's memory. Only the room does.
+- A **change** is a call of `map`, `remap`, `unmap`, `protect`, `limit` or `copy_from`.
+- A **hole** is a stretch of virtual addresses that isn't mapped.
+- A **half** is the lowest or the highest 128 TiB of the 64-bit addresses. Together they make up the
+  48-bit address space.
+
+## Calls
+`Permissions` says whether a page is `writable`, `executable` and open to a `user`. Each is false unless
+you ask for it.
+
+| Call | What it does |
+|-|-|
+| `PageTable.new(max_tables, base = 0)` | Makes an empty page table, with a room of `max_tables` frames from the physical address `base` on. |
+| `set_room(max_tables)` | Grows or trims the room at its end, and leaves each table in its frame. |
+| `map(virtual, physical, size, permissions)` | Maps a range, or fails with `:already_mapped(address)`. |
+| `remap(virtual, physical, size, permissions)` | Maps a range in place of whatever it held. |
+| `unmap(virtual, size)` | Unmaps whatever is in a range. |
+| `protect(virtual, size, permissions)` | Sets a range's permissions, or fails with `:not_mapped(address)` at a hole. |
+| `limit(virtual, size, limit)` | Leaves each mapped address only those of its permissions that `limit` has too. It passes over holes. |
+| `copy_from(source, from, to, size, limit)` | Makes the range at `to` map what another page table maps at `from`, with the same holes, and with permissions limited as above. It fails with `:already_mapped(address)` unless all of the range at `to` is unmapped. |
+| `regions(virtual, size)` | Lists what's mapped in a range, in ascending order, as an iterator that you can stop early. Each `Region` has a `virtual`, a `physical`, a `size` and `permissions`. |
+| `translate(virtual, access, mode)` | Returns the physical address for a `:read`, `:write` or `:execute` by the `:kernel` or a `:user`. Or it fails with the first of `:not_canonical`, `:not_present`, `:kernel_only`, `:not_writable` and `:not_executable` that applies. |
+| `lookup(virtual)` | Returns the page that holds an address, with its size and permissions, or none. |
+| `used_tables()`, `free_tables()` | Count tables. The root is one of them. |
+| `root()`, `read_word(physical)` | Let an emulated processor walk the tables for itself. |
+
+Addresses and sizes in a change or a listing are multiples of 4 KiB. A range lies within one half of
+the 48-bit address space, and within 52 bits of physical address. Otherwise the call fails with
+`:misaligned`, `:outside_virtual_space` or `:outside_physical_space`. A copy's two ranges may be in
+different halves, and its page sizes are chosen afresh.
+
+A region is a longest stretch within the range that's mapped, physically contiguous and alike in
+permissions, whatever pages it's made of. A listing borrows its page table, so the compiler won't let
+you change that table until you've finished with the listing.
+
+Any change can fail with `:out_of_tables(short_by)`, even `unmap`, since cutting into a large page
+takes tables. That happens only if the finished tree wouldn't fit.
+
+`set_room` refuses a room that's too small with `:table_in_the_way(least_room)` if any free frame lies
+below a table in use, and otherwise with `:out_of_tables(short_by)`. Either points to the least room
+that succeeds. It can also fail with `:outside_physical_space`.
+
+**A call that fails changes nothing.** If it has several things wrong with it, it may be refused for any
+of them.
 
 ## A fork
 For copy-on-write, the child gets the parent's pages, and both lose the permission to write. Code
-stays executable, and data doesn't become so.
+stays executable, and data doesn't become so. The example below is demo/fork.stet.
 
 ```stet
 import kernel/pagetable { PageTable, Permissions, Physical, gib, kib }
@@ -77,9 +142,9 @@ fn main() {
 ```
 
 **Don't write `tables[child].copy_from(tables[parent], …)`.** Stet can't tell that those are two page
-tables, so it first copies the parent's whole room on the host, with no warning: 261 MB for a room of
-65,536, however little is mapped. `edit_two` lends both and copies neither, so this fork costs the same
-at any room. A `Map` has `edit_two` too, and for process records, pass it
+tables, so it first copies the parent's whole room on the host, with no warning, however little is
+mapped. `edit_two` lends both and copies neither, so this fork costs the same at any room. A `Map` has
+`edit_two` too, and for process records, pass it
 `(from, to) => share_pages(edit from.table, edit to.table)`. Keep `claim never allocates` on your own
 fork, and `stet prove` will refuse the costly form.
 
@@ -89,7 +154,7 @@ A limit doesn't remember what it took away, so the kernel has to know which page
 A refusal says how many tables a change lacks. Add that many, and it succeeds. But don't add just
 that many each time, since each `set_room` copies all the tables on the host. And keep a cap: one
 process's request can be short by 67 million tables, and a room that the host can't reserve ends the
-program.
+program. The example below is demo/room.stet.
 
 ```stet
 import kernel/pagetable { PageTable, Permissions, Refusal, gib, kib }
@@ -127,8 +192,8 @@ fn main() {
 ```
 
 **Growing takes the frames after the tables' memory, and the package can't know whose they are.** So
-set aside frames for the whole cap, as both examples do. That costs the host nothing until you grow.
-Otherwise `set_room` still succeeds, and a new table may land where it does harm:
+set aside frames for the whole cap, as this example and the fork do. Otherwise `set_room` still
+succeeds, and a new table may land where it does harm:
 - **In another page table's memory.** Two tables then have one physical address, and a real machine
   would write one over the other, even over that process's root. Here each page table's memory is
   simulated apart, so nothing shows it.
@@ -139,54 +204,28 @@ Otherwise `set_room` still succeeds, and a new table may land where it does harm
 lowest free frame, but one that's freed can leave a gap below the others, and that can be most of the
 room. To close those gaps, copy into a new page table, and load that one's root.
 
-## Calls
-| Call | What it does |
-|-|-|
-| `PageTable.new(max_tables, base = 0)` | Makes an empty table. Its memory is `max_tables` × 4 KiB at the physical address `base`, and is all reserved at once (see Memory, below). |
-| `set_room(max_tables)` | Moves the end of that memory, and leaves each table in its frame. It can fail with `:outside_physical_space`. A room that's too small fails with `:table_in_the_way(least_room)` if any free frame lies below a table in use, and otherwise with `:out_of_tables(short_by)`. Either points to the least room that succeeds. |
-| `map(virtual, physical, size, permissions)` | Maps a range, or fails with `:already_mapped(address)`. |
-| `remap(virtual, physical, size, permissions)` | Maps a range in place of whatever it held. |
-| `unmap(virtual, size)` | Unmaps whatever is in a range. |
-| `protect(virtual, size, permissions)` | Sets a range's permissions, or fails with `:not_mapped(address)` at a hole. |
-| `limit(virtual, size, limit)` | Leaves each mapped address only those of its permissions that `limit` has too. It passes over holes. |
-| `copy_from(source, from, to, size, limit)` | Makes the range at `to` map what another page table maps at `from`, with the same holes, and with permissions limited as above. It fails with `:already_mapped(address)` unless all of the range at `to` is unmapped. |
-| `regions(virtual, size)` | Lists what's mapped in a range, in ascending order, as an iterator that you can stop early. Each `Region` has a `virtual`, a `physical`, a `size` and `permissions`. |
-| `translate(virtual, access, mode)` | Returns the physical address for a `:read`, `:write` or `:execute` by the `:kernel` or a `:user`. Or it fails with the first of `:not_canonical`, `:not_present`, `:kernel_only`, `:not_writable` and `:not_executable` that applies. |
-| `lookup(virtual)` | Returns the page that holds an address, with its size and permissions, or none. |
-| `used_tables()`, `free_tables()` | Count tables. The root is one of them. |
-| `root()`, `read_word(physical)` | Let an emulated processor walk the tables for itself. |
+## What it costs in the host's memory
+**Budget 4 KiB of the host's memory for each frame of the room, however little is mapped.** If each
+process has a page table of its own, keep its room near what it needs.
 
-Addresses and sizes in a change or a listing are multiples of 4 KiB. A range lies within one half of
-the 48-bit address space, and within 52 bits of physical address. Otherwise the call fails with
-`:misaligned`, `:outside_virtual_space` or `:outside_physical_space`. A copy's two ranges may be in
-different halves, and its page sizes are chosen afresh.
+- **`PageTable.new` reserves the whole room at once.** A program's first few page tables usually cost
+  only what they use, but that's up to the host's allocator, and later ones cost more. With a room of
+  4,096 and one page mapped, one page table took under 1 MB, a thousand took 5.8 GB, and making and
+  dropping them in turn took over 1 ms each.
+- **Changes, listings, `translate` and `lookup` take no memory from the host.**
+- **`set_room` reserves a whole new room,** copies the tables in use to it and gives the old one back.
+  So it holds both for a moment, even when it trims. Asking for the same room costs nothing.
+- **Trimming may not shrink your program.** Trimming a thousand page tables from 256 tables to 4 took
+  one from 1 GB to 38 MB. But the allocator may keep that memory to use again, so a program that has
+  trimmed many times may not shrink at all.
+- **A copy of a whole `PageTable` value always takes its whole room.** Stet makes one, with no warning,
+  if the source of `copy_from` might be the page table that it changes. That goes for a page table
+  that's its own source, and for two in one list or map, unless you reach them by `edit_two`. With a
+  room of 65,536, such a fork took 261 MB.
+- **`PageTable.new` and `set_room` end the program if the host can't reserve the room.** A host that
+  overcommits may only run out later, as the tables are used.
 
-A region is a longest stretch within the range that's mapped, physically contiguous and alike in
-permissions, whatever pages it's made of. A listing borrows its page table, so the compiler won't let
-you change that table until you've finished with the listing.
-
-Any change can fail with `:out_of_tables(short_by)`, even `unmap`, since cutting into a large page
-takes tables. That happens only if the finished tree wouldn't fit. **A call that fails changes nothing.**
-
-There's no TLB, and there are no accessed, dirty, global or caching bits.
-
-## Memory
-**Budget 4 KiB for each of `max_tables`, however little is mapped.** A program's first few page tables
-usually cost only what they use, but that's up to the host's allocator, and later ones cost more. With
-`max_tables` at 4,096 and one page mapped, one page table took under 1 MB, a thousand took 5.8 GB, and
-making and dropping them in turn took over 1 ms each. A copy of a whole `PageTable` value always takes
-the whole amount. So if each process has its own, keep `max_tables` near what it needs.
-
-`set_room` reserves a whole new memory, copies the tables in use to it and gives the old one back. So
-it holds both for a moment, even when it trims. Trimming a thousand page tables from 256 tables to 4
-took a program from 1 GB to 38 MB. Asking for the same room costs nothing.
-
-`copy_from` takes no memory from the host. But if its source might be the page table that it changes,
-Stet first makes a copy of that whole value. That goes for a page table that's its own source, and for
-two in one list or map, unless you reach them by `edit_two` (see A fork, above).
-
-`PageTable.new` and `set_room` end the program if the host can't reserve the memory that you ask for.
-A host that overcommits may only run out later, as the tables are used.
+Frames that you only set aside to grow into cost the host nothing until you grow.
 
 ## Speed
 These are the best times on one core of a 2.7 GHz Xeon. bench/kernel.stet does the work of 300
@@ -230,8 +269,8 @@ that's mapped all at once is stored as one entry (tree/memory.stet). `read_word`
 as it's read, so `translate` is much the faster way to find where an address goes.
 
 ## What's proved
-These hold for every page table and all arguments. A *change* is a call of `map`, `remap`, `unmap`,
-`protect`, `limit` or `copy_from`. The claims are in pagetable.stet, and terms.stet defines their words.
+These hold for every page table and all arguments. The claims are in pagetable.stet, and terms.stet
+defines their words.
 
 - **A new page table maps nothing, and a change does what was asked** to each byte of its range:
   - After `map` or `remap`, it leads to its physical address, with the permissions given.
@@ -262,8 +301,8 @@ These hold for every page table and all arguments. A *change* is a call of `map`
     there's room for.
   - When a room is too small, `least_room`, or that room plus `short_by`, is the least that succeeds.
     It's `:table_in_the_way` exactly when that's more than the tables in use.
-- **A new table takes the lowest frame that's free as it's made** (tree/memory.stet). The order in which
-  a change makes and frees its tables is only tested.
+- **A new table takes the lowest frame that's free as it's made** (tree/memory/lending.stet). The
+  order in which a change makes and frees its tables is only tested.
 - **A refused change or `set_room` leaves the page table and its memory exactly as they were.** So does
   asking for the room that it already has.
 - **`set_room` only moves the end of the memory.** The base stays, every address leads where it
@@ -276,7 +315,7 @@ These hold for every page table and all arguments. A *change* is a call of `map`
   exactly when the address is outside the tables' memory or isn't a multiple of 8.
 - **Changes, `set_room`, `translate`, `lookup` and each step of a listing always end, and never panic.**
   Nor do `PageTable.new`, `root` and `read_word` panic. That leaves out the host running out of memory
-  (see Memory, above) or of stack, though each walk only recurses once for each level.
+  or of stack, though each walk only recurses once for each level.
 
 The proofs compare the tree with a layout that has one entry for each small page (tree/layout.stet),
 and go down to the places of full and short tables in the memory (tree/memory.stet). The compiler
@@ -287,25 +326,35 @@ A program that says `must not panic` is still refused when it calls this package
 proofs, put `claim never panics except ["deep recursion"]` on your own function instead.
 
 ## What's only tested
-- What `read_word` gives in a free frame: a freed table's old entries, or zeros if it was never used.
-  After the room has changed, that isn't promised.
-- That a change leaves the tables below the root in their frames, and makes those nearer the root first.
-- That the `grow` above keeps to its cap and is quick when it's repeated, and that the fork's processes
-  have space to grow. test/readme.stet times that growth, and forks in a list, a map and process records.
-- The messages that faults and refusals print.
+- In a free frame, `read_word` gives a freed table's old entries, or zeros if the frame was never used.
+  After the room has changed, what it gives there isn't promised.
+- A change leaves the tables below the root in their frames, and makes those nearer the root first.
+- The `grow` above keeps to its cap and is quick when it's repeated, and the fork's processes have space
+  to grow. test/readme.stet times that growth, and forks in a list, a map and process records.
+- Faults and refusals print the right messages, and the examples here print what they say.
 
-Times, and the memory that the host gets back, are only measured. The allocator may keep trimmed memory
-to use again, so a program that has trimmed many times may not shrink at all.
+Times, and the memory that the host gets back, are only measured. The x86-64 format is written out by
+hand in the claims and again in the tests, and neither has been compared with a real processor.
 
-If a call has several things wrong with it, it may be refused for any of them. The x86-64 format is
-written out by hand in the claims and again in the tests, and neither has been compared with a real
-processor.
+The main tests make random changes to both a page table and a model, which is a plain list of ranges,
+often with the room nearly full. The changes range from one page to whole entries of the root, and the
+base may be anywhere. After each, the tests read the whole tree back as a processor would, list it,
+compare both with the model, and try every kind of access on both sides of the range's ends. They also
+compare every word of the memory with a plain version of the tree, as does a test of a kernel's work.
+Random copies between two page tables, and random rooms, are checked in the same way.
 
-The main test makes random changes to both the table and a plain list of ranges, often with the memory
-nearly full. They range from one page to whole entries of the root, and the tables' memory may be
-anywhere. After each, it reads the whole tree back as a processor would, lists it, and compares both
-with the plain list, and tries every kind of access on both sides of the range's ends. Random copies
-between two page tables, and random rooms, are checked in the same way. It also compares every word of
-the memory with a plain version of the tree, as does a test of a kernel's work. test/large.stet runs
-the whole address space, and four million small pages, and forks a half and as many pages, and grows
-from one table to hold them.
+test/large.stet maps the whole address space, and four million small pages. It also forks a half and
+that many pages, and grows from one table to hold them.
+
+## Where things are
+- pagetable.stet has the public calls and their claims, and terms.stet defines the claims' words.
+- tree/ has the private code. Start with tree/tree.stet for the walks, and tree/memory.stet for how
+  tables are stored. Each begins with a list of its parts.
+- proofs/ and tree/proofs/ have the lemmas. `stet prove` checks all the claims.
+- tests/ has the tests that use the package as a caller would, and the model, the plain version and
+  the processor that they compare it with. A module's own tests are beside it, as pagetable.tests is.
+  `stet test` runs all of those.
+- test/ has scripts, which run the built package on the largest inputs and against the clock. They
+  only run with `stet test --scripts`.
+- demo/ has this page's examples, and bench/ has the benchmarks. To time one, build it first, as in
+  `stet build bench/main.stet -o tmp/bench && tmp/bench`.
