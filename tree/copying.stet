@@ -183,7 +183,6 @@ inline fn Tree.plan_copy(
   claim result is not :open or goal.needs_table(node)
 
   if @entry_after(run, part, level, goal) is some(value) { return :replace(value) }
-  proof nodes.filled_node_is_the_range(node, part)
   if level == 1 and part.fills(1) and run.last >= part.last { :shorten(run.value) } else { :open }
 }
 

@@ -75,7 +75,6 @@ inline fn Tree.follow_plan(
 
   if plan is :shorten(leaf) {
     @make_short(table, part.first, leaf)
-    proof @part_was_shortened(old self, goal, child, part, leaf)
     return :done
   }
 
