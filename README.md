@@ -253,7 +253,7 @@ involved, and not by the size of holes or large pages.
 | | List | Limit | Copy, and unmap again |
 |-|-|-|-|
 | A process of six pages, in nine tables | 8 us | 10 us | 50 us |
-| A gigabyte of small pages, no two of them contiguous | 7 ms | 0.1 ms | 1.7 ms |
+| A gigabyte of small pages, no two of them contiguous | 6 ms | 0.1 ms | 1.7 ms |
 
 These are from bench/room.stet. The time of `set_room` goes by the tables in use, and by the new room
 if the host clears it, however few tables are added or cut off.
